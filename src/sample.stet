@@ -1,0 +1,58 @@
+// What the gauge measures.
+import json { Json }
+
+pub const mold_count = 12
+
+pub type Mold = Int where 1 <= it <= mold_count
+
+// Trays are numbered in the order that they're filled. The bound keeps a tray's neighbors in range.
+pub type Tray = Int where 0 <= it < 1_000_000_000_000_000_000
+
+// A weight or a length, in thousandths of its unit. The bound, a tonne or a kilometer, keeps sums
+// in range.
+pub type Amount = Int where 1 <= it <= 1_000_000_000
+
+pub table Measure | unit: Str {
+  weight          | "g"
+  diameter        | "mm"
+}
+
+pub data PerMeasure<T> { weight: T, diameter: T }
+
+pub fn PerMeasure.get(self, measure: Measure) -> read T {
+  match measure {
+    :weight => @weight
+    :diameter => @diameter
+  }
+}
+
+// Where a change can come from. Each source has a chart of its own.
+pub type Source = furnace | mold(Mold)
+
+pub Source is Json
+
+pub const source_count = mold_count + 1
+
+// The furnace comes first, so a mold's index is its number.
+pub fn Source.index(self) -> Size {
+  claim result < source_count
+
+  if self is :mold(mold) { mold } else { 0 }
+}
+
+pub fn Source.at(index: Int) -> Source {
+  require 0 <= index < source_count
+
+  claim result.index() == index
+
+  if index == 0 { :furnace } else { :mold(index) }
+}
+
+pub fn Source.title(self) -> Text {
+  if self is :mold(mold) { "Mold {mold}" } else { "Furnace" }
+}
+
+pub data Tumbler { mold: Mold, amounts: PerMeasure<Amount> }
+
+// Tumblers that were made at the same time and taken from one tray, at most one for each mold.
+pub data Sample { tray: Tray, tumblers: List<Tumbler> }
