@@ -56,3 +56,8 @@ pub data Tumbler { mold: Mold, amounts: PerMeasure<Amount> }
 
 // Tumblers that were made at the same time and taken from one tray, at most one for each mold.
 pub data Sample { tray: Tray, tumblers: List<Tumbler> }
+
+pub fn Sample.amount(self, mold: Mold, measure: Measure) -> Int? {
+  tumbler = try @tumblers.first_where(tumbler => tumbler.mold == mold)
+  tumbler.amounts.get(measure)
+}

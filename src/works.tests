@@ -1,0 +1,22 @@
+// A made-up glassworks for the tests. Sample n comes from tray 10 n.
+import ./sample { PerMeasure, Sample, Tumbler }
+
+// Each mold goes through these in turn, from a place of its own. They alternate, so they never make
+// a run or a climb, and every sample has them all, so the furnace is perfectly steady.
+const noise = [100, -100, 200, -200]
+
+// `extra` gives each mold's added weight, in milligrams.
+pub fn sample_with(number: Int, extra: fn(Int) -> Int) -> Sample {
+  tumblers = List.filled_by(12, index => {
+    mold = index + 1
+    wobble = noise[(number + mold) % noise.size]
+    weight = 300_000 + 500 * mold + wobble + extra(mold)
+    Tumbler { mold, amounts: PerMeasure { weight, diameter: 80_000 + wobble / 10 } }
+  })
+
+  Sample { tray: 10 * number, tumblers }
+}
+
+pub fn steady(first: Int, last: Int) -> List<Sample> {
+  List.filled_by(last - first + 1, index => sample_with(first + index, _ => 0))
+}
