@@ -1,4 +1,5 @@
 // A made-up glassworks for the tests. Sample n comes from tray 10 n.
+import ./baseline { Point, Position }
 import ./sample { PerMeasure, Sample, Tumbler }
 
 // Each mold goes through these in turn, from a place of its own. They alternate, so they never make
@@ -19,4 +20,14 @@ pub fn sample_with(number: Int, extra: fn(Int) -> Int) -> Sample {
 
 pub fn steady(first: Int, last: Int) -> List<Sample> {
   List.filled_by(last - first + 1, index => sample_with(first + index, _ => 0))
+}
+
+// A point on charts whose sigma is 10 and whose limits are at 30.
+pub fn point_at(number: Int, weight: Int, diameter: Int = 0) -> Point {
+  positions = PerMeasure {
+    weight: Position { offset: weight, sigma: 10, reach: 30 },
+    diameter: Position { offset: diameter, sigma: 10, reach: 30 },
+  }
+
+  Point { tray: 10 * number, positions }
 }
