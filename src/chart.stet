@@ -1,0 +1,182 @@
+// One source's points and signals. A problem is one signal for as long as it lasts, however many
+// samples, patterns and measures show it.
+import ./baseline { Point }
+import ./rules { Finding }
+import ./sample { Source, Tray }
+
+// It takes this many quiet samples to end a signal, so that a shift that hovers around a limit
+// isn't reported over and over.
+const settling_samples = 8
+
+// Both ends are included. With no `last`, it takes in every tray from `first` on.
+pub data TrayRange { first: Tray, last: Tray? }
+
+pub fn TrayRange.has(self, tray: Tray) -> Bool {
+  @first <= tray and (if @last is some(last) { tray <= last } else { true })
+}
+
+pub fn TrayRange.text(self) -> Text {
+  if @last is some(last) { "{@first}–{last}" } else { "{@first} onward" }
+}
+
+pub data SignalId { source: Source, raised_at: Tray }
+
+pub data Signal {
+  id: SignalId,
+  findings: List<Finding>,
+  // The latest tray whose sample showed a pattern.
+  last_seen_at: Tray,
+  trays: TrayRange,
+}
+
+// What the inspector's decisions mean for one point.
+pub data Context {
+  // The last tray of the baseline's period.
+  approved_through: Tray,
+  // The baseline judges the trays after this one.
+  watched_after: Tray,
+  // The last tray before this mold was put in, if it has been swapped.
+  swapped_after: Tray? = none,
+}
+
+// Patterns start afresh with new limits or a new mold.
+fn Context.fresh_after(self) -> Tray {
+  if @swapped_after is some(tray) { max(tray, @watched_after) } else { @watched_after }
+}
+
+pub type Chart {
+  pub readonly source: Source,
+  pub readonly points: List<Point> = [],
+  pub readonly ended: List<Signal> = [],
+  pub readonly open: Signal? = none,
+}
+  // While a problem lasts, its range takes in every new tray.
+  claim if @open is some(signal) { signal.trays.last is none }
+
+pub fn Chart.new(source: Source) -> Chart { Chart { source } }
+
+// The oldest comes first.
+pub fn Chart.signals(self) -> List<Signal> {
+  if @open is some(signal) { @ended + [signal] } else { @ended }
+}
+
+// Adds the source's next point, which may raise, continue or end a signal.
+pub fn Chart.add(edit self, point: Point, context: Context) {
+  claim @points == old @points + [point]
+
+  // Every pattern is reported.
+  claim every finding: Finding {
+    if rules.ends_with(fresh_points(@points, context), finding) {
+      @open is some(signal) and signal.findings.has(finding) and signal.last_seen_at == point.tray
+    }
+  }
+
+  // When a signal first reports a pattern, its range goes back to that pattern's last good sample.
+  claim if @open is some(signal) {
+    every finding in signal.findings {
+      (old @open is some(before) and before.findings.has(finding))
+        or signal.trays.first <= finding.last_good_tray(@points, context.approved_through) + 1
+    }
+  }
+
+  // Nothing is reported without a pattern.
+  claim if old @open is none {
+    @ended == old @ended
+      and (@open is none
+        or any finding: Finding { rules.ends_with(fresh_points(@points, context), finding) })
+  }
+
+  // An open signal goes on or ends. It's never raised again, and it keeps its earliest trays.
+  claim if old @open is some(before) {
+    if @open is some(signal) {
+      @ended == old @ended and continues(signal, before)
+    } else {
+      @ended.last() is some(signal)
+        and @ended == old @ended + [signal]
+        and continues(signal, before)
+        and signal.trays.last is some(last)
+        and last >= before.last_seen_at
+    }
+  }
+
+  @points.push(point)
+  found = rules.findings(fresh_points(@points, context))
+  if found.is_empty() { return @end_if_recovered(point, context) }
+
+  var signal = @open.take() else Signal {
+    id: SignalId { source: @source, raised_at: point.tray },
+    findings: [],
+    last_seen_at: point.tray,
+    trays: TrayRange { first: point.tray, last: none },
+  }
+
+  signal.last_seen_at = point.tray
+  signal.add_findings(found, @points, context.approved_through)
+  @open = signal
+}
+
+fn Signal.add_findings(edit self, found: [Finding], points: [Point], approved_through: Tray) {
+  require every finding in found { points.size >= finding.pattern.samples }
+
+  claim continues(self, old self)
+  claim @trays.last == old @trays.last and @last_seen_at == old @last_seen_at
+  claim every finding in found { @findings.has(finding) }
+  claim every finding in @findings {
+    (old @findings).has(finding)
+      or (found.has(finding)
+        and @trays.first <= finding.last_good_tray(points, approved_through) + 1)
+  }
+
+  for finding in found {
+    // A repeat can't reach further back than it did the first time.
+    if @findings.has(finding) { continue }
+
+    @trays.first = min(@trays.first, finding.last_good_tray(points, approved_through) + 1)
+    @findings.push(finding)
+  }
+}
+
+spec fn continues(signal: Signal, before: Signal) -> Bool {
+  signal.id == before.id and signal.trays.first <= before.trays.first
+}
+
+// The latest points, as many as a pattern can use.
+fn fresh_points(points: [Point], context: Context) -> List<Point> {
+  points.last_items(rules.longest_pattern).filter(point => point.tray > context.fresh_after())
+}
+
+fn Chart.end_if_recovered(edit self, latest: Point, context: Context) {
+  signal = @open else return
+  recovered_at =
+    signal.recovery_by_swap(latest, context) else signal.recovery_by_settling(@points) else return
+
+  trays = TrayRange { first: signal.trays.first, last: recovered_at - 1 }
+  @ended.push(Signal { ..signal, trays })
+  @open = none
+}
+
+// A swap explains a recovery, so one good sample is enough. The swap alone isn't, since glass from
+// the old mold may still be on its way to the gauge.
+fn Signal.recovery_by_swap(self, latest: Point, context: Context) -> Tray? {
+  swapped_after = try context.swapped_after
+  if @last_seen_at <= swapped_after < latest.tray and @is_good(latest) { latest.tray } else { none }
+}
+
+// If the latest points are quiet and average out near the center line, returns the tray of the
+// first good one, or failing that of the last.
+fn Signal.recovery_by_settling(self, points: [Point]) -> Tray? {
+  claim if result is some(tray) { tray > @last_seen_at }
+
+  quiet = points.last_items(settling_samples).filter(point => point.tray > @last_seen_at)
+  if quiet.size < settling_samples { return none }
+
+  for finding in @findings {
+    lean = quiet.sum(point => finding.lean(point))
+    sigmas = quiet.sum(point => Int(point.positions.get(finding.measure).sigma))
+    if 2 * lean > sigmas { return none }
+  }
+
+  quiet[quiet.find_where(point => @is_good(point)) else (quiet.size - 1)].tray
+}
+
+fn Signal.is_good(self, point: Point) -> Bool { @findings.all(finding => finding.is_good(point)) }
