@@ -1,0 +1,37 @@
+// Everything that the inspectors have decided. Signals aren't stored, since they follow from the
+// measurements and this.
+import json { Json }
+import ./baseline { Baseline }
+import ./sample { Tray }
+
+// A baseline is stored as numbers, so that no later edit to the measurements can move its limits.
+pub data Approval { time: Moment, watched_after: Tray, baseline: Baseline }
+
+pub type Logbook { pub readonly approvals: List<Approval> = [] }
+
+pub Logbook is Json { is_saved = true }
+
+pub fn Logbook.new() -> Logbook { Logbook {} }
+
+// The approval whose limits a tray is charted against. Trays from before the first approval are
+// drawn against that one, though it doesn't judge them.
+pub fn Logbook.approval_for(self, tray: Tray) -> read Approval? {
+  @approvals.get(@approvals.find_last_where(approval => approval.watched_after < tray) else 0)
+}
+
+// The first baseline judges every tray after its period. A later one takes over after `latest`, the
+// last tray that has been judged, so that it can't erase a signal.
+pub fn Logbook.approve(edit self, approved: Baseline, latest: Tray, time: Moment) {
+  require approved.last_tray <= latest
+
+  claim every tray: Tray {
+    if tray > latest {
+      @approval_for(tray) is some(approval) and approval.baseline == approved
+    } else {
+      (old @approvals).is_empty() or @approval_for(tray) == (old self).approval_for(tray)
+    }
+  }
+
+  watched_after = if @approvals.is_empty() { approved.last_tray } else { latest }
+  @approvals.push(Approval { time, watched_after, baseline: approved })
+}

@@ -1,0 +1,36 @@
+// The charts of the furnace and of every mold.
+import ./chart { Chart, Context, Signal }
+import ./logbook { Logbook }
+import ./sample { Sample, Source, source_count }
+
+pub type Monitor { charts: List<Chart> } where charts.size == source_count
+
+pub fn Monitor.of(samples: [Sample], log: Logbook) -> Monitor {
+  charts = List.filled_by(source_count, index => Chart.new(Source.at(index)))
+  var watching = Monitor { charts }
+  for taken in samples { watching.add(taken, log) }
+  watching
+}
+
+pub fn Monitor.chart_of(self, source: Source) -> read Chart { @charts[source.index()] }
+
+// Samples have to come in the order of their trays.
+pub fn Monitor.add(edit self, taken: Sample, log: Logbook) {
+  approval = log.approval_for(taken.tray) else return
+  for edit plotted in @charts {
+    point = approval.baseline.point(taken, plotted.source) else continue
+    context = Context {
+      approved_through: approval.baseline.last_tray,
+      watched_after: approval.watched_after,
+    }
+
+    plotted.add(point, context)
+  }
+}
+
+// The newest comes first.
+pub fn Monitor.signals(self) -> List<Signal> {
+  var signals = @charts.flat_map(plotted => plotted.signals())
+  signals.sort_by_int(signal => -signal.id.raised_at)
+  signals
+}

@@ -1,0 +1,127 @@
+import random
+import ./baseline { Baseline }
+import ./rules
+import ./sample { PerMeasure, Tumbler }
+import ./works { sample_with, steady }
+
+fn approving(period: [Sample]) -> Logbook {
+  var log = Logbook.new()
+  log.approve(Baseline.of(period), period[period.size - 1].tray, Moment.epoch())
+  log
+}
+
+// Sixty samples, where `extra` gives the weight added to a sample's mold.
+fn day_with(extra: fn(Int, Int) -> Int) -> List<Sample> {
+  List.filled_by(60, index => sample_with(index + 1, mold => extra(index + 1, mold)))
+}
+
+fn report(samples: [Sample], log: Logbook) -> List<Text> {
+  Monitor.of(samples, log).signals().map(signal => {
+    "{signal.id.source.title()}, {signal.trays.text()}: {rules.describe(signal.findings)}"
+  })
+}
+
+fn report_of(samples: [Sample]) -> List<Text> { report(samples, approving(steady(1, 20))) }
+
+test "nothing is reported on a steady day, or without a baseline" {
+  expect report_of(steady(1, 60)).is_empty()
+  expect report(day_with((number, _) => 1000 * number), Logbook.new()).is_empty()
+}
+
+test "a shift in every mold is one signal, against the furnace" {
+  samples = day_with((number, _) => if number > 30 { 5000 } else { 0 })
+  expect report_of(samples) == ["Furnace, 301 onward: weight over limit, running high"]
+}
+
+test "a mold that wears is the only one reported" {
+  samples = day_with((number, mold) => if mold == 7 { 700 * max(number - 30, 0) } else { 0 })
+
+  // The climb's first point is tray 300, and the mold leaned high in tray 290.
+  expect report_of(samples) == ["Mold 7, 281 onward: weight over limit, climbing, running high"]
+}
+
+test "a worn mold is still found during a shift in the furnace" {
+  samples = day_with((number, mold) => {
+    (if number > 30 { 5000 } else { 0 }) - (if mold == 4 and number > 40 { 5000 } else { 0 })
+  })
+
+  expect report_of(samples) == [
+    "Mold 4, 401 onward: weight under limit, running low",
+    "Furnace, 301 onward: weight over limit, running high",
+  ]
+}
+
+test "a sample that lacks a mold isn't a good sample of it" {
+  var samples = day_with((number, mold) => if mold == 7 and number == 33 { 5000 } else { 0 })
+  expect report_of(samples) == ["Mold 7, 321–339: weight over limit"]
+  for index in [31, 33] { samples[index].tumblers.remove(6) }
+  expect report_of(samples) == ["Mold 7, 301–359: weight over limit"]
+}
+
+test "a new baseline makes a shift normal from then on, and keeps its signal" {
+  samples = day_with((number, _) => if number > 30 { 5000 } else { 0 })
+  var log = approving(samples[..20])
+  log.approve(Baseline.of(samples[30..42]), 450, Moment.epoch())
+  expect report(samples, log) == ["Furnace, 301–459: weight over limit, running high"]
+}
+
+// Nearly normal, with this standard deviation.
+fn noise(edit rng: random.Rng, sigma: Int) -> Int {
+  var total = 0
+  for _ in 0..12 { total += rng.below(sigma + 1) }
+  total - 6 * sigma
+}
+
+fn noisy_samples(seed: u64, count: Size) -> List<Sample> {
+  var rng = random.new(seed), samples = List<Sample>()
+  for number in 1..=count {
+    furnace_weight = 300_000 + noise(edit rng, 300)
+    tumblers = List.filled_by(12, index => {
+      weight = furnace_weight + 400 * index + noise(edit rng, 500)
+      diameter = 80_000 + noise(edit rng, 50)
+      Tumbler { mold: index + 1, amounts: PerMeasure { weight, diameter } }
+    })
+
+    samples.push(Sample { tray: 10 * number, tumblers })
+  }
+
+  samples
+}
+
+test "amid noise, a shared shift has one signal and changes no mold's" (seed: u64, is_up: Bool) {
+  var samples = noisy_samples(seed, 50)
+  log = approving(samples[..25])
+  before = Monitor.of(samples, log).signals().filter(signal => signal.id.source is :mold(_))
+  for edit taken in samples[35..] {
+    for edit tumbler in taken.tumblers {
+      tumbler.amounts.weight += if is_up { 6000 } else { -6000 }
+    }
+  }
+
+  after = Monitor.of(samples, log)
+  expect after.signals().filter(signal => signal.id.source is :mold(_)) == before
+  expect after.chart_of(:furnace).open is some(signal)
+    and signal.id.raised_at <= 360
+    and signal.trays.first <= 351
+}
+
+test "amid noise, a damaged mold's range has every tray that it spoiled" (
+  seed: u64,
+  mold: sample.Mold,
+) {
+  var samples = noisy_samples(seed, 55)
+  for edit taken in samples[35..40] { taken.tumblers[mold - 1].amounts.diameter += 700 }
+  signals = Monitor.of(samples, approving(samples[..25])).chart_of(:mold(mold)).signals()
+  expect signals.any(signal => signal.trays.has(351) and signal.trays.has(409))
+}
+
+test "noise alone raises a signal in fewer than one sample in 50" {
+  var alarms = 0
+  for seed in 0..40 {
+    samples = noisy_samples(u64(seed), 125)
+    alarms += Monitor.of(samples, approving(samples[..25])).signals().size
+    for s in Monitor.of(samples, approving(samples[..25])).signals() {}
+  }
+
+  expect alarms < 40 * 100 / 50
+}
