@@ -31,3 +31,20 @@ pub fn point_at(number: Int, weight: Int, diameter: Int = 0) -> Point {
 
   Point { tray: 10 * number, positions }
 }
+
+pub const header = "tray,mold,weight_g,diameter_mm\n"
+
+// The lines that the gauge would write for these samples.
+pub fn lines_of(samples: [Sample]) -> Text {
+  var lines = ""
+  for taken in samples {
+    for tumbler in taken.tumblers {
+      PerMeasure { weight, diameter } = tumbler.amounts
+      lines.add("{taken.tray},{tumbler.mold},{decimal(weight)},{decimal(diameter)}\n")
+    }
+  }
+
+  lines
+}
+
+fn decimal(thousandths: Int) -> Text { "{thousandths / 1000}.{(thousandths % 1000).zero_pad(3)}" }

@@ -1,0 +1,134 @@
+// Turns the gauge's CSV lines into samples.
+import csv
+import ./compare
+import ./sample { Amount, Mold, PerMeasure, Sample, Tray, Tumbler, mold_count }
+
+pub table Problem | message: Str {
+  not_csv         | "this isn't a line of CSV"
+  no_header       | "expected a header with tray, mold, weight_g and diameter_mm"
+  cell_count      | "the number of cells differs from the header's"
+  bad_tray        | "the tray isn't a whole number"
+  bad_mold        | "the mold isn't a number from 1 to 12"
+  bad_amount      | "the weight and diameter must be from 0.001 to 1000000"
+  late            | "this tray's sample, or a later one, is already complete"
+  repeated_mold   | "this mold already has a line for this tray"
+  too_few_molds   | "this tray has under 3 molds, so they can't be compared"
+}
+
+pub data Skipped { line: Size, problem: Problem }
+
+// Where each cell is in a line, and how many there are.
+data Columns { tray: Size, mold: Size, weight: Size, diameter: Size, count: Size }
+
+// A sample that's still being measured. `molds` includes those that were reported as out of use.
+data Pending { taken: Sample, molds: List<Mold>, first_line: Size }
+
+pub type Feed {
+  // Complete samples, in the order of their trays.
+  pub readonly samples: List<Sample> = [],
+  pub readonly skipped: List<Skipped> = [],
+  columns: Columns? = none,
+  pending: Pending? = none,
+  line_count: Size = 0,
+}
+
+pub fn Feed.new() -> Feed { Feed {} }
+
+pub fn Feed.latest_tray(self) -> Tray? { @samples.last()?.tray }
+
+// The tray that's being measured, and how many of its molds are done.
+pub fn Feed.in_progress(self) -> (Tray, Size)? {
+  pending = try @pending
+  (pending.taken.tray, pending.molds.size)
+}
+
+// Reads the whole lines in `bytes`, and returns their size. The gauge may be halfway through
+// writing whatever follows the last line break.
+pub fn Feed.add_lines(edit self, bytes: [u8]) -> Size {
+  end = bytes.find_last('\n') else return 0
+  for line in bytes[..end].split('\n') {
+    @line_count += 1
+    @add_line(line) catch problem { @skipped.push(Skipped { line: @line_count, problem }) }
+  }
+
+  end + 1
+}
+
+fn Feed.add_line(edit self, line: [u8]) {
+  // The cells that matter are ASCII, so another column's encoding is no reason to skip a line.
+  rows = csv.rows(line.trim().utf8_lossy(), ',') catch _ { fail Problem.not_csv }
+  cells = rows.first() else return
+  columns = @columns else {
+    @columns = Columns.of_header(cells) else fail Problem.no_header
+    return
+  }
+
+  if cells.size != columns.count { fail Problem.cell_count }
+
+  tray = parse_tray(cells[columns.tray]) else fail Problem.bad_tray
+  mold = parse_mold(cells[columns.mold]) else fail Problem.bad_mold
+  @add_reading(tray, mold, parse_amounts(cells[columns.weight], cells[columns.diameter]))
+}
+
+fn Feed.add_reading(edit self, tray: Tray, mold: Mold, amounts: PerMeasure<Amount>?) {
+  if @is_past(tray) { fail Problem.late }
+  if @pending?.taken.tray != tray { @finish_sample() }
+  if @pending is some(begun) and begun.molds.has(mold) { fail Problem.repeated_mold }
+
+  var pending = @pending.take()
+    else Pending { taken: Sample { tray, tumblers: [] }, molds: [], first_line: @line_count }
+  pending.molds.push(mold)
+  if amounts is some(measured) {
+    pending.taken.tumblers.push(Tumbler { mold, amounts: measured })
+  }
+
+  is_complete = pending.molds.size == mold_count
+  @pending = pending
+  if is_complete { @finish_sample() }
+}
+
+// A line or two with a mistyped, much higher tray mustn't make every later line seem late.
+fn Feed.is_past(self, tray: Tray) -> Bool {
+  if @pending is some(pending) and pending.can_be_compared() { return tray < pending.taken.tray }
+  @latest_tray() is some(latest) and tray <= latest
+}
+
+fn Feed.finish_sample(edit self) {
+  pending = @pending.take() else return
+  if pending.can_be_compared() {
+    @samples.push(pending.taken)
+  } else {
+    @skipped.push(Skipped { line: pending.first_line, problem: :too_few_molds })
+  }
+}
+
+fn Pending.can_be_compared(self) -> Bool { @taken.tumblers.size >= compare.fewest_molds }
+
+fn Columns.of_header(cells: [Text]) -> Columns? {
+  names = cells.map(cell => cell.trim().lower_ascii())
+  Columns {
+    tray: try names.find("tray"),
+    mold: try names.find("mold"),
+    weight: try names.find("weight_g"),
+    diameter: try names.find("diameter_mm"),
+    count: cells.size,
+  }
+}
+
+fn parse_tray(cell: Str) -> Tray? { Tray.of(try cell.trim().to_int()) }
+
+fn parse_mold(cell: Str) -> Mold? { Mold.of(try cell.trim().to_int()) }
+
+// Two blank cells say that the mold is out of use, so that its sample needn't wait for it.
+fn parse_amounts(weight: Str, diameter: Str) -> PerMeasure<Amount>? {
+  if weight.is_blank() and diameter.is_blank() { return none }
+  PerMeasure {
+    weight: parse_amount(weight) else fail Problem.bad_amount,
+    diameter: parse_amount(diameter) else fail Problem.bad_amount,
+  }
+}
+
+fn parse_amount(cell: Str) -> Amount? {
+  thousandths = (try cell.trim().to_float()) * 1000.0
+  Amount.of(try thousandths.round().to_int())
+}
