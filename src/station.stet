@@ -1,0 +1,72 @@
+// Follows the gauge's file, and keeps the inspectors' records on disk.
+import io
+import json
+import ./baseline { Baseline }
+import ./feed { Feed }
+import ./logbook { Logbook }
+import ./monitor { Monitor }
+
+pub type Station {
+  measurements: Path,
+  records: Path,
+  pub readonly gauge: Feed = Feed.new(),
+  pub readonly log: Logbook,
+  pub readonly charts: Monitor,
+  // Why the measurements couldn't be read at the last try.
+  pub readonly read_error: io.Error? = none,
+  // The lines that `gauge` has read, to tell a file that has grown from one that was corrected.
+  lines_read: List<u8> = [],
+  stat_when_read: io.Stat? = none,
+}
+
+pub fn Station.open(take measurements: Path, take records: Path) -> Station {
+  log = load_logbook("{records}/logbook.json")
+  charts = Monitor.of([], log)
+  var opened = Station { measurements, records, log, charts }
+  opened.read_measurements()
+  opened
+}
+
+fn load_logbook(path: Path) -> Logbook {
+  saved = io.read(path) catch io.Error { reason: :missing, .. } { return Logbook.new() }
+  json.decode_saved<Logbook>(saved)
+}
+
+// Catches up with the gauge. A failure is kept for the screen, and the next call tries again.
+pub fn Station.refresh(edit self) {
+  @read_error = none
+  @read_measurements() catch e { @read_error = e }
+}
+
+fn Station.read_measurements(edit self) {
+  stat = io.stat(@measurements)
+  if stat is not none and stat == @stat_when_read { return }
+
+  contents = io.read(@measurements)
+  @stat_when_read = stat
+  if not contents.starts_with(@lines_read) {
+    @lines_read.clear()
+    @gauge = Feed.new()
+    @charts = Monitor.of([], @log)
+  }
+
+  unread = contents[@lines_read.size..]
+  known = @gauge.samples.size
+  used = @gauge.add_lines(unread)
+  @lines_read.extend(unread[..used])
+  for taken in @gauge.samples[known..] { @charts.add(taken, @log) }
+}
+
+pub fn Station.approve(edit self, approved: Baseline) {
+  latest = @gauge.latest_tray() else panic("a baseline is made from the gauge's samples")
+  @decide((edit log) => log.approve(approved, latest, Clock.now()))
+  @charts = Monitor.of(@gauge.samples, @log)
+}
+
+// A decision takes effect only once it's on disk.
+fn Station.decide(edit self, decision: fn(edit Logbook)) {
+  var changed = @log
+  decision(edit changed)
+  io.save("{@records}/logbook.json", json.pretty(json.encode(changed)))
+  @log = changed
+}

@@ -1,0 +1,75 @@
+import system { FakeDisk }
+import ./sample { Sample }
+import ./works { header, lines_of, sample_with, steady }
+
+with Fs, Disk, FileInfo, FileControl = FakeDisk.new()
+
+fn write_samples(samples: [Sample]) { io.save("gauge.csv", header + lines_of(samples)) }
+
+fn add_samples(samples: [Sample]) { io.append_lines("gauge.csv", lines_of(samples)) }
+
+fn reopened() -> Station { Station.open("gauge.csv", "records") }
+
+// Twenty steady samples, approved as the baseline.
+fn watching() -> Station {
+  io.make_folders("records")
+  write_samples(steady(1, 20))
+  var desk = reopened()
+  desk.approve(Baseline.of(desk.gauge.samples))
+  desk
+}
+
+fn heavy_seven(number: Int) -> Sample {
+  sample_with(number, mold => if mold == 7 { 5000 } else { 0 })
+}
+
+test "new lines are judged as they arrive, and the same after a restart" {
+  var desk = watching()
+  for taken in steady(21, 22) + [heavy_seven(23)] {
+    add_samples([taken])
+    desk.refresh()
+    desk.refresh()
+  }
+
+  expect desk.gauge.samples.size == 23 and desk.gauge.skipped.is_empty()
+  expect desk.charts.signals().size == 1 and reopened().charts.signals() == desk.charts.signals()
+}
+
+test "a corrected file is judged again, against the same limits" {
+  var desk = watching()
+  approved = desk.log
+  add_samples([heavy_seven(21)])
+  desk.refresh()
+
+  var corrected = steady(1, 22)
+  corrected[4] = heavy_seven(5)
+  write_samples(corrected)
+  desk.refresh()
+  expect desk.gauge.samples == corrected and desk.charts.signals().is_empty()
+  expect desk.log == approved and reopened().log == approved
+}
+
+test "the charts stay while the file is missing" {
+  var desk = watching()
+  io.remove("gauge.csv")
+  desk.refresh()
+  expect desk.read_error is not none and desk.gauge.samples.size == 20
+
+  write_samples(steady(1, 21))
+  desk.refresh()
+  expect desk.read_error is none and desk.gauge.samples.size == 21
+}
+
+test "a baseline that can't be saved doesn't take effect" {
+  var desk = watching()
+  Fs.free_bytes = 0
+  expect desk.approve(Baseline.of(steady(1, 12))) fails io.Error { reason: :full, .. }
+  expect desk.log.approvals.size == 1 and reopened().log == desk.log
+}
+
+test "a damaged logbook is refused" {
+  _ = watching()
+  saved = io.read_text("records/logbook.json")
+  io.save("records/logbook.json", saved.replace(`"sigma": 88`, each(`"sigma": 0`, `"sgima": 88`)))
+  expect reopened() fails json.Error { .. }
+}
