@@ -1,0 +1,30 @@
+// The boxes that open over the main screen. Only a key opens one, so none can take a key that was
+// meant for something else.
+import extra/term_ui as ui
+import ./app { App }
+
+const wide = ui.Length.fixed(76)
+
+pub fn show(edit state: App) {
+  match state.mode {
+    :watching => {}
+    :listing_skipped => skipped_lines(edit state)
+  }
+}
+
+fn skipped_lines(edit state: App) {
+  ui.dialog("skipped", "Skipped lines", width: wide, height: :percent(70), () => {
+    skipped = state.desk.gauge.skipped
+    ui.label(if skipped.is_empty() { "None." } else { "Correct the file, and it's read again." })
+    ui.scroll_list("lines", skipped.size, follows_end: true, index => {
+      ui.label("Line {skipped[index].line}: {skipped[index].problem.message}")
+    })
+
+    closing_keys(edit state)
+  })
+}
+
+fn closing_keys(edit state: App) {
+  if ui.is_pressed(:escape, help: "close") or ui.is_pressed(:char('q')) { state.mode = :watching }
+  ui.key_help()
+}

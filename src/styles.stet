@@ -1,0 +1,8 @@
+// The screen's styles. Whatever a color says, a word or a symbol says too.
+import extra/tui { Style }
+
+pub const plain = Style {}
+pub const muted = Style { dim: true }
+pub const strong = Style { bold: true }
+pub const caution = Style { color: :yellow }
+pub const alarm = Style { color: :red, bold: true }

@@ -1,0 +1,24 @@
+#!/usr/bin/env python3
+"""Works a shift on the built program, with a year of samples, one every five minutes, behind it."""
+from driver import Screen
+
+YEAR = 365 * 24 * 12
+
+
+def add_samples(first, last, wear=0):
+    with open("gauge.csv", "a") as file:
+        for number in range(first, last + 1):
+            for mold in range(1, 13):
+                noise = [0.1, -0.1, 0.2, -0.2][(number + mold) % 4]
+                weight = 300 + noise + (wear if mold == 7 else 0)
+                file.write(f"{10 * number},{mold},{weight:.1f},{80 + noise / 10:.2f}\n")
+
+
+with open("gauge.csv", "w") as file:
+    file.write("tray,mold,weight_g,diameter_mm\n")
+add_samples(1, YEAR)
+
+screen = Screen("gauge.csv", "records")
+add_samples(YEAR + 1, YEAR + 1, wear=5)
+screen.press("", str(10 * YEAR + 10))
+screen.quit()
