@@ -3,17 +3,25 @@ import extra/term_ui as ui
 import extra/tui { Run, Style }
 import ./app { App }
 import ./dialogs
-import ./sample { Source, mold_count, source_count }
+import ./plot
+import ./sample { Sample, Source, mold_count, source_count }
+import ./series
 import ./styles
 
 const refresh_interval = 500ms
 const source_list_width = 27
+const sparkline_samples = 10
+const page_samples = 40
 
 pub fn show(edit state: App) {
   if ui.every("refresh", refresh_interval) { state.desk.refresh() }
 
   heading(state)
-  ui.row(height: :fill, () => { source_list(state) })
+  ui.row(height: :fill, () => {
+    source_list(state)
+    chart_panel(state)
+  })
+
   if warning(state) is some(text) { ui.label(text, style: styles.alarm) }
 
   browsing_keys(edit state)
@@ -25,6 +33,13 @@ pub fn show(edit state: App) {
 fn browsing_keys(edit state: App) {
   if ui.is_pressed(:up) { state.step_source(-1) }
   if ui.is_pressed(:down) { state.step_source(1) }
+  if ui.is_pressed(:left) { state.step_cursor(-1) }
+  if ui.is_pressed(:right) { state.step_cursor(1) }
+  if ui.is_pressed(:page_up) { state.step_cursor(-page_samples) }
+  if ui.is_pressed(:page_down) { state.step_cursor(page_samples) }
+  if ui.is_pressed(:home) { state.step_cursor(-state.samples().size) }
+  if ui.is_pressed(:end) { state.cursor = none }
+  if ui.is_pressed(:char('m'), help: "measure") { state.switch_measure() }
 }
 
 fn watching_keys(edit state: App) {
@@ -54,7 +69,49 @@ fn source_row(state: App, source: Source) {
   is_selected = source == state.source
   title = "{if is_selected { "›" } else { " " }}{source.title().pad_end(8)}"
   var runs: List<Run> = [Run { text: title, style: Style { reverse: is_selected } }]
+  end = if state.cursor_index() is some(cursor) { cursor + 1 } else { 0 }
+  recent = state.samples()[..end].last_items(sparkline_samples)
+  runs.push(Run { text: " ".repeat(sparkline_samples - recent.size) })
+  runs.append(plot.sparkline(series.columns(state, source, recent)))
   ui.styled_text(runs, wraps: false)
+}
+
+fn chart_panel(state: App) {
+  ui.panel(chart_title(state), width: :fill, () => {
+    cursor = state.cursor_index() else return ui.label("Waiting for the gauge's first sample.")
+    samples = state.samples()
+    ui.canvas((edit frame) => {
+      count = min(plot.capacity(frame.columns), samples.size)
+      start = (cursor - count / 2).clamp(0, samples.size - count)
+      columns = series.columns(state, state.source, samples[start..start + count])
+      plot.draw(edit frame, columns, cursor - start)
+    })
+
+    ui.label(reading(state, samples[cursor]))
+  })
+}
+
+fn chart_title(state: App) -> Text {
+  subject = "{state.source.title()}: {state.measure.name} in {state.measure.unit}"
+  if not state.has_limits() { return subject }
+  if state.source is :furnace {
+    "{subject}, all molds together"
+  } else {
+    "{subject}, against the others"
+  }
+}
+
+// The sample under the cursor, in numbers.
+fn reading(state: App, taken: Sample) -> Text {
+  amount = series.measured(taken, state.source, state.measure)
+    else return " Tray {taken.tray}: not measured"
+  var text = " Tray {taken.tray}: {plot.amount_text(amount)} {state.measure.unit}"
+  column = series.column(state, state.source, taken)
+  if column.value is some(offset) and column.reach is some(reach) {
+    text.add(", {plot.offset_text(offset)} (limit ±{plot.amount_text(reach)})")
+  }
+
+  text
 }
 
 // The most serious reason not to trust the screen, if there is one.

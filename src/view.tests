@@ -9,6 +9,10 @@ with Fs, Disk, FileInfo, FileControl = FakeDisk.new()
 
 const up = "\x1b[A"
 const down = "\x1b[B"
+const right = "\x1b[C"
+const left = "\x1b[D"
+const home = "\x1b[H"
+const end = "\x1b[F"
 const escape = "\x1b"
 
 type Screen { state: App, session: ui.Session }
@@ -65,4 +69,21 @@ test "skipped lines and a missing file are shown until they're put right" {
   expect screen.wait().contains("Not following the gauge")
   io.save("gauge.csv", header)
   expect not screen.wait().contains("Not following") and not screen.text().contains("skipped")
+}
+
+test "the chart shows the chosen mold and measure" {
+  var screen = Screen.of(steady(1, 20))
+  expect screen.text().contains("Tray 200: 303.25 g")
+  expect screen.press(down).contains("Tray 200: 300.40 g")
+  expect screen.press("m").contains("Mold 1: diameter in mm")
+  expect screen.text().contains("Tray 200: 79.99 mm")
+}
+
+test "the cursor stays where it was put, and follows the gauge from the end" {
+  var screen = Screen.of(steady(1, 100))
+  expect screen.press(left + left).contains("Tray 980:")
+  expect screen.receive(steady(101, 101)).contains("Tray 980:")
+  expect screen.press(home + left + right).contains("↑ 20 ")
+  expect screen.press(end + left + right).contains("1010 ↑")
+  expect screen.receive(steady(102, 102)).contains("Tray 1020:")
 }
