@@ -7,7 +7,7 @@ const wide = ui.Length.fixed(76)
 
 pub fn show(edit state: App) {
   match state.mode {
-    :watching => {}
+    :watching | :choosing_baseline(_) => {}
     :listing_skipped => skipped_lines(edit state)
   }
 }

@@ -6,5 +6,6 @@ pub const muted = Style { dim: true }
 pub const strong = Style { bold: true }
 pub const accent = Style { color: :cyan }
 pub const limit = Style { color: :red, dim: true }
+pub const good = Style { color: :green }
 pub const caution = Style { color: :yellow }
 pub const alarm = Style { color: :red, bold: true }

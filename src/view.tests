@@ -3,7 +3,7 @@ import io
 import system { FakeDisk }
 import ./sample { Sample }
 import ./station { Station }
-import ./works { header, lines_of, steady }
+import ./works { header, lines_of, sample_with, steady }
 
 with Fs, Disk, FileInfo, FileControl = FakeDisk.new()
 
@@ -86,4 +86,50 @@ test "the cursor stays where it was put, and follows the gauge from the end" {
   expect screen.press(home + left + right).contains("↑ 20 ")
   expect screen.press(end + left + right).contains("1010 ↑")
   expect screen.receive(steady(102, 102)).contains("Tray 1020:")
+}
+
+fn heavy(first: Int, last: Int, molds: [Int]) -> List<Sample> {
+  List.filled_by(last - first + 1, index => {
+    sample_with(first + index, mold => if molds.has(mold) { 5000 } else { 0 })
+  })
+}
+
+test "the last 25 samples are proposed, and nothing is approved until Enter" {
+  var screen = Screen.of(steady(1, 30))
+  expect screen.press("b").contains("Trays 60–300, 25 samples.")
+  expect screen.text().contains("limit ±")
+  expect not screen.press(escape).contains("limit ±") and screen.state.desk.log.approvals.is_empty()
+  expect screen.press("b\r").contains("baseline 60–300")
+  expect screen.text().contains("Baseline approved") and not screen.press("m").contains("approved")
+}
+
+test "[ and ] move the ends of the period" {
+  var screen = Screen.of(steady(1, 29) + heavy(30, 30, [7]))
+  expect screen.press("b").contains("has 1 sample outside its own limits")
+  expect screen.press(left + "]").contains("Fewer than 25 samples")
+  expect screen.press(home + "[").contains("Trays 10–290, 29 samples.")
+  expect screen.press(end + "[\r").contains("mold 1 has 1.")
+  expect screen.state.desk.log.approvals.is_empty()
+}
+
+test "a period that changed while it was on the screen isn't approved unseen" {
+  var screen = Screen.of(steady(1, 20))
+  _ = screen.press("b")
+  io.save("gauge.csv", header + lines_of(steady(1, 15)))
+  _ = screen.wait()
+  expect screen.press("\r").contains("have changed") and screen.state.desk.log.approvals.is_empty()
+  expect screen.press("\r").contains("baseline 10–150")
+}
+
+test "limits stay fixed, whatever arrives" {
+  var screen = Screen.of(steady(1, 20))
+  expect screen.press("b\r" + down).contains("Tray 200: 300.40 g, -0.200 (limit ±1.05)")
+  expect screen.receive(heavy(21, 80, [1])).contains("Tray 800: 305.40 g, +4.80 (limit ±1.05)")
+}
+
+test "it says so if the tray numbers go back behind the baseline" {
+  var screen = Screen.of(steady(1, 20))
+  _ = screen.press("b\r")
+  io.save("gauge.csv", header + lines_of(steady(1, 2)))
+  expect screen.wait().contains("judges trays after 200, but the file ends at 20.")
 }
