@@ -1,5 +1,6 @@
 // What the inspector is looking at, and what they can do. This knows nothing of keys or layout.
 import ./baseline { Baseline }
+import ./chart { Signal, SignalId }
 import ./proposal { Proposal }
 import ./sample { Measure, Sample, Source, Tray, source_count }
 import ./station { Station }
@@ -15,11 +16,22 @@ pub data App {
   measure: Measure = :weight,
   // The tray under the cursor, or none to follow the latest.
   cursor: Tray? = none,
+  // One of `source`'s signals. It goes by id, so that a new signal can't slip in under a key.
+  selected: SignalId? = none,
   // How the last action went.
   notice: Notice? = none,
 }
 
-pub fn App.new(take desk: Station) -> App { App { desk } }
+pub fn App.new(take desk: Station) -> App {
+  var state = App { desk }
+  if state.next_new_signal() is some(signal) { state.select(signal) }
+  state
+}
+
+pub fn App.refresh(edit self) {
+  @desk.refresh()
+  if @selected_signal() is none { @select_source(@source) }
+}
 
 pub fn App.samples(self) -> [Sample] { @desk.gauge.samples }
 
@@ -51,11 +63,54 @@ pub fn App.step_cursor(edit self, steps: Int) {
 }
 
 pub fn App.step_source(edit self, steps: Int) {
-  @source = Source.at((@source.index() + steps).floor_mod(source_count))
+  @select_source(Source.at((@source.index() + steps).floor_mod(source_count)))
+}
+
+// Selects the source's latest signal too, preferring one that hasn't been acknowledged.
+fn App.select_source(edit self, source: Source) {
+  signals = @desk.charts.chart_of(source).signals()
+  @source = source
+  @selected = (signals.last_where(signal => @desk.is_new(signal)) else signals.last())?.id
 }
 
 pub fn App.switch_measure(edit self) {
   @measure = if @measure is :weight { :diameter } else { :weight }
+}
+
+pub fn App.selected_signal(self) -> Signal? { @desk.charts.signal(try @selected) }
+
+pub fn App.step_signal(edit self, steps: Int) {
+  signals = @desk.charts.signals()
+  if signals.is_empty() { return }
+  at = signals.find_where(signal => signal.id == @selected) else return @select(signals[0])
+  @select(signals[(at + steps).floor_mod(signals.size)])
+}
+
+pub fn App.show_new_signal(edit self) {
+  @select(@next_new_signal() else return @refuse("There are no new signals."))
+}
+
+// The first unacknowledged signal below the selected one in the list, or else from the top.
+fn App.next_new_signal(self) -> Signal? {
+  signals = @desk.charts.signals().filter(signal => @desk.is_new(signal))
+  at = signals.find_where(signal => signal.id == @selected) else return signals.first()
+  signals[(at + 1) % signals.size]
+}
+
+// Turns the chart to where the signal shows.
+fn App.select(edit self, signal: Signal) {
+  @selected = signal.id
+  @source = signal.id.source
+  @measure = signal.findings[0].measure
+  @cursor = if signal.trays.last is none { none } else { signal.last_seen_at }
+}
+
+pub fn App.acknowledge(edit self) {
+  signal = @selected_signal() else return @refuse_without_signal()
+  if not @desk.is_new(signal) { return @refuse("That signal is already acknowledged.") }
+
+  @desk.acknowledge(signal.id) catch e { return @refuse("Not acknowledged: {e}") }
+  @notice = :done("{@source.title()}: the signal from tray {signal.id.raised_at} is acknowledged.")
 }
 
 // Starts with the samples that lead up to the cursor.
@@ -100,3 +155,5 @@ pub fn App.approve_baseline(edit self) {
 }
 
 fn App.refuse(edit self, take reason: Text) { @notice = :refused(reason) }
+
+fn App.refuse_without_signal(edit self) { @refuse("No signal is selected. Tab selects one.") }

@@ -2,12 +2,16 @@
 // measurements and this.
 import json { Json }
 import ./baseline { Baseline }
+import ./chart { SignalId }
 import ./sample { Tray }
 
 // A baseline is stored as numbers, so that no later edit to the measurements can move its limits.
 pub data Approval { time: Moment, watched_after: Tray, baseline: Baseline }
 
-pub type Logbook { pub readonly approvals: List<Approval> = [] }
+pub type Logbook {
+  pub readonly approvals: List<Approval> = [],
+  pub readonly acknowledged: Map<SignalId, Moment> = Map(),
+}
 
 pub Logbook is Json { is_saved = true }
 
@@ -34,4 +38,10 @@ pub fn Logbook.approve(edit self, approved: Baseline, latest: Tray, time: Moment
 
   watched_after = if @approvals.is_empty() { approved.last_tray } else { latest }
   @approvals.push(Approval { time, watched_after, baseline: approved })
+}
+
+pub fn Logbook.acknowledge(edit self, signal: SignalId, time: Moment) {
+  claim @approvals == old @approvals
+
+  if not @acknowledged.has(signal) { @acknowledged[signal] = time }
 }

@@ -1,5 +1,5 @@
 // The charts of the furnace and of every mold.
-import ./chart { Chart, Context, Signal }
+import ./chart { Chart, Context, Signal, SignalId }
 import ./logbook { Logbook }
 import ./sample { Sample, Source, source_count }
 
@@ -33,4 +33,10 @@ pub fn Monitor.signals(self) -> List<Signal> {
   var signals = @charts.flat_map(plotted => plotted.signals())
   signals.sort_by_int(signal => -signal.id.raised_at)
   signals
+}
+
+pub fn Monitor.signal(self, id: SignalId) -> read Signal? {
+  plotted = @chart_of(id.source)
+  if plotted.open is some(signal) and signal.id == id { return signal }
+  plotted.ended.last_where(signal => signal.id == id)
 }

@@ -6,6 +6,8 @@ import ./styles
 pub table Mark | symbol: Str | style: Style {
   blank        | "─"         | styles.muted
   baseline     | "═"         | styles.accent
+  suspect      | "▒"         | styles.caution
+  signal       | "!"         | styles.alarm
 }
 
 // One sample. `value` is none if it lacks this mold, and `reach` if there are no limits yet.

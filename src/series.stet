@@ -1,28 +1,32 @@
 // Chooses what a chart shows for each sample.
 import ./app { App }
+import ./chart { Signal }
 import ./plot { Column, Mark }
 import ./sample { Measure, Sample, Source, Tray }
 
 pub fn columns(state: App, source: Source, samples: [Sample]) -> List<Column> {
-  samples.map(taken => column(state, source, taken))
+  signals = state.desk.charts.chart_of(source).signals()
+  samples.map(taken => {
+    Column { ..column(state, source, taken), mark: mark_for(state, signals, taken.tray) }
+  })
 }
 
 pub fn column(state: App, source: Source, taken: Sample) -> Column {
   tray = taken.tray
-  mark = mark_for(state, tray)
   limits = state.baseline_for(tray)
-    else return Column { tray, value: measured(taken, source, state.measure), reach: none, mark }
+    else return Column { tray, value: measured(taken, source, state.measure), reach: none }
 
   Column {
     tray,
     value: limits.point(taken, source)?.positions.get(state.measure).offset,
     reach: limits.normals.get(state.measure).limits[source.index()].reach,
-    mark,
   }
 }
 
-fn mark_for(state: App, tray: Tray) -> Mark {
-  if state.is_in_baseline(tray) { :baseline } else { :blank }
+fn mark_for(state: App, signals: [Signal], tray: Tray) -> Mark {
+  if signals.any(signal => signal.id.raised_at == tray) { return :signal }
+  if state.is_in_baseline(tray) { return :baseline }
+  if signals.any(signal => signal.trays.has(tray)) { :suspect } else { :blank }
 }
 
 // A mold's amount as the gauge gave it, or for the furnace, the mean of all of them.

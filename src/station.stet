@@ -2,6 +2,7 @@
 import io
 import json
 import ./baseline { Baseline }
+import ./chart { Signal, SignalId }
 import ./feed { Feed }
 import ./logbook { Logbook }
 import ./monitor { Monitor }
@@ -61,6 +62,12 @@ pub fn Station.approve(edit self, approved: Baseline) {
   latest = @gauge.latest_tray() else panic("a baseline is made from the gauge's samples")
   @decide((edit log) => log.approve(approved, latest, Clock.now()))
   @charts = Monitor.of(@gauge.samples, @log)
+}
+
+pub fn Station.is_new(self, signal: Signal) -> Bool { not @log.acknowledged.has(signal.id) }
+
+pub fn Station.acknowledge(edit self, signal: SignalId) {
+  @decide((edit log) => log.acknowledge(signal, Clock.now()))
 }
 
 // A decision takes effect only once it's on disk.

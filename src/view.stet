@@ -2,21 +2,23 @@
 import extra/term_ui as ui
 import extra/tui { Run, Style }
 import ./app { App }
+import ./chart { Signal }
 import ./dialogs
 import ./plot
 import ./proposal { Proposal }
+import ./rules
 import ./sample { Sample, Source, mold_count, source_count }
 import ./series
 import ./styles
 
 const refresh_interval = 500ms
 const source_list_width = 27
-const lower_panel_rows = 3
+const lower_panel_height = ui.Length.percent(22)
 const sparkline_samples = 10
 const page_samples = 40
 
 pub fn show(edit state: App) {
-  if ui.every("refresh", refresh_interval) { state.desk.refresh() }
+  if ui.every("refresh", refresh_interval) { state.refresh() }
 
   // A notice stays until the next key.
   ui.intercept_keys(_ => {
@@ -30,7 +32,12 @@ pub fn show(edit state: App) {
     chart_panel(state)
   })
 
-  if state.mode is :choosing_baseline(proposed) { proposal_panel(proposed) }
+  if state.mode is :choosing_baseline(proposed) {
+    proposal_panel(proposed)
+  } else {
+    signal_panel(state)
+  }
+
   if warning(state) is some(text) { ui.label(text, style: styles.alarm) }
   notice_line(state)
 
@@ -59,6 +66,10 @@ fn browsing_keys(edit state: App) {
 }
 
 fn watching_keys(edit state: App) {
+  if ui.is_pressed(:tab) { state.step_signal(1) }
+  if ui.is_pressed(:tab, mods: :shift) { state.step_signal(-1) }
+  if ui.is_pressed(:char('n'), help: "next") { state.show_new_signal() }
+  if ui.is_pressed(:char('a'), help: "ack") { state.acknowledge() }
   if ui.is_pressed(:char('b'), help: "baseline") { state.choose_baseline() }
   if ui.is_pressed(:char('e')) { state.mode = :listing_skipped }
 }
@@ -82,6 +93,10 @@ fn heading(state: App) {
   ui.row(gap: 2, () => {
     ui.label("Glass Mold Control Charts", style: styles.strong)
     ui.label(facts.join(" · "), width: :fill)
+    new_count = state.desk.charts.signals().count(signal => state.desk.is_new(signal))
+    if new_count > 0 {
+      ui.label(" {new_count} NEW ", style: Style { ..styles.alarm, reverse: true })
+    }
   })
 }
 
@@ -93,13 +108,25 @@ fn source_list(state: App) {
 
 fn source_row(state: App, source: Source) {
   is_selected = source == state.source
-  title = "{if is_selected { "›" } else { " " }}{source.title().pad_end(8)}"
+  title = "{pointer(is_selected)}{source.title().pad_end(8)}"
   var runs: List<Run> = [Run { text: title, style: Style { reverse: is_selected } }]
   end = if state.cursor_index() is some(cursor) { cursor + 1 } else { 0 }
   recent = state.samples()[..end].last_items(sparkline_samples)
   runs.push(Run { text: " ".repeat(sparkline_samples - recent.size) })
   runs.append(plot.sparkline(series.columns(state, source, recent)))
+
+  plotted = state.desk.charts.chart_of(source)
+  if plotted.signals().any(signal => state.desk.is_new(signal)) {
+    runs.push(Run { text: " NEW", style: styles.alarm })
+  } else if plotted.open is not none {
+    runs.push(Run { text: " open", style: styles.caution })
+  }
+
   ui.styled_text(runs, wraps: false)
+}
+
+fn pointer(is_selected: Bool) -> Str {
+  if is_selected { "›" } else { " " }
 }
 
 fn chart_panel(state: App) {
@@ -107,9 +134,9 @@ fn chart_panel(state: App) {
     cursor = state.cursor_index() else return ui.label("Waiting for the gauge's first sample.")
     samples = state.samples()
     ui.canvas((edit frame) => {
-      count = min(plot.capacity(frame.columns), samples.size)
-      start = (cursor - count / 2).clamp(0, samples.size - count)
-      columns = series.columns(state, state.source, samples[start..start + count])
+      room = plot.capacity(frame.columns)
+      start = window_start(samples.size, room, cursor)
+      columns = series.columns(state, state.source, samples[start..].first_items(room))
       plot.draw(edit frame, columns, cursor - start)
     })
 
@@ -140,18 +167,62 @@ fn reading(state: App, taken: Sample) -> Text {
   text
 }
 
+fn signal_panel(state: App) {
+  signals = state.desk.charts.signals()
+  selected = signals.find_where(signal => signal.id == state.selected)
+  title = if selected is some(at) {
+    "Signal {at + 1} of {signals.size}"
+  } else {
+    "Signals: {signals.size}"
+  }
+
+  ui.panel(title, height: lower_panel_height, () => {
+    if not state.has_limits() {
+      return ui.label(
+        "Nothing is being watched yet. Press b to choose a baseline.",
+        style: styles.caution,
+      )
+    }
+
+    ui.with_size((_, rows) => {
+      for signal in signals[window_start(signals.size, rows, selected else 0)..].first_items(rows) {
+        signal_row(state, signal)
+      }
+    })
+  })
+}
+
+// Where to start showing `room` of `count` items, so that the one at `focus` is near the middle.
+fn window_start(count: Size, room: Size, focus: Int) -> Size {
+  (focus - room / 2).clamp(0, max(count - room, 0))
+}
+
+fn signal_row(state: App, signal: Signal) {
+  is_selected = signal.id == state.selected
+  (status, style) = if state.desk.is_new(signal) {
+    ("NEW", styles.alarm)
+  } else if signal.trays.last is none {
+    ("open", styles.caution)
+  } else {
+    ("ended", styles.plain)
+  }
+
+  source = signal.id.source
+  place = "{source.title()}{if source is :furnace { ", all molds" } else { " only" }}"
+  cells = "{status.pad_end(5)} {place.pad_end(18)} {signal.trays.text().pad_end(12)}"
+  ui.label("{pointer(is_selected)}{cells} {rules.describe(signal.findings)}", style: Style {
+    ..style,
+    reverse: is_selected,
+  })
+}
+
 fn proposal_panel(proposed: Proposal) {
-  ui.panel(
-    "New baseline",
-    height: :fixed(lower_panel_rows + 2),
-    border_style: styles.accent,
-    () => {
-      count = proposed.sample_count.with_noun("sample", "samples")
-      ui.label("Trays {proposed.first}–{proposed.last}, {count}.", style: styles.strong)
-      ui.label("The charts show its limits. Use ← → and then [ or ] to move an end.")
-      if proposed.objection() is some(objection) { ui.label(objection, style: styles.caution) }
-    },
-  )
+  ui.panel("New baseline", height: lower_panel_height, border_style: styles.accent, () => {
+    count = proposed.sample_count.with_noun("sample", "samples")
+    ui.label("Trays {proposed.first}–{proposed.last}, {count}.", style: styles.strong)
+    ui.label("The charts show its limits. Use ← → and then [ or ] to move an end.")
+    if proposed.objection() is some(objection) { ui.label(objection, style: styles.caution) }
+  })
 }
 
 fn notice_line(state: App) {

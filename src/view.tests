@@ -133,3 +133,59 @@ test "it says so if the tray numbers go back behind the baseline" {
   io.save("gauge.csv", header + lines_of(steady(1, 2)))
   expect screen.wait().contains("judges trays after 200, but the file ends at 20.")
 }
+
+const all_molds = [1, 2, 3, 4, 5, 6, 7, 8, 9, 10, 11, 12]
+
+// The baseline is trays 10 to 200, and two more steady samples have come since.
+fn watching() -> Screen {
+  var screen = Screen.of(steady(1, 20))
+  _ = screen.press("b\r")
+  _ = screen.receive(steady(21, 22))
+  screen
+}
+
+// Whether one line has all of these words.
+fn has_row(text: Str, words: [Str]) -> Bool {
+  text.lines().any(line => words.all(word => line.contains(word)))
+}
+
+test "a shared shift is one row, and no mold is marked" {
+  var screen = watching()
+  text = screen.receive(heavy(23, 40, all_molds))
+  expect text.contains("Signal 1 of 1") and text.contains(" 1 NEW")
+  expect has_row(text, ["NEW", "Furnace, all molds", "221 onward", "weight over limit"])
+  expect not has_row(text, ["│ Mold", "NEW"])
+}
+
+test "n turns to a new signal, and acknowledging it leaves it open" {
+  var screen = watching()
+  expect has_row(screen.receive(heavy(23, 23, [7])), ["Mold 7", "▲ NEW"])
+  expect screen.press("a").contains("No signal is selected")
+  expect screen.press("mn").contains("Mold 7: weight in g, against the others")
+  expect has_row(screen.press("a"), ["›open", "Mold 7 only", "221 onward"])
+  expect not screen.receive(heavy(24, 40, [7])).contains("NEW")
+  expect screen.press("a").contains("already acknowledged")
+  expect screen.press("n").contains("no new signals")
+}
+
+test "a signal that arrives just before a key isn't acknowledged by it" {
+  var screen = watching()
+  _ = screen.receive(heavy(23, 23, [7]))
+  _ = screen.press("n")
+  _ = screen.receive(heavy(24, 24, [3]))
+  text = screen.press("a")
+  expect has_row(text, ["open", "Mold 7 only"]) and has_row(text, ["NEW", "Mold 3 only"])
+}
+
+test "a signal that ended unseen still has to be acknowledged" {
+  var screen = watching()
+  expect has_row(screen.receive(heavy(23, 23, [7]) + steady(24, 40)), ["NEW", "221–239"])
+  expect has_row(screen.press("na"), ["ended", "221–239"]) and screen.text().contains("Tray 230:")
+}
+
+test "Tab and Shift-Tab scroll through the signals" {
+  var screen = watching()
+  for mold in 1..=5 { _ = screen.receive(heavy(22 + mold, 22 + mold, [mold])) }
+  expect has_row(screen.press("\t\t"), ["›NEW", "Mold 4 only"])
+  expect has_row(screen.press("\x1b[Z\x1b[Z"), ["›NEW", "Mold 1 only"])
+}

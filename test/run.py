@@ -21,5 +21,6 @@ add_samples(1, YEAR)
 screen = Screen("gauge.csv", "records")
 screen.press("b\r", "approved")
 add_samples(YEAR + 1, YEAR + 1, wear=5)
-screen.press("", str(10 * YEAR + 10))
+screen.press("", "NEW")
+screen.press("na", "acknowledged")
 screen.quit()
