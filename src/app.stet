@@ -1,11 +1,15 @@
 // What the inspector is looking at, and what they can do. This knows nothing of keys or layout.
+import io
 import ./baseline { Baseline }
 import ./chart { Signal, SignalId }
 import ./proposal { Proposal }
-import ./sample { Measure, Sample, Source, Tray, source_count }
-import ./station { Station }
+import ./sample { Measure, Mold, Sample, Source, Tray, source_count }
+import ./station { NoSamples, Station }
 
-pub type Mode = watching | choosing_baseline(Proposal) | listing_skipped
+const no_samples = "There are no samples yet."
+const no_signal = "No signal is selected. Tab selects one."
+
+pub type Mode = watching | choosing_baseline(Proposal) | confirming_swap(Mold) | listing_skipped
 
 pub type Notice = done(Text) | refused(Text)
 
@@ -106,16 +110,33 @@ fn App.select(edit self, signal: Signal) {
 }
 
 pub fn App.acknowledge(edit self) {
-  signal = @selected_signal() else return @refuse_without_signal()
+  signal = @selected_signal() else return @refuse(no_signal)
   if not @desk.is_new(signal) { return @refuse("That signal is already acknowledged.") }
 
   @desk.acknowledge(signal.id) catch e { return @refuse("Not acknowledged: {e}") }
   @notice = :done("{@source.title()}: the signal from tray {signal.id.raised_at} is acknowledged.")
 }
 
+pub fn App.ask_about_swap(edit self) {
+  :mold(mold) = @source else return @refuse("Choose the mold with ↑ and ↓ first.")
+  @mode = :confirming_swap(mold)
+}
+
+pub fn App.record_swap(edit self, mold: Mold) {
+  @mode = :watching
+  tray = @desk.record_swap(mold) catch e {
+    return match e {
+      NoSamples(_) => @refuse(no_samples)
+      io.Error(reason) => @refuse("Not recorded: {reason}")
+    }
+  }
+
+  @notice = :done("Mold {mold}: swap recorded after tray {tray}. Its limits haven't changed.")
+}
+
 // Starts with the samples that lead up to the cursor.
 pub fn App.choose_baseline(edit self) {
-  cursor = @cursor_index() else return @refuse("There are no samples yet.")
+  cursor = @cursor_index() else return @refuse(no_samples)
   period = @samples()[..cursor + 1].last_items(proposal.advised_samples)
   @propose(period[0].tray, @samples()[cursor].tray)
 }
@@ -155,5 +176,3 @@ pub fn App.approve_baseline(edit self) {
 }
 
 fn App.refuse(edit self, take reason: Text) { @notice = :refused(reason) }
-
-fn App.refuse_without_signal(edit self) { @refuse("No signal is selected. Tab selects one.") }

@@ -2,14 +2,25 @@
 // meant for something else.
 import extra/term_ui as ui
 import ./app { App }
+import ./sample { Mold }
 
 const wide = ui.Length.fixed(76)
 
 pub fn show(edit state: App) {
   match state.mode {
     :watching | :choosing_baseline(_) => {}
+    :confirming_swap(mold) => swap_question(edit state, mold)
     :listing_skipped => skipped_lines(edit state)
   }
+}
+
+fn swap_question(edit state: App, mold: Mold) {
+  ui.dialog("swap", "Mold swap", () => {
+    ui.text("Has mold {mold} been replaced?")
+    if ui.is_pressed(:char('y'), help: "yes, record it") { state.record_swap(mold) }
+    if ui.is_pressed(:char('n'), help: "no") or ui.is_pressed(:escape) { state.mode = :watching }
+    ui.key_help()
+  })
 }
 
 fn skipped_lines(edit state: App) {

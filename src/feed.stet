@@ -36,6 +36,8 @@ pub fn Feed.new() -> Feed { Feed {} }
 
 pub fn Feed.latest_tray(self) -> Tray? { @samples.last()?.tray }
 
+pub fn Feed.latest_tray_begun(self) -> Tray? { @pending?.taken.tray else @latest_tray() }
+
 // The tray that's being measured, and how many of its molds are done.
 pub fn Feed.in_progress(self) -> (Tray, Size)? {
   pending = try @pending

@@ -3,14 +3,17 @@
 import json { Json }
 import ./baseline { Baseline }
 import ./chart { SignalId }
-import ./sample { Tray }
+import ./sample { Mold, Source, Tray }
 
 // A baseline is stored as numbers, so that no later edit to the measurements can move its limits.
 pub data Approval { time: Moment, watched_after: Tray, baseline: Baseline }
 
+pub data Swap { time: Moment, mold: Mold, after_tray: Tray }
+
 pub type Logbook {
   pub readonly approvals: List<Approval> = [],
   pub readonly acknowledged: Map<SignalId, Moment> = Map(),
+  pub readonly swaps: List<Swap> = [],
 }
 
 pub Logbook is Json { is_saved = true }
@@ -44,4 +47,17 @@ pub fn Logbook.acknowledge(edit self, signal: SignalId, time: Moment) {
   claim @approvals == old @approvals
 
   if not @acknowledged.has(signal) { @acknowledged[signal] = time }
+}
+
+// The new mold is held to the old one's limits.
+pub fn Logbook.record_swap(edit self, swapped: Swap) {
+  claim @approvals == old @approvals
+
+  @swaps.push(swapped)
+}
+
+// The last tray before the mold that made this tray's glass was put in, if that was by a swap.
+pub fn Logbook.swap_before(self, source: Source, tray: Tray) -> Tray? {
+  :mold(mold) = source else return none
+  @swaps.last_where(swapped => swapped.mold == mold and swapped.after_tray < tray)?.after_tray
 }

@@ -22,6 +22,7 @@ pub fn Monitor.add(edit self, taken: Sample, log: Logbook) {
     context = Context {
       approved_through: approval.baseline.last_tray,
       watched_after: approval.watched_after,
+      swapped_after: log.swap_before(plotted.source, taken.tray),
     }
 
     plotted.add(point, context)

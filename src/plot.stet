@@ -8,6 +8,7 @@ pub table Mark | symbol: Str | style: Style {
   baseline     | "═"         | styles.accent
   suspect      | "▒"         | styles.caution
   signal       | "!"         | styles.alarm
+  swap         | "S"         | styles.good
 }
 
 // One sample. `value` is none if it lacks this mold, and `reach` if there are no limits yet.

@@ -7,7 +7,7 @@ import ./sample { Measure, Sample, Source, Tray }
 pub fn columns(state: App, source: Source, samples: [Sample]) -> List<Column> {
   signals = state.desk.charts.chart_of(source).signals()
   samples.map(taken => {
-    Column { ..column(state, source, taken), mark: mark_for(state, signals, taken.tray) }
+    Column { ..column(state, source, taken), mark: mark_for(state, source, signals, taken.tray) }
   })
 }
 
@@ -23,7 +23,12 @@ pub fn column(state: App, source: Source, taken: Sample) -> Column {
   }
 }
 
-fn mark_for(state: App, signals: [Signal], tray: Tray) -> Mark {
+fn mark_for(state: App, source: Source, signals: [Signal], tray: Tray) -> Mark {
+  swaps = state.desk.log.swaps
+  if swaps.any(swapped => swapped.after_tray == tray and source == :mold(swapped.mold)) {
+    return :swap
+  }
+
   if signals.any(signal => signal.id.raised_at == tray) { return :signal }
   if state.is_in_baseline(tray) { return :baseline }
   if signals.any(signal => signal.trays.has(tray)) { :suspect } else { :blank }

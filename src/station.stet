@@ -4,8 +4,9 @@ import json
 import ./baseline { Baseline }
 import ./chart { Signal, SignalId }
 import ./feed { Feed }
-import ./logbook { Logbook }
+import ./logbook { Logbook, Swap }
 import ./monitor { Monitor }
+import ./sample { Mold, Tray }
 
 pub type Station {
   measurements: Path,
@@ -19,6 +20,8 @@ pub type Station {
   lines_read: List<u8> = [],
   stat_when_read: io.Stat? = none,
 }
+
+pub data NoSamples {}
 
 pub fn Station.open(take measurements: Path, take records: Path) -> Station {
   log = load_logbook("{records}/logbook.json")
@@ -68,6 +71,14 @@ pub fn Station.is_new(self, signal: Signal) -> Bool { not @log.acknowledged.has(
 
 pub fn Station.acknowledge(edit self, signal: SignalId) {
   @decide((edit log) => log.acknowledge(signal, Clock.now()))
+}
+
+// Returns the last tray that's known to be from the old mold, which includes one that's still
+// being measured. No sample after it has been judged, so the charts stand.
+pub fn Station.record_swap(edit self, mold: Mold) -> Tray {
+  after_tray = @gauge.latest_tray_begun() else fail NoSamples {}
+  @decide((edit log) => log.record_swap(Swap { time: Clock.now(), mold, after_tray }))
+  after_tray
 }
 
 // A decision takes effect only once it's on disk.

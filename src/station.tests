@@ -73,3 +73,20 @@ test "a damaged logbook is refused" {
   io.save("records/logbook.json", saved.replace(`"sigma": 88`, each(`"sigma": 0`, `"sgima": 88`)))
   expect reopened() fails json.Error { .. }
 }
+
+test "a sample that was begun before a swap is from the old mold" {
+  var desk = watching()
+  (first_line, some(rest)) = lines_of(steady(22, 22)).cut('\n') else panic("there are 12 lines")
+  io.append_lines("gauge.csv", "{lines_of([heavy_seven(21)])}{first_line}\n")
+  desk.refresh()
+  expect desk.record_swap(7) == 220
+
+  io.append_lines("gauge.csv", rest)
+  desk.refresh()
+  expect desk.charts.signals()[0].trays.text() == "201 onward"
+
+  add_samples(steady(24, 24))
+  desk.refresh()
+  expect desk.charts.signals()[0].trays.text() == "201–239"
+  expect reopened().charts.signals() == desk.charts.signals()
+}

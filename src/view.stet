@@ -70,6 +70,7 @@ fn watching_keys(edit state: App) {
   if ui.is_pressed(:tab, mods: :shift) { state.step_signal(-1) }
   if ui.is_pressed(:char('n'), help: "next") { state.show_new_signal() }
   if ui.is_pressed(:char('a'), help: "ack") { state.acknowledge() }
+  if ui.is_pressed(:char('s'), help: "swap") { state.ask_about_swap() }
   if ui.is_pressed(:char('b'), help: "baseline") { state.choose_baseline() }
   if ui.is_pressed(:char('e')) { state.mode = :listing_skipped }
 }

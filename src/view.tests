@@ -189,3 +189,21 @@ test "Tab and Shift-Tab scroll through the signals" {
   expect has_row(screen.press("\t\t"), ["›NEW", "Mold 4 only"])
   expect has_row(screen.press("\x1b[Z\x1b[Z"), ["›NEW", "Mold 1 only"])
 }
+
+test "a swap needs a mold, a sample and a yes" {
+  var screen = Screen.of([])
+  expect screen.press("s").contains("Choose the mold")
+  expect screen.press(down + "sy").contains("There are no samples yet")
+  _ = screen.receive(steady(1, 1))
+  expect screen.press("s").contains("Has mold 1 been replaced?")
+  expect not screen.press("n").contains("replaced") and screen.state.desk.log.swaps.is_empty()
+}
+
+test "a swap ends only that mold's signal, at its next good sample" {
+  var screen = watching()
+  _ = screen.receive(heavy(23, 25, [3, 7]))
+  expect screen.press("nsy").contains("Mold 3: swap recorded after tray 250.")
+  text = screen.receive(steady(26, 26))
+  expect has_row(text, ["Mold 3 only", "221–259"]) and has_row(text, ["Mold 7 only", "221 onward"])
+  expect text.contains("═──!▒S─") and text.contains("limit ±1.05")
+}
