@@ -9,7 +9,12 @@ import ./station { NoSamples, Station }
 const no_samples = "There are no samples yet."
 const no_signal = "No signal is selected. Tab selects one."
 
-pub type Mode = watching | choosing_baseline(Proposal) | confirming_swap(Mold) | listing_skipped
+pub type Mode =
+  | watching
+  | choosing_baseline(Proposal)
+  | confirming_swap(Mold)
+  | listing_rechecks(row: Size)
+  | listing_skipped
 
 pub type Notice = done(Text) | refused(Text)
 
@@ -115,6 +120,21 @@ pub fn App.acknowledge(edit self) {
 
   @desk.acknowledge(signal.id) catch e { return @refuse("Not acknowledged: {e}") }
   @notice = :done("{@source.title()}: the signal from tray {signal.id.raised_at} is acknowledged.")
+}
+
+pub fn App.save_recheck(edit self) {
+  signal = @selected_signal() else return @refuse(no_signal)
+  @desk.save_recheck(signal) catch e { return @refuse("Not saved: {e}") }
+  @notice = :done("{@source.title()}: trays {signal.trays.text()} are on the recheck list.")
+}
+
+pub fn App.remove_recheck(edit self, id: SignalId) {
+  if @desk.charts.chart_of(id.source).open?.id == id {
+    return @refuse("That range has to stay, since its signal is still open.")
+  }
+
+  @desk.remove_recheck(id) catch e { return @refuse("Not removed: {e}") }
+  @notice = :done("{id.source.title()}: the signal from tray {id.raised_at} is off the list.")
 }
 
 pub fn App.ask_about_swap(edit self) {

@@ -10,6 +10,7 @@ pub fn show(edit state: App) {
   match state.mode {
     :watching | :choosing_baseline(_) => {}
     :confirming_swap(mold) => swap_question(edit state, mold)
+    :listing_rechecks(row) => recheck_list(edit state, row)
     :listing_skipped => skipped_lines(edit state)
   }
 }
@@ -20,6 +21,34 @@ fn swap_question(edit state: App, mold: Mold) {
     if ui.is_pressed(:char('y'), help: "yes, record it") { state.record_swap(mold) }
     if ui.is_pressed(:char('n'), help: "no") or ui.is_pressed(:escape) { state.mode = :watching }
     ui.key_help()
+  })
+}
+
+const recheck_columns = [
+  ui.TableColumn { title: "Mold", width: :fixed(4) },
+  ui.TableColumn { title: "Trays", width: :fixed(21) },
+  ui.TableColumn { title: "Reason" },
+]
+
+fn recheck_list(edit state: App, row: Size) {
+  ui.dialog("rechecks", "Trays to recheck", width: wide, height: :percent(70), () => {
+    entries = state.desk.log.rechecks.entry_list()
+    selected = ui.table_list("ranges", recheck_columns, entries.size, row, (index, column) => {
+      entry = entries[index]
+      match column {
+        0 => ui.label(if entry.key.source is :mold(mold) { "{mold}" } else { "all" })
+        1 => ui.label(entry.value.trays.text())
+        else => ui.label(entry.value.reason)
+      }
+    })
+
+    state.mode = :listing_rechecks(selected)
+
+    if entries.get(selected) is some(entry) and ui.is_pressed(:delete, help: "take off the list") {
+      state.remove_recheck(entry.key)
+    }
+
+    closing_keys(edit state)
   })
 }
 

@@ -1,8 +1,10 @@
 // Everything that the inspectors have decided. Signals aren't stored, since they follow from the
 // measurements and this.
+import csv
 import json { Json }
 import ./baseline { Baseline }
-import ./chart { SignalId }
+import ./chart { Signal, SignalId, TrayRange }
+import ./rules
 import ./sample { Mold, Source, Tray }
 
 // A baseline is stored as numbers, so that no later edit to the measurements can move its limits.
@@ -10,10 +12,18 @@ pub data Approval { time: Moment, watched_after: Tray, baseline: Baseline }
 
 pub data Swap { time: Moment, mold: Mold, after_tray: Tray }
 
+// A copy of a signal's range, which stays on the list even if its measurements are removed.
+pub data Recheck { trays: TrayRange, reason: Text }
+
+pub fn Recheck.of(signal: Signal) -> Recheck {
+  Recheck { trays: signal.trays, reason: rules.describe(signal.findings) }
+}
+
 pub type Logbook {
   pub readonly approvals: List<Approval> = [],
   pub readonly acknowledged: Map<SignalId, Moment> = Map(),
   pub readonly swaps: List<Swap> = [],
+  pub readonly rechecks: Map<SignalId, Recheck> = Map(),
 }
 
 pub Logbook is Json { is_saved = true }
@@ -60,4 +70,36 @@ pub fn Logbook.record_swap(edit self, swapped: Swap) {
 pub fn Logbook.swap_before(self, source: Source, tray: Tray) -> Tray? {
   :mold(mold) = source else return none
   @swaps.last_where(swapped => swapped.mold == mold and swapped.after_tray < tray)?.after_tray
+}
+
+pub fn Logbook.save_recheck(edit self, signal: Signal) {
+  claim @approvals == old @approvals
+  claim @rechecks.get(signal.id) is some(saved) and saved.trays == signal.trays
+  claim every other: SignalId {
+    other == signal.id or @rechecks.get(other) == (old @rechecks).get(other)
+  }
+
+  @rechecks[signal.id] = Recheck.of(signal)
+}
+
+pub fn Logbook.remove_recheck(edit self, signal: SignalId) {
+  claim @approvals == old @approvals
+
+  @rechecks.retain((id, _) => id != signal)
+}
+
+pub fn Logbook.recheck_csv(self) -> Text {
+  var writer = csv.Writer.for_people(',', line_ending: :lf)
+  writer.write_row(["mold", "first_tray", "last_tray", "signal_tray", "reason"])
+  for id, recheck in @rechecks {
+    writer.write_row([
+      if id.source is :mold(mold) { "{mold}" } else { "all" },
+      "{recheck.trays.first}",
+      if recheck.trays.last is some(last) { "{last}" } else { "onward" },
+      "{id.raised_at}",
+      recheck.reason,
+    ])
+  }
+
+  writer.take_text()
 }

@@ -3,7 +3,7 @@ import extra/tui
 import server/scenarios {
   HostProcess, becomes_true, read_file, run_command, start_command, write_file,
 }
-import ./works { header, lines_of, steady }
+import ./works { header, lines_of, sample_with, steady }
 
 const arguments = "gauge.csv records"
 
@@ -66,5 +66,24 @@ test "it says why it can't start" with scenarios {
     damaged = run_command(arguments)
     expect damaged.exit_code == 1 and damaged.stderr.contains("logbook.json is damaged")
     expect read_file("records/logbook.json") == "shopping list"
+  })
+}
+
+test "every kind of decision survives a power cut" with scenarios {
+  on_machine(() => {
+    worn = steady(1, 20) + [sample_with(21, mold => if mold == 7 { 5000 } else { 0 })]
+    before = started()
+    press(before, "b\r", "Baseline approved")
+    write_file("gauge.csv", header + lines_of(worn))
+    press(before, "", "1 NEW")
+    press(before, "na", "is acknowledged")
+    press(before, "r", "on the recheck list")
+    press(before, "sy", "swap recorded")
+    scenarios.power_loss()
+
+    write_file("gauge.csv", header + lines_of(worn + steady(22, 22)))
+    press(started(), "", "ended Mold 7 only        ✓201–219")
+    expect read_file("records/recheck.csv")
+      == "mold,first_tray,last_tray,signal_tray,reason\n7,201,219,210,weight over limit\n"
   })
 }

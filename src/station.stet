@@ -4,7 +4,7 @@ import json
 import ./baseline { Baseline }
 import ./chart { Signal, SignalId }
 import ./feed { Feed }
-import ./logbook { Logbook, Swap }
+import ./logbook { Logbook, Recheck, Swap }
 import ./monitor { Monitor }
 import ./sample { Mold, Tray }
 
@@ -16,9 +16,13 @@ pub type Station {
   pub readonly charts: Monitor,
   // Why the measurements couldn't be read at the last try.
   pub readonly read_error: io.Error? = none,
+  // Why the recheck list couldn't be brought up to date at the last try.
+  pub readonly recheck_error: io.Error? = none,
   // The lines that `gauge` has read, to tell a file that has grown from one that was corrected.
   lines_read: List<u8> = [],
   stat_when_read: io.Stat? = none,
+  // What recheck.csv is known to hold.
+  exported: Text? = none,
 }
 
 pub data NoSamples {}
@@ -28,6 +32,7 @@ pub fn Station.open(take measurements: Path, take records: Path) -> Station {
   charts = Monitor.of([], log)
   var opened = Station { measurements, records, log, charts }
   opened.read_measurements()
+  opened.update_rechecks()
   opened
 }
 
@@ -40,6 +45,7 @@ fn load_logbook(path: Path) -> Logbook {
 pub fn Station.refresh(edit self) {
   @read_error = none
   @read_measurements() catch e { @read_error = e }
+  @update_rechecks()
 }
 
 fn Station.read_measurements(edit self) {
@@ -79,6 +85,43 @@ pub fn Station.record_swap(edit self, mold: Mold) -> Tray {
   after_tray = @gauge.latest_tray_begun() else fail NoSamples {}
   @decide((edit log) => log.record_swap(Swap { time: Clock.now(), mold, after_tray }))
   after_tray
+}
+
+pub fn Station.save_recheck(edit self, signal: Signal) {
+  @decide((edit log) => log.save_recheck(signal))
+  @update_rechecks()
+}
+
+pub fn Station.remove_recheck(edit self, signal: SignalId) {
+  @decide((edit log) => log.remove_recheck(signal))
+  @update_rechecks()
+}
+
+// A saved range follows its signal, and recheck.csv follows the logbook. A failure is kept for the
+// screen, and the next call tries again.
+fn Station.update_rechecks(edit self) {
+  @recheck_error = none
+  @follow_saved_signals() catch e { @recheck_error = e }
+  @export_rechecks() catch e { @recheck_error = e }
+}
+
+fn Station.follow_saved_signals(edit self) {
+  changed = @charts.signals().filter(signal => {
+    @log.rechecks.get(signal.id) is some(saved) and saved != Recheck.of(signal)
+  })
+
+  if changed.is_empty() { return }
+  @decide((edit log) => for signal in changed { log.save_recheck(signal) })
+}
+
+fn Station.export_rechecks(edit self) {
+  listed = @log.recheck_csv()
+  if @exported == listed { return }
+
+  // A save that fails may or may not have replaced the file.
+  @exported = none
+  io.save("{@records}/recheck.csv", listed)
+  @exported = listed
 }
 
 // A decision takes effect only once it's on disk.

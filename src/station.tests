@@ -90,3 +90,42 @@ test "a sample that was begun before a swap is from the old mold" {
   expect desk.charts.signals()[0].trays.text() == "201–239"
   expect reopened().charts.signals() == desk.charts.signals()
 }
+
+fn listed() -> Text { io.read_text("records/recheck.csv").lines()[1..].join("|") }
+
+fn with_saved_range() -> Station {
+  var desk = watching()
+  add_samples([heavy_seven(21)])
+  desk.refresh()
+  desk.save_recheck(desk.charts.signals()[0])
+  desk
+}
+
+test "a saved range takes in the trays that are made after it was saved" {
+  var desk = with_saved_range()
+  desk.save_recheck(desk.charts.signals()[0])
+  expect listed() == "7,201,onward,210,weight over limit"
+
+  add_samples([heavy_seven(22), heavy_seven(23)] + steady(24, 31))
+  if each(true, false) { desk.refresh() } else { _ = reopened() }
+  expect listed() == "7,201,239,210,weight over limit"
+}
+
+test "a saved range outlives its measurements" {
+  _ = with_saved_range()
+  write_samples(steady(30, 50))
+  expect reopened().charts.signals().is_empty()
+  expect listed() == "7,201,onward,210,weight over limit"
+}
+
+test "the recheck list catches up when the disk has room again" {
+  var desk = with_saved_range()
+  add_samples(steady(22, 29))
+  Fs.free_bytes = 0
+  desk.refresh()
+  expect desk.recheck_error is not none and listed().contains("onward")
+
+  Fs.free_bytes = 1 << 20
+  desk.refresh()
+  expect desk.recheck_error is none and listed() == "7,201,219,210,weight over limit"
+}

@@ -71,6 +71,8 @@ fn watching_keys(edit state: App) {
   if ui.is_pressed(:char('n'), help: "next") { state.show_new_signal() }
   if ui.is_pressed(:char('a'), help: "ack") { state.acknowledge() }
   if ui.is_pressed(:char('s'), help: "swap") { state.ask_about_swap() }
+  if ui.is_pressed(:char('r'), help: "recheck") { state.save_recheck() }
+  if ui.is_pressed(:char('l'), help: "list") { state.mode = :listing_rechecks(0) }
   if ui.is_pressed(:char('b'), help: "baseline") { state.choose_baseline() }
   if ui.is_pressed(:char('e')) { state.mode = :listing_skipped }
 }
@@ -210,7 +212,8 @@ fn signal_row(state: App, signal: Signal) {
 
   source = signal.id.source
   place = "{source.title()}{if source is :furnace { ", all molds" } else { " only" }}"
-  cells = "{status.pad_end(5)} {place.pad_end(18)} {signal.trays.text().pad_end(12)}"
+  saved = if state.desk.log.rechecks.has(signal.id) { "✓" } else { " " }
+  cells = "{status.pad_end(5)} {place.pad_end(18)} {saved}{signal.trays.text().pad_end(12)}"
   ui.label("{pointer(is_selected)}{cells} {rules.describe(signal.findings)}", style: Style {
     ..style,
     reverse: is_selected,
@@ -238,6 +241,7 @@ fn notice_line(state: App) {
 fn warning(state: App) -> Text? {
   desk = state.desk
   if desk.read_error is some(error) { return "Not following the gauge: {error}" }
+  if desk.recheck_error is some(error) { return "recheck.csv is out of date: {error}" }
 
   latest = desk.gauge.latest_tray()
   if desk.log.approvals.last()?.watched_after is some(start)

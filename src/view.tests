@@ -13,6 +13,7 @@ const right = "\x1b[C"
 const left = "\x1b[D"
 const home = "\x1b[H"
 const end = "\x1b[F"
+const delete = "\x1b[3~"
 const escape = "\x1b"
 
 type Screen { state: App, session: ui.Session }
@@ -206,4 +207,31 @@ test "a swap ends only that mold's signal, at its next good sample" {
   text = screen.receive(steady(26, 26))
   expect has_row(text, ["Mold 3 only", "221–259"]) and has_row(text, ["Mold 7 only", "221 onward"])
   expect text.contains("═──!▒S─") and text.contains("limit ±1.05")
+}
+
+test "a saved range is listed, and can be taken off once its signal has ended" {
+  var screen = watching()
+  expect screen.press("r").contains("No signal is selected")
+  _ = screen.receive(heavy(23, 23, all_molds))
+  expect screen.press("r").contains("✓221 onward")
+  expect has_row(screen.press("l" + delete), ["all  221 onward", "weight over limit"])
+  expect screen.text().contains("has to stay")
+
+  expect screen.receive(steady(24, 31)).contains("all  221–239")
+  expect not screen.press(delete).contains("all  221")
+  expect not screen.press(escape).contains("✓")
+}
+
+test "on a full disk, no decision is shown as made" {
+  (keys, notice) = each(
+    ("a", "Not acknowledged"),
+    ("r", "Not saved"),
+    ("sy", "Not recorded"),
+    ("b\r", "Not approved"),
+  )
+  var screen = watching()
+  _ = screen.receive(heavy(23, 23, [7]))
+  before = screen.state.desk.log
+  Fs.free_bytes = 0
+  expect screen.press("n" + keys).contains(notice) and screen.state.desk.log == before
 }

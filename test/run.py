@@ -23,4 +23,11 @@ screen.press("b\r", "approved")
 add_samples(YEAR + 1, YEAR + 1, wear=5)
 screen.press("", "NEW")
 screen.press("na", "acknowledged")
+screen.press("rsy", "recorded")
+add_samples(YEAR + 2, YEAR + 2)
+screen.press("", "ended")
 screen.quit()
+
+with open("records/recheck.csv") as file:
+    rows = file.read().splitlines()[1:]
+assert rows == ["7,1051201,1051219,1051210,weight over limit"], rows
