@@ -15,6 +15,7 @@ pub type Mode =
   | confirming_swap(Mold)
   | listing_rechecks(row: Size)
   | listing_skipped
+  | showing_help
 
 pub type Notice = done(Text) | refused(Text)
 

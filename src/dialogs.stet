@@ -12,6 +12,7 @@ pub fn show(edit state: App) {
     :confirming_swap(mold) => swap_question(edit state, mold)
     :listing_rechecks(row) => recheck_list(edit state, row)
     :listing_skipped => skipped_lines(edit state)
+    :showing_help => help(edit state)
   }
 }
 
@@ -60,6 +61,29 @@ fn skipped_lines(edit state: App) {
       ui.label("Line {skipped[index].line}: {skipped[index].problem.message}")
     })
 
+    closing_keys(edit state)
+  })
+}
+
+const help_text = """
+  ↑ ↓   choose the furnace or a mold    m   switch weight and diameter
+  ← →   look back through the samples   End follow the gauge again
+  n     go to the next new signal       Tab go through all the signals
+  a     acknowledge the signal          s   record a swap of the mold
+  r     save its trays to recheck (✓)   l   show the recheck list
+  b     choose and approve a baseline   e   show skipped lines
+
+  ▲ ▼   outside the limits              ═   the baseline's period
+  !     where a signal was raised       ▒   trays to recheck
+  S     the last sample before a swap
+
+  A signal is NEW until it's acknowledged, and open until its chart is
+  back to normal.
+  """
+
+fn help(edit state: App) {
+  ui.dialog("help", "Keys and symbols", width: wide, gap: 1, () => {
+    ui.text(help_text)
     closing_keys(edit state)
   })
 }

@@ -75,6 +75,7 @@ fn watching_keys(edit state: App) {
   if ui.is_pressed(:char('l'), help: "list") { state.mode = :listing_rechecks(0) }
   if ui.is_pressed(:char('b'), help: "baseline") { state.choose_baseline() }
   if ui.is_pressed(:char('e')) { state.mode = :listing_skipped }
+  if ui.is_pressed(:char('?'), help: "help") { state.mode = :showing_help }
 }
 
 fn proposal_keys(edit state: App) {
@@ -104,7 +105,7 @@ fn heading(state: App) {
 }
 
 fn source_list(state: App) {
-  ui.panel("Charts", width: :fixed(source_list_width), () => {
+  ui.panel("Recent {state.measure.name}", width: :fixed(source_list_width), () => {
     for index in 0..source_count { source_row(state, Source.at(index)) }
   })
 }

@@ -235,3 +235,10 @@ test "on a full disk, no decision is shown as made" {
   Fs.free_bytes = 0
   expect screen.press("n" + keys).contains(notice) and screen.state.desk.log == before
 }
+
+test "the keys fit on one line, and ? explains the rest" {
+  var screen = watching()
+  expect has_row(screen.text(), ["n next", "? help", "q quit"])
+  expect screen.press("?").contains("the last sample before a swap")
+  expect not screen.press("q").contains("Keys and symbols") and not screen.session.has_quit()
+}
