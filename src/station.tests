@@ -129,3 +129,17 @@ test "the recheck list catches up when the disk has room again" {
   desk.refresh()
   expect desk.recheck_error is none and listed() == "7,201,219,210,weight over limit"
 }
+
+test "a power cut during a save loses nothing that was confirmed" {
+  var desk = watching()
+  add_samples([heavy_seven(21)])
+  desk.refresh()
+
+  Disk.power_loss_after = each(0..14)
+  var is_confirmed = true
+  desk.save_recheck(desk.charts.signals()[0]) catch _ { is_confirmed = false }
+  Disk.restart(each(0..10))
+
+  expect reopened().log.approvals == desk.log.approvals
+  expect not is_confirmed or listed() == "7,201,onward,210,weight over limit"
+}

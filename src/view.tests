@@ -242,3 +242,52 @@ test "the keys fit on one line, and ? explains the rest" {
   expect screen.press("?").contains("the last sample before a swap")
   expect not screen.press("q").contains("Keys and symbols") and not screen.session.has_quit()
 }
+
+test "a screen of any size can be drawn" {
+  var screen = watching()
+  _ = screen.receive(heavy(23, 30, [7]))
+  _ = screen.press("nr" + each("", "b", "s", "l", "e", "?"))
+  for columns in [0, 1, 29, 37, 38, 80, 109, 250] {
+    for rows in [0, 1, 10, 13, 14, 24, 70] {
+      screen.session.resize((columns, rows))
+      expect screen.text().contains("Control Charts") or columns < 80 or rows < 24
+    }
+  }
+}
+
+type Happening = key(u8) | steady_sample | worn_sample | shifted_sample | file_cut(u8)
+
+test "whatever happens, only Enter moves the limits, and the records match the screen" (
+  happenings: [Happening; 30],
+) {
+  set_time_limit(120s)
+  var screen = watching()
+  for index, happening in happenings {
+    number = 23 + index
+    approved = screen.state.desk.log.approvals
+    var is_approval = false
+    match happening {
+      :key(choice) => {
+        events = screen.session.active_events()
+        event = events[choice % events.size]
+        is_approval = screen.state.mode is :choosing_baseline(_) and event is :key(:enter, _)
+        screen.session.send_event(event)
+        _ = screen.text()
+      }
+      :steady_sample => _ = screen.receive(steady(number, number))
+      :worn_sample => _ = screen.receive(heavy(number, number, [1]))
+      :shifted_sample => _ = screen.receive(heavy(number, number, all_molds))
+      :file_cut(kept) => {
+        contents = io.read("gauge.csv")
+        io.save("gauge.csv", contents[..contents.size * kept / 255])
+        _ = screen.wait()
+      }
+    }
+
+    expect is_approval or screen.state.desk.log.approvals == approved
+  }
+
+  desk = screen.state.desk
+  restarted = Station.open("gauge.csv", "records")
+  expect restarted.log == desk.log and restarted.charts.signals() == desk.charts.signals()
+}
