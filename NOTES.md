@@ -4,11 +4,26 @@
 - **Where do measurements come from?** The spec doesn't say. The program follows a CSV file that the gauge adds to, with a weight and a diameter for each tumbler.
 - **What is a tray?** Trays are taken to be numbered in the order that they're filled, and to hold glass from every mold. A sample is one tumbler from each mold, out of one tray. Not every tray is sampled.
 - **What is a good sample?** A mold wears for a while before it crosses a limit, so being inside the limits isn't enough. A good sample also mustn't lie on the fault's side of the center line. That errs toward rechecking a few trays too many.
+- **Should a signal that gets worse be acknowledged again?** For now it isn't. "Reported once" is taken to cover any further pattern or measure until the signal ends.
 
 ## Rules that must always hold
 1. My limits don't move until I approve a new baseline.
 2. A shift in all the molds is reported once, against the furnace, and no mold is blamed for it.
-3. One worn mold is reported against that mold, and can't make the furnace look bad.
+3. One worn mold is reported against that mold, and can't make the furnace look worse than the other molds do.
 4. No outlier, long run or steady climb passes without a signal.
 5. The recheck list has every tray since the last good sample, including trays that nobody sampled and trays made after I saved it.
 6. What the screen says I approved, acknowledged, swapped or saved is still there after a restart or a power cut.
+
+## Other rules
+- A line is read once its line break is written. A sample is judged when all twelve molds have a line, or the next tray begins.
+- A line that's malformed, late or repeats a mold is skipped and listed, and so is a sample of under three molds. Amounts are rounded to thousandths.
+- A file that's corrected is judged again, against the same limits. Signals go with their measurements, but saved ranges stay. If tray numbers start over, use a new records folder.
+- A baseline needs 10 tumblers from every mold, and some variation between molds in each measure. One with outliers or under 25 samples gets a warning, but can be approved.
+- The molds share one sigma. The furnace's is at least a third of it.
+- The first baseline judges every sample after its period. A later one judges those that arrive after it's approved, and ends no signal by itself.
+- A new mold is held to the old one's limits. Runs and climbs start afresh after a swap or a new baseline.
+- A swap counts from after the latest tray that the gauge has begun. If a pattern shows after that, the signal needs its 8 quiet samples.
+- A signal that ends by 8 quiet samples has its range stop just before the first good one, or the eighth if none is good.
+- If half or more of the molds shift together, but not all, the furnace is reported, and so are the molds that differ from most of the others.
+- A range can be taken off the recheck list, unless its signal is still open.
+- A decision that can't be saved is refused. Only one screen can use a records folder at a time.

@@ -14,6 +14,7 @@ const left = "\x1b[D"
 const home = "\x1b[H"
 const end = "\x1b[F"
 const delete = "\x1b[3~"
+const page_up = "\x1b[5~"
 const escape = "\x1b"
 
 type Screen { state: App, session: ui.Session }
@@ -290,4 +291,17 @@ test "whatever happens, only Enter moves the limits, and the records match the s
   desk = screen.state.desk
   restarted = Station.open("gauge.csv", "records")
   expect restarted.log == desk.log and restarted.charts.signals() == desk.charts.signals()
+}
+
+const example: [u8] = embed "../example/shift.csv"
+
+test "the example goes as README.md says" {
+  var screen = Screen.of([])
+  io.save("gauge.csv", example)
+  _ = screen.wait()
+  text = screen.press("{page_up}b\r")
+  expect text.contains(" 2 NEW") and has_row(text, ["Furnace, all molds", "1133–1183"])
+  expect has_row(screen.press("narsy"), ["›open", "Mold 7 only", "✓1205 onward"])
+  expect io.read_text("records/recheck.csv")
+    .ends_with("\n7,1205,onward,1224,\"diameter over limit, running high\"\n")
 }
