@@ -49,6 +49,6 @@ A pattern opens a signal, and further patterns on that mold, or on the furnace, 
 - Shifting every mold by the same amount changes no mold's comparison with the others, and moves the furnace's figure by just that amount. One mold's wear shows in full in its own comparison, and can't take the furnace's figure outside the range of the other molds.
 - Among the recent points that a chart considers, every outlier, run, climb and fall is in its open signal, and no signal opens without one. No second signal is raised on a chart while one is open.
 - When a signal first reports a pattern, its trays go back to that pattern's last good sample, or to the baseline's period. New points never move that start later. The range has no end while the signal is open, and never ends before the last sample that showed a pattern.
-- Acknowledging, swapping, and saving or removing a range leave the approved baselines alone. A new baseline applies to all later trays, and changes the limits of no earlier one. Saving a range changes no other.
+- Acknowledging, swapping, and saving or removing a range leave the approved baselines alone. A baseline that replaces another applies to all later trays, and changes the limits of no earlier one. Saving a range changes no other.
 
 The rest is only tested: reading the file, working out limits and points, choosing the recent points, deciding when a signal ends, keeping saved ranges up to date, the screen, and surviving a full disk or a power cut. On simulated noise with a baseline of 25 samples, there's a false signal about once in 70 samples.

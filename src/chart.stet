@@ -89,7 +89,9 @@ pub fn Chart.add(edit self, point: Point, context: Context) {
   // An open signal goes on or ends. It's never raised again, and it keeps its earliest trays.
   claim if old @open is some(before) {
     if @open is some(signal) {
-      @ended == old @ended and continues(signal, before)
+      @ended == old @ended
+        and continues(signal, before)
+        and (signal.last_seen_at == before.last_seen_at or signal.last_seen_at == point.tray)
     } else {
       @ended.last() is some(signal)
         and @ended == old @ended + [signal]
