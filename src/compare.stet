@@ -52,8 +52,6 @@ proof fn sorting_keeps_a_shift(before: [Int], after: [Int], shift: Int) {
   claim after.sorted() == before.sorted().map(value => value + shift)
 
   spec moved = before.sorted().map(value => value + shift)
-  permutation_map(before.sorted(), before, value => value + shift)
-  permutation_transitive(after.sorted(), after, moved)
   permutation_sorted(after.sorted(), moved, (a, b) => a < b)
 }
 
