@@ -24,13 +24,23 @@ data Columns { tray: Size, mold: Size, weight: Size, diameter: Size, count: Size
 data Pending { taken: Sample, molds: List<Mold>, first_line: Size }
 
 pub type Feed {
-  // Complete samples, in the order of their trays.
+  // The samples that are complete.
   pub readonly samples: List<Sample> = [],
   pub readonly skipped: List<Skipped> = [],
   columns: Columns? = none,
   pending: Pending? = none,
   line_count: Size = 0,
 }
+  // Whatever the file holds, trays rise, and each sample has enough different molds to compare.
+  claim sample.is_in_tray_order(@samples)
+  claim every taken in @samples {
+    taken.tumblers.size >= compare.fewest_molds and taken.has_no_mold_twice()
+  }
+  claim if @pending is some(pending) {
+    pending.taken.has_no_mold_twice()
+      and every tumbler in pending.taken.tumblers { pending.molds.has(tumbler.mold) }
+      and every taken in @samples { taken.tray < pending.taken.tray }
+  }
 
 pub fn Feed.new() -> Feed { Feed {} }
 
@@ -47,6 +57,8 @@ pub fn Feed.in_progress(self) -> (Tray, Size)? {
 // Reads the whole lines in `bytes`, and returns their size. The gauge may be halfway through
 // writing whatever follows the last line break.
 pub fn Feed.add_lines(edit self, bytes: [u8]) -> Size {
+  claim (old @samples).is_prefix_of(@samples)
+
   end = bytes.find_last('\n') else return 0
   for line in bytes[..end].split('\n') {
     @line_count += 1

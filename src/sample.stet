@@ -61,3 +61,15 @@ pub fn Sample.amount(self, mold: Mold, measure: Measure) -> Int? {
   tumbler = try @tumblers.first_where(tumbler => tumbler.mold == mold)
   tumbler.amounts.get(measure)
 }
+
+pub spec fn Sample.has_no_mold_twice(self) -> Bool {
+  every later in 0..@tumblers.size {
+    every earlier in 0..later { @tumblers[earlier].mold != @tumblers[later].mold }
+  }
+}
+
+pub spec fn is_in_tray_order(samples: [Sample]) -> Bool {
+  every later in 0..samples.size {
+    every earlier in 0..later { samples[earlier].tray < samples[later].tray }
+  }
+}
