@@ -50,6 +50,7 @@ pub type Chart {
   pub readonly ended: List<Signal> = [],
   pub readonly open: Signal? = none,
 }
+  claim rules.is_in_tray_order(@points)
   // While a problem lasts, its range takes in every new tray.
   claim if @open is some(signal) { signal.trays.last is none }
 
@@ -60,8 +61,14 @@ pub fn Chart.signals(self) -> List<Signal> {
   if @open is some(signal) { @ended + [signal] } else { @ended }
 }
 
+pub spec fn Chart.ends_before(self, tray: Int) -> Bool {
+  every point in @points { point.tray < tray }
+}
+
 // Adds the source's next point, which may raise, continue or end a signal.
 pub fn Chart.add(edit self, point: Point, context: Context) {
+  proved require @ends_before(point.tray)
+
   claim @points == old @points + [point]
 
   // Every pattern is reported.
@@ -119,6 +126,7 @@ pub fn Chart.add(edit self, point: Point, context: Context) {
 
 fn Signal.add_findings(edit self, found: [Finding], points: [Point], approved_through: Tray) {
   require every finding in found { points.size >= finding.pattern.samples }
+  proved require rules.is_in_tray_order(points)
 
   claim continues(self, old self)
   claim @trays.last == old @trays.last and @last_seen_at == old @last_seen_at

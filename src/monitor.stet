@@ -6,16 +6,32 @@ import ./sample { Sample, Source, source_count }
 pub type Monitor { charts: List<Chart> } where charts.size == source_count
 
 pub fn Monitor.of(samples: [Sample], log: Logbook) -> Monitor {
+  proved require sample.is_in_tray_order(samples)
+
+  claim result.ends_before(sample.tray_after(samples))
+
   charts = List.filled_by(source_count, index => Chart.new(Source.at(index)))
   var watching = Monitor { charts }
-  for taken in samples { watching.add(taken, log) }
+  for at, taken in samples {
+    invariant watching.ends_before(sample.tray_after(samples[..at]))
+
+    watching.add(taken, log)
+  }
+
   watching
 }
 
 pub fn Monitor.chart_of(self, source: Source) -> read Chart { @charts[source.index()] }
 
-// Samples have to come in the order of their trays.
+pub spec fn Monitor.ends_before(self, tray: Int) -> Bool {
+  every plotted in @charts { plotted.ends_before(tray) }
+}
+
 pub fn Monitor.add(edit self, taken: Sample, log: Logbook) {
+  proved require @ends_before(taken.tray)
+
+  claim @ends_before(taken.tray + 1)
+
   approval = log.approval_for(taken.tray) else return
   for edit plotted in @charts {
     point = approval.baseline.point(taken, plotted.source) else continue

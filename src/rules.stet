@@ -90,14 +90,14 @@ fn Finding.is_shown_by(self, points: [Point]) -> Bool {
 // search stops at `approved_through`, since the inspector vouched for that tray.
 pub fn Finding.last_good_tray(self, points: [Point], approved_through: Tray) -> Tray {
   require points.size >= @pattern.samples
+  proved require is_in_tray_order(points)
 
   spec before = points[..points.size - @pattern.samples]
+  claim result >= approved_through
   claim result == approved_through
     or any point in before { point.tray == result and is_good_sample(point, self) }
 
-  claim if is_in_tray_order(points) {
-    every point in before { point.tray <= result or not is_good_sample(point, self) }
-  }
+  claim every point in before { point.tray <= result or not is_good_sample(point, self) }
 
   earlier = points[..points.size - @pattern.samples]
   at = earlier.find_last_where(point => point.tray <= approved_through or @is_good(point))

@@ -73,3 +73,8 @@ pub spec fn is_in_tray_order(samples: [Sample]) -> Bool {
     every earlier in 0..later { samples[earlier].tray < samples[later].tray }
   }
 }
+
+// The earliest tray that could be sampled next.
+pub spec fn tray_after(samples: [Sample]) -> Int {
+  if samples.last() is some(taken) { taken.tray + 1 } else { 0 }
+}

@@ -24,6 +24,7 @@ pub type Station {
   // What recheck.csv is known to hold.
   exported: Text? = none,
 }
+  claim @charts.ends_before(sample.tray_after(@gauge.samples))
 
 pub data NoSamples {}
 
@@ -64,7 +65,11 @@ fn Station.read_measurements(edit self) {
   known = @gauge.samples.size
   used = @gauge.add_lines(unread)
   @lines_read.extend(unread[..used])
-  for taken in @gauge.samples[known..] { @charts.add(taken, @log) }
+  for at in known..@gauge.samples.size {
+    invariant @charts.ends_before(sample.tray_after(@gauge.samples[..at]))
+
+    @charts.add(@gauge.samples[at], @log)
+  }
 }
 
 pub fn Station.approve(edit self, approved: Baseline) {
