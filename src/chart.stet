@@ -73,7 +73,7 @@ pub fn Chart.add(edit self, point: Point, context: Context) {
 
   // Every pattern is reported.
   claim every finding: Finding {
-    if rules.ends_with(fresh_points(@points, context), finding) {
+    if shows(@points, finding, context) {
       @open is some(signal) and signal.findings.has(finding) and signal.last_seen_at == point.tray
     }
   }
@@ -89,8 +89,17 @@ pub fn Chart.add(edit self, point: Point, context: Context) {
   // Nothing is reported without a pattern.
   claim if old @open is none {
     @ended == old @ended
-      and (@open is none
-        or any finding: Finding { rules.ends_with(fresh_points(@points, context), finding) })
+      and if @open is some(signal) {
+        not is_quiet(@points, context)
+          and signal.id == SignalId { source: @source, raised_at: point.tray }
+      }
+  }
+
+  claim if @open is some(signal) {
+    every finding in signal.findings {
+      shows(@points, finding, context)
+        or (old @open is some(before) and before.findings.has(finding))
+    }
   }
 
   // An open signal goes on or ends. It's never raised again, and it keeps its earliest trays.
@@ -98,7 +107,7 @@ pub fn Chart.add(edit self, point: Point, context: Context) {
     if @open is some(signal) {
       @ended == old @ended
         and continues(signal, before)
-        and (signal.last_seen_at == before.last_seen_at or signal.last_seen_at == point.tray)
+        and (signal.last_seen_at == before.last_seen_at or not is_quiet(@points, context))
     } else {
       @ended.last() is some(signal)
         and @ended == old @ended + [signal]
@@ -109,7 +118,7 @@ pub fn Chart.add(edit self, point: Point, context: Context) {
   }
 
   @points.push(point)
-  found = rules.findings(fresh_points(@points, context))
+  found = patterns_shown(@points, context)
   if found.is_empty() { return @end_if_recovered(point, context) }
 
   var signal = @open.take() else Signal {
@@ -147,12 +156,21 @@ fn Signal.add_findings(edit self, found: [Finding], points: [Point], approved_th
 }
 
 spec fn continues(signal: Signal, before: Signal) -> Bool {
-  signal.id == before.id and signal.trays.first <= before.trays.first
+  signal.id == before.id
+    and signal.trays.first <= before.trays.first
+    and every finding in before.findings { signal.findings.has(finding) }
 }
 
-// The latest points, as many as a pattern can use.
-fn fresh_points(points: [Point], context: Context) -> List<Point> {
-  points.last_items(rules.longest_pattern).filter(point => point.tray > context.fresh_after())
+fn patterns_shown(points: [Point], context: Context) -> List<Finding> {
+  proved require rules.is_in_tray_order(points)
+
+  claim every finding: Finding { result.has(finding) == shows(points, finding, context) }
+
+  rules.findings(points_after(points.last_items(rules.longest_pattern), context.fresh_after()))
+}
+
+fn points_after(points: [Point], tray: Tray) -> [Point] {
+  points[(points.find_where(point => point.tray > tray) else points.size)..]
 }
 
 fn Chart.end_if_recovered(edit self, latest: Point, context: Context) {
@@ -190,3 +208,16 @@ fn Signal.recovery_by_settling(self, points: [Point]) -> Tray? {
 }
 
 fn Signal.is_good(self, point: Point) -> Bool { @findings.all(finding => finding.is_good(point)) }
+
+// The rules as README.md and NOTES.md word them, for the claims.
+
+// The chart ends with this pattern, and all of its points have the same limits and the same mold.
+spec fn shows(points: [Point], finding: Finding, context: Context) -> Bool {
+  if not rules.ends_with(points, finding) { return false }
+  first = points[points.size - finding.pattern.samples].tray
+  first > context.watched_after and if context.swapped_after is some(tray) { first > tray }
+}
+
+spec fn is_quiet(points: [Point], context: Context) -> Bool {
+  every finding: Finding { not shows(points, finding, context) }
+}
