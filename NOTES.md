@@ -21,6 +21,7 @@
 - A baseline needs 10 tumblers from every mold, and some variation between molds in each measure. One with outliers or under 25 samples gets a warning, but can be approved.
 - The molds share one sigma. The furnace's is at least a third of it.
 - The first baseline judges every sample after its period. A later one judges those that arrive after it's approved, and ends no signal by itself.
+- A range goes back no further than the end of the baseline's period. If a baseline with an earlier period replaces it, an open signal's range goes further back when a pattern next shows.
 - A new mold is held to the old one's limits. Runs and climbs start afresh after a swap or a new baseline.
 - A swap counts from after the latest tray that the gauge has begun. If a pattern shows after that, the signal needs its 8 quiet samples.
 - A signal that ends by 8 quiet samples has its range stop just before the first good one, or the eighth if none is good.

@@ -21,12 +21,18 @@ pub fn TrayRange.text(self) -> Text {
 
 pub data SignalId { source: Source, raised_at: Tray }
 
+// A look back for the last good sample before a pattern, which stops at the baseline's period.
+pub data Search { finding: Finding, approved_through: Tray }
+
 pub data Signal {
   id: SignalId,
   findings: List<Finding>,
   // The latest tray whose sample showed a pattern.
   last_seen_at: Tray,
   trays: TrayRange,
+  // The searches that `trays` already allows for. Making them again for each sample of a long fault
+  // would take quadratic time.
+  searches: List<Search> = [],
 }
 
 // What the inspector's decisions mean for one point.
@@ -53,6 +59,10 @@ pub type Chart {
   claim rules.is_in_tray_order(@points)
   // While a problem lasts, its range takes in every new tray.
   claim if @open is some(signal) { signal.trays.last is none }
+  // Repeating a search couldn't take the range any further back.
+  claim if @open is some(signal) {
+    every search in signal.searches { reaches_back(signal.trays.first, @points, search) }
+  }
 
 pub fn Chart.new(source: Source) -> Chart { Chart { source } }
 
@@ -78,11 +88,19 @@ pub fn Chart.add(edit self, point: Point, context: Context) {
     }
   }
 
-  // When a signal first reports a pattern, its range goes back to that pattern's last good sample.
+  // Each time that a pattern shows, the range goes back to the last good sample before it.
+  claim every finding: Finding {
+    if shows(@points, finding, context) and @open is some(signal) {
+      search = Search { finding, approved_through: context.approved_through }
+      reaches_back(signal.trays.first, @points, search)
+    }
+  }
+
+  // It goes no further back than some pattern takes it.
   claim if @open is some(signal) {
-    every finding in signal.findings {
-      (old @open is some(before) and before.findings.has(finding))
-        or signal.trays.first <= finding.last_good_tray(@points, context.approved_through) + 1
+    signal.trays.first == ((old @open)?.trays.first else point.tray) or any finding: Finding {
+      shows(@points, finding, context)
+        and signal.trays.first == finding.last_good_tray(@points, context.approved_through) + 1
     }
   }
 
@@ -117,6 +135,23 @@ pub fn Chart.add(edit self, point: Point, context: Context) {
     }
   }
 
+  // It ends when the chart has recovered, and no sooner.
+  claim if old @open is some(before) {
+    (@open is none)
+      == (is_quiet(@points, context)
+        and (is_cured_by_swap(before, point, context) or has_settled(before, @points)))
+  }
+
+  // Its range then stops just before the sample that showed the recovery.
+  claim if old @open is some(before) and @open is none {
+    @ended.last()?.trays.last is some(last)
+      and if is_cured_by_swap(before, point, context) {
+        last + 1 == point.tray
+      } else {
+        is_first_settled(last + 1, before, @points)
+      }
+  }
+
   @points.push(point)
   found = patterns_shown(@points, context)
   if found.is_empty() { return @end_if_recovered(point, context) }
@@ -136,22 +171,27 @@ pub fn Chart.add(edit self, point: Point, context: Context) {
 fn Signal.add_findings(edit self, found: [Finding], points: [Point], approved_through: Tray) {
   require every finding in found { points.size >= finding.pattern.samples }
   proved require rules.is_in_tray_order(points)
+  proved require every search in @searches { reaches_back(@trays.first, points, search) }
 
   claim continues(self, old self)
   claim @trays.last == old @trays.last and @last_seen_at == old @last_seen_at
-  claim every finding in found { @findings.has(finding) }
-  claim every finding in @findings {
-    (old @findings).has(finding)
-      or (found.has(finding)
-        and @trays.first <= finding.last_good_tray(points, approved_through) + 1)
+  claim every finding: Finding {
+    @findings.has(finding) == ((old @findings).has(finding) or found.has(finding))
+  }
+
+  claim every finding in found { @searches.has(Search { finding, approved_through }) }
+  claim every search in @searches { reaches_back(@trays.first, points, search) }
+  claim @trays.first == old @trays.first or any finding in found {
+    @trays.first == finding.last_good_tray(points, approved_through) + 1
   }
 
   for finding in found {
-    // A repeat can't reach further back than it did the first time.
-    if @findings.has(finding) { continue }
+    search = Search { finding, approved_through }
+    @findings.push_unique(finding)
+    if @searches.has(search) { continue }
 
     @trays.first = min(@trays.first, finding.last_good_tray(points, approved_through) + 1)
-    @findings.push(finding)
+    @searches.push(search)
   }
 }
 
@@ -193,9 +233,14 @@ fn Signal.recovery_by_swap(self, latest: Point, context: Context) -> Tray? {
 // If the latest points are quiet and average out near the center line, returns the tray of the
 // first good one, or failing that of the last.
 fn Signal.recovery_by_settling(self, points: [Point]) -> Tray? {
-  claim if result is some(tray) { tray > @last_seen_at }
+  proved require rules.is_in_tray_order(points)
 
-  quiet = points.last_items(settling_samples).filter(point => point.tray > @last_seen_at)
+  claim (result is not none) == has_settled(self, points)
+  claim if result is some(tray) {
+    tray > @last_seen_at and is_first_settled(tray, self, points)
+  }
+
+  quiet = points_after(points.last_items(settling_samples), @last_seen_at)
   if quiet.size < settling_samples { return none }
 
   for finding in @findings {
@@ -220,4 +265,46 @@ spec fn shows(points: [Point], finding: Finding, context: Context) -> Bool {
 
 spec fn is_quiet(points: [Point], context: Context) -> Bool {
   every finding: Finding { not shows(points, finding, context) }
+}
+
+// A range that starts at `first` leaves out no tray since the baseline's period, or since a good
+// sample that comes before the pattern.
+spec fn reaches_back(first: Tray, points: [Point], search: Search) -> Bool {
+  first <= search.approved_through + 1
+    or any at in 0..points.size - search.finding.pattern.samples {
+      first <= points[at].tray + 1 and rules.is_good_sample(points[at], search.finding)
+    }
+}
+
+spec fn is_clear_of(signal: Signal, point: Point) -> Bool {
+  every finding in signal.findings { rules.is_good_sample(point, finding) }
+}
+
+// This is a good sample from a mold that was put in after the signal's last pattern.
+spec fn is_cured_by_swap(signal: Signal, point: Point, context: Context) -> Bool {
+  context.swapped_after is some(tray)
+    and signal.last_seen_at <= tray < point.tray
+    and is_clear_of(signal, point)
+}
+
+// Eight samples have come since the signal's last pattern, and the latest eight average no more
+// than half a sigma toward any of its faults.
+spec fn has_settled(signal: Signal, points: [Point]) -> Bool {
+  if points.size < 8 { return false }
+  quiet = points[points.size - 8..]
+  quiet[0].tray > signal.last_seen_at and every fault in signal.findings {
+    2 * quiet.sum(point => rules.toward(fault.side, point, fault.measure))
+      <= quiet.sum(point => Int(point.positions.get(fault.measure).sigma))
+  }
+}
+
+// Of the latest eight samples, this is the tray of the first good one, or else of the eighth.
+spec fn is_first_settled(tray: Int, signal: Signal, points: [Point]) -> Bool {
+  if points.size < 8 { return false }
+  quiet = points[points.size - 8..]
+  any at in 0..8 {
+    quiet[at].tray == tray
+      and (is_clear_of(signal, quiet[at]) or at == 7)
+      and every earlier in 0..at { not is_clear_of(signal, quiet[earlier]) }
+  }
 }

@@ -65,6 +65,20 @@ test "a new baseline makes a shift normal from then on, and keeps its signal" {
   expect report(samples, log) == ["Furnace, 301–459: weight over limit, running high"]
 }
 
+test "replacing a mistaken baseline puts the trays that it vouched for back in doubt" {
+  samples = day_with((number, mold) => {
+    if mold != 7 or number <= 34 { 0 } else if number <= 40 { 500 } else { 5000 }
+  })
+
+  // Mold 7 has leaned high since tray 350, and this baseline vouches for it through tray 400.
+  var log = approving(samples[..20])
+  log.approve(Baseline.of(samples[20..40]), 400, Moment.epoch())
+  expect report(samples[..42], log) == ["Mold 7, 401 onward: weight over limit"]
+
+  log.approve(Baseline.of(samples[..20]), 410, Moment.epoch())
+  expect report(samples[..42], log) == ["Mold 7, 341 onward: weight over limit"]
+}
+
 // Nearly normal, with this standard deviation.
 fn noise(edit rng: random.Rng, sigma: Int) -> Int {
   var total = 0

@@ -134,7 +134,7 @@ pub spec fn is_in_tray_order(points: [Point]) -> Bool {
   }
 }
 
-spec fn toward(side: Side, point: Point, measure: Measure) -> Int {
+pub spec fn toward(side: Side, point: Point, measure: Measure) -> Int {
   position = if measure is :weight { point.positions.weight } else { point.positions.diameter }
   if side is :high { position.offset } else { -position.offset }
 }
