@@ -1,6 +1,7 @@
 # Notes
 
 ## Open questions
+- **Should a sample of just three molds be judged differently?** Each mold is then set against the mean of the other two, so half of one mold's wear shows on both of theirs, and all three can be reported. Setting each against the middle of the three would stop that, but would hide some of the wear. For now they're all reported, which errs toward rechecking too much. It can't happen with four molds or more.
 - **Where do measurements come from?** The spec doesn't say. The program follows a CSV file that the gauge adds to, with a weight and a diameter for each tumbler.
 - **What is a tray?** Trays are taken to be numbered in the order that they're filled, and to hold glass from every mold. A sample is one tumbler from each mold, out of one tray. Not every tray is sampled.
 - **What is a good sample?** A mold wears for a while before it crosses a limit, so being inside the limits isn't enough. A good sample also mustn't lie on the fault's side of the center line. That errs toward rechecking a few trays too many.

@@ -1,4 +1,6 @@
 // What's normal for each mold and for the furnace, worked out from a period of samples.
+part blame
+
 import ./compare
 import ./sample {
   Amount, Measure, Mold, PerMeasure, Sample, Source, Tray, mold_count, source_count,
@@ -52,9 +54,24 @@ pub fn Baseline.of(period: [Sample]) -> Baseline {
   Baseline { first_tray: period[0].tray, last_tray: period[period.size - 1].tray, normals }
 }
 
-// Returns none if the sample lacks this mold, or has too few molds to compare.
 pub fn Baseline.point(self, taken: Sample, source: Source) -> Point? {
-  claim if result is some(point) { point.tray == taken.tray }
+  claim never panics
+
+  // There's a point unless the sample lacks this mold, or has too few molds to compare.
+  claim (result is not none)
+    == (taken.tumblers.size >= 3
+      and if source is :mold(mold) {
+        any tumbler in taken.tumblers { tumbler.mold == mold }
+      })
+
+  // It has the baseline's limits, whatever the sample holds.
+  claim if result is some(point) {
+    point.tray == taken.tray and every measure: Measure {
+      position = point.positions.get(measure)
+      limits = @normals.get(measure).limits[source.index()]
+      position.sigma == limits.sigma and position.reach == limits.reach
+    }
+  }
 
   weight = try @position(taken, source, :weight)
   diameter = try @position(taken, source, :diameter)
@@ -71,9 +88,13 @@ fn Baseline.position(self, taken: Sample, source: Source, measure: Measure) -> P
 fn change(usual: [Amount; mold_count], taken: Sample, source: Source, measure: Measure) -> Int? {
   if taken.tumblers.size < compare.fewest_molds { return none }
 
-  deviations = taken.tumblers.map(tumbler => tumbler.amounts.get(measure) - usual[tumbler.mold - 1])
+  deviations = deviations_of(usual, taken, measure)
   :mold(mold) = source else return compare.shared_change(deviations)
   compare.own_change(deviations, try taken.tumblers.find_where(tumbler => tumbler.mold == mold))
+}
+
+fn deviations_of(usual: [Amount; mold_count], taken: Sample, measure: Measure) -> List<Int> {
+  taken.tumblers.map(tumbler => tumbler.amounts.get(measure) - usual[tumbler.mold - 1])
 }
 
 fn normal(period: [Sample], measure: Measure) -> Normal {

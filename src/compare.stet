@@ -70,3 +70,18 @@ pub proof fn one_mold_cannot_blame_the_furnace(deviations: [Int], worn: Size, lo
 
   claim low <= shared_change(deviations) <= high
 }
+
+// However bad one mold is, the others look no further apart than they are. That takes a fourth
+// mold, since the median of two is their mean.
+pub proof fn one_mold_cannot_blame_another(
+  deviations: [Int],
+  worn: Size,
+  sound: Size,
+  low: Int,
+  high: Int,
+) {
+  require deviations.size >= 4, worn < deviations.size, sound < deviations.size, sound != worn
+  require every index, deviation in deviations { index == worn or low <= deviation <= high }
+
+  claim own_change(deviations, sound).abs() <= high - low
+}

@@ -40,6 +40,16 @@ test "a mold that wears is the only one reported" {
   expect report_of(samples) == ["Mold 7, 281 onward: weight over limit, climbing, running high"]
 }
 
+// The case of three molds is an open question in NOTES.md.
+test "with molds out of use, a worn one is reported alone unless only three are left" {
+  in_use = each(3..=12)
+  var worn = sample_with(21, mold => if mold == 2 { 5000 } else { 0 })
+  worn.tumblers.truncate(in_use)
+  blamed =
+    Monitor.of([worn], approving(steady(1, 20))).signals().map(signal => signal.id.source.title())
+  expect blamed.join(", ") == if in_use == 3 { "Mold 1, Mold 2, Mold 3" } else { "Mold 2" }
+}
+
 test "a worn mold is still found during a shift in the furnace" {
   samples = day_with((number, mold) => {
     (if number > 30 { 5000 } else { 0 }) - (if mold == 4 and number > 40 { 5000 } else { 0 })

@@ -1,0 +1,107 @@
+// Proofs about which chart a change shows on. They're about `Baseline.point`, which is where the
+// charts get their points.
+part of baseline
+
+// A shift in all of the molds goes whole to the furnace's chart, and moves no mold's point.
+pub proof fn shared_shift_moves_only_the_furnace(
+  approved: Baseline,
+  before: Sample,
+  after: Sample,
+  measure: Measure,
+  shift: Int,
+  source: Source,
+) {
+  require has_same_molds(before, after)
+  require every at in 0..before.tumblers.size { gain(before, after, at, measure) == shift }
+
+  claim if approved.point(before, source) is some(was) {
+    approved.point(after, source) is some(now)
+      and rise(was, now, measure) == if source is :furnace { shift } else { 0 }
+  }
+
+  if before.tumblers.size < compare.fewest_molds { return }
+  usual = approved.normals.get(measure).usual
+  (from, to) = (deviations_of(usual, before, measure), deviations_of(usual, after, measure))
+  compare.shared_shift_blames_no_mold(from, to, shift, index_in(before, source))
+}
+
+// A shift in one mold goes whole to that mold's chart.
+pub proof fn wear_moves_its_own_point(
+  approved: Baseline,
+  before: Sample,
+  after: Sample,
+  measure: Measure,
+  wear: Int,
+  worn: Mold,
+) {
+  require has_same_molds(before, after), before.has_no_mold_twice()
+  require every at, tumbler in before.tumblers {
+    gain(before, after, at, measure) == if tumbler.mold == worn { wear } else { 0 }
+  }
+
+  claim if approved.point(before, :mold(worn)) is some(was) {
+    approved.point(after, :mold(worn)) is some(now) and rise(was, now, measure) == wear
+  }
+
+  if before.tumblers.size < compare.fewest_molds { return }
+  index = before.tumblers.find_where(tumbler => tumbler.mold == worn) else return
+  usual = approved.normals.get(measure).usual
+  (from, to) = (deviations_of(usual, before, measure), deviations_of(usual, after, measure))
+  compare.wear_goes_to_its_mold(from, to, wear, index)
+}
+
+// If all the molds but one are from `low` to `high` above their usual amounts, then so is the
+// furnace, however bad that one is. With four molds or more, none of the rest looks further from
+// the others than they are apart.
+pub proof fn wear_stays_off_the_other_charts(
+  approved: Baseline,
+  taken: Sample,
+  measure: Measure,
+  worn: Mold,
+  low: Int,
+  high: Int,
+  source: Source,
+) {
+  require taken.has_no_mold_twice()
+  require every tumbler in taken.tumblers {
+    usual = approved.normals.get(measure).usual[tumbler.mold - 1]
+    tumbler.mold == worn or low <= tumbler.amounts.get(measure) - usual <= high
+  }
+
+  claim if approved.point(taken, source) is some(point) {
+    center = approved.normals.get(measure).limits[source.index()].center
+    plotted = center + point.positions.get(measure).offset
+    match source {
+      :furnace => low <= plotted <= high
+      :mold(mold) => mold == worn or taken.tumblers.size < 4 or plotted.abs() <= high - low
+    }
+  }
+
+  if taken.tumblers.size < compare.fewest_molds { return }
+  deviations = deviations_of(approved.normals.get(measure).usual, taken, measure)
+  (worn_at, source_at) = (index_in(taken, :mold(worn)), index_in(taken, source))
+  compare.one_mold_cannot_blame_the_furnace(deviations, worn_at, low, high)
+  if deviations.size >= 4 and source_at != worn_at {
+    compare.one_mold_cannot_blame_another(deviations, worn_at, source_at, low, high)
+  }
+}
+
+// Where a mold's tumbler is. If there isn't one, any index will do for these proofs.
+spec fn index_in(taken: Sample, source: Source) -> Int {
+  :mold(mold) = source else return 0
+  taken.tumblers.find_where(tumbler => tumbler.mold == mold) else 0
+}
+
+spec fn has_same_molds(before: Sample, after: Sample) -> Bool {
+  before.tumblers.size == after.tumblers.size
+    and every at, tumbler in before.tumblers { tumbler.mold == after.tumblers[at].mold }
+}
+
+spec fn gain(before: Sample, after: Sample, at: Int, measure: Measure) -> Int? {
+  (try after.tumblers.get(at)).amounts.get(measure)
+    - (try before.tumblers.get(at)).amounts.get(measure)
+}
+
+spec fn rise(was: Point, now: Point, measure: Measure) -> Int {
+  now.positions.get(measure).offset - was.positions.get(measure).offset
+}
