@@ -79,7 +79,7 @@ pub spec fn Chart.ends_before(self, tray: Int) -> Bool {
 pub fn Chart.add(edit self, point: Point, context: Context) {
   proved require @ends_before(point.tray)
 
-  claim @points == old @points + [point]
+  claim @points == old @points + [point] and @source == old @source
 
   // Every pattern is reported.
   claim every finding: Finding {
@@ -166,6 +166,15 @@ pub fn Chart.add(edit self, point: Point, context: Context) {
   signal.last_seen_at = point.tray
   signal.add_findings(found, @points, context.approved_through)
   @open = signal
+}
+
+// What `add` makes of this chart, in a form that claims can call.
+pub fn Chart.with_point(self, point: Point, context: Context) -> Chart? {
+  if @points.last() is some(last) and last.tray >= point.tray { return none }
+
+  var next = copy self
+  next.add(point, context)
+  next
 }
 
 fn Signal.add_findings(edit self, found: [Finding], points: [Point], approved_through: Tray) {

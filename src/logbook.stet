@@ -12,6 +12,10 @@ pub data Approval { time: Moment, watched_after: Tray, baseline: Baseline }
 
 pub data Swap { time: Moment, mold: Mold, after_tray: Tray }
 
+spec fn Swap.precedes(self, source: Source, tray: Tray) -> Bool {
+  source == :mold(@mold) and @after_tray < tray
+}
+
 // A copy of a signal's range, which stays on the list even if its measurements are removed.
 pub data Recheck { trays: TrayRange, reason: Text }
 
@@ -33,6 +37,12 @@ pub fn Logbook.new() -> Logbook { Logbook {} }
 // The approval whose limits a tray is charted against. Trays from before the first approval are
 // drawn against that one, though it doesn't judge them.
 pub fn Logbook.approval_for(self, tray: Tray) -> read Approval? {
+  claim (result is none) == @approvals.is_empty()
+  claim every at, approval in @approvals {
+    is_replaced = any later in @approvals[at + 1..] { later.watched_after < tray }
+    if (at == 0 or approval.watched_after < tray) and not is_replaced { result == approval }
+  }
+
   @approvals.get(@approvals.find_last_where(approval => approval.watched_after < tray) else 0)
 }
 
@@ -48,6 +58,9 @@ pub fn Logbook.approve(edit self, approved: Baseline, latest: Tray, time: Moment
       (old @approvals).is_empty() or @approval_for(tray) == (old self).approval_for(tray)
     }
   }
+
+  claim @approvals.last()?.watched_after
+    == if (old @approvals).is_empty() { approved.last_tray } else { latest }
 
   watched_after = if @approvals.is_empty() { approved.last_tray } else { latest }
   @approvals.push(Approval { time, watched_after, baseline: approved })
@@ -68,6 +81,12 @@ pub fn Logbook.record_swap(edit self, swapped: Swap) {
 
 // The last tray before the mold that made this tray's glass was put in, if that was by a swap.
 pub fn Logbook.swap_before(self, source: Source, tray: Tray) -> Tray? {
+  claim (result is not none) == any swapped in @swaps { swapped.precedes(source, tray) }
+  claim every at, swapped in @swaps {
+    is_replaced = any later in @swaps[at + 1..] { later.precedes(source, tray) }
+    if swapped.precedes(source, tray) and not is_replaced { result == swapped.after_tray }
+  }
+
   :mold(mold) = source else return none
   @swaps.last_where(swapped => swapped.mold == mold and swapped.after_tray < tray)?.after_tray
 }
