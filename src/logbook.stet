@@ -91,6 +91,13 @@ pub fn Logbook.swap_before(self, source: Source, tray: Tray) -> Tray? {
   @swaps.last_where(swapped => swapped.mold == mold and swapped.after_tray < tray)?.after_tray
 }
 
+// Both logbooks give this tray the same limits and the same molds.
+pub spec fn Logbook.agrees_on(self, tray: Tray, other: Logbook) -> Bool {
+  @approval_for(tray) == other.approval_for(tray) and every source: Source {
+    @swap_before(source, tray) == other.swap_before(source, tray)
+  }
+}
+
 pub fn Logbook.save_recheck(edit self, signal: Signal) {
   claim @approvals == old @approvals
   claim @rechecks.get(signal.id) is some(saved) and saved.trays == signal.trays

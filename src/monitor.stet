@@ -9,26 +9,35 @@ pub type Monitor { charts: List<Chart> } where charts.size == source_count
 pub fn Monitor.of(samples: [Sample], log: Logbook) -> Monitor {
   proved require sample.is_in_tray_order(samples)
 
-  claim result.ends_before(sample.tray_after(samples))
+  claim result.has_judged(samples, log)
 
   charts = List.filled_by(source_count, index => Chart.new(Source.at(index)))
   var watching = Monitor { charts }
-  for at, taken in samples {
-    invariant watching.ends_before(sample.tray_after(samples[..at]))
-
-    watching.add(taken, log)
-  }
-
+  watching.catch_up(samples, 0, log)
   watching
 }
 
 pub fn Monitor.chart_of(self, source: Source) -> read Chart { @charts[source.index()] }
 
-pub spec fn Monitor.ends_before(self, tray: Int) -> Bool {
+spec fn Monitor.ends_before(self, tray: Int) -> Bool {
   every plotted in @charts { plotted.ends_before(tray) }
 }
 
-pub fn Monitor.add(edit self, taken: Sample, log: Logbook) {
+// Judges the samples that come after the first `known`.
+pub fn Monitor.catch_up(edit self, samples: [Sample], known: Size, log: Logbook) {
+  proved require sample.is_in_tray_order(samples)
+  proved require known <= samples.size and @has_judged(samples[..known], log)
+
+  claim @has_judged(samples, log)
+
+  for at in known..samples.size {
+    invariant @has_judged(samples[..at], log)
+
+    @add(samples[at], log)
+  }
+}
+
+fn Monitor.add(edit self, taken: Sample, log: Logbook) {
   proved require @ends_before(taken.tray)
 
   claim @ends_before(taken.tray + 1)
@@ -79,4 +88,40 @@ spec fn judged(plotted: Chart, taken: Sample, log: Logbook) -> Chart? {
     watched_after: approval.watched_after,
     swapped_after: log.swap_before(plotted.source, taken.tray),
   })
+}
+
+// A source's chart after all of these samples.
+spec fn replayed(source: Source, samples: [Sample], log: Logbook) -> Chart? {
+  latest = samples.last() else return Chart.new(source)
+  judged(try replayed(source, samples[..samples.size - 1], log), latest, log)
+}
+
+// Every chart has judged each of these samples once, in order, and no others.
+pub spec fn Monitor.has_judged(self, samples: [Sample], log: Logbook) -> Bool {
+  @ends_before(sample.tray_after(samples))
+    and every source: Source { replayed(source, samples, log) == @chart_of(source) }
+}
+
+// Charts still stand after a decision that changes no judged tray's limits or mold.
+pub proof fn Monitor.still_stands(self, samples: [Sample], before: Logbook, after: Logbook) {
+  require @has_judged(samples, before)
+  require every taken in samples { before.agrees_on(taken.tray, after) }
+
+  claim @has_judged(samples, after)
+
+  prove every source: Source {
+    replayed(source, samples, before) == replayed(source, samples, after)
+  } by {
+    replays_alike(source, samples, before, after)
+  }
+}
+
+proof fn replays_alike(source: Source, samples: [Sample], before: Logbook, after: Logbook) {
+  require every taken in samples { before.agrees_on(taken.tray, after) }
+
+  claim replayed(source, samples, before) == replayed(source, samples, after)
+
+  if samples.size > 0 {
+    replays_alike(source, samples[..samples.size - 1], before, after)
+  }
 }

@@ -24,7 +24,9 @@ pub type Station {
   // What recheck.csv is known to hold.
   exported: Text? = none,
 }
-  claim @charts.ends_before(sample.tray_after(@gauge.samples))
+  // The charts depend only on the samples and the logbook, and not on when each was read or
+  // decided, so a restart gives the same signals.
+  claim @charts.has_judged(@gauge.samples, @log)
 
 pub data NoSamples {}
 
@@ -65,40 +67,36 @@ fn Station.read_measurements(edit self) {
   known = @gauge.samples.size
   used = @gauge.add_lines(unread)
   @lines_read.extend(unread[..used])
-  for at in known..@gauge.samples.size {
-    invariant @charts.ends_before(sample.tray_after(@gauge.samples[..at]))
-
-    @charts.add(@gauge.samples[at], @log)
-  }
+  @charts.catch_up(@gauge.samples, known, @log)
 }
 
 pub fn Station.approve(edit self, approved: Baseline) {
   latest = @gauge.latest_tray() else panic("a baseline is made from the gauge's samples")
-  @decide((edit log) => log.approve(approved, latest, Clock.now()))
+  @log = @saved_with((edit log) => log.approve(approved, latest, Clock.now()))
   @charts = Monitor.of(@gauge.samples, @log)
 }
 
 pub fn Station.is_new(self, signal: Signal) -> Bool { not @log.acknowledged.has(signal.id) }
 
 pub fn Station.acknowledge(edit self, signal: SignalId) {
-  @decide((edit log) => log.acknowledge(signal, Clock.now()))
+  @adopt(@saved_with((edit log) => log.acknowledge(signal, Clock.now())))
 }
 
 // Returns the last tray that's known to be from the old mold, which includes one that's still
 // being measured. No sample after it has been judged, so the charts stand.
 pub fn Station.record_swap(edit self, mold: Mold) -> Tray {
   after_tray = @gauge.latest_tray_begun() else fail NoSamples {}
-  @decide((edit log) => log.record_swap(Swap { time: Clock.now(), mold, after_tray }))
+  @adopt(@saved_with((edit log) => log.record_swap(Swap { time: Clock.now(), mold, after_tray })))
   after_tray
 }
 
 pub fn Station.save_recheck(edit self, signal: Signal) {
-  @decide((edit log) => log.save_recheck(signal))
+  @adopt(@saved_with((edit log) => log.save_recheck(signal)))
   @update_rechecks()
 }
 
 pub fn Station.remove_recheck(edit self, signal: SignalId) {
-  @decide((edit log) => log.remove_recheck(signal))
+  @adopt(@saved_with((edit log) => log.remove_recheck(signal)))
   @update_rechecks()
 }
 
@@ -116,7 +114,7 @@ fn Station.follow_saved_signals(edit self) {
   })
 
   if changed.is_empty() { return }
-  @decide((edit log) => for signal in changed { log.save_recheck(signal) })
+  @adopt(@saved_with((edit log) => for signal in changed { log.save_recheck(signal) }))
 }
 
 fn Station.export_rechecks(edit self) {
@@ -129,10 +127,18 @@ fn Station.export_rechecks(edit self) {
   @exported = listed
 }
 
-// A decision takes effect only once it's on disk.
-fn Station.decide(edit self, decision: fn(edit Logbook)) {
+// Returns the logbook with this decision in it, once that's on disk.
+fn Station.saved_with(self, decision: fn(edit Logbook)) -> Logbook {
   var changed = @log
   decision(edit changed)
   io.save("{@records}/logbook.json", json.pretty(json.encode(changed)))
+  changed
+}
+
+// Puts a decision into effect without judging the samples again.
+fn Station.adopt(edit self, take changed: Logbook) {
+  proved require every taken in @gauge.samples { @log.agrees_on(taken.tray, changed) }
+
+  proof @charts.still_stands(@gauge.samples, @log, changed)
   @log = changed
 }
