@@ -29,6 +29,7 @@ pub type Logbook {
   pub readonly swaps: List<Swap> = [],
   pub readonly rechecks: Map<SignalId, Recheck> = Map(),
 }
+  claim every method except [approve] { @approvals == old @approvals }
 
 pub Logbook is Json { is_saved = true }
 
@@ -67,17 +68,11 @@ pub fn Logbook.approve(edit self, approved: Baseline, latest: Tray, time: Moment
 }
 
 pub fn Logbook.acknowledge(edit self, signal: SignalId, time: Moment) {
-  claim @approvals == old @approvals
-
   if not @acknowledged.has(signal) { @acknowledged[signal] = time }
 }
 
 // The new mold is held to the old one's limits.
-pub fn Logbook.record_swap(edit self, swapped: Swap) {
-  claim @approvals == old @approvals
-
-  @swaps.push(swapped)
-}
+pub fn Logbook.record_swap(edit self, swapped: Swap) { @swaps.push(swapped) }
 
 // The last tray before the mold that made this tray's glass was put in, if that was by a swap.
 pub fn Logbook.swap_before(self, source: Source, tray: Tray) -> Tray? {
@@ -99,7 +94,6 @@ pub spec fn Logbook.agrees_on(self, tray: Tray, other: Logbook) -> Bool {
 }
 
 pub fn Logbook.save_recheck(edit self, signal: Signal) {
-  claim @approvals == old @approvals
   claim @rechecks.get(signal.id) is some(saved) and saved.trays == signal.trays
   claim every other: SignalId {
     other == signal.id or @rechecks.get(other) == (old @rechecks).get(other)
@@ -109,8 +103,6 @@ pub fn Logbook.save_recheck(edit self, signal: Signal) {
 }
 
 pub fn Logbook.remove_recheck(edit self, signal: SignalId) {
-  claim @approvals == old @approvals
-
   @rechecks.retain((id, _) => id != signal)
 }
 

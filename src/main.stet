@@ -8,8 +8,16 @@ import screen_io { ScreenIo }
 import terminal
 import extra/term_ui as ui
 import ./app { App }
+import ./logbook
 import ./station { Station }
 import ./view
+
+// A baseline is only ever approved by the inspector's pressing Enter.
+claim never uses logbook.Logbook.approve except [App.approve_baseline]
+
+claim before App.approve_baseline(_) {
+  last ui.is_pressed(key: pressed) returned true and pressed is :enter
+}
 
 // Charts the tumblers from twelve molds, and tells a worn mold from a change in the furnace.
 data Options {

@@ -6,7 +6,7 @@ import ./chart { Signal, SignalId }
 import ./feed { Feed }
 import ./logbook { Logbook, Recheck, Swap }
 import ./monitor { Monitor }
-import ./sample { Mold, Tray }
+import ./sample { Mold, Source, Tray }
 
 pub type Station {
   measurements: Path,
@@ -27,6 +27,8 @@ pub type Station {
   // The charts depend only on the samples and the logbook, and not on when each was read or
   // decided, so a restart gives the same signals.
   claim @charts.has_judged(@gauge.samples, @log)
+  // Nothing that the gauge writes, and no other decision, can move the limits.
+  claim every pub method except [approve] { @log.approvals == old @log.approvals }
 
 pub data NoSamples {}
 
@@ -71,8 +73,24 @@ fn Station.read_measurements(edit self) {
 }
 
 pub fn Station.approve(edit self, approved: Baseline) {
+  claim if fails { @log.approvals == old @log.approvals }
+  claim if succeeds {
+    every tray: Tray {
+      tray < sample.tray_after(@gauge.samples) or @log.approval_for(tray)?.baseline == approved
+    }
+  }
+
+  // Replacing a baseline changes no point or signal that's already on a chart.
+  claim (old @log.approvals).is_empty()
+    or every source: Source { @charts.chart_of(source) == (old @charts).chart_of(source) }
+
   latest = @gauge.latest_tray() else panic("a baseline is made from the gauge's samples")
-  @log = @saved_with((edit log) => log.approve(approved, latest, Clock.now()))
+  changed = @saved_with((edit log) => log.approve(approved, latest, Clock.now()))
+  prove if not @log.approvals.is_empty() { @charts.has_judged(@gauge.samples, changed) } by {
+    @charts.still_stands(@gauge.samples, @log, changed)
+  }
+
+  @log = changed
   @charts = Monitor.of(@gauge.samples, @log)
 }
 
