@@ -57,6 +57,14 @@ pub type Chart {
   pub readonly open: Signal? = none,
 }
   claim rules.is_in_tray_order(@points)
+  // No two signals have the same id, so a decision about one can't be taken for another's.
+  claim every signal in @ended { is_raised_on(signal, @source, @points) }
+  claim every later in 0..@ended.size {
+    every earlier in 0..later { @ended[earlier].id != @ended[later].id }
+  }
+  claim if @open is some(signal) {
+    is_raised_on(signal, @source, @points) and every other in @ended { other.id != signal.id }
+  }
   // While a problem lasts, its range takes in every new tray.
   claim if @open is some(signal) { signal.trays.last is none }
   // Repeating a search couldn't take the range any further back.
@@ -68,8 +76,12 @@ pub fn Chart.new(source: Source) -> Chart { Chart { source } }
 
 // The oldest comes first.
 pub fn Chart.signals(self) -> List<Signal> {
+  claim every signal: Signal { result.has(signal) == @has_signal(signal) }
+
   if @open is some(signal) { @ended + [signal] } else { @ended }
 }
+
+pub spec fn Chart.has_signal(self, signal: Signal) -> Bool { @open == signal or @ended.has(signal) }
 
 pub spec fn Chart.ends_before(self, tray: Int) -> Bool {
   every point in @points { point.tray < tray }
@@ -202,6 +214,12 @@ fn Signal.add_findings(edit self, found: [Finding], points: [Point], approved_th
     @trays.first = min(@trays.first, finding.last_good_tray(points, approved_through) + 1)
     @searches.push(search)
   }
+}
+
+spec fn is_raised_on(signal: Signal, source: Source, points: [Point]) -> Bool {
+  signal.id.source == source
+    and points.last() is some(latest)
+    and signal.id.raised_at <= latest.tray
 }
 
 spec fn continues(signal: Signal, before: Signal) -> Bool {

@@ -30,6 +30,7 @@ pub type Logbook {
   pub readonly rechecks: Map<SignalId, Recheck> = Map(),
 }
   claim every method except [approve] { @approvals == old @approvals }
+  claim every method except [remove_recheck] { @lists_all_of(old self) }
 
 pub Logbook is Json { is_saved = true }
 
@@ -93,6 +94,12 @@ pub spec fn Logbook.agrees_on(self, tray: Tray, other: Logbook) -> Bool {
   }
 }
 
+pub spec fn Logbook.lists_all_of(self, earlier: Logbook) -> Bool {
+  every id: SignalId {
+    if earlier.rechecks.has(id) { @rechecks.has(id) }
+  }
+}
+
 pub fn Logbook.save_recheck(edit self, signal: Signal) {
   claim @rechecks.get(signal.id) is some(saved) and saved.trays == signal.trays
   claim every other: SignalId {
@@ -102,7 +109,24 @@ pub fn Logbook.save_recheck(edit self, signal: Signal) {
   @rechecks[signal.id] = Recheck.of(signal)
 }
 
+pub fn Logbook.save_rechecks(edit self, signals: [Signal]) {
+  claim @swaps == old @swaps
+  claim every id: SignalId {
+    if signals.any(signal => signal.id == id) {
+      any signal in signals { signal.id == id and @rechecks.get(id)?.trays == signal.trays }
+    } else {
+      @rechecks.get(id) == (old @rechecks).get(id)
+    }
+  }
+
+  for signal in signals { @save_recheck(signal) }
+}
+
 pub fn Logbook.remove_recheck(edit self, signal: SignalId) {
+  claim every id: SignalId {
+    @rechecks.get(id) == if id == signal { none } else { (old @rechecks).get(id) }
+  }
+
   @rechecks.retain((id, _) => id != signal)
 }
 

@@ -67,9 +67,23 @@ fn judge(edit plotted: Chart, taken: Sample, approval: Approval, log: Logbook) {
 
 // The newest comes first.
 pub fn Monitor.signals(self) -> List<Signal> {
+  claim every signal: Signal { result.has(signal) == @has_signal(signal) }
+
   var signals = @charts.flat_map(plotted => plotted.signals())
   signals.sort_by_int(signal => -signal.id.raised_at)
   signals
+}
+
+pub spec fn Monitor.has_signal(self, signal: Signal) -> Bool {
+  @chart_of(signal.id.source).has_signal(signal)
+}
+
+pub proof fn Monitor.ids_are_unique(self) {
+  claim every one: Signal {
+    every other: Signal {
+      if @has_signal(one) and @has_signal(other) and one.id == other.id { one.trays == other.trays }
+    }
+  }
 }
 
 pub fn Monitor.signal(self, id: SignalId) -> read Signal? {

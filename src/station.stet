@@ -29,10 +29,16 @@ pub type Station {
   claim @charts.has_judged(@gauge.samples, @log)
   // Nothing that the gauge writes, and no other decision, can move the limits.
   claim every pub method except [approve] { @log.approvals == old @log.approvals }
+  // A saved range stays on the list until the inspector takes it off.
+  claim every pub method except [remove_recheck] { @log.lists_all_of(old @log) }
 
 pub data NoSamples {}
 
+fn list_path(records: Path) -> Path { "{records}/recheck.csv" }
+
 pub fn Station.open(take measurements: Path, take records: Path) -> Station {
+  claim if succeeds { result.is_list_current_or_flagged() }
+
   log = load_logbook("{records}/logbook.json")
   charts = Monitor.of([], log)
   var opened = Station { measurements, records, log, charts }
@@ -48,6 +54,8 @@ fn load_logbook(path: Path) -> Logbook {
 
 // Catches up with the gauge. A failure is kept for the screen, and the next call tries again.
 pub fn Station.refresh(edit self) {
+  claim @is_list_current_or_flagged()
+
   @read_error = none
   @read_measurements() catch e { @read_error = e }
   @update_rechecks()
@@ -109,39 +117,83 @@ pub fn Station.record_swap(edit self, mold: Mold) -> Tray {
 }
 
 pub fn Station.save_recheck(edit self, signal: Signal) {
+  claim if succeeds {
+    @log.rechecks.has(signal.id) and @is_list_current_or_flagged()
+  }
+
   @adopt(@saved_with((edit log) => log.save_recheck(signal)))
   @update_rechecks()
 }
 
 pub fn Station.remove_recheck(edit self, signal: SignalId) {
+  claim if succeeds { @is_list_current_or_flagged() }
+
   @adopt(@saved_with((edit log) => log.remove_recheck(signal)))
   @update_rechecks()
+}
+
+// Every saved range has its signal's trays, and recheck.csv has been written from those ranges, or
+// else there's an error for the screen to show.
+spec fn Station.is_list_current_or_flagged(self) -> Bool {
+  @recheck_error is not none or (@do_ranges_follow_signals() and @exported == @log.recheck_csv())
+}
+
+spec fn Station.do_ranges_follow_signals(self) -> Bool {
+  every signal: Signal {
+    if @charts.has_signal(signal) and @log.rechecks.get(signal.id) is some(saved) {
+      saved.trays == signal.trays
+    }
+  }
 }
 
 // A saved range follows its signal, and recheck.csv follows the logbook. A failure is kept for the
 // screen, and the next call tries again.
 fn Station.update_rechecks(edit self) {
+  claim @is_list_current_or_flagged()
+  claim @recheck_error is none or io.save failed _
+
   @recheck_error = none
   @follow_saved_signals() catch e { @recheck_error = e }
   @export_rechecks() catch e { @recheck_error = e }
 }
 
 fn Station.follow_saved_signals(edit self) {
+  claim if succeeds { @do_ranges_follow_signals() }
+
   changed = @charts.signals().filter(signal => {
     @log.rechecks.get(signal.id) is some(saved) and saved != Recheck.of(signal)
   })
 
+  proof @charts.ids_are_unique()
+  prove every signal in changed { @charts.has_signal(signal) }
+  prove every signal: Signal {
+    if @charts.has_signal(signal) and @log.rechecks.get(signal.id) is some(saved) {
+      saved.trays == signal.trays or changed.has(signal)
+    }
+  }
+
   if changed.is_empty() { return }
-  @adopt(@saved_with((edit log) => for signal in changed { log.save_recheck(signal) }))
+  @adopt(@saved_with((edit log) => log.save_rechecks(changed)))
 }
 
 fn Station.export_rechecks(edit self) {
+  claim if succeeds { @exported == @log.recheck_csv() }
+  claim if @exported is some(text) {
+    if io.save called {
+      last io.save(path, contents, _) returned _
+        and path == list_path(@records)
+        and contents == text.bytes
+    } else {
+      old @exported == text
+    }
+  }
+
   listed = @log.recheck_csv()
   if @exported == listed { return }
 
   // A save that fails may or may not have replaced the file.
   @exported = none
-  io.save("{@records}/recheck.csv", listed)
+  io.save(list_path(@records), listed)
   @exported = listed
 }
 
