@@ -131,10 +131,32 @@ pub fn Logbook.remove_recheck(edit self, signal: SignalId) {
 }
 
 pub fn Logbook.recheck_csv(self) -> Text {
+  // The text has a line for each row, which a CSV reader reads back as that row.
+  claim csv.is_written_table(result, @recheck_rows(), ',', for_people: true)
+
+  rows = @recheck_rows()
   var writer = csv.Writer.for_people(',', line_ending: :lf)
-  writer.write_row(["mold", "first_tray", "last_tray", "signal_tray", "reason"])
+  for at, row in rows {
+    invariant csv.is_written_table(writer.pending_text(), rows[..at], ',', for_people: true)
+    invariant writer.escapes_formulas() and writer.separator_byte() == ','
+
+    spec before = writer.pending_text()
+    writer.write_row(row)
+    proof csv.written_table_grows(writer.pending_text(), before, rows, at, writer)
+  }
+
+  writer.take_text()
+}
+
+fn Logbook.recheck_rows(self) -> List<List<Text>> {
+  // Below the header, there's one row for each saved range.
+  claim result.size == @rechecks.size + 1 and every at, entry in @rechecks.entry_list() {
+    is_row_for(result[at + 1], entry.key, entry.value.trays)
+  }
+
+  var rows: List<List<Text>> = [["mold", "first_tray", "last_tray", "signal_tray", "reason"]]
   for id, recheck in @rechecks {
-    writer.write_row([
+    rows.push([
       if id.source is :mold(mold) { "{mold}" } else { "all" },
       "{recheck.trays.first}",
       if recheck.trays.last is some(last) { "{last}" } else { "onward" },
@@ -143,5 +165,14 @@ pub fn Logbook.recheck_csv(self) -> Text {
     ])
   }
 
-  writer.take_text()
+  rows
+}
+
+// Someone who reads these cells finds this signal's mold and trays.
+spec fn is_row_for(cells: [Text], id: SignalId, trays: TrayRange) -> Bool {
+  [mold, first, last, raised_at, _] = cells else return false
+  (if id.source is :mold(number) { parsed_int(mold) == number } else { mold == "all" })
+    and parsed_int(first) == trays.first
+    and (if trays.last is some(tray) { parsed_int(last) == tray } else { last == "onward" })
+    and parsed_int(raised_at) == id.raised_at
 }
