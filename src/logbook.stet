@@ -31,6 +31,12 @@ pub type Logbook {
 }
   claim every method except [approve] { @approvals == old @approvals }
   claim every method except [remove_recheck] { @lists_all_of(old self) }
+  // No approval, swap or acknowledgment is ever lost.
+  claim every method {
+    (old @approvals).is_prefix_of(@approvals)
+      and (old @swaps).is_prefix_of(@swaps)
+      and every id, time in old @acknowledged { @acknowledged.get(id) == time }
+  }
 
 pub Logbook is Json { is_saved = true }
 

@@ -31,15 +31,23 @@ pub type Station {
   claim every pub method except [approve] { @log.approvals == old @log.approvals }
   // A saved range stays on the list until the inspector takes it off.
   claim every pub method except [remove_recheck] { @log.lists_all_of(old @log) }
+  // No change to the logbook takes effect unless it has been saved.
+  claim every pub method {
+    identical(@log, old @log) or any save_logbook(records, saved) returned _ {
+      records == @records and identical(saved, @log)
+    }
+  }
 
 pub data NoSamples {}
+
+fn logbook_path(records: Path) -> Path { "{records}/logbook.json" }
 
 fn list_path(records: Path) -> Path { "{records}/recheck.csv" }
 
 pub fn Station.open(take measurements: Path, take records: Path) -> Station {
   claim if succeeds { result.is_list_current_or_flagged() }
 
-  log = load_logbook("{records}/logbook.json")
+  log = load_logbook(records)
   charts = Monitor.of([], log)
   var opened = Station { measurements, records, log, charts }
   opened.read_measurements()
@@ -47,9 +55,23 @@ pub fn Station.open(take measurements: Path, take records: Path) -> Station {
   opened
 }
 
-fn load_logbook(path: Path) -> Logbook {
-  saved = io.read(path) catch io.Error { reason: :missing, .. } { return Logbook.new() }
+fn load_logbook(records: Path) -> Logbook {
+  saved = io.read(logbook_path(records)) catch io.Error { reason: :missing, .. } {
+    return Logbook.new()
+  }
+
   json.decode_saved<Logbook>(saved)
+}
+
+fn save_logbook(records: Path, log: Logbook) {
+  // It's saved to last through a power cut, as JSON that reads back as this logbook.
+  claim if succeeds {
+    any io.save(path, contents, is_durable) returned _ {
+      path == logbook_path(records) and is_durable and json.means_as_saved(contents, log)
+    }
+  }
+
+  io.save(logbook_path(records), json.pretty(json.encode(log)))
 }
 
 // Catches up with the gauge. A failure is kept for the screen, and the next call tries again.
@@ -105,12 +127,18 @@ pub fn Station.approve(edit self, approved: Baseline) {
 pub fn Station.is_new(self, signal: Signal) -> Bool { not @log.acknowledged.has(signal.id) }
 
 pub fn Station.acknowledge(edit self, signal: SignalId) {
+  claim if succeeds { @log.acknowledged.has(signal) }
+
   @adopt(@saved_with((edit log) => log.acknowledge(signal, Clock.now())))
 }
 
 // Returns the last tray that's known to be from the old mold, which includes one that's still
 // being measured. No sample after it has been judged, so the charts stand.
 pub fn Station.record_swap(edit self, mold: Mold) -> Tray {
+  claim if succeeds {
+    @log.swaps.last() is some(swapped) and swapped.mold == mold and swapped.after_tray == result
+  }
+
   after_tray = @gauge.latest_tray_begun() else fail NoSamples {}
   @adopt(@saved_with((edit log) => log.record_swap(Swap { time: Clock.now(), mold, after_tray })))
   after_tray
@@ -201,7 +229,7 @@ fn Station.export_rechecks(edit self) {
 fn Station.saved_with(self, decision: fn(edit Logbook)) -> Logbook {
   var changed = @log
   decision(edit changed)
-  io.save("{@records}/logbook.json", json.pretty(json.encode(changed)))
+  save_logbook(@records, changed)
   changed
 }
 
