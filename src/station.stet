@@ -23,6 +23,8 @@ pub type Station {
   stat_when_read: io.Stat? = none,
   // What recheck.csv is known to hold.
   exported: Text? = none,
+  // Whether logbook.json may hold a decision that was refused.
+  is_logbook_in_doubt: Bool = false,
 }
   // The charts depend only on the samples and the logbook, and not on when each was read or
   // decided, so a restart gives the same signals.
@@ -78,6 +80,7 @@ fn save_logbook(records: Path, log: Logbook) {
 pub fn Station.refresh(edit self) {
   claim @is_list_current_or_flagged()
 
+  @restore_logbook()
   @read_error = none
   @read_measurements() catch e { @read_error = e }
   @update_rechecks()
@@ -226,11 +229,24 @@ fn Station.export_rechecks(edit self) {
 }
 
 // Returns the logbook with this decision in it, once that's on disk.
-fn Station.saved_with(self, decision: fn(edit Logbook)) -> Logbook {
+fn Station.saved_with(edit self, decision: fn(edit Logbook)) -> Logbook {
   var changed = @log
   decision(edit changed)
-  save_logbook(@records, changed)
+  save_logbook(@records, changed) catch e {
+    @is_logbook_in_doubt = true
+    @restore_logbook()
+    fail e
+  }
+
   changed
+}
+
+// A save can fail after it has replaced the file, and its decision mustn't then take effect at the
+// next start. The inspector has been told of that failure, so this one is just tried again later.
+fn Station.restore_logbook(edit self) {
+  if not @is_logbook_in_doubt { return }
+  save_logbook(@records, @log) catch _ { return }
+  @is_logbook_in_doubt = false
 }
 
 // Puts a decision into effect without judging the samples again.

@@ -143,3 +143,68 @@ test "a power cut during a save loses nothing that was confirmed" {
   expect reopened().log.approvals == desk.log.approvals
   expect not is_confirmed or listed() == "7,201,onward,210,weight over limit"
 }
+
+type Decision = approve | acknowledge | swap | save | remove
+
+// Makes the decision about the newest signal, and returns whether it was confirmed.
+fn Station.try_to(edit self, decision: Decision) -> Bool {
+  signal = @charts.signals().first() else return false
+  {
+    match decision {
+      :approve => @approve(Baseline.of(steady(1, 12)))
+      :acknowledge => @acknowledge(signal.id)
+      :swap => _ = @record_swap(7)
+      :save => @save_recheck(signal)
+      :remove => @remove_recheck(signal.id)
+    }
+  } catch _ {
+    return false
+  }
+
+  true
+}
+
+// A station with one ended signal, where this decision would change the logbook.
+fn ready_for(decision: Decision) -> Station {
+  var desk = watching()
+  add_samples([heavy_seven(21)] + steady(22, 29))
+  desk.refresh()
+  if decision is :remove { desk.save_recheck(desk.charts.signals()[0]) }
+  desk
+}
+
+test "a power cut during any decision loses nothing that was confirmed" {
+  decision = each(Decision.all)
+  var desk = ready_for(decision)
+  Disk.power_loss_after = each(0..8)
+  is_confirmed = desk.try_to(decision)
+  Disk.restart(each(0..4))
+
+  restarted = reopened()
+  expect not is_confirmed or restarted.log == desk.log
+  expect restarted.log.approvals[0] == desk.log.approvals[0]
+}
+
+test "a decision that was refused doesn't take effect after a restart" {
+  decision = each(Decision.all)
+  var desk = ready_for(decision)
+  before = desk.log
+  Fs.failing_changes = [each(0..8)]
+  is_confirmed = desk.try_to(decision)
+  Fs.failing_changes = []
+
+  expect is_confirmed == (desk.log != before)
+  expect reopened().log == desk.log
+}
+
+test "if the disk goes on failing, a refused decision is undone once it works again" {
+  var desk = ready_for(:approve)
+  Fs.syncs_before_failure = each(0..2)
+  expect not desk.try_to(:approve)
+  desk.refresh()
+
+  Fs.syncs_before_failure = none
+  desk.refresh()
+  Disk.restart(each(0..4))
+  expect reopened().log == desk.log
+}
