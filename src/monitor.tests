@@ -144,7 +144,6 @@ test "noise alone raises a signal in fewer than one sample in 50" {
   for seed in 0..40 {
     samples = noisy_samples(u64(seed), 125)
     alarms += Monitor.of(samples, approving(samples[..25])).signals().size
-    for s in Monitor.of(samples, approving(samples[..25])).signals() {}
   }
 
   expect alarms < 40 * 100 / 50

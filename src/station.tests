@@ -1,3 +1,4 @@
+import csv
 import system { FakeDisk }
 import ./sample { Sample }
 import ./works { header, lines_of, sample_with, steady }
@@ -207,4 +208,59 @@ test "if the disk goes on failing, a refused decision is undone once it works ag
   desk.refresh()
   Disk.restart(each(0..4))
   expect reopened().log == desk.log
+}
+
+// Whether someone who follows recheck.csv would recheck this tray for mold 7.
+fn is_listed_for_seven(tray: Int) -> Bool {
+  csv.rows(io.read_text("records/recheck.csv"), ',').any(row => {
+    row[0] == "7"
+      and row[1].to_int() is some(first)
+      and first <= tray
+      and (row[2] == "onward" or (row[2].to_int() is some(last) and tray <= last))
+  })
+}
+
+type Repeats = Int where 1 <= it <= 9
+type Event = sound(Repeats) | spoiled | unmeasured | swap | new_baseline | power_cut
+
+test "if each signal is saved once, every tray that a mold may have spoiled is listed" (
+  events: [Event; 10],
+) {
+  set_time_limit(120s)
+  var desk = watching(), spoiled_trays = List<Int>()
+  for event in events {
+    next = desk.gauge.samples.size + 1
+    match event {
+      :sound(repeats) => add_samples(steady(next, next + repeats - 1))
+      :spoiled => {
+        add_samples([heavy_seven(next)])
+        spoiled_trays.push(10 * next)
+      }
+      :unmeasured => {
+        var taken = sample_with(next, _ => 0)
+        taken.tumblers.remove(6)
+        io.append_lines("gauge.csv", "{lines_of([taken])}{taken.tray},7,,\n")
+      }
+      :swap => _ = desk.record_swap(7)
+      :new_baseline => desk.approve(Baseline.of(steady(1, 12)))
+      :power_cut => {
+        Disk.restart(0)
+        desk = reopened()
+      }
+    }
+
+    desk.refresh()
+    for signal in desk.charts.signals() {
+      if not desk.log.rechecks.has(signal.id) { desk.save_recheck(signal) }
+    }
+  }
+
+  // Nobody knows about the trays between a spoiled one and the mold's samples on either side.
+  measured = desk.gauge.samples.filter(taken => taken.amount(7, :weight) is not none)
+  for tray in spoiled_trays {
+    from =
+      measured.last_where(taken => taken.tray < tray)?.tray else panic("the baseline came first")
+    until = measured.first_where(taken => taken.tray > tray)?.tray else (tray + 20)
+    for suspect in from + 1..until { expect is_listed_for_seven(suspect) }
+  }
 }
