@@ -143,8 +143,10 @@ pub fn Logbook.recheck_csv(self) -> Text {
   rows = @recheck_rows()
   var writer = csv.Writer.for_people(',', line_ending: :lf)
   for at, row in rows {
+    // What's been written so far reads back as the rows so far.
     invariant csv.is_written_table(writer.pending_text(), rows[..at], ',', for_people: true)
-    invariant writer.escapes_formulas() and writer.separator_byte() == ','
+      and writer.escapes_formulas()
+      and writer.separator_byte() == ','
 
     spec before = writer.pending_text()
     writer.write_row(row)

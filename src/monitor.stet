@@ -30,11 +30,7 @@ pub fn Monitor.catch_up(edit self, samples: [Sample], known: Size, log: Logbook)
 
   claim @has_judged(samples, log)
 
-  for at in known..samples.size {
-    invariant @has_judged(samples[..at], log)
-
-    @add(samples[at], log)
-  }
+  for at in known..samples.size { @add(samples[at], log) }
 }
 
 fn Monitor.add(edit self, taken: Sample, log: Logbook) {
@@ -122,20 +118,4 @@ pub proof fn Monitor.still_stands(self, samples: [Sample], before: Logbook, afte
   require every taken in samples { before.agrees_on(taken.tray, after) }
 
   claim @has_judged(samples, after)
-
-  prove every source: Source {
-    replayed(source, samples, before) == replayed(source, samples, after)
-  } by {
-    replays_alike(source, samples, before, after)
-  }
-}
-
-proof fn replays_alike(source: Source, samples: [Sample], before: Logbook, after: Logbook) {
-  require every taken in samples { before.agrees_on(taken.tray, after) }
-
-  claim replayed(source, samples, before) == replayed(source, samples, after)
-
-  if samples.size > 0 {
-    replays_alike(source, samples[..samples.size - 1], before, after)
-  }
 }

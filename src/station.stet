@@ -195,6 +195,7 @@ fn Station.follow_saved_signals(edit self) {
     @log.rechecks.get(signal.id) is some(saved) and saved != Recheck.of(signal)
   })
 
+  // Every range that's out of date is among these, and saving one can't overwrite another.
   proof @charts.ids_are_unique()
   prove every signal in changed { @charts.has_signal(signal) }
   prove every signal: Signal {
