@@ -2,7 +2,7 @@
 // samples, patterns and measures show it.
 import ./baseline { Point }
 import ./rules { Finding }
-import ./sample { Source, Tray }
+import ./sample { Measure, Source, Tray }
 
 // It takes this many quiet samples to end a signal, so that a shift that hovers around a limit
 // isn't reported over and over.
@@ -105,6 +105,15 @@ pub fn Chart.add(edit self, point: Point, context: Context) {
     if shows(@points, finding, context) and @open is some(signal) {
       search = Search { finding, approved_through: context.approved_through }
       reaches_back(signal.trays.first, @points, search)
+    }
+  }
+
+  // So it has every tray that's after both the previous sample and the baseline's period.
+  claim every tray: Tray {
+    if not is_quiet(@points, context)
+        and tray > context.approved_through
+        and (old self).ends_before(tray) {
+      @open is some(signal) and signal.trays.has(tray)
     }
   }
 
@@ -292,6 +301,20 @@ spec fn shows(points: [Point], finding: Finding, context: Context) -> Bool {
 
 spec fn is_quiet(points: [Point], context: Context) -> Bool {
   every finding: Finding { not shows(points, finding, context) }
+}
+
+pub proof fn outlier_is_not_quiet(points: [Point], latest: Point, context: Context) {
+  require points.last() == latest
+
+  claim if latest.is_outside() and latest.tray > context.fresh_after() {
+    not is_quiet(points, context)
+  }
+
+  measure: Measure = if latest.positions.weight.is_outside() { :weight } else { :diameter }
+  side: rules.Side = if latest.positions.get(measure).offset > 0 { :high } else { :low }
+  prove if latest.is_outside() and latest.tray > context.fresh_after() {
+    shows(points, Finding { pattern: :outlier, measure, side }, context)
+  }
 }
 
 // A range that starts at `first` leaves out no tray since the baseline's period, or since a good

@@ -1,7 +1,7 @@
 // The charts of the furnace and of every mold.
 import ./chart { Chart, Context, Signal, SignalId }
 import ./logbook { Approval, Logbook }
-import ./sample { Sample, Source, source_count }
+import ./sample { Sample, Source, Tray, source_count }
 
 pub type Monitor { charts: List<Chart> } where charts.size == source_count
   claim every index, plotted in @charts { plotted.source.index() == index }
@@ -51,6 +51,18 @@ fn judge(edit plotted: Chart, taken: Sample, approval: Approval, log: Logbook) {
   claim plotted.ends_before(taken.tray + 1) and plotted.source == old plotted.source
   claim judged(old plotted, taken, log) == plotted
 
+  // No swap or earlier signal lets glass that's outside its limits get by. There's a range that has
+  // its tray, the unsampled ones before it, and all that come after.
+  claim every tray: Tray {
+    if approval.baseline.point(taken, plotted.source) is some(point)
+        and point.is_outside()
+        and taken.tray > approval.watched_after
+        and tray > approval.baseline.last_tray
+        and (old plotted).ends_before(tray) {
+      plotted.open is some(signal) and signal.trays.has(tray)
+    }
+  }
+
   point = approval.baseline.point(taken, plotted.source) else return
   context = Context {
     approved_through: approval.baseline.last_tray,
@@ -59,6 +71,7 @@ fn judge(edit plotted: Chart, taken: Sample, approval: Approval, log: Logbook) {
   }
 
   plotted.add(point, context)
+  proof chart.outlier_is_not_quiet(plotted.points, point, context)
 }
 
 // The newest comes first.
@@ -77,7 +90,7 @@ pub spec fn Monitor.has_signal(self, signal: Signal) -> Bool {
 pub proof fn Monitor.ids_are_unique(self) {
   claim every one: Signal {
     every other: Signal {
-      if @has_signal(one) and @has_signal(other) and one.id == other.id { one.trays == other.trays }
+      if @has_signal(one) and @has_signal(other) and one.id == other.id { one == other }
     }
   }
 }

@@ -181,6 +181,7 @@ spec fn Station.do_ranges_follow_signals(self) -> Bool {
 // screen, and the next call tries again.
 fn Station.update_rechecks(edit self) {
   claim @is_list_current_or_flagged()
+  claim @log.lists_all_of(old @log)
   claim @recheck_error is none or io.save failed _
 
   @recheck_error = none
