@@ -30,9 +30,9 @@ pub type Station {
   // decided, so a restart gives the same signals.
   claim @charts.has_judged(@gauge.samples, @log)
   // Nothing that the gauge writes, and no other decision, can move the limits.
-  claim every pub method except [approve] { @log.approvals == old @log.approvals }
+  claim every method except [approve, adopt] { @log.approvals == old @log.approvals }
   // A saved range stays on the list until the inspector takes it off.
-  claim every pub method except [remove_recheck] { @log.lists_all_of(old @log) }
+  claim every method except [remove_recheck, adopt] { @log.lists_all_of(old @log) }
   // No change to the logbook takes effect unless it has been saved.
   claim every pub method {
     identical(@log, old @log) or any save_logbook(records, saved) returned _ {
@@ -181,7 +181,6 @@ spec fn Station.do_ranges_follow_signals(self) -> Bool {
 // screen, and the next call tries again.
 fn Station.update_rechecks(edit self) {
   claim @is_list_current_or_flagged()
-  claim @log.lists_all_of(old @log)
   claim @recheck_error is none or io.save failed _
 
   @recheck_error = none
@@ -251,7 +250,8 @@ fn Station.restore_logbook(edit self) {
   @is_logbook_in_doubt = false
 }
 
-// Puts a decision into effect without judging the samples again.
+// Puts a decision into effect without judging the samples again. Its callers prove the claims that
+// Station makes of every method.
 fn Station.adopt(edit self, take changed: Logbook) {
   proved require every taken in @gauge.samples { @log.agrees_on(taken.tray, changed) }
 
