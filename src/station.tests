@@ -119,6 +119,34 @@ test "a saved range outlives its measurements" {
   expect listed() == "7,201,onward,210,weight over limit"
 }
 
+test "a saved range keeps its trays and its reason when older lines are archived" {
+  var samples = steady(21, 27) + [heavy_seven(28)] + steady(29, 45)
+  for edit taken in samples[..11] { taken.tumblers[6].amounts.diameter += 60 }
+  var desk = watching()
+  add_samples(samples)
+  desk.refresh()
+  desk.save_recheck(desk.charts.signals()[0])
+  saved = listed()
+  expect saved == `"7","201","319","280","weight over limit; diameter running high"`
+
+  // What's left is too short to show the run.
+  write_samples(samples[4..])
+  if each(true, false) { desk.refresh() } else { _ = reopened() }
+  expect listed() == saved
+}
+
+test "a saved range keeps a spoiled tray whose lines were lost from the file's end" {
+  var desk = with_saved_range()
+  add_samples(steady(22, 26) + [heavy_seven(27)])
+  desk.refresh()
+
+  write_samples(steady(1, 20) + [heavy_seven(21)] + steady(22, 23))
+  desk.refresh()
+  add_samples(steady(28, 40))
+  desk.refresh()
+  expect listed() == "7,201,270,210,weight over limit"
+}
+
 test "the recheck list catches up when the disk has room again" {
   var desk = with_saved_range()
   add_samples(steady(22, 29))
