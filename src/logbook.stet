@@ -23,6 +23,12 @@ pub fn Recheck.of(signal: Signal) -> Recheck {
   Recheck { trays: signal.trays, reason: rules.describe(signal.findings) }
 }
 
+// The range starts no later than it did, and ends no sooner.
+spec fn Recheck.keeps(self, earlier: Recheck) -> Bool {
+  @trays.first <= earlier.trays.first
+    and if @trays.last is some(last) and earlier.trays.last is some(was) { last >= was }
+}
+
 pub type Logbook {
   pub readonly approvals: List<Approval> = [],
   pub readonly acknowledged: Map<SignalId, Moment> = Map(),
@@ -102,7 +108,7 @@ pub spec fn Logbook.agrees_on(self, tray: Tray, other: Logbook) -> Bool {
 
 pub spec fn Logbook.lists_all_of(self, earlier: Logbook) -> Bool {
   every id: SignalId {
-    if earlier.rechecks.has(id) { @rechecks.has(id) }
+    if earlier.rechecks.get(id) is some(was) { @rechecks.get(id) is some(now) and now.keeps(was) }
   }
 }
 

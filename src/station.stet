@@ -31,7 +31,7 @@ pub type Station {
   claim @charts.has_judged(@gauge.samples, @log)
   // Nothing that the gauge writes, and no other decision, can move the limits.
   claim every method except [approve, adopt] { @log.approvals == old @log.approvals }
-  // A saved range stays on the list until the inspector takes it off.
+  // A saved range stays on the list, and keeps its trays, until the inspector takes it off.
   claim every method except [remove_recheck, adopt] { @log.lists_all_of(old @log) }
   // No change to the logbook takes effect unless it has been saved.
   claim every pub method {
