@@ -55,7 +55,7 @@ These go by the rules' numbers in NOTES.md. They're about calls that return, so 
 5. **Trays to recheck.**
    - Each time a pattern shows, its signal's range goes back to just after the last good sample before it, or to the end of the baseline's period if that's later. It goes no further, and new points never move its start later.
    - The range has no end while the signal is open. A signal ends exactly when it has had a good sample after a swap, or its 8 quiet samples. Its range stops just before that good sample, or the first good one of the 8, or the eighth if none is good.
-   - A saved range stays on the list until it's taken off. At the start, and each time that the gauge's file is checked, it's given the trays of its signal, if that's still there, and `recheck.csv` is brought up to date. If a save fails, there's an error for the screen to show instead. The text that's saved has a row for each range, with its mold and trays.
+   - A saved range stays on the list until it's taken off, and its start never moves later or its last tray earlier, whatever happens to the gauge's file. At the start, and each time that the file is checked, it takes in all the trays of its signal, if that's still there, and `recheck.csv` is brought up to date. If a save fails, there's an error for the screen to show instead. The text that's saved has a row for each range, with its mold and trays.
    - That an open signal's range can't be taken off is only tested, and so are the list's header and reasons.
 6. **Decisions.** None takes effect until the logbook has been saved and synced, as JSON that means the same logbook when it's read. No later decision drops an approval, a swap or an acknowledgment. Loading the logbook at a start, surviving a power cut or a failing disk, and undoing a save that failed halfway are only tested.
 

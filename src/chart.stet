@@ -35,6 +35,9 @@ pub data Signal {
   searches: List<Search> = [],
 }
 
+// The last tray that's in doubt whatever later samples show.
+pub fn Signal.suspect_through(self) -> Tray { @trays.last else @last_seen_at }
+
 // What the inspector's decisions mean for one point.
 pub data Context {
   // The last tray of the baseline's period.

@@ -34,6 +34,24 @@ pub fn describe(found: [Finding]) -> Text {
   clauses.join("; ")
 }
 
+// Reads back what `describe` wrote. The logbook has saved such texts, so their words can't change.
+pub fn described_in(text: Str) -> List<Finding> {
+  var found = List<Finding>()
+  for clause in text.split_text("; ") {
+    (name, some(phrases)) = clause.cut(' ') else continue
+    measure = Measure.from_name(name) else continue
+    for phrase in phrases.split_text(", ") {
+      for pattern in Pattern.all {
+        for side in Side.all {
+          if wording(pattern, side) == phrase { found.push(Finding { pattern, measure, side }) }
+        }
+      }
+    }
+  }
+
+  found
+}
+
 // How far a point is from the center line toward this finding's side.
 pub fn Finding.lean(self, point: Point) -> Int {
   offset = point.positions.get(@measure).offset

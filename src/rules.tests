@@ -35,6 +35,11 @@ test "a trend is eight in a row, and a tie breaks it" {
   expect found_in([-4, -3, -2, -1, 0, 0, 1, 2, 3]) == ""
 }
 
+test "a description reads back as its findings" (found: List<Finding>) {
+  read_back = described_in(describe(found))
+  expect Set.of(read_back) == Set.of(found) and describe(read_back) == describe(found)
+}
+
 test "the last good sample comes before the drift that led to an outlier" {
   expect last_good([3, -2, 40]) == 20
   expect last_good([3, 0, 12, 9, 25, 40]) == 20

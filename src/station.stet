@@ -4,7 +4,7 @@ import json
 import ./baseline { Baseline }
 import ./chart { Signal, SignalId }
 import ./feed { Feed }
-import ./logbook { Logbook, Recheck, Swap }
+import ./logbook { Logbook, Swap }
 import ./monitor { Monitor }
 import ./sample { Mold, Source, Tray }
 
@@ -172,7 +172,7 @@ spec fn Station.is_list_current_or_flagged(self) -> Bool {
 spec fn Station.do_ranges_follow_signals(self) -> Bool {
   every signal: Signal {
     if @charts.has_signal(signal) and @log.rechecks.get(signal.id) is some(saved) {
-      saved.trays == signal.trays
+      saved.follows(signal)
     }
   }
 }
@@ -192,7 +192,7 @@ fn Station.follow_saved_signals(edit self) {
   claim if succeeds { @do_ranges_follow_signals() }
 
   changed = @charts.signals().filter(signal => {
-    @log.rechecks.get(signal.id) is some(saved) and saved != Recheck.of(signal)
+    @log.rechecks.get(signal.id) is some(saved) and saved != saved.widened_by(signal)
   })
 
   // Every range that's out of date is among these, and saving one can't overwrite another.
@@ -200,7 +200,7 @@ fn Station.follow_saved_signals(edit self) {
   prove every signal in changed { @charts.has_signal(signal) }
   prove every signal: Signal {
     if @charts.has_signal(signal) and @log.rechecks.get(signal.id) is some(saved) {
-      saved.trays == signal.trays or changed.has(signal)
+      saved.follows(signal) or changed.has(signal)
     }
   }
 
