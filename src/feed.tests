@@ -63,6 +63,11 @@ test "one mistyped tray doesn't block the trays after it" {
   expect gauge.trays() == [5, 6] and gauge.skipped == [Skipped { line: 5, problem: :too_few_molds }]
 }
 
+test "a line that's mistyped as the next tray doesn't get into that sample" {
+  gauge = feed_of(header + lines_of(steady(1, 3)).replace("10,4,", "20,4,"))
+  expect gauge.samples[1..] == steady(2, 3)
+}
+
 type FewTrays = Int where 1 <= it <= 3
 
 test "in any order of lines, trays rise and no sample has a mold twice" (

@@ -159,6 +159,16 @@ test "a shared shift is one row, and no mold is marked" {
   expect not has_row(text, ["│ Mold", "NEW"])
 }
 
+test "a mistyped tray in another mold's line neither hides a worn mold nor blames a sound one" {
+  worn = each(7, 2)
+  var screen = watching()
+  lines = lines_of(heavy(23, 23, [worn]) + steady(24, 24))
+  io.append_lines("gauge.csv", lines.replace("230,4,", "2300,4,"))
+  text = screen.wait()
+  expect text.contains(" 1 NEW") and has_row(text, ["Mold {worn} only", "221 onward"])
+  expect text.contains("1 skipped")
+}
+
 test "n turns to a new signal, and acknowledging it leaves it open" {
   var screen = watching()
   expect has_row(screen.receive(heavy(23, 23, [7])), ["Mold 7", "▲ NEW"])
