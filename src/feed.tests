@@ -68,6 +68,17 @@ test "a line that's mistyped as the next tray doesn't get into that sample" {
   expect gauge.samples[1..] == steady(2, 3)
 }
 
+test "a mistyped tray costs only its own line, wherever that is in the sample" {
+  at = each(0..12)
+  tray = each(2, 10, 15, 25, 35, 2000)
+  gauge = feed_of(header + lines_of(steady(1, 3)).replace("\n20,{at + 1},", "\n{tray},{at + 1},"))
+
+  var expected = steady(1, 3)
+  expected[1].tumblers.remove(at)
+  expect gauge.samples == expected
+  expect gauge.skipped.map(skipped => Int(skipped.line)) == [14 + at]
+}
+
 type FewTrays = Int where 1 <= it <= 3
 
 test "in any order of lines, trays rise and no sample has a mold twice" (
