@@ -11,6 +11,7 @@ pub table Problem | message: Str {
   bad_mold        | "the mold isn't a number from 1 to 12"
   bad_amount      | "the weight and diameter must be from 0.001 to 1000000"
   late            | "this tray's sample, or a later one, is already complete"
+  stray           | "the lines before and after this one are for another tray"
   repeated_mold   | "this mold already has a line for this tray"
   too_few_molds   | "this tray has under 3 molds, so they can't be compared"
 }
@@ -19,6 +20,9 @@ pub data Skipped { line: Size, problem: Problem }
 
 // Where each cell is in a line, and how many there are.
 data Columns { tray: Size, mold: Size, weight: Size, diameter: Size, count: Size }
+
+// What one line says. It has no amounts if the mold is out of use.
+data Reading { line: Size, tray: Tray, mold: Mold, amounts: PerMeasure<Amount>? }
 
 // A sample that's still being measured. `molds` includes those that were reported as out of use.
 data Pending { taken: Sample, molds: List<Mold>, first_line: Size }
@@ -29,6 +33,9 @@ pub type Feed {
   pub readonly skipped: List<Skipped> = [],
   columns: Columns? = none,
   pending: Pending? = none,
+  // A line for a mold that `pending` lacks, but with another tray. The line after it will show
+  // whether that tray has begun or was mistyped.
+  held: Reading? = none,
   line_count: Size = 0,
 }
   // Whatever the file holds, trays rise, and each sample has enough different molds to compare.
@@ -41,12 +48,17 @@ pub type Feed {
       and every tumbler in pending.taken.tumblers { pending.molds.has(tumbler.mold) }
       and every taken in @samples { taken.tray < pending.taken.tray }
   }
+  claim if @held is some(held) {
+    every taken in @samples { taken.tray < held.tray }
+  }
 
 pub fn Feed.new() -> Feed { Feed {} }
 
 pub fn Feed.latest_tray(self) -> Tray? { @samples.last()?.tray }
 
-pub fn Feed.latest_tray_begun(self) -> Tray? { @pending?.taken.tray else @latest_tray() }
+pub fn Feed.latest_tray_begun(self) -> Tray? {
+  @held?.tray else @pending?.taken.tray else @latest_tray()
+}
 
 // The tray that's being measured, and how many of its molds are done.
 pub fn Feed.in_progress(self) -> (Tray, Size)? {
@@ -81,16 +93,38 @@ fn Feed.add_line(edit self, line: [u8]) {
 
   tray = parse_tray(cells[columns.tray]) else fail Problem.bad_tray
   mold = parse_mold(cells[columns.mold]) else fail Problem.bad_mold
-  @add_reading(tray, mold, parse_amounts(cells[columns.weight], cells[columns.diameter]))
+  amounts = parse_amounts(cells[columns.weight], cells[columns.diameter])
+  reading = Reading { line: @line_count, tray, mold, amounts }
+
+  @release_held(reading)
+  if @awaits(mold) and @pending?.taken.tray != tray and not @is_past(tray) {
+    @held = reading
+  } else {
+    @add_reading(reading)
+  }
 }
 
-fn Feed.add_reading(edit self, tray: Tray, mold: Mold, amounts: PerMeasure<Amount>?) {
+fn Feed.awaits(self, mold: Mold) -> Bool { @pending is some(begun) and not begun.molds.has(mold) }
+
+fn Feed.release_held(edit self, next: Reading) {
+  held = @held.take() else return
+  if @awaits(next.mold) and @pending?.taken.tray == next.tray {
+    @skipped.push(Skipped { line: held.line, problem: :stray })
+  } else {
+    @add_reading(held) catch problem { @skipped.push(Skipped { line: held.line, problem }) }
+  }
+}
+
+fn Feed.add_reading(edit self, reading: Reading) {
+  proved require @held is none
+
+  Reading { line, tray, mold, amounts } = reading
   if @is_past(tray) { fail Problem.late }
   if @pending?.taken.tray != tray { @finish_sample() }
   if @pending is some(begun) and begun.molds.has(mold) { fail Problem.repeated_mold }
 
   var pending = @pending.take()
-    else Pending { taken: Sample { tray, tumblers: [] }, molds: [], first_line: @line_count }
+    else Pending { taken: Sample { tray, tumblers: [] }, molds: [], first_line: line }
   pending.molds.push(mold)
   if amounts is some(measured) {
     pending.taken.tumblers.push(Tumbler { mold, amounts: measured })
@@ -108,6 +142,8 @@ fn Feed.is_past(self, tray: Tray) -> Bool {
 }
 
 fn Feed.finish_sample(edit self) {
+  proved require @held is none
+
   pending = @pending.take() else return
   if pending.can_be_compared() {
     @samples.push(pending.taken)

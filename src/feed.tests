@@ -79,6 +79,14 @@ test "a mistyped tray costs only its own line, wherever that is in the sample" {
   expect gauge.skipped.map(skipped => Int(skipped.line)) == [14 + at]
 }
 
+test "a tray that starts with a mold that the last one lacks begins at its second line" {
+  text = "{header}{three_molds(5)}6,4,300,80\n"
+  expect feed_of(text).trays() == [] and feed_of(text).latest_tray_begun() == 6
+
+  gauge = feed_of("{text}6,{each(1, 5)},300,80\n")
+  expect gauge.trays() == [5] and gauge.in_progress() == (6, 2) and gauge.skipped.is_empty()
+}
+
 type FewTrays = Int where 1 <= it <= 3
 
 test "in any order of lines, trays rise and no sample has a mold twice" (

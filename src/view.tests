@@ -160,12 +160,12 @@ test "a shared shift is one row, and no mold is marked" {
 }
 
 test "a mistyped tray in another mold's line neither hides a worn mold nor blames a sound one" {
-  worn = each(7, 2)
+  (worn, trays) = each((7, "221 onward"), (2, "211 onward"))
   var screen = watching()
   lines = lines_of(heavy(23, 23, [worn]) + steady(24, 24))
   io.append_lines("gauge.csv", lines.replace("230,4,", "2300,4,"))
   text = screen.wait()
-  expect text.contains(" 1 NEW") and has_row(text, ["Mold {worn} only", "221 onward"])
+  expect text.contains(" 1 NEW") and has_row(text, ["Mold {worn} only", trays])
   expect text.contains("1 skipped")
 }
 
