@@ -69,6 +69,17 @@ test "it says why it can't start" with scenarios {
   })
 }
 
+test "it won't start if the recheck list would overwrite the measurements" with scenarios {
+  name = each("records/recheck.csv", "./records/../records/recheck.csv")
+  on_machine(() => {
+    measured = header + lines_of(steady(1, 2))
+    write_file("records/recheck.csv", measured)
+    refused = run_command("{name} records")
+    expect read_file("records/recheck.csv") == measured
+    expect refused.exit_code == 1 and refused.stderr.contains("would overwrite")
+  })
+}
+
 test "every kind of decision survives a power cut" with scenarios {
   on_machine(() => {
     worn = steady(1, 20) + [sample_with(21, mold => if mold == 7 { 5000 } else { 0 })]
