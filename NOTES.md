@@ -32,3 +32,4 @@
 - A range can be taken off the recheck list, unless its signal is still open.
 - A decision that can't be saved is refused. In case it reached the disk anyway, the logbook is written again without it as soon as the disk allows. If the program stops before then, it may be there at the next start.
 - Only one screen can use a records folder at a time.
+- It won't start if the measurements are the records folder's own recheck.csv.

@@ -9,7 +9,7 @@ import terminal
 import extra/term_ui as ui
 import ./app { App }
 import ./logbook
-import ./station { Station }
+import ./station { ListIsInput, Station }
 import ./view
 
 // A baseline is only ever approved by the inspector's pressing Enter.
@@ -69,6 +69,7 @@ fn run(options: Options) -> ui.Ending {
     match e {
       io.Error(reason) => fail Failure { message: "{reason}" }
       json.Error(reason) => fail Failure { message: "logbook.json is damaged: {reason}" }
+      ListIsInput(_) => fail Failure { message: "recheck.csv would overwrite the measurements" }
     }
   }
 

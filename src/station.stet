@@ -42,12 +42,17 @@ pub type Station {
 
 pub data NoSamples {}
 
+// The measurements are in the file that the recheck list is written to.
+pub data ListIsInput {}
+
 fn logbook_path(records: Path) -> Path { "{records}/logbook.json" }
 
 fn list_path(records: Path) -> Path { "{records}/recheck.csv" }
 
 pub fn Station.open(take measurements: Path, take records: Path) -> Station {
   claim if succeeds { result.is_list_current_or_flagged() }
+
+  if io.is_same_file(measurements, list_path(records)) { fail ListIsInput {} }
 
   log = load_logbook(records)
   charts = Monitor.of([], log)
