@@ -147,6 +147,18 @@ test "a saved range keeps a spoiled tray whose lines were lost from the file's e
   expect listed() == "7,201,270,210,weight over limit"
 }
 
+test "recheck.csv is put back if it's removed, or an older copy is saved over it" {
+  var desk = with_saved_range()
+  if each(true, false) {
+    io.remove("records/recheck.csv")
+  } else {
+    io.save("records/recheck.csv", Logbook.new().recheck_csv())
+  }
+
+  if each(true, false) { desk.refresh() } else { desk.save_recheck(desk.charts.signals()[0]) }
+  expect listed() == "7,201,onward,210,weight over limit"
+}
+
 test "the recheck list catches up when the disk has room again" {
   var desk = with_saved_range()
   add_samples(steady(22, 29))
