@@ -83,7 +83,7 @@ fn save_logbook(records: Path, log: Logbook) {
 
 // Catches up with the gauge. A failure is kept for the screen, and the next call tries again.
 pub fn Station.refresh(edit self) {
-  claim @is_list_current_or_flagged()
+  claim @is_list_current_or_flagged() and Station.export_rechecks called
 
   @restore_logbook()
   @read_error = none
@@ -215,13 +215,17 @@ fn Station.follow_saved_signals(edit self) {
 
 fn Station.export_rechecks(edit self) {
   claim if succeeds { @exported == @log.recheck_csv() }
+
+  // It goes by the file, and never by what an earlier call wrote.
   claim if @exported is some(text) {
     if io.save called {
       last io.save(path, contents, _) returned _
         and path == list_path(@records)
         and contents == text.bytes
     } else {
-      old @exported == text
+      any io.read_text(path, _) returned contents {
+        path == list_path(@records) and contents == text
+      }
     }
   }
 
