@@ -28,7 +28,7 @@
 - A swap counts from after the latest tray that the gauge has begun. If a pattern shows after that, the signal needs its 8 quiet samples.
 - A signal that ends by 8 quiet samples has its range stop just before the first good one, or the eighth if none is good.
 - If half or more of the molds shift together, but not all, the furnace is reported, and so are the molds that differ from most of the others.
-- recheck.csv is written at each start and whenever the list changes. If someone edits or removes it, that lasts until then.
+- If someone edits or removes recheck.csv while the program runs, it's put back within a second, so make notes in a copy.
 - A range can be taken off the recheck list, unless its signal is still open.
 - A decision that can't be saved is refused. In case it reached the disk anyway, the logbook is written again without it as soon as the disk allows. If the program stops before then, it may be there at the next start.
 - Only one screen can use a records folder at a time.

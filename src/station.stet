@@ -21,7 +21,7 @@ pub type Station {
   // The lines that `gauge` has read, to tell a file that has grown from one that was corrected.
   lines_read: List<u8> = [],
   stat_when_read: io.Stat? = none,
-  // What recheck.csv is known to hold.
+  // What recheck.csv held when it was last read or written.
   exported: Text? = none,
   // Whether logbook.json may hold a decision that was refused.
   is_logbook_in_doubt: Bool = false,
@@ -229,6 +229,8 @@ fn Station.export_rechecks(edit self) {
     }
   }
 
+  // A file that can't be read is written again, like one that's wrong.
+  @exported = io.read_text(list_path(@records)) catch _ { none }
   listed = @log.recheck_csv()
   if @exported == listed { return }
 
