@@ -1,5 +1,6 @@
 import csv
 import system { FakeDisk }
+import tasks
 import ./sample { Sample }
 import ./works { header, lines_of, sample_with, steady }
 
@@ -48,6 +49,24 @@ test "a corrected file is judged again, against the same limits" {
   desk.refresh()
   expect desk.gauge.samples == corrected and desk.charts.signals().is_empty()
   expect desk.log == approved and reopened().log == approved
+}
+
+// As when a file is written twice in one tick of the disk's clock, which is 2 s on FAT.
+fn rewrite_with_same_stat(contents: [u8]) {
+  stat = io.stat("gauge.csv")
+  Fs.files["gauge.csv"] = contents
+  expect io.stat("gauge.csv") == stat
+}
+
+test "a correction that keeps the file's size and time is judged within 5 seconds" {
+  var desk = watching()
+  add_samples(steady(21, 21))
+  desk.refresh()
+
+  rewrite_with_same_stat(header + lines_of(steady(1, 20) + [heavy_seven(21)]))
+  _ = tasks.sleep(5s)
+  desk.refresh()
+  expect desk.charts.signals().size == 1
 }
 
 test "the charts stay while the file is missing" {
