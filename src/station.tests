@@ -69,6 +69,22 @@ test "a correction that keeps the file's size and time is judged within 5 second
   expect desk.charts.signals().size == 1
 }
 
+test "5 seconds after any edits in place, the samples are those that a restart would read" (
+  edits: [(u16, u8); 2],
+) {
+  var desk = watching(), contents = io.read("gauge.csv")
+  for (position, byte) in edits {
+    contents[position % contents.size] = byte
+    rewrite_with_same_stat(contents)
+    for _ in 0..10 {
+      _ = tasks.sleep(500ms)
+      desk.refresh()
+    }
+
+    expect desk.gauge == reopened().gauge
+  }
+}
+
 test "the charts stay while the file is missing" {
   var desk = watching()
   io.remove("gauge.csv")
