@@ -18,7 +18,7 @@
 ## Other rules
 - A line is read once its line break is written. A sample is judged when all twelve molds have a line, or the next tray begins. If that tray's first line is for a mold that the sample lacks, it takes one more line, in case the tray was mistyped.
 - A line that's malformed, late, repeats a mold or stands alone in the middle of another tray is skipped and listed, and so is a sample of under three molds. Amounts are rounded to thousandths.
-- A file that's corrected is judged again, against the same limits. Signals go with their measurements. If tray numbers start over, use a new records folder.
+- A file that's corrected is judged again, against the same limits. That takes up to 5 seconds if its size and time haven't changed. Signals go with their measurements. If tray numbers start over, use a new records folder.
 - A saved range keeps its trays and reasons when lines are corrected or removed. One that runs onward ends when its signal does, but never before an end that it has had or a tray that showed its pattern. To narrow a range after a correction, take it off and save it again.
 - A baseline needs 10 tumblers from every mold, and some variation between molds in each measure. One with outliers or under 25 samples gets a warning, but can be approved.
 - The molds share one sigma. The furnace's is at least a third of it.

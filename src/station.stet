@@ -8,6 +8,11 @@ import ./logbook { Logbook, Swap }
 import ./monitor { Monitor }
 import ./sample { Mold, Source, Tray }
 
+// A file can change and keep its size and time, so it's read this often even if it looks the same.
+const reread_interval = 5s
+
+data Look { stat: io.Stat?, time: MonotonicTime }
+
 pub type Station {
   measurements: Path,
   records: Path,
@@ -20,7 +25,7 @@ pub type Station {
   pub readonly recheck_error: io.Error? = none,
   // The lines that `gauge` has read, to tell a file that has grown from one that was corrected.
   lines_read: List<u8> = [],
-  stat_when_read: io.Stat? = none,
+  last_read: Look? = none,
   // What recheck.csv held when it was last read or written.
   exported: Text? = none,
   // Whether logbook.json may hold a decision that was refused.
@@ -92,11 +97,16 @@ pub fn Station.refresh(edit self) {
 }
 
 fn Station.read_measurements(edit self) {
-  stat = io.stat(@measurements)
-  if stat is not none and stat == @stat_when_read { return }
+  now = Look { stat: io.stat(@measurements), time: Clock.monotonic() }
+  if now.stat is not none
+      and @last_read is some(last)
+      and now.stat == last.stat
+      and now.time - last.time < reread_interval {
+    return
+  }
 
   contents = io.read(@measurements)
-  @stat_when_read = stat
+  @last_read = now
   if not contents.starts_with(@lines_read) {
     @lines_read.clear()
     @gauge = Feed.new()
