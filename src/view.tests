@@ -233,6 +233,20 @@ test "a saved range is listed, and can be taken off once its signal has ended" {
   expect not screen.press(escape).contains("✓")
 }
 
+// The open recheck list, which has the trays from `start` + 201 to `start` + 219.
+fn list_numbered_from(start: Int) -> Text {
+  var samples = steady(1, 20) + heavy(21, 21, [7]) + steady(22, 29)
+  for edit taken in samples { taken.tray += start }
+  var screen = Screen.of(samples[..20])
+  _ = screen.press("b\r")
+  _ = screen.receive(samples[20..])
+  screen.press("nrl")
+}
+
+test "the recheck list shows both ends of a range whose trays start with a date" {
+  expect list_numbered_from(202701080000).contains(" 7    202701080201–202701080219 weight")
+}
+
 test "on a full disk, no decision is shown as made" {
   (keys, notice) = each(
     ("a", "Not acknowledged"),
