@@ -247,6 +247,11 @@ test "the recheck list shows both ends of a range whose trays start with a date"
   expect list_numbered_from(202701080000).contains(" 7    202701080201–202701080219 weight")
 }
 
+test "the recheck list shows both ends of a range, however long its trays' numbers are" {
+  start = Int(10).pow(each(3..18))
+  expect list_numbered_from(start).contains(" 7    {start + 201}–{start + 219} ")
+}
+
 test "on a full disk, no decision is shown as made" {
   (keys, notice) = each(
     ("a", "Not acknowledged"),
