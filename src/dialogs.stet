@@ -27,7 +27,7 @@ fn swap_question(edit state: App, mold: Mold) {
 
 const recheck_columns = [
   ui.TableColumn { title: "Mold", width: :fixed(4) },
-  ui.TableColumn { title: "Trays", width: :fixed(21) },
+  ui.TableColumn { title: "Trays", width: :fit },
   ui.TableColumn { title: "Reason" },
 ]
 
