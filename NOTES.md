@@ -1,11 +1,18 @@
 # Notes
 
 ## Open questions
+- **Should a signal that gets worse be acknowledged again?** For now it isn't. "Reported once" is taken to cover any further pattern or measure until the signal ends. So after a slightly heavy mold is acknowledged, its diameter can go 5 mm out with nothing marked NEW. It could be NEW again for each new measure or side.
+- **Should only an inspector end a signal?** For now 8 quiet samples do. A lasting shift of about 1.5 sigma can look quiet that long by chance. It's then reported again, and some trays between its signals aren't listed. Waiting longer, or for the inspector, would recheck more trays after each false alarm.
+- **Should a baseline that corrects a mistaken one judge the past again?** For now it doesn't, so that it can't erase a signal. But an outlier in or before the first baseline's period is then never reported, and a run that spans an approval can be missed.
+- **Should a signal outlive its measurements?** For now only a saved range does. If the gauge starts a new file, a signal that nobody has seen is gone, and a saved range that runs onward never ends. Signals could be kept in the logbook.
+- **Should a swap, or taking a range off the list, be possible to undo?** For now neither is, and Delete doesn't ask. A swap that's recorded while the latest tray is mistyped keeps that number, so it has to be recorded again after the correction.
+- **Should it start if logbook.json is missing but recheck.csv has ranges?** For now it starts afresh and empties the list, which may be the last copy. It could refuse.
+- **Should a baseline be allowed while a mold is out of use?** For now it needs all twelve. Otherwise that mold would need limits from somewhere else when it's back.
+- **Who's to blame if six or more molds shift together, but not all?** For now it's the furnace, and the molds that differ from most of the others. With six, that's all twelve, and with more it's the sound ones. It could be the furnace alone.
 - **Should a sample of just three molds be judged differently?** Each mold is then set against the mean of the other two, so half of one mold's wear shows on both of theirs, and all three can be reported. Setting each against the middle of the three would stop that, but would hide some of the wear. For now they're all reported, which errs toward rechecking too much. It can't happen with four molds or more.
 - **Where do measurements come from?** The spec doesn't say. The program follows a CSV file that the gauge adds to, with a weight and a diameter for each tumbler.
 - **What is a tray?** Trays are taken to be numbered in the order that they're filled, and to hold glass from every mold. A sample is one tumbler from each mold, out of one tray. Not every tray is sampled.
 - **What is a good sample?** A mold wears for a while before it crosses a limit, so being inside the limits isn't enough. A good sample also mustn't lie on the fault's side of the center line. That errs toward rechecking a few trays too many.
-- **Should a signal that gets worse be acknowledged again?** For now it isn't. "Reported once" is taken to cover any further pattern or measure until the signal ends.
 
 ## Rules that must always hold
 1. My limits don't move until I approve a new baseline.
@@ -18,6 +25,7 @@
 ## Other rules
 - A line is read once its line break is written. A sample is judged when all twelve molds have a line, or the next tray begins. If that tray's first line is for a mold that the sample lacks, it takes one more line, in case the tray was mistyped.
 - A line that's malformed, late, repeats a mold or stands alone in the middle of another tray is skipped and listed, and so is a sample of under three molds. Amounts are rounded to thousandths.
+- A mistyped tray can still get correct lines skipped, if it's on several lines in a row, or if a sample's last line has the next sample's tray. They're listed until the file is corrected.
 - A file that's corrected is judged again, against the same limits. That takes up to 5 seconds if its size and time haven't changed. Signals go with their measurements. If tray numbers start over, use a new records folder.
 - A saved range keeps its trays and reasons when lines are corrected or removed. One that runs onward ends when its signal does, but never before an end that it has had or a tray that showed its pattern. To narrow a range after a correction, take it off and save it again.
 - A baseline needs 10 tumblers from every mold, and some variation between molds in each measure. One with outliers or under 25 samples gets a warning, but can be approved.
@@ -27,7 +35,6 @@
 - A new mold is held to the old one's limits. Runs and climbs start afresh after a swap or a new baseline.
 - A swap counts from after the latest tray that the gauge has begun. If a pattern shows after that, the signal needs its 8 quiet samples.
 - A signal that ends by 8 quiet samples has its range stop just before the first good one, or the eighth if none is good.
-- If half or more of the molds shift together, but not all, the furnace is reported, and so are the molds that differ from most of the others.
 - If someone edits or removes recheck.csv while the program runs, it's put back within a second, so make notes in a copy.
 - A range can be taken off the recheck list, unless its signal is still open.
 - A decision that can't be saved is refused. In case it reached the disk anyway, the logbook is written again without it as soon as the disk allows. If the program stops before then, it may be there at the next start.
