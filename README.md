@@ -49,9 +49,9 @@ A pattern opens a signal, and further patterns on that mold, or on the furnace, 
 These go by the rules' numbers in NOTES.md. They're about calls that return, so they don't rule out a panic.
 
 1. **Limits.** A baseline is only approved after Enter is pressed. Nothing that the gauge writes, and no other decision, changes the approvals. Each point has the limits that were approved for its tray. A baseline that replaces another applies to all later trays, and changes no point or signal that's already there. Working out limits from a period is only tested.
-2. **A shared shift.** Shifting every mold by the same amount moves the furnace's point by just that amount, and no mold's point at all. No second signal is raised on a chart while one is open. Shifts that differ from mold to mold are only tested.
+2. **A shared shift.** Shifting every mold by the same amount moves the furnace's point by just that amount, and no mold's point at all. No second signal is raised on a chart while one is open, though a small shift that looks quiet for a while can be reported again. Shifts that differ from mold to mold are only tested.
 3. **One worn mold.** Its wear shows in full on its own chart, and can't take the furnace outside the range of the other molds. If the sample has four molds or more, it can't make another mold look further off than the sound ones are apart. With three it can, and NOTES.md asks about that.
-4. **Patterns.** Trays rise, whatever the file holds. Once there's a baseline, each sample that's been read is put once on the furnace's chart and on each of its molds'. Every outlier, run, climb and fall is then put in a signal, if all of its points come after its baseline took over and after the last swap. A signal lists no pattern that didn't show. The charts depend only on the samples and the logbook, so following the gauge gives the same signals as judging those samples all at once. Turning the file's lines into the right samples is only tested.
+4. **Patterns.** Trays rise, whatever the file holds. Once there's a baseline, each sample that's been read is put once on the furnace's chart and on each of its molds'. Every outlier, run, climb and fall is then put in a signal, if all of its points come after its baseline took over and after the last swap. A signal lists no pattern that didn't show. The charts depend only on the samples and the logbook, so following the gauge gives the same signals as judging those samples all at once. Noticing that the file has changed, and turning its lines into the right samples, are only tested.
 5. **Trays to recheck.**
    - Each time a pattern shows, its signal's range goes back to just after the last good sample before it, or to the end of the baseline's period if that's later. It goes no further, and new points never move its start later.
    - The range has no end while the signal is open. A signal ends exactly when it has had a good sample after a swap, or its 8 quiet samples. Its range stops just before that good sample, or the first good one of the 8, or the eighth if none is good.
@@ -59,4 +59,4 @@ These go by the rules' numbers in NOTES.md. They're about calls that return, so 
    - That an open signal's range can't be taken off is only tested, and so are the list's header and reasons.
 6. **Decisions.** None takes effect until the logbook has been saved and synced, as JSON that means the same logbook when it's read. No later decision drops an approval, a swap or an acknowledgment. Loading the logbook at a start, surviving a power cut or a failing disk, and undoing a save that failed halfway are only tested.
 
-What the screen shows, and what the other keys do, is only tested. On simulated noise with a baseline of 25 samples, there's a false signal about once in 70 samples.
+The screen is only tested: what it shows, that it keeps checking the file, and that only the inspector's keys acknowledge a signal, record a swap or take a range off the list. On simulated noise with a baseline of 25 samples, there's a false signal about once in 70 samples.
