@@ -1,9 +1,10 @@
 // These tests press keys and read the screen, with no terminal.
+import csv
 import io
 import system { FakeDisk }
 import ./sample { Sample }
 import ./station { Station }
-import ./works { header, lines_of, sample_with, steady }
+import ./works { header, lines_of, off_by, steady }
 
 with Fs, Disk, FileInfo, FileControl = FakeDisk.new()
 
@@ -22,6 +23,10 @@ type Screen { state: App, session: ui.Session }
 fn Screen.of(samples: [Sample]) -> Screen {
   io.make_folders("records")
   io.save("gauge.csv", header + lines_of(samples))
+  Screen.started()
+}
+
+fn Screen.started() -> Screen {
   Screen { state: App.new(Station.open("gauge.csv", "records")), session: ui.Session.new((80, 24)) }
 }
 
@@ -90,11 +95,7 @@ test "the cursor stays where it was put, and follows the gauge from the end" {
   expect screen.receive(steady(102, 102)).contains("Tray 1020:")
 }
 
-fn heavy(first: Int, last: Int, molds: [Int]) -> List<Sample> {
-  List.filled_by(last - first + 1, index => {
-    sample_with(first + index, mold => if molds.has(mold) { 5000 } else { 0 })
-  })
-}
+fn heavy(first: Int, last: Int, molds: [Int]) -> List<Sample> { off_by(first, last, molds, 5000) }
 
 test "the last 25 samples are proposed, and nothing is approved until Enter" {
   var screen = Screen.of(steady(1, 30))
@@ -193,6 +194,111 @@ test "a signal that ended unseen still has to be acknowledged" {
   var screen = watching()
   expect has_row(screen.receive(heavy(23, 23, [7]) + steady(24, 40)), ["NEW", "221–239"])
   expect has_row(screen.press("na"), ["ended", "221–239"]) and screen.text().contains("Tray 230:")
+}
+
+// The baseline is trays 10 to 240, and it's steady through tray 290. The weight's limits are
+// 0.261 g for the furnace and 1.040 g for a mold.
+fn before_tray_300() -> Screen {
+  var screen = Screen.of(steady(1, 24))
+  _ = screen.press("b\r")
+  _ = screen.receive(steady(25, 29))
+  screen
+}
+
+// The cells of recheck.csv, below its header.
+fn listed() -> Text {
+  csv.rows(io.read_text("records/recheck.csv"), ',')[1..].map(row => row.join(",")).join("|")
+}
+
+test "an acknowledged signal is NEW again when another measure goes out" {
+  var screen = before_tray_300()
+  _ = screen.receive(off_by(30, 30, [7], 1500))
+  expect not screen.press("na").contains("NEW")
+  text = screen.receive(steady(31, 32) + off_by(33, 33, [7], 0, diameter: 5000))
+  expect text.contains(" 1 NEW") and has_row(text, ["›Mold 7 ", "NEW"])
+  expect has_row(screen.press(up + "n"), ["›NEW", "Mold 7 only"])
+  expect screen.press("r").contains("Mold 7: diameter in mm")
+  expect listed() == "7,281,onward,300,weight over limit; diameter over limit"
+
+  screen = Screen.started()
+  expect screen.text().contains(" 1 NEW") and not screen.press("a").contains("NEW")
+  screen = Screen.started()
+  expect not screen.text().contains("NEW")
+}
+
+test "an acknowledged signal is NEW again at each higher degree" {
+  var screen = before_tray_300()
+  expect screen.receive(off_by(30, 38, all_molds, 150)).contains(" 1 NEW")
+  _ = screen.press("a")
+  expect not screen.receive(off_by(39, 39, all_molds, 150)).contains("NEW")
+  expect screen.receive(off_by(40, 40, all_molds, 400)).contains(" 1 NEW")
+  _ = screen.press("a")
+  expect not screen.receive(off_by(41, 41, all_molds, 522)).contains("NEW")
+  expect screen.receive(off_by(42, 42, all_molds, 523)).contains(" 1 NEW")
+  expect screen.press("r").contains("Signal 1 of 1")
+  expect listed() == "all,291,onward,380,weight running high, over limit"
+}
+
+test "an acknowledged signal isn't NEW again for a pattern that's no worse" {
+  var screen = before_tray_300()
+  _ = screen.receive(off_by(30, 30, all_molds, 400))
+  _ = screen.press("a")
+  for number in 31..=40 {
+    text = screen.receive(off_by(number, number, all_molds, 400))
+    expect not text.contains("NEW") and text.contains("running high") == (number >= 38)
+  }
+}
+
+test "an acknowledged signal is NEW again at the first pattern after each swap" {
+  var screen = before_tray_300()
+  _ = screen.receive(off_by(30, 30, [7], 1500))
+  _ = screen.press("na")
+  _ = screen.receive(off_by(31, 31, [7], 1500))
+  for number in [32, 35] {
+    expect not screen.press("sy").contains("NEW")
+    expect screen.receive(off_by(number, number, [7], 1500)).contains(" 1 NEW")
+    _ = screen.press("a")
+    expect not screen.receive(off_by(number + 1, number + 2, [7], 1500)).contains("NEW")
+  }
+}
+
+test "a signal that has ended is NEW again if a correction makes it worse" {
+  var screen = before_tray_300()
+  _ = screen.receive(off_by(30, 30, [7], 1500) + steady(31, 38))
+  expect has_row(screen.press("na"), ["ended", "281–319"])
+
+  io.save("gauge.csv", header + lines_of(steady(1, 29) + heavy(30, 30, [7]) + steady(31, 38)))
+  if each(true, false) { screen = Screen.started() }
+  expect has_row(screen.wait(), ["NEW", "281–319"])
+  expect has_row(screen.press("a"), ["ended", "281–319"])
+}
+
+// This logbook doesn't say what its signals had shown. It has the baseline of `before_tray_300`,
+// and these signals acknowledged and saved: mold 7's from tray 300 (281–319), and the furnace's
+// from 380 (291–399) and from 560 (471 onward).
+const old_logbook: [u8] = embed "golden/old_logbook.json"
+
+fn with_old_logbook(samples: [Sample]) -> Screen {
+  io.make_folders("records")
+  io.save("records/logbook.json", old_logbook)
+  Screen.of(steady(1, 29) + samples)
+}
+
+test "an acknowledgment in an old logbook covers just the tray that raised its signal" {
+  (later, is_new) = each((1500, false), (5000, true), (-1500, true))
+  var screen = with_old_logbook(off_by(30, 30, [7], 1500) + off_by(31, 31, [7], later))
+  expect screen.text().contains("NEW") == is_new
+  screen = Screen.started()
+  expect screen.text().contains("NEW") == is_new and not screen.press("a").contains("NEW")
+  screen = Screen.started()
+  expect not screen.text().contains("NEW")
+}
+
+test "an acknowledgment in an old logbook doesn't cover a later correction of that tray" {
+  var screen = with_old_logbook(off_by(30, 30, [7], 1500))
+  io.save("gauge.csv", header + lines_of(steady(1, 29) + heavy(30, 30, [7])))
+  if each(true, false) { screen = Screen.started() }
+  expect screen.wait().contains(" 1 NEW")
 }
 
 test "Tab and Shift-Tab scroll through the signals" {

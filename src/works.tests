@@ -22,6 +22,19 @@ pub fn steady(first: Int, last: Int) -> List<Sample> {
   List.filled_by(last - first + 1, index => sample_with(first + index, _ => 0))
 }
 
+// Samples in which these molds are over by this many milligrams and micrometers.
+pub fn off_by(first: Int, last: Int, molds: [Int], weight: Int, diameter: Int = 0) -> List<Sample> {
+  var samples = steady(first, last)
+  for edit taken in samples {
+    for mold in molds {
+      taken.tumblers[mold - 1].amounts.weight += weight
+      taken.tumblers[mold - 1].amounts.diameter += diameter
+    }
+  }
+
+  samples
+}
+
 // A point on charts whose sigma is 10 and whose limits are at 30.
 pub fn point_at(number: Int, weight: Int, diameter: Int = 0) -> Point {
   positions = PerMeasure {
