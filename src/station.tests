@@ -1,8 +1,8 @@
 import csv
 import system { FakeDisk }
 import tasks
-import ./sample { Sample }
-import ./works { header, lines_of, sample_with, steady }
+import ./sample { Measure, Sample }
+import ./works { header, lines_of, off_by, sample_with, steady }
 
 with Fs, Disk, FileInfo, FileControl = FakeDisk.new()
 
@@ -337,5 +337,78 @@ test "if each signal is saved once, every tray that a mold may have spoiled is l
       measured.last_where(taken => taken.tray < tray)?.tray else panic("the baseline came first")
     until = measured.first_where(taken => taken.tray > tray)?.tray else (tray + 20)
     for suspect in from + 1..until { expect is_listed_for_seven(suspect) }
+  }
+}
+
+// Each degree that a signal of mold 7 has reached or passed, and each swap that it has outlasted.
+// This is a slow model, from the rule's words.
+fn Station.shown_by(self, signal: Signal) -> Set<Text> {
+  points = @charts.chart_of(:mold(7)).points
+  var shown = Set<Text>()
+  for point in points {
+    if point.tray < signal.id.raised_at or point.tray > signal.last_seen_at { continue }
+    swap = @log.swaps.last_where(swapped => swapped.after_tray < point.tray)?.after_tray else 0
+    since = points.filter(other => max(swap, 200) < other.tray <= point.tray).reversed()
+    for measure in Measure.all {
+      limits = point.positions.get(measure)
+      for sign in [1, -1] {
+        leans = since.map(other => sign * other.positions.get(measure).offset)
+        is_run = leans.size >= 9 and leans[..9].all(lean => 2 * lean > limits.sigma)
+        is_trend = leans.size >= 8 and every at in 0..7 { leans[at] > leans[at + 1] }
+        is_outlier = leans[0] > limits.reach
+        if is_run or is_trend or is_outlier { shown.extend(["{measure} {sign} 1", "swap {swap}"]) }
+        if is_outlier { shown.add("{measure} {sign} 2") }
+        if leans[0] > 2 * limits.reach { shown.add("{measure} {sign} 3") }
+      }
+    }
+  }
+
+  shown
+}
+
+// In milligrams, or in tenths of a micrometer.
+table Excess | amount: Int {
+  sound      | 0
+  slight     | 600
+  over       | 1500
+  far_over   | 5000
+  shy        | -600
+  under      | -1500
+  far_under  | -5000
+}
+
+type Turn = measure(Excess, Excess, Repeats) | correct(back: Repeats, Excess) | swap
+
+data Watch { turn: Turn, is_stopped: Bool, is_acknowledged: Bool }
+
+test "a signal is NEW just when it has shown more than at its last acknowledgment" (
+  watches: [Watch; 8],
+) {
+  set_time_limit(120s)
+  var desk = watching(), samples = steady(1, 29), seen = Map<SignalId, Set<Text>>()
+  for watch in watches {
+    match watch.turn {
+      :measure(weight, diameter, repeats) => {
+        next = samples.size + 1
+        samples.append(off_by(next, next + repeats - 1, [7], weight.amount, diameter.amount / 10))
+      }
+      :correct(back, weight) => {
+        at = samples.size - back
+        samples[at] = off_by(at + 1, at + 1, [7], weight.amount)[0]
+      }
+      :swap => _ = desk.record_swap(7)
+    }
+
+    write_samples(samples)
+    if watch.is_stopped { desk = reopened() } else { desk.refresh() }
+    for signal in desk.charts.chart_of(:mold(7)).signals() {
+      shown = desk.shown_by(signal)
+      expect desk.is_new(signal)
+        != (seen.get(signal.id) is some(covered) and covered.has_all(shown))
+      if watch.is_acknowledged and desk.is_new(signal) {
+        desk.acknowledge(signal.id)
+        seen[signal.id] = shown
+      }
+    }
   }
 }
