@@ -1,7 +1,6 @@
 # Notes
 
 ## Open questions
-- **Should a signal that gets worse be acknowledged again?** For now it isn't. "Reported once" is taken to cover any further pattern or measure until the signal ends. So after a slightly heavy mold is acknowledged, its diameter can go 5 mm out with nothing marked NEW. It could be NEW again for each new measure or side.
 - **Should only an inspector end a signal?** For now 8 quiet samples do. A lasting shift of about 1.5 sigma can look quiet that long by chance. It's then reported again, and some trays between its signals aren't listed. Waiting longer, or for the inspector, would recheck more trays after each false alarm.
 - **Should a baseline that corrects a mistaken one judge the past again?** For now it doesn't, so that it can't erase a signal. But an outlier in or before the first baseline's period is then never reported, and a run that spans an approval can be missed.
 - **Should a signal outlive its measurements?** For now only a saved range does. If the gauge starts a new file, a signal that nobody has seen is gone, and a saved range that runs onward never ends. Signals could be kept in the logbook.
@@ -21,6 +20,7 @@
 4. No outlier, long run or steady climb passes without a signal.
 5. The recheck list has every tray since the last good sample, including trays that nobody sampled and trays made after I saved it.
 6. What the screen says I approved, acknowledged, swapped or saved is still there after a restart or a power cut.
+7. An acknowledgment covers only what the signal had shown when I gave it, before and after a restart.
 
 ## Other rules
 - A line is read once its line break is written. A sample is judged when all twelve molds have a line, or the next tray begins. If that tray's first line is for a mold that the sample lacks, it takes one more line, in case the tray was mistyped.
@@ -35,6 +35,8 @@
 - A new mold is held to the old one's limits. Runs and climbs start afresh after a swap or a new baseline.
 - A swap counts from after the latest tray that the gauge has begun. If a pattern shows after that, the signal needs its 8 quiet samples.
 - A signal that ends by 8 quiet samples has its range stop just before the first good one, or the eighth if none is good.
+- Going to a signal that has got worse turns the chart to a measure that did.
+- An acknowledgment in an old logbook covers just what the signal showed at the tray that raised it. The first start that finds the signal, and can save, writes that in the logbook, so that a later correction of that tray can make it NEW. Earlier versions can't read a logbook that this one has saved.
 - If someone edits or removes recheck.csv while the program runs, it's put back within a second, so make notes in a copy.
 - A range can be taken off the recheck list, unless its signal is still open.
 - A decision that can't be saved is refused. In case it reached the disk anyway, the logbook is written again without it as soon as the disk allows. If the program stops before then, it may be there at the next start.

@@ -45,6 +45,13 @@ Each tumbler is set against its own mold's mean in the baseline. The furnace's c
 
 A pattern opens a signal, and further patterns on that mold, or on the furnace, join it. Its trays start just after the last *good* sample before the pattern, which is one inside its limits and not on the fault's side of the center line. They run onward until the signal ends. That takes one good sample after a swap, or else 8 quiet samples that average no more than half a sigma toward the fault. A saved range is kept up to date.
 
+A signal is NEW until it's acknowledged. On each measure and side (weight or diameter, high or low), it has reached the highest of these *degrees* that it has shown:
+1. a run, climb or fall
+2. an outlier
+3. an outlier more than twice as far from the center line as its limit.
+
+It's NEW again when any measure and side has a higher degree than when it was last acknowledged, or has its first, and at the first pattern after each swap of its mold. It's still one signal with one range, and stays NEW until it's acknowledged again, even once it has ended.
+
 ## What's proved
 These go by the rules' numbers in NOTES.md. They're about calls that return, so they don't rule out a panic.
 

@@ -76,7 +76,7 @@ pub fn App.step_source(edit self, steps: Int) {
   @select_source(Source.at((@source.index() + steps).floor_mod(source_count)))
 }
 
-// Selects the source's latest signal too, preferring one that hasn't been acknowledged.
+// Selects the source's latest signal too, preferring one that's new.
 fn App.select_source(edit self, source: Source) {
   signals = @desk.charts.chart_of(source).signals()
   @source = source
@@ -100,18 +100,24 @@ pub fn App.show_new_signal(edit self) {
   @select(@next_new_signal() else return @refuse("There are no new signals."))
 }
 
-// The first unacknowledged signal below the selected one in the list, or else from the top.
+// The first new signal below the selected one in the list, or else from the top.
 fn App.next_new_signal(self) -> Signal? {
   signals = @desk.charts.signals().filter(signal => @desk.is_new(signal))
   at = signals.find_where(signal => signal.id == @selected) else return signals.first()
   signals[(at + 1) % signals.size]
 }
 
-// Turns the chart to where the signal shows.
+// Turns the chart to where the signal shows, or where it has got worse.
 fn App.select(edit self, signal: Signal) {
+  worse = if @desk.log.last_acknowledged(signal) is some(shown) {
+    signal.reached.worse_measure(shown)
+  } else {
+    none
+  }
+
   @selected = signal.id
   @source = signal.id.source
-  @measure = signal.findings[0].measure
+  @measure = worse else signal.findings[0].measure
   @cursor = if signal.trays.last is none { none } else { signal.last_seen_at }
 }
 
@@ -119,7 +125,7 @@ pub fn App.acknowledge(edit self) {
   signal = @selected_signal() else return @refuse(no_signal)
   if not @desk.is_new(signal) { return @refuse("That signal is already acknowledged.") }
 
-  @desk.acknowledge(signal.id) catch e { return @refuse("Not acknowledged: {e}") }
+  @desk.acknowledge(signal) catch e { return @refuse("Not acknowledged: {e}") }
   @notice = :done("{@source.title()}: the signal from tray {signal.id.raised_at} is acknowledged.")
 }
 

@@ -3,6 +3,7 @@
 import ./baseline { Point }
 import ./rules { Finding }
 import ./sample { Measure, Source, Tray }
+import ./severity { Severity }
 
 // It takes this many quiet samples to end a signal, so that a shift that hovers around a limit
 // isn't reported over and over.
@@ -27,6 +28,9 @@ pub data Search { finding: Finding, approved_through: Tray }
 pub data Signal {
   id: SignalId,
   findings: List<Finding>,
+  reached: Severity,
+  // What it showed at the tray that raised it.
+  reached_at_first: Severity,
   // The latest tray whose sample showed a pattern.
   last_seen_at: Tray,
   trays: TrayRange,
@@ -134,6 +138,7 @@ pub fn Chart.add(edit self, point: Point, context: Context) {
       and if @open is some(signal) {
         not is_quiet(@points, context)
           and signal.id == SignalId { source: @source, raised_at: point.tray }
+          and signal.reached_at_first == signal.reached
       }
   }
 
@@ -141,6 +146,26 @@ pub fn Chart.add(edit self, point: Point, context: Context) {
     every finding in signal.findings {
       shows(@points, finding, context)
         or (old @open is some(before) and before.findings.has(finding))
+    }
+  }
+
+  // On each measure and side, it has reached the highest degree that it has shown.
+  claim if @open is some(signal) {
+    every measure: Measure {
+      every side: rules.Side {
+        before = (old @open)?.reached.degree(measure, side) else 0
+        signal.reached.degree(measure, side)
+          == max(before, degree_shown(@points, measure, side, context))
+      }
+    }
+  }
+
+  // A swap has failed once a pattern shows after it.
+  claim if @open is some(signal) {
+    every tray: Tray {
+      signal.reached.failed_swaps.has(tray)
+        == ((old @open is some(before) and before.reached.failed_swaps.has(tray))
+          or (context.swapped_after == tray and not is_quiet(@points, context)))
     }
   }
 
@@ -154,6 +179,7 @@ pub fn Chart.add(edit self, point: Point, context: Context) {
       @ended.last() is some(signal)
         and @ended == old @ended + [signal]
         and continues(signal, before)
+        and signal.reached == before.reached
         and signal.trays.last is some(last)
         and last >= before.last_seen_at
     }
@@ -180,13 +206,20 @@ pub fn Chart.add(edit self, point: Point, context: Context) {
   found = patterns_shown(@points, context)
   if found.is_empty() { return @end_if_recovered(point, context) }
 
+  prove shows(@points, found[0], context)
+  var reached = @open?.reached else Severity.new()
+  reached.add(found, point, context.swapped_after)
+
   var signal = @open.take() else Signal {
     id: SignalId { source: @source, raised_at: point.tray },
     findings: [],
+    reached,
+    reached_at_first: reached,
     last_seen_at: point.tray,
     trays: TrayRange { first: point.tray, last: none },
   }
 
+  signal.reached = reached
   signal.last_seen_at = point.tray
   signal.add_findings(found, @points, context.approved_through)
   @open = signal
@@ -206,7 +239,7 @@ fn Signal.add_findings(edit self, found: [Finding], points: [Point], approved_th
   proved require rules.is_in_tray_order(points)
   proved require every search in @searches { reaches_back(@trays.first, points, search) }
 
-  claim continues(self, old self)
+  claim continues(self, old self) and @reached == old @reached
   claim @trays.last == old @trays.last and @last_seen_at == old @last_seen_at
   claim every finding: Finding {
     @findings.has(finding) == ((old @findings).has(finding) or found.has(finding))
@@ -236,6 +269,7 @@ spec fn is_raised_on(signal: Signal, source: Source, points: [Point]) -> Bool {
 
 spec fn continues(signal: Signal, before: Signal) -> Bool {
   signal.id == before.id
+    and signal.reached_at_first == before.reached_at_first
     and signal.trays.first <= before.trays.first
     and every finding in before.findings { signal.findings.has(finding) }
 }
@@ -300,6 +334,23 @@ spec fn shows(points: [Point], finding: Finding, context: Context) -> Bool {
   if not rules.ends_with(points, finding) { return false }
   first = points[points.size - finding.pattern.samples].tray
   first > context.watched_after and if context.swapped_after is some(tray) { first > tray }
+}
+
+// The highest degree among the patterns that the chart ends with, on one measure and side.
+spec fn degree_shown(points: [Point], measure: Measure, side: rules.Side, context: Context) -> Int {
+  if shows(points, Finding { pattern: :outlier, measure, side }, context) {
+    latest = points[points.size - 1]
+    if rules.toward(side, latest, measure) > 2 * latest.positions.get(measure).reach {
+      3
+    } else {
+      2
+    }
+  } else if shows(points, Finding { pattern: :run, measure, side }, context)
+      or shows(points, Finding { pattern: :trend, measure, side }, context) {
+    1
+  } else {
+    0
+  }
 }
 
 spec fn is_quiet(points: [Point], context: Context) -> Bool {

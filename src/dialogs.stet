@@ -77,8 +77,8 @@ const help_text = """
   !     where a signal was raised       ▒   trays to recheck
   S     the last sample before a swap
 
-  A signal is NEW until it's acknowledged, and open until its chart is
-  back to normal.
+  A signal is NEW until it's acknowledged, and again if it gets worse or
+  shows after a swap. It's open until its chart is back to normal.
   """
 
 fn help(edit state: App) {

@@ -6,9 +6,13 @@ import ./baseline { Baseline }
 import ./chart { Signal, SignalId, TrayRange }
 import ./rules
 import ./sample { Mold, Source, Tray }
+import ./severity { Severity }
 
 // A baseline is stored as numbers, so that no later edit to the measurements can move its limits.
 pub data Approval { time: Moment, watched_after: Tray, baseline: Baseline }
+
+// It covers only what its signal had shown.
+pub data Acknowledgment { time: Moment, shown: Severity }
 
 pub data Swap { time: Moment, mold: Mold, after_tray: Tray }
 
@@ -64,7 +68,10 @@ pub spec fn Recheck.follows(self, signal: Signal) -> Bool {
 
 pub type Logbook {
   pub readonly approvals: List<Approval> = [],
-  pub readonly acknowledged: Map<SignalId, Moment> = Map(),
+  // Each signal's, from the oldest.
+  pub readonly acknowledgments: Map<SignalId, List<Acknowledgment>> = Map(),
+  // Those of an old logbook, which didn't record what a signal had shown. None is ever added.
+  pub readonly old_acknowledgments: Map<SignalId, Moment> = Map(),
   pub readonly swaps: List<Swap> = [],
   pub readonly rechecks: Map<SignalId, Recheck> = Map(),
 }
@@ -74,10 +81,16 @@ pub type Logbook {
   claim every method {
     (old @approvals).is_prefix_of(@approvals)
       and (old @swaps).is_prefix_of(@swaps)
-      and every id, time in old @acknowledged { @acknowledged.get(id) == time }
+      and @old_acknowledgments == old @old_acknowledgments
+      and every id, given in old @acknowledgments {
+        @acknowledgments.get(id) is some(now) and given.is_prefix_of(now)
+      }
   }
 
-pub Logbook is Json { is_saved = true }
+pub Logbook is Json {
+  is_saved = true
+  old_acknowledgments as "acknowledged"
+}
 
 pub fn Logbook.new() -> Logbook { Logbook {} }
 
@@ -113,8 +126,25 @@ pub fn Logbook.approve(edit self, approved: Baseline, latest: Tray, time: Moment
   @approvals.push(Approval { time, watched_after, baseline: approved })
 }
 
-pub fn Logbook.acknowledge(edit self, signal: SignalId, time: Moment) {
-  if not @acknowledged.has(signal) { @acknowledged[signal] = time }
+pub fn Logbook.acknowledge(edit self, id: SignalId, take given: Acknowledgment) {
+  @acknowledgments.get_or_insert(id, []).push(given)
+}
+
+// What the signal had shown when it was last acknowledged, if it has been.
+pub fn Logbook.last_acknowledged(self, signal: Signal) -> read Severity? {
+  if @acknowledgments.get(signal.id)?.last() is some(given) { return given.shown }
+  if @old_acknowledgments.has(signal.id) { return signal.reached_at_first }
+  none
+}
+
+// Records what each old acknowledgment of these signals covers, so that a later correction of the
+// tray that raised one can't widen it.
+pub fn Logbook.pin_old_acknowledgments(edit self, signals: [Signal]) {
+  for signal in signals {
+    time = @old_acknowledgments.get(signal.id) else continue
+    if @acknowledgments.has(signal.id) { continue }
+    @acknowledge(signal.id, Acknowledgment { time, shown: signal.reached_at_first })
+  }
 }
 
 // The new mold is held to the old one's limits.

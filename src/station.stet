@@ -4,7 +4,7 @@ import json
 import ./baseline { Baseline }
 import ./chart { Signal, SignalId }
 import ./feed { Feed }
-import ./logbook { Logbook, Swap }
+import ./logbook { Acknowledgment, Logbook, Swap }
 import ./monitor { Monitor }
 import ./sample { Mold, Source, Tray }
 
@@ -38,6 +38,8 @@ pub type Station {
   claim every method except [approve, adopt] { @log.approvals == old @log.approvals }
   // A saved range stays on the list, and keeps its trays, until the inspector takes it off.
   claim every method except [remove_recheck, adopt] { @log.lists_all_of(old @log) }
+  // Nothing that the gauge writes, and no other decision, adds to what has been acknowledged.
+  claim every pub method except [acknowledge] { @log.acknowledgments == old @log.acknowledgments }
   // No change to the logbook takes effect unless it has been saved.
   claim every pub method {
     identical(@log, old @log) or any save_logbook(records, saved) returned _ {
@@ -63,6 +65,7 @@ pub fn Station.open(take measurements: Path, take records: Path) -> Station {
   charts = Monitor.of([], log)
   var opened = Station { measurements, records, log, charts }
   opened.read_measurements()
+  opened.pin_old_acknowledgments()
   opened.update_rechecks()
   opened
 }
@@ -142,12 +145,36 @@ pub fn Station.approve(edit self, approved: Baseline) {
   @charts = Monitor.of(@gauge.samples, @log)
 }
 
-pub fn Station.is_new(self, signal: Signal) -> Bool { not @log.acknowledged.has(signal.id) }
+pub fn Station.is_new(self, signal: Signal) -> Bool {
+  claim result != (@log.last_acknowledged(signal) is some(shown) and shown.covers(signal.reached))
 
-pub fn Station.acknowledge(edit self, signal: SignalId) {
-  claim if succeeds { @log.acknowledged.has(signal) }
+  signal.reached.is_worse_than(@log.last_acknowledged(signal) else return true)
+}
 
-  @adopt(@saved_with((edit log) => log.acknowledge(signal, Clock.now())))
+pub fn Station.acknowledge(edit self, signal: Signal) {
+  // Whatever becomes of the signal, this covers just what it has shown so far, and no other signal.
+  claim if succeeds {
+    every later: Signal {
+      if later.id == signal.id {
+        @log.last_acknowledged(later) == signal.reached
+      } else {
+        @log.last_acknowledged(later) == (old @log).last_acknowledged(later)
+      }
+    }
+  }
+
+  given = Acknowledgment { time: Clock.now(), shown: signal.reached }
+  @adopt(@saved_with((edit log) => log.acknowledge(signal.id, given)))
+}
+
+// They count even if this can't be saved, so a failure is just left to the next start.
+fn Station.pin_old_acknowledgments(edit self) {
+  var pinned = @log
+  pinned.pin_old_acknowledgments(@charts.signals())
+  if pinned == @log { return }
+
+  save_logbook(@records, pinned) catch _ { return }
+  @adopt(pinned)
 }
 
 // Returns the last tray that's known to be from the old mold, which includes one that's still

@@ -228,7 +228,7 @@ fn Station.try_to(edit self, decision: Decision) -> Bool {
   {
     match decision {
       :approve => @approve(Baseline.of(steady(1, 12)))
-      :acknowledge => @acknowledge(signal.id)
+      :acknowledge => @acknowledge(signal)
       :swap => _ = @record_swap(7)
       :save => @save_recheck(signal)
       :remove => @remove_recheck(signal.id)
@@ -406,7 +406,7 @@ test "a signal is NEW just when it has shown more than at its last acknowledgmen
       expect desk.is_new(signal)
         != (seen.get(signal.id) is some(covered) and covered.has_all(shown))
       if watch.is_acknowledged and desk.is_new(signal) {
-        desk.acknowledge(signal.id)
+        desk.acknowledge(signal)
         seen[signal.id] = shown
       }
     }
