@@ -301,6 +301,30 @@ test "an acknowledgment in an old logbook doesn't cover a later correction of th
   expect screen.wait().contains(" 1 NEW")
 }
 
+test "a shift that shows again after a lull is one signal, with every tray between" {
+  var screen = before_tray_300()
+  _ = screen.receive(off_by(30, 38, all_molds, 150))
+  _ = screen.press("ar")
+  for number in 39..=80 {
+    weight = if number is 39 | 48..=57 { 150 } else { 0 }
+    expect not screen.receive(off_by(number, number, all_molds, weight)).contains("NEW")
+  }
+
+  expect listed() == "all,291,onward,380,weight running high"
+  expect screen.receive(steady(81, 81)).contains("Signal 1 of 1")
+  expect listed() == "all,291,579,380,weight running high"
+}
+
+test "one outlier ends after 8 quiet samples, and two after 24" {
+  (last_heavy, ends_at, last_tray) = each((30, 38, 309), (31, 55, 319))
+  var screen = before_tray_300()
+  _ = screen.receive(off_by(30, last_heavy, all_molds, 400) + steady(last_heavy + 1, ends_at - 1))
+  _ = screen.press("r")
+  expect listed() == "all,291,onward,300,weight over limit"
+  _ = screen.receive(steady(ends_at, ends_at))
+  expect listed() == "all,291,{last_tray},300,weight over limit"
+}
+
 test "Tab and Shift-Tab scroll through the signals" {
   var screen = watching()
   for mold in 1..=5 { _ = screen.receive(heavy(22 + mold, 22 + mold, [mold])) }
