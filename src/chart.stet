@@ -185,6 +185,13 @@ pub fn Chart.add(edit self, point: Point, context: Context) {
     }
   }
 
+  // A lull can't split a shift. Unless its mold is swapped, a signal whose patterns have spanned
+  // more than one sample stays open until 24 samples have gone by without one.
+  claim if old @open is some(before) and not is_blip(before) and @open is none {
+    (context.swapped_after is some(tray) and tray >= before.last_seen_at)
+      or (@points.size >= 24 and @points[@points.size - 24].tray > before.last_seen_at)
+  }
+
   // It ends when the chart has recovered, and no sooner.
   claim if old @open is some(before) {
     (@open is none)
@@ -382,6 +389,12 @@ spec fn reaches_back(first: Tray, points: [Point], search: Search) -> Bool {
 
 spec fn is_clear_of(signal: Signal, point: Point) -> Bool {
   every finding in signal.findings { rules.is_good_sample(point, finding) }
+}
+
+// It has shown only outliers, all in one sample.
+spec fn is_blip(signal: Signal) -> Bool {
+  signal.last_seen_at == signal.id.raised_at
+    and every finding in signal.findings { finding.pattern is :outlier }
 }
 
 // This is a good sample from a mold that was put in after the signal's last pattern.
