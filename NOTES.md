@@ -1,7 +1,7 @@
 # Notes
 
 ## Open questions
-- **Should only an inspector end a signal?** For now 8 quiet samples do. A lasting shift of about 1.5 sigma can look quiet that long by chance. It's then reported again, and some trays between its signals aren't listed. Waiting longer, or for the inspector, would recheck more trays after each false alarm.
+- **Should a saved range follow a signal that has joined an earlier one?** An old logbook can have two signals that the 24-sample rule makes one, and a correction can join two as well. For now the earlier one's range follows the whole signal, if it's saved. The later one's stays as it was, even if it runs onward, until it's taken off.
 - **Should a baseline that corrects a mistaken one judge the past again?** For now it doesn't, so that it can't erase a signal. But an outlier in or before the first baseline's period is then never reported, and a run that spans an approval can be missed.
 - **Should a signal outlive its measurements?** For now only a saved range does. If the gauge starts a new file, a signal that nobody has seen is gone, and a saved range that runs onward never ends. Signals could be kept in the logbook.
 - **Should a swap, or taking a range off the list, be possible to undo?** For now neither is, and Delete doesn't ask. A swap that's recorded while the latest tray is mistyped keeps that number, so it has to be recorded again after the correction.
@@ -21,6 +21,7 @@
 5. The recheck list has every tray since the last good sample, including trays that nobody sampled and trays made after I saved it.
 6. What the screen says I approved, acknowledged, swapped or saved is still there after a restart or a power cut.
 7. An acknowledgment covers only what the signal had shown when I gave it, before and after a restart.
+8. A lasting shift that shows again within 24 samples, with no swap between, is one signal, and its range has every tray between.
 
 ## Other rules
 - A line is read once its line break is written. A sample is judged when all twelve molds have a line, or the next tray begins. If that tray's first line is for a mold that the sample lacks, it takes one more line, in case the tray was mistyped.
@@ -33,8 +34,7 @@
 - The first baseline judges every sample after its period. A later one judges those that arrive after it's approved, and ends no signal by itself.
 - A range goes back no further than the end of the baseline's period. If a baseline with an earlier period replaces it, an open signal's range goes further back when a pattern next shows.
 - A new mold is held to the old one's limits. Runs and climbs start afresh after a swap or a new baseline.
-- A swap counts from after the latest tray that the gauge has begun. If a pattern shows after that, the signal needs its 8 quiet samples.
-- A signal that ends by 8 quiet samples has its range stop just before the first good one, or the eighth if none is good.
+- A swap counts from after the latest tray that the gauge has begun. If a pattern shows after that, the signal needs its quiet samples, or another swap.
 - Going to a signal that has got worse turns the chart to a measure that did.
 - An acknowledgment in an old logbook covers just what the signal showed at the tray that raised it. The first start that finds the signal, and can save, writes that in the logbook, so that a later correction of that tray can make it NEW. Earlier versions can't read a logbook that this one has saved.
 - If someone edits or removes recheck.csv while the program runs, it's put back within a second, so make notes in a copy.

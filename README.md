@@ -43,7 +43,9 @@ Each tumbler is set against its own mold's mean in the baseline. The furnace's c
 | Run | 9 points in a row, each over half a sigma to the same side. |
 | Climb or fall | 8 points in a row that keep rising, or keep falling. |
 
-A pattern opens a signal, and further patterns on that mold, or on the furnace, join it. Its trays start just after the last *good* sample before the pattern, which is one inside its limits and not on the fault's side of the center line. They run onward until the signal ends. That takes one good sample after a swap, or else 8 quiet samples that average no more than half a sigma toward the fault. A saved range is kept up to date.
+A pattern opens a signal, and further patterns on that mold, or on the furnace, join it. Its trays start just after the last *good* sample before the pattern, which is one inside its limits and not on the fault's side of the center line. They run onward until the signal ends. A saved range is kept up to date.
+
+A signal ends at one good sample after a swap, or else after enough *quiet* samples, which are those since its last pattern. If it has shown only outliers, all in one sample, that takes 8, which have to average no more than half a sigma toward each of its faults. Any other takes 24, and both those 24 and the first 8 of them have to. Chance can still split a small shift into several signals, with trays between that aren't listed.
 
 A signal is NEW until it's acknowledged. On each measure and side (weight or diameter, high or low), it has reached the highest of these *degrees* that it has shown:
 1. a run, climb or fall
@@ -56,12 +58,12 @@ It's NEW again when any measure and side has a higher degree than when it was la
 These go by the rules' numbers in NOTES.md. They're about calls that return, so they don't rule out a panic.
 
 1. **Limits.** A baseline is only approved after Enter is pressed. Nothing that the gauge writes, and no other decision, changes the approvals. Each point has the limits that were approved for its tray. A baseline that replaces another applies to all later trays, and changes no point or signal that's already there. Working out limits from a period is only tested.
-2. **A shared shift.** Shifting every mold by the same amount moves the furnace's point by just that amount, and no mold's point at all. No second signal is raised on a chart while one is open, though a small shift that looks quiet for a while can be reported again. Shifts that differ from mold to mold are only tested.
+2. **A shared shift.** Shifting every mold by the same amount moves the furnace's point by just that amount, and no mold's point at all. No second signal is raised on a chart while one is open, though a small shift that looks quiet for long enough can be reported again. Shifts that differ from mold to mold are only tested.
 3. **One worn mold.** Its wear shows in full on its own chart, and can't take the furnace outside the range of the other molds. If the sample has four molds or more, it can't make another mold look further off than the sound ones are apart. With three it can, and NOTES.md asks about that.
 4. **Patterns.** Trays rise, whatever the file holds. Once there's a baseline, each sample that's been read is put once on the furnace's chart and on each of its molds'. Every outlier, run, climb and fall is then put in a signal, if all of its points come after its baseline took over and after the last swap. A signal lists no pattern that didn't show. The charts depend only on the samples and the logbook, so following the gauge gives the same signals as judging those samples all at once. Noticing that the file has changed, and turning its lines into the right samples, are only tested.
 5. **Trays to recheck.**
    - Each time a pattern shows, its signal's range goes back to just after the last good sample before it, or to the end of the baseline's period if that's later. It goes no further, and new points never move its start later.
-   - The range has no end while the signal is open. A signal ends exactly when it has had a good sample after a swap, or its 8 quiet samples. Its range stops just before that good sample, or the first good one of the 8, or the eighth if none is good.
+   - The range has no end while the signal is open. A signal ends exactly when it has had a good sample after a swap, or its 8 or 24 quiet samples. Its range stops just before that good sample, or the first good one of the first 8, or the eighth if none is good.
    - A saved range stays on the list until it's taken off, and its start never moves later or its last tray earlier, whatever happens to the gauge's file. At the start, and each time that the file is checked, it takes in all the trays of its signal, if that's still there, and `recheck.csv` is brought up to date. If a save fails, there's an error for the screen to show instead. The text that's saved has a row for each range, with its mold and trays.
    - That an open signal's range can't be taken off is only tested, and so are the list's header and reasons.
 6. **Decisions.** None takes effect until the logbook has been saved and synced, as JSON that means the same logbook when it's read. No later decision drops an approval, a swap or an acknowledgment. Loading the logbook at a start, surviving a power cut or a failing disk, and undoing a save that failed halfway are only tested.

@@ -9,6 +9,9 @@ import ./severity { Severity }
 // isn't reported over and over.
 const settling_samples = 8
 
+// A small shift often looks quiet for that long by chance, so a signal that has lasted takes more.
+const lasting_settling_samples = 24
+
 // Both ends are included. With no `last`, it takes in every tray from `first` on.
 pub data TrayRange { first: Tray, last: Tray? }
 
@@ -311,7 +314,7 @@ fn Signal.recovery_by_swap(self, latest: Point, context: Context) -> Tray? {
 }
 
 // If the latest points are quiet and average out near the center line, returns the tray of the
-// first good one, or failing that of the last.
+// first good one among the earliest eight, or failing that of the eighth.
 fn Signal.recovery_by_settling(self, points: [Point]) -> Tray? {
   proved require rules.is_in_tray_order(points)
 
@@ -320,16 +323,31 @@ fn Signal.recovery_by_settling(self, points: [Point]) -> Tray? {
     tray > @last_seen_at and is_first_settled(tray, self, points)
   }
 
-  quiet = points_after(points.last_items(settling_samples), @last_seen_at)
-  if quiet.size < settling_samples { return none }
+  needed = if @has_lasted() { lasting_settling_samples } else { settling_samples }
+  quiet = points_after(points.last_items(needed), @last_seen_at)
+  if quiet.size < needed { return none }
+
+  earliest = quiet[..settling_samples]
+  if @leans_in(quiet) or @leans_in(earliest) { return none }
+
+  earliest[earliest.find_where(point => @is_good(point)) else (earliest.size - 1)].tray
+}
+
+fn Signal.has_lasted(self) -> Bool {
+  @last_seen_at != @id.raised_at or @findings.any(finding => finding.pattern is not :outlier)
+}
+
+// Whether the points average over half a sigma toward any of its faults.
+fn Signal.leans_in(self, points: [Point]) -> Bool {
+  claim result != averages_out(self, points)
 
   for finding in @findings {
-    lean = quiet.sum(point => finding.lean(point))
-    sigmas = quiet.sum(point => Int(point.positions.get(finding.measure).sigma))
-    if 2 * lean > sigmas { return none }
+    lean = points.sum(point => finding.lean(point))
+    sigmas = points.sum(point => Int(point.positions.get(finding.measure).sigma))
+    if 2 * lean > sigmas { return true }
   }
 
-  quiet[quiet.find_where(point => @is_good(point)) else (quiet.size - 1)].tray
+  false
 }
 
 fn Signal.is_good(self, point: Point) -> Bool { @findings.all(finding => finding.is_good(point)) }
@@ -404,21 +422,31 @@ spec fn is_cured_by_swap(signal: Signal, point: Point, context: Context) -> Bool
     and is_clear_of(signal, point)
 }
 
-// Eight samples have come since the signal's last pattern, and the latest eight average no more
-// than half a sigma toward any of its faults.
+spec fn quiet_samples_for(signal: Signal) -> Int {
+  if is_blip(signal) { 8 } else { 24 }
+}
+
+// The latest 8 or 24 samples all come after the signal's last pattern, and both they and the first
+// 8 of them average no more than half a sigma toward each of its faults.
 spec fn has_settled(signal: Signal, points: [Point]) -> Bool {
-  if points.size < 8 { return false }
-  quiet = points[points.size - 8..]
-  quiet[0].tray > signal.last_seen_at and every fault in signal.findings {
-    2 * quiet.sum(point => rules.toward(fault.side, point, fault.measure))
-      <= quiet.sum(point => Int(point.positions.get(fault.measure).sigma))
+  if points.size < quiet_samples_for(signal) { return false }
+  quiet = points[points.size - quiet_samples_for(signal)..]
+  quiet[0].tray > signal.last_seen_at
+    and averages_out(signal, quiet)
+    and averages_out(signal, quiet[..8])
+}
+
+spec fn averages_out(signal: Signal, points: [Point]) -> Bool {
+  every fault in signal.findings {
+    2 * points.sum(point => rules.toward(fault.side, point, fault.measure))
+      <= points.sum(point => Int(point.positions.get(fault.measure).sigma))
   }
 }
 
-// Of the latest eight samples, this is the tray of the first good one, or else of the eighth.
+// Of those first 8, this is the tray of the first good one, or else of the eighth.
 spec fn is_first_settled(tray: Int, signal: Signal, points: [Point]) -> Bool {
-  if points.size < 8 { return false }
-  quiet = points[points.size - 8..]
+  if points.size < quiet_samples_for(signal) { return false }
+  quiet = points[points.size - quiet_samples_for(signal)..]
   any at in 0..8 {
     quiet[at].tray == tray
       and (is_clear_of(signal, quiet[at]) or at == 7)

@@ -43,6 +43,46 @@ test "quiet samples have to average no more than half a sigma toward the fault" 
   expect chart_of([0, 40, 5, 5, 5, 5, 5, 5, 5, 5]).ranges() == "11–99"
 }
 
+test "outliers on both measures in one sample end after eight quiet samples too" {
+  var plotted = chart_of([0])
+  plotted.add(point_at(2, 40, diameter: -70), from_the_start)
+  plotted.add_weights([0; 8])
+  expect plotted.ranges() == "11–29"
+}
+
+test "a run or a climb takes 24 quiet samples to end, even if it showed only once" {
+  var plotted = chart_of(each([0, 8, 8, 8, 8, 8, 8, 8, 8, 8], [0, 0, 0, 1, 2, 3, 4, 5, 6, 40]))
+  plotted.add_weights([0; 23])
+  expect plotted.open is not none
+  plotted.add_weights([0])
+  expect plotted.signals().map(signal => signal.trays.last) == [109]
+}
+
+// Two outliers, and then eight quiet samples at each level. A sample on the center line ends each
+// eight if it's needed to break a run.
+fn ranges_after(levels: [Int]) -> Text {
+  var plotted = chart_of([0, 40, 40])
+  for level in levels {
+    plotted.add_weights([level; 7])
+    plotted.add_weights([if level.abs() > 5 { 0 } else { level }])
+  }
+
+  plotted.ranges()
+}
+
+test "all 24 samples, and the first 8 of them, have to average no more than half a sigma" {
+  expect ranges_after([5, 5, 5]) == "11–109"
+  expect ranges_after([5, 5, 6]) == "11 onward"
+  expect ranges_after([6, -5, -5]) == "11 onward"
+  expect ranges_after([0, 20, 20, 0]) == "11 onward"
+}
+
+test "the range stops within the first 8 of the 24, once those have settled" {
+  expect ranges_after([1, 0, 0]) == "11–109"
+  expect ranges_after([0, 1, 1]) == "11–39"
+  expect ranges_after([20, 20, 0, 0, 0]) == "11–189"
+}
+
 test "a second measure joins the signal, and can take its range further back" {
   var plotted = chart_of([0])
   for number in 2..=10 {
@@ -90,7 +130,7 @@ table Level | offset: Int {
 }
 
 type Repeats = Int where 1 <= it <= 10
-type Step = hold(weight: Level, diameter: Level, Repeats) | rest | swap
+type Step = hold(weight: Level, diameter: Level, Repeats) | rest | long_rest | swap
 
 test "every tray between an outlier's neighbors is in some signal's range" (steps: List<Step>) {
   var plotted = Chart.new(:mold(3)), context = from_the_start
@@ -100,6 +140,7 @@ test "every tray between an outlier's neighbors is in some signal's range" (step
         plotted.add(point_at(plotted.points.size + 1, weight.offset, diameter.offset), context)
       }
       :rest => plotted.add_weights([0; 8], context)
+      :long_rest => plotted.add_weights([0; 24], context)
       :swap => context.swapped_after = 10 * plotted.points.size
     }
   }

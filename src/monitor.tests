@@ -2,7 +2,7 @@ import random
 import ./baseline { Baseline }
 import ./rules
 import ./sample { PerMeasure, Tumbler }
-import ./works { sample_with, steady }
+import ./works { point_at, sample_with, steady }
 
 fn approving(period: [Sample]) -> Logbook {
   var log = Logbook.new()
@@ -69,7 +69,7 @@ test "a sample that lacks a mold isn't a good sample of it" {
 }
 
 test "a new baseline makes a shift normal from then on, and keeps its signal" {
-  samples = day_with((number, _) => if number > 30 { 5000 } else { 0 })
+  samples = steady(1, 30) + List.filled_by(39, index => sample_with(31 + index, _ => 5000))
   var log = approving(samples[..20])
   log.approve(Baseline.of(samples[30..42]), 450, Moment.epoch())
   expect report(samples, log) == ["Furnace, 301–459: weight over limit, running high"]
@@ -137,6 +137,24 @@ test "amid noise, a damaged mold's range has every tray that it spoiled" (
   for edit taken in samples[35..40] { taken.tumblers[mold - 1].amounts.diameter += 700 }
   signals = Monitor.of(samples, approving(samples[..25])).chart_of(:mold(mold)).signals()
   expect signals.any(signal => signal.trays.has(351) and signal.trays.has(409))
+}
+
+test "amid noise, a lasting shift of 1.5 sigma is seldom reported twice" {
+  set_time_limit(120s)
+  var splits = 0
+  for seed in 0..200 {
+    var rng = random.new(u64(seed)), plotted = Chart.new(:furnace)
+    for number in 1..=300 {
+      plotted.add(point_at(number, 15 + noise(edit rng, 10)), Context {
+        approved_through: 0,
+        watched_after: 0,
+      })
+    }
+
+    if plotted.signals().size > 1 { splits += 1 }
+  }
+
+  expect splits <= 4
 }
 
 test "noise alone raises a signal in fewer than one sample in 50" {

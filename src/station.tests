@@ -142,7 +142,7 @@ test "a saved range takes in the trays that are made after it was saved" {
   desk.save_recheck(desk.charts.signals()[0])
   expect listed() == "7,201,onward,210,weight over limit"
 
-  add_samples([heavy_seven(22), heavy_seven(23)] + steady(24, 31))
+  add_samples([heavy_seven(22), heavy_seven(23)] + steady(24, 47))
   if each(true, false) { desk.refresh() } else { _ = reopened() }
   expect listed() == "7,201,239,210,weight over limit"
 }
@@ -155,7 +155,7 @@ test "a saved range outlives its measurements" {
 }
 
 test "a saved range keeps its trays and its reason when older lines are archived" {
-  var samples = steady(21, 27) + [heavy_seven(28)] + steady(29, 45)
+  var samples = steady(21, 27) + [heavy_seven(28)] + steady(29, 55)
   for edit taken in samples[..11] { taken.tumblers[6].amounts.diameter += 60 }
   var desk = watching()
   add_samples(samples)
@@ -296,7 +296,7 @@ fn is_listed_for_seven(tray: Int) -> Bool {
 }
 
 type Repeats = Int where 1 <= it <= 9
-type Event = sound(Repeats) | spoiled | unmeasured | swap | new_baseline | power_cut
+type Event = sound(Repeats) | long_calm | spoiled | unmeasured | swap | new_baseline | power_cut
 
 test "if each signal is saved once, every tray that a mold may have spoiled is listed" (
   events: [Event; 10],
@@ -307,6 +307,7 @@ test "if each signal is saved once, every tray that a mold may have spoiled is l
     next = desk.gauge.samples.size + 1
     match event {
       :sound(repeats) => add_samples(steady(next, next + repeats - 1))
+      :long_calm => add_samples(steady(next, next + 23))
       :spoiled => {
         add_samples([heavy_seven(next)])
         spoiled_trays.push(10 * next)

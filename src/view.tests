@@ -315,6 +315,15 @@ test "a shift that shows again after a lull is one signal, with every tray betwe
   expect listed() == "all,291,579,380,weight running high"
 }
 
+test "an old logbook keeps all its trays when two of its signals are now one" {
+  shifted = off_by(30, 39, all_molds, 150) + steady(40, 47) + off_by(48, 57, all_molds, 150)
+  var screen = with_old_logbook(shifted)
+  (second, mold) = ("all,471,onward,560,weight running high", "7,281,319,300,weight over limit")
+  expect listed() == "{second}|all,291,onward,380,weight running high|{mold}"
+  expect not screen.receive(steady(58, 81)).contains("NEW")
+  expect listed() == "{second}|all,291,579,380,weight running high|{mold}"
+}
+
 test "one outlier ends after 8 quiet samples, and two after 24" {
   (last_heavy, ends_at, last_tray) = each((30, 38, 309), (31, 55, 319))
   var screen = before_tray_300()
@@ -459,7 +468,7 @@ test "the example goes as README.md says" {
   io.save("gauge.csv", example)
   _ = screen.wait()
   text = screen.press("{page_up}b\r")
-  expect text.contains(" 2 NEW") and has_row(text, ["Furnace, all molds", "1133–1183"])
+  expect text.contains(" 2 NEW") and has_row(text, ["Furnace, all molds", "1133 onward"])
   expect has_row(screen.press("narsy"), ["›open", "Mold 7 only", "✓1205 onward"])
   expect io.read_text("records/recheck.csv")
     .ends_with("\n7,1205,onward,1224,\"diameter over limit, running high\"\n")
