@@ -80,6 +80,34 @@ test "it won't start if the recheck list would overwrite the measurements" with 
   })
 }
 
+test "it won't start without the logbook, if the recheck list has a range" with scenarios {
+  on_machine(() => {
+    write_file("gauge.csv", header + lines_of(steady(1, 24)))
+    before = started()
+    press(before, "b\r", "Baseline approved")
+    write_file(
+      "gauge.csv",
+      header + lines_of(steady(1, 29) + [sample_with(30, _ => 400)] + steady(31, 38)),
+    )
+    press(before, "", "1 NEW")
+    press(before, "r", "on the recheck list")
+    before.type_text("q")
+    expect before.wait_for_exit(1s) == 0
+
+    saved = read_file("records/logbook.json") else panic("a baseline was approved")
+    listed = read_file("records/recheck.csv")
+    scenarios.remove_file("records/logbook.json")
+    refused = run_command(arguments)
+    expect read_file("records/recheck.csv") == listed and read_file("records/logbook.json") is none
+    expect refused.exit_code == 1
+    expect refused.stderr.contains("Put logbook.json back, or move recheck.csv away")
+
+    write_file("records/logbook.json", saved)
+    press(started(), "l", "all  291–309")
+    expect read_file("records/recheck.csv") == listed
+  })
+}
+
 test "every kind of decision survives a power cut" with scenarios {
   on_machine(() => {
     worn = steady(1, 20) + [sample_with(21, mold => if mold == 7 { 5000 } else { 0 })]
