@@ -110,6 +110,33 @@ test "a damaged logbook is refused" {
   expect reopened() fails json.Error { .. }
 }
 
+table Line | text: Str                            | is_data: Bool {
+  header   | "mold,first_tray,last_tray,signal_tray,reason" | false
+  empty    | ""                                   | false
+  spaces   | " \t"                                | false
+  range    | "7,201,onward,210,weight over limit" | true
+  note     | "mold,first_tray,last_tray,signal_tray,reason,see tray 7" | true
+}
+
+type Lines = List<Line> where it.size <= 4
+
+test "without a logbook, it starts just if the recheck list has nothing to lose" (
+  lines: Lines,
+  is_from_spreadsheet: Bool,
+) {
+  (mark, ending) = if is_from_spreadsheet { ("\u{feff}", "\r\n") } else { ("", "\n") }
+  contents = mark + lines.map(line => line.text).join(ending)
+  io.make_folders("records")
+  io.save("records/recheck.csv", contents)
+  write_samples([])
+
+  var has_started = true
+  _ = reopened() catch _ { has_started = false }
+  expect has_started != lines.any(line => line.is_data)
+  expect has_started or io.read_text("records/recheck.csv") == contents
+  expect not io.exists("records/logbook.json")
+}
+
 test "a sample that was begun before a swap is from the old mold" {
   var desk = watching()
   (first_line, some(rest)) = lines_of(steady(22, 22)).cut('\n') else panic("there are 12 lines")
