@@ -5,7 +5,6 @@
 - **Should a baseline that corrects a mistaken one judge the past again?** For now it doesn't, so that it can't erase a signal. But an outlier in or before the first baseline's period is then never reported, and a run that spans an approval can be missed.
 - **Should a signal outlive its measurements?** For now only a saved range does. If the gauge starts a new file, a signal that nobody has seen is gone, and a saved range that runs onward never ends. Signals could be kept in the logbook.
 - **Should a swap, or taking a range off the list, be possible to undo?** For now neither is, and Delete doesn't ask. A swap that's recorded while the latest tray is mistyped keeps that number, so it has to be recorded again after the correction.
-- **Should it start if logbook.json is missing but recheck.csv has ranges?** For now it starts afresh and empties the list, which may be the last copy. It could refuse.
 - **Should a baseline be allowed while a mold is out of use?** For now it needs all twelve. Otherwise that mold would need limits from somewhere else when it's back.
 - **Who's to blame if six or more molds shift together, but not all?** For now it's the furnace, and the molds that differ from most of the others. With six, that's all twelve, and with more it's the sound ones. It could be the furnace alone.
 - **Should a sample of just three molds be judged differently?** Each mold is then set against the mean of the other two, so half of one mold's wear shows on both of theirs, and all three can be reported. Setting each against the middle of the three would stop that, but would hide some of the wear. For now they're all reported, which errs toward rechecking too much. It can't happen with four molds or more.
@@ -41,4 +40,5 @@
 - A range can be taken off the recheck list, unless its signal is still open.
 - A decision that can't be saved is refused. In case it reached the disk anyway, the logbook is written again without it as soon as the disk allows. If the program stops before then, it may be there at the next start.
 - Only one screen can use a records folder at a time.
+- Without logbook.json, it won't start if recheck.csv is there but can't be read.
 - It won't start if the measurements are the records folder's own recheck.csv.

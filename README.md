@@ -34,6 +34,8 @@ The second is a folder for the records. `logbook.json` has the inspectors' decis
     mold,first_tray,last_tray,signal_tray,reason
     7,1205,onward,1224,"diameter over limit, running high"
 
+If `logbook.json` is missing, and `recheck.csv` has anything but its header and blank lines, the program won't start, since that may be the last copy. Put the logbook back, or move the list away.
+
 ## How it judges
 Each tumbler is set against its own mold's mean in the baseline. The furnace's chart plots the median of a sample's deviations. A mold's chart plots how far it is from the median of the other molds.
 

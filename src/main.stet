@@ -9,7 +9,7 @@ import terminal
 import extra/term_ui as ui
 import ./app { App }
 import ./logbook
-import ./station { ListIsInput, Station }
+import ./station { ListIsInput, ListWithoutLogbook, Station }
 import ./view
 
 // A baseline is only ever approved by the inspector's pressing Enter.
@@ -70,6 +70,9 @@ fn run(options: Options) -> ui.Ending {
       io.Error(reason) => fail Failure { message: "{reason}" }
       json.Error(reason) => fail Failure { message: "logbook.json is damaged: {reason}" }
       ListIsInput(_) => fail Failure { message: "recheck.csv would overwrite the measurements" }
+      ListWithoutLogbook(_) => fail Failure {
+        message: "the recheck list has no logbook. Put logbook.json back, or move recheck.csv away",
+      }
     }
   }
 

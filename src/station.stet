@@ -52,6 +52,9 @@ pub data NoSamples {}
 // The measurements are in the file that the recheck list is written to.
 pub data ListIsInput {}
 
+// The logbook is missing, so the recheck list may be the last copy of what it holds.
+pub data ListWithoutLogbook {}
+
 fn logbook_path(records: Path) -> Path { "{records}/logbook.json" }
 
 fn list_path(records: Path) -> Path { "{records}/recheck.csv" }
@@ -72,10 +75,20 @@ pub fn Station.open(take measurements: Path, take records: Path) -> Station {
 
 fn load_logbook(records: Path) -> Logbook {
   saved = io.read(logbook_path(records)) catch io.Error { reason: :missing, .. } {
+    if not is_list_empty(records) { fail ListWithoutLogbook {} }
     return Logbook.new()
   }
 
   json.decode_saved<Logbook>(saved)
+}
+
+// Whether recheck.csv is missing, or has only its header and blank lines. A spreadsheet may have
+// added a byte-order mark.
+fn is_list_empty(records: Path) -> Bool {
+  contents = io.read(list_path(records)) catch io.Error { reason: :missing, .. } { return true }
+  header = Logbook.new().recheck_csv()
+  text = contents.utf8() else return false
+  text.trim_prefix("\u{feff}").lines().all(line => line.is_blank() or line == header.trim())
 }
 
 fn save_logbook(records: Path, log: Logbook) {

@@ -137,6 +137,17 @@ test "without a logbook, it starts just if the recheck list has nothing to lose"
   expect not io.exists("records/logbook.json")
 }
 
+test "without a logbook, a recheck list that can't be read is left alone" {
+  io.make_folders("records")
+  write_samples([])
+  io.save("records/recheck.csv", [0xff, 0xfe, '7', 0])
+  expect reopened() fails ListWithoutLogbook {}
+
+  Fs.denied = ["records/recheck.csv"]
+  expect reopened() fails io.Error { reason: :denied, .. }
+  expect Fs.files.get("records/recheck.csv") == [0xff, 0xfe, '7', 0]
+}
+
 test "a sample that was begun before a swap is from the old mold" {
   var desk = watching()
   (first_line, some(rest)) = lines_of(steady(22, 22)).cut('\n') else panic("there are 12 lines")
