@@ -372,6 +372,27 @@ test "a saved range is listed, and can be taken off once its signal has ended" {
   expect not screen.press(escape).contains("✓")
 }
 
+// The recheck list is open, and has the furnace's trays 291–309.
+fn listing_a_range() -> Screen {
+  var screen = before_tray_300()
+  _ = screen.receive(off_by(30, 30, all_molds, 400) + steady(31, 38))
+  _ = screen.press("rl")
+  screen
+}
+
+test "Delete asks first, and only y takes the range off" {
+  var screen = listing_a_range()
+  text = screen.press(delete + delete + "\r ")
+  expect listed() == "all,291,309,300,weight over limit"
+  expect text.contains("For all molds, take trays 291–309 off the list?")
+  expect screen.press(each(escape, "n")).contains("all  291–309")
+  expect screen.press("y").contains("all  291–309")
+
+  expect screen.press(delete + "y").contains("Trays to recheck") and listed() == ""
+  screen = Screen.started()
+  expect not screen.press("l").contains("all  291") and listed() == ""
+}
+
 // The open recheck list, which has the trays from `start` + 201 to `start` + 219.
 fn list_numbered_from(start: Int) -> Text {
   var samples = steady(1, 20) + heavy(21, 21, [7]) + steady(22, 29)
