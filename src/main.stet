@@ -19,6 +19,13 @@ claim before App.approve_baseline(_) {
   last ui.is_pressed(key: pressed) returned true and pressed is :enter
 }
 
+// A saved range is only ever taken off the list by the inspector's answering y.
+claim never uses logbook.Logbook.remove_recheck except [App.remove_recheck]
+
+claim before App.remove_recheck(_, _) {
+  last ui.is_pressed(key: pressed) returned true and pressed is :char('y')
+}
+
 // Charts the tumblers from twelve molds, and tells a worn mold from a change in the furnace.
 data Options {
   measurements: cli.File,  // the CSV file that the gauge adds to
