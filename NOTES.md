@@ -21,6 +21,7 @@
 6. What the screen says I approved, acknowledged, swapped or saved is still there after a restart or a power cut.
 7. An acknowledgment covers only what the signal had shown when I gave it, before and after a restart.
 8. A lasting shift that shows again within 24 samples, with no swap between, is one signal, and its range has every tray between.
+9. A saved range leaves the list only when I confirm it, and old records still open with all their trays.
 
 ## Other rules
 - A line is read once its line break is written. A sample is judged when all twelve molds have a line, or the next tray begins. If that tray's first line is for a mold that the sample lacks, it takes one more line, in case the tray was mistyped.
@@ -37,7 +38,7 @@
 - Going to a signal that has got worse turns the chart to a measure that did.
 - An acknowledgment in an old logbook covers just what the signal showed at the tray that raised it. The first start that finds the signal, and can save, writes that in the logbook, so that a later correction of that tray can make it NEW. Earlier versions can't read a logbook that this one has saved.
 - If someone edits or removes recheck.csv while the program runs, it's put back within a second, so make notes in a copy.
-- A range can be taken off the recheck list, unless its signal is still open.
+- Delete asks before it takes a range off the recheck list, naming the mold and trays. Only y removes it, and n or Escape goes back to the list. An open signal's range is refused, even if it opened again during the question.
 - A decision that can't be saved is refused. In case it reached the disk anyway, the logbook is written again without it as soon as the disk allows. If the program stops before then, it may be there at the next start.
 - Only one screen can use a records folder at a time.
 - Without logbook.json, it won't start if recheck.csv is there but can't be read.

@@ -8,12 +8,14 @@ import ./station { NoSamples, Station }
 
 const no_samples = "There are no samples yet."
 const no_signal = "No signal is selected. Tab selects one."
+const still_open = "That range has to stay, since its signal is still open."
 
 pub type Mode =
   | watching
   | choosing_baseline(Proposal)
   | confirming_swap(Mold)
   | listing_rechecks(row: Size)
+  | confirming_removal(id: SignalId, row: Size)
   | listing_skipped
   | showing_help
 
@@ -135,10 +137,17 @@ pub fn App.save_recheck(edit self) {
   @notice = :done("{@source.title()}: trays {signal.trays.text()} are on the recheck list.")
 }
 
+fn App.is_open(self, id: SignalId) -> Bool { @desk.charts.chart_of(id.source).open?.id == id }
+
+// `row` is the range's place in the list, to go back to.
+pub fn App.ask_about_removal(edit self, id: SignalId, row: Size) {
+  if @is_open(id) { return @refuse(still_open) }
+  @mode = :confirming_removal(id, row)
+}
+
 pub fn App.remove_recheck(edit self, id: SignalId) {
-  if @desk.charts.chart_of(id.source).open?.id == id {
-    return @refuse("That range has to stay, since its signal is still open.")
-  }
+  // A correction can open the signal again while the question is on the screen.
+  if @is_open(id) { return @refuse(still_open) }
 
   @desk.remove_recheck(id) catch e { return @refuse("Not removed: {e}") }
   @notice = :done("{id.source.title()}: the signal from tray {id.raised_at} is off the list.")

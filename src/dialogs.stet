@@ -2,6 +2,7 @@
 // meant for something else.
 import extra/term_ui as ui
 import ./app { App }
+import ./chart { SignalId }
 import ./sample { Mold }
 
 const wide = ui.Length.fixed(76)
@@ -11,6 +12,7 @@ pub fn show(edit state: App) {
     :watching | :choosing_baseline(_) => {}
     :confirming_swap(mold) => swap_question(edit state, mold)
     :listing_rechecks(row) => recheck_list(edit state, row)
+    :confirming_removal(id, row) => removal_question(edit state, id, row)
     :listing_skipped => skipped_lines(edit state)
     :showing_help => help(edit state)
   }
@@ -46,10 +48,28 @@ fn recheck_list(edit state: App, row: Size) {
     state.mode = :listing_rechecks(selected)
 
     if entries.get(selected) is some(entry) and ui.is_pressed(:delete, help: "take off the list") {
-      state.remove_recheck(entry.key)
+      state.ask_about_removal(entry.key, selected)
     }
 
     closing_keys(edit state)
+  })
+}
+
+fn removal_question(edit state: App, id: SignalId, row: Size) {
+  ui.dialog("removal", "Take a range off", width: wide, () => {
+    trays = state.desk.log.rechecks.get(id)?.trays else panic("only an answer removes a range")
+    molds = if id.source is :mold(mold) { "mold {mold}" } else { "all molds" }
+    ui.text("For {molds}, take trays {trays.text()} off the list?")
+    if ui.is_pressed(:char('y'), help: "yes, take them off") {
+      state.remove_recheck(id)
+      state.mode = :listing_rechecks(row)
+    }
+
+    if ui.is_pressed(:char('n'), help: "no") or ui.is_pressed(:escape) {
+      state.mode = :listing_rechecks(row)
+    }
+
+    ui.key_help()
   })
 }
 

@@ -368,7 +368,7 @@ test "a saved range is listed, and can be taken off once its signal has ended" {
   expect screen.text().contains("has to stay")
 
   expect screen.receive(steady(24, 31)).contains("all  221–239")
-  expect not screen.press(delete).contains("all  221")
+  expect not screen.press(delete + "y").contains("all  221")
   expect not screen.press(escape).contains("✓")
 }
 
@@ -391,6 +391,25 @@ test "Delete asks first, and only y takes the range off" {
   expect screen.press(delete + "y").contains("Trays to recheck") and listed() == ""
   screen = Screen.started()
   expect not screen.press("l").contains("all  291") and listed() == ""
+}
+
+test "the question is about the selected range, and goes back to it" {
+  var screen = listing_a_range()
+  _ = screen.press(escape + "a")
+  _ = screen.receive(heavy(39, 39, [7]) + steady(40, 47))
+  question = "For mold 7, take trays 381–399 off the list?"
+  expect screen.press("nrl" + down + delete).contains(question)
+  expect screen.press("n" + delete).contains(question)
+  _ = screen.press("y")
+  expect listed() == "all,291,309,300,weight over limit"
+}
+
+test "a range stays if its signal opens again before the answer" {
+  var screen = listing_a_range()
+  _ = screen.press(delete)
+  io.save("gauge.csv", header + lines_of(steady(1, 29) + off_by(30, 38, all_molds, 400)))
+  expect screen.wait().contains("take trays 291 onward off")
+  expect screen.press("y").contains("has to stay") and listed().starts_with("all,291,onward,")
 }
 
 // The open recheck list, which has the trays from `start` + 201 to `start` + 219.
