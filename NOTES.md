@@ -1,16 +1,8 @@
 # Notes
 
 ## Open questions
-- **Should a saved range follow a signal that has joined an earlier one?** An old logbook can have two signals that the 24-sample rule makes one, and a correction can join two as well. For now the earlier one's range follows the whole signal, if it's saved. The later one's stays as it was, even if it runs onward, until it's taken off.
-- **Should a baseline that corrects a mistaken one judge the past again?** For now it doesn't, so that it can't erase a signal. But an outlier in or before the first baseline's period is then never reported, and a run that spans an approval can be missed.
-- **Should a signal outlive its measurements?** For now only a saved range does. If the gauge starts a new file, a signal that nobody has seen is gone, and a saved range that runs onward never ends. Signals could be kept in the logbook.
-- **Should a swap, or taking a range off the list, be possible to undo?** For now neither is, and Delete doesn't ask. A swap that's recorded while the latest tray is mistyped keeps that number, so it has to be recorded again after the correction.
-- **Should a baseline be allowed while a mold is out of use?** For now it needs all twelve. Otherwise that mold would need limits from somewhere else when it's back.
-- **Who's to blame if six or more molds shift together, but not all?** For now it's the furnace, and the molds that differ from most of the others. With six, that's all twelve, and with more it's the sound ones. It could be the furnace alone.
-- **Should a sample of just three molds be judged differently?** Each mold is then set against the mean of the other two, so half of one mold's wear shows on both of theirs, and all three can be reported. Setting each against the middle of the three would stop that, but would hide some of the wear. For now they're all reported, which errs toward rechecking too much. It can't happen with four molds or more.
-- **Where do measurements come from?** The spec doesn't say. The program follows a CSV file that the gauge adds to, with a weight and a diameter for each tumbler.
-- **What is a tray?** Trays are taken to be numbered in the order that they're filled, and to hold glass from every mold. A sample is one tumbler from each mold, out of one tray. Not every tray is sampled.
-- **What is a good sample?** A mold wears for a while before it crosses a limit, so being inside the limits isn't enough. A good sample also mustn't lie on the fault's side of the center line. That errs toward rechecking a few trays too many.
+- **Should a saved range follow a signal that has joined an earlier one?** An old logbook can have two signals that the 24-sample rule makes one, and a correction can join two, or raise one at an earlier tray. For now a range follows only the signal with its own signal tray. So the later one's stays as it was, even if it runs onward, until it's taken off, and the earlier one has to be saved if it wasn't.
+- **Should it start if the logbook is an older copy, which lacks some of recheck.csv's ranges?** For now it does, and those rows are lost. It could refuse, but the files look the same after an edit by hand, or a power cut during a removal.
 
 ## Rules that must always hold
 1. My limits don't move until I approve a new baseline.
@@ -24,19 +16,22 @@
 9. A saved range leaves the list only when I confirm it, and old records still open with all their trays.
 
 ## Other rules
+- Trays are numbered in the order that they're filled, and hold glass from every mold. A sample is one tumbler from each mold, out of one tray. Not every tray is sampled.
 - A line is read once its line break is written. A sample is judged when all twelve molds have a line, or the next tray begins. If that tray's first line is for a mold that the sample lacks, it takes one more line, in case the tray was mistyped.
 - A line that's malformed, late, repeats a mold or stands alone in the middle of another tray is skipped and listed, and so is a sample of under three molds. Amounts are rounded to thousandths.
 - A mistyped tray can still get correct lines skipped, if it's on several lines in a row, or if a sample's last line has the next sample's tray. They're listed until the file is corrected.
-- A file that's corrected is judged again, against the same limits. That takes up to 5 seconds if its size and time haven't changed. Signals go with their measurements. If tray numbers start over, use a new records folder.
+- A file that's corrected is judged again, against the same limits. That takes up to 5 seconds if its size and time haven't changed. If tray numbers start over, use a new records folder.
 - A saved range keeps its trays and reasons when lines are corrected or removed. One that runs onward ends when its signal does, but never before an end that it has had or a tray that showed its pattern. To narrow a range after a correction, take it off and save it again.
-- A baseline needs 10 tumblers from every mold, and some variation between molds in each measure. One with outliers or under 25 samples gets a warning, but can be approved.
+- A baseline needs 10 tumblers from each of the twelve molds, even one that's out of use, and some variation between molds in each measure. One with outliers or under 25 samples gets a warning, but can be approved.
 - The molds share one sigma. The furnace's is at least a third of it.
-- The first baseline judges every sample after its period. A later one judges those that arrive after it's approved, and ends no signal by itself.
+- The first baseline judges every sample after its period. A later one judges those that arrive after it's approved, and ends no signal by itself. It never judges the past again, even if it corrects a mistaken one. So an outlier in or before the first baseline's period is never reported, and a run that spans an approval can be missed.
 - A range goes back no further than the end of the baseline's period. If a baseline with an earlier period replaces it, an open signal's range goes further back when a pattern next shows.
 - A new mold is held to the old one's limits. Runs and climbs start afresh after a swap or a new baseline.
 - A swap counts from after the latest tray that the gauge has begun. If a pattern shows after that, the signal needs its quiet samples, or another swap.
+- A swap or a confirmed removal can't be undone. A swap that's recorded while the latest tray is mistyped keeps that number, so record it again after the correction.
 - Going to a signal that has got worse turns the chart to a measure that did.
 - An acknowledgment in an old logbook covers just what the signal showed at the tray that raised it. The first start that finds the signal, and can save, writes that in the logbook, so that a later correction of that tray can make it NEW. Earlier versions can't read a logbook that this one has saved.
+- A row of recheck.csv whose reason names both measures has all its cells in quotes.
 - If someone edits or removes recheck.csv while the program runs, it's put back within a second, so make notes in a copy.
 - Delete asks before it takes a range off the recheck list, naming the mold and trays. Only y removes it, and n or Escape goes back to the list. An open signal's range is refused, even if it opened again during the question.
 - A decision that can't be saved is refused. In case it reached the disk anyway, the logbook is written again without it as soon as the disk allows. If the program stops before then, it may be there at the next start.

@@ -36,6 +36,8 @@ The second is a folder for the records. `logbook.json` has the inspectors' decis
 
 If `logbook.json` is missing, and `recheck.csv` has anything but its header and blank lines, the program won't start, since that may be the last copy. Put the logbook back, or move the list away.
 
+Signals go with their measurements. **Before the gauge's file is archived, deal with the NEW signals and save their ranges.** Only saved ranges are left afterward, and one that still runs onward stays so until it's taken off the list.
+
 ## How it judges
 Each tumbler is set against its own mold's mean in the baseline. The furnace's chart plots the median of a sample's deviations. A mold's chart plots how far it is from the median of the other molds.
 
@@ -47,7 +49,7 @@ Each tumbler is set against its own mold's mean in the baseline. The furnace's c
 
 A pattern opens a signal, and further patterns on that mold, or on the furnace, join it. Its trays start just after the last *good* sample before the pattern, which is one inside its limits and not on the fault's side of the center line. They run onward until the signal ends. A saved range is kept up to date.
 
-A signal ends at one good sample after a swap, or else after enough *quiet* samples, which are those since its last pattern. If it has shown only outliers, all in one sample, that takes 8, which have to average no more than half a sigma toward each of its faults. Any other takes 24, and both those 24 and the first 8 of them have to. Chance can still split a small shift into several signals, with trays between that aren't listed.
+A signal ends at one good sample after a swap, or else after enough *quiet* samples, which are those since its last pattern. If it has shown only outliers, all in one sample, that takes 8, which have to average no more than half a sigma toward each of its faults. Any other takes 24, and both those 24 and the first 8 of them have to.
 
 A signal is NEW until it's acknowledged. On each measure and side (weight or diameter, high or low), it has reached the highest of these *degrees* that it has shown:
 1. a run, climb or fall
@@ -56,12 +58,17 @@ A signal is NEW until it's acknowledged. On each measure and side (weight or dia
 
 It's NEW again when any measure and side has a higher degree than when it was last acknowledged, or has its first, and at the first pattern after each swap of its mold. It's still one signal with one range, and stays NEW until it's acknowledged again, even once it has ended.
 
+## Limits
+- Chance can still split a small shift into several signals, with trays between that aren't listed. On simulated noise, a shift of 1.5 sigma that lasted 300 samples was split in 3 runs of 200.
+- Sound molds may be blamed when six to eleven molds shift together. The furnace is reported, and so are the molds that differ from most of the others. With six, that's all twelve, and with more it's the sound ones.
+- Sound molds may also be blamed in a sample of three, since half of one mold's wear shows on both of the others' charts.
+
 ## What's proved
 These go by the rules' numbers in NOTES.md. They're about calls that return, so they don't rule out a panic.
 
 1. **Limits.** A baseline is only approved after Enter is pressed. Nothing that the gauge writes, and no other decision, changes the approvals. Each point has the limits that were approved for its tray. A baseline that replaces another applies to all later trays, and changes no point or signal that's already there. Working out limits from a period is only tested.
 2. **A shared shift.** Shifting every mold by the same amount moves the furnace's point by just that amount, and no mold's point at all. No second signal is raised on a chart while one is open, though a small shift that looks quiet for long enough can be reported again. Shifts that differ from mold to mold are only tested.
-3. **One worn mold.** Its wear shows in full on its own chart, and can't take the furnace outside the range of the other molds. If the sample has four molds or more, it can't make another mold look further off than the sound ones are apart. With three it can, and NOTES.md asks about that.
+3. **One worn mold.** Its wear shows in full on its own chart, and can't take the furnace outside the range of the other molds. If the sample has four molds or more, it can't make another mold look further off than the sound ones are apart. With three it can.
 4. **Patterns.** Trays rise, whatever the file holds. Once there's a baseline, each sample that's been read is put once on the furnace's chart and on each of its molds'. Every outlier, run, climb and fall is then put in a signal, if all of its points come after its baseline took over and after the last swap. A signal lists no pattern that didn't show. The charts depend only on the samples and the logbook, so following the gauge gives the same signals as judging those samples all at once. Noticing that the file has changed, and turning its lines into the right samples, are only tested.
 5. **Trays to recheck.**
    - Each time a pattern shows, its signal's range goes back to just after the last good sample before it, or to the end of the baseline's period if that's later. It goes no further, and new points never move its start later.
@@ -69,5 +76,8 @@ These go by the rules' numbers in NOTES.md. They're about calls that return, so 
    - A saved range stays on the list until it's taken off, and its start never moves later or its last tray earlier, whatever happens to the gauge's file. At the start, and each time that the file is checked, it takes in all the trays of its signal, if that's still there, and `recheck.csv` is brought up to date. If a save fails, there's an error for the screen to show instead. The text that's saved has a row for each range, with its mold and trays.
    - That an open signal's range can't be taken off is only tested, and so are the list's header and reasons.
 6. **Decisions.** None takes effect until the logbook has been saved and synced, as JSON that means the same logbook when it's read. No later decision drops an approval, a swap or an acknowledgment. Loading the logbook at a start, surviving a power cut or a failing disk, and undoing a save that failed halfway are only tested.
+7. **Acknowledgments.** A signal has exactly the highest degree that it has shown on each measure and side, and the swaps that a pattern came after. An acknowledgment covers just those, and no other signal. A signal is NEW exactly when its last acknowledgment doesn't cover it, or it has none. While the program runs, nothing that the gauge writes, and no other decision, adds an acknowledgment. Those in an old logbook are only tested.
+8. **A lasting shift.** Unless its mold is swapped, a signal that has shown a run, a climb, a fall or outliers in several samples stays open until 24 samples have passed without a pattern. A pattern before then joins it, and its range has no gap.
+9. **Taking a range off.** That only happens after y is pressed. That the question names the range which goes, that old records open with their trays, and that it won't start with a list but no logbook are only tested.
 
-The screen is only tested: what it shows, that it keeps checking the file, and that only the inspector's keys acknowledge a signal, record a swap or take a range off the list. On simulated noise with a baseline of 25 samples, there's a false signal about once in 70 samples.
+The screen is only tested: what it shows, that it keeps checking the file, and that only the inspector's keys acknowledge a signal or record a swap. On simulated noise with a baseline of 25 samples, there's a false signal about once in 70 samples.

@@ -40,7 +40,7 @@ test "a mold that wears is the only one reported" {
   expect report_of(samples) == ["Mold 7, 281 onward: weight over limit, climbing, running high"]
 }
 
-// The case of three molds is an open question in NOTES.md.
+// The case of three molds is one of the limits in README.md.
 test "with molds out of use, a worn one is reported alone unless only three are left" {
   in_use = each(3..=12)
   var worn = sample_with(21, mold => if mold == 2 { 5000 } else { 0 })
