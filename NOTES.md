@@ -1,8 +1,7 @@
 # Notes
 
 ## Open questions
-- **Should a saved range follow a signal that has joined an earlier one?** An old logbook can have two signals that the 24-sample rule makes one, and a correction can join two, or raise one at an earlier tray. For now a range follows only the signal with its own signal tray. So the later one's stays as it was, even if it runs onward, until it's taken off, and the earlier one has to be saved if it wasn't.
-- **Should it start if the logbook is an older copy, which lacks some of recheck.csv's ranges?** For now it does, and those rows are lost. It could refuse, but the files look the same after an edit by hand, or a power cut during a removal.
+- **May an open range go further back after a mold's own baseline?** The ticket says that it keeps its start. For now that means it never starts later. If the own period ends before the range starts, the next pattern can still take it back to its last good sample, as far as that end, since rule 5 needs those trays.
 
 ## Rules that must always hold
 1. My limits don't move until I approve a new baseline.
@@ -14,6 +13,9 @@
 7. An acknowledgment covers only what the signal had shown when I gave it, before and after a restart.
 8. A lasting shift that shows again within 24 samples, with no swap between, is one signal, and its range has every tray between.
 9. A saved range leaves the list only when I confirm it, and old records still open with all their trays.
+10. A mold's own baseline changes nothing already judged, and moves no other chart's limits or usual amounts, nor restarts its runs, before and after a restart.
+11. A shift shared by all the molds during the period makes no difference to a mold's own baseline.
+12. A mold with an open signal never gets its own baseline, unless it has been swapped since its present period began.
 
 ## Other rules
 - Trays are numbered in the order that they're filled, and hold glass from every mold. A sample is one tumbler from each mold, out of one tray. Not every tray is sampled.
@@ -22,11 +24,16 @@
 - A mistyped tray can still get correct lines skipped, if it's on several lines in a row, or if a sample's last line has the next sample's tray. They're listed until the file is corrected.
 - A file that's corrected is judged again, against the same limits. That takes up to 5 seconds if its size and time haven't changed. If tray numbers start over, use a new records folder.
 - A saved range keeps its trays and reasons when lines are corrected or removed. One that runs onward ends when its signal does, but never before an end that it has had or a tray that showed its pattern. To narrow a range after a correction, take it off and save it again.
-- A baseline needs 10 tumblers from each of the twelve molds, even one that's out of use, and some variation between molds in each measure. One with outliers or under 25 samples gets a warning, but can be approved.
+- A whole baseline needs 10 tumblers from each of the twelve molds, even one that's out of use, and some variation between molds in each measure. One with outliers or under 25 samples gets a warning, but can be approved.
+- A whole baseline replaces every mold's own. Its panel warns of each mold that has an open signal, or whose last recorded swap came after the period's first tray. No other warning hides that one, and it can still be approved.
+- A mold's own period starts as the latest 25 samples up to the cursor that hold it and come after its last recorded swap. If there are none, `o` is refused at once. An end that's put on a sample without the mold moves inward to one that has it.
+- A mold's own usual amount is the mean, over the period, of its amount less the median of the other molds' deviations from their usual amounts now in force. Each median is rounded down to thousandths, as on the charts, and the mean's halves are rounded up. Its center line becomes zero, and its sigma and the distance to its limits stay.
+- An own baseline is refused for the furnace, before the first baseline, with under 10 of the mold's tumblers, with one from before its last recorded swap, by rule 12, or if a usual amount wouldn't be from 0.001 to 1000000. The file is checked again at Enter, and figures that have changed have to be looked at again. Under 25 tumblers, or one outside the proposed limits, gets a warning.
+- An own baseline judges the samples that arrive afterward, and lasts, even through a swap, until another for that mold or a whole one. Its approval counts as a swap for that mold's runs, climbs and signals, even once a whole baseline has replaced it, but never for rule 12.
 - The molds share one sigma. The furnace's is at least a third of it.
 - The first baseline judges every sample after its period. A later one judges those that arrive after it's approved, and ends no signal by itself. It never judges the past again, even if it corrects a mistaken one. So an outlier in or before the first baseline's period is never reported, and a run that spans an approval can be missed.
-- A range goes back no further than the end of the baseline's period. If a baseline with an earlier period replaces it, an open signal's range goes further back when a pattern next shows.
-- A new mold is held to the old one's limits. Runs and climbs start afresh after a swap or a new baseline.
+- A range goes back no further than the end of the baseline's period, which is the mold's own if it has one. If a baseline with an earlier period replaces it, an open signal's range goes further back when a pattern next shows.
+- A new mold is held to the old one's limits, until its own baseline or a whole one is approved. Runs and climbs start afresh after a swap or a new baseline.
 - A swap counts from after the latest tray that the gauge has begun. If a pattern shows after that, the signal needs its quiet samples, or another swap.
 - A swap or a confirmed removal can't be undone. A swap that's recorded while the latest tray is mistyped keeps that number, so record it again after the correction.
 - Going to a signal that has got worse turns the chart to a measure that did.

@@ -62,6 +62,8 @@ It's NEW again when any measure and side has a higher degree than when it was la
 - Chance can still split a small shift into several signals, with trays between that aren't listed. On simulated noise, a shift of 1.5 sigma that lasted 300 samples was split in 3 runs of 200.
 - Sound molds may be blamed when six to eleven molds shift together. The furnace is reported, and so are the molds that differ from most of the others. With six, that's all twelve, and with more it's the sound ones.
 - Sound molds may also be blamed in a sample of three, since half of one mold's wear shows on both of the others' charts.
+- A saved range follows only the signal with its own signal tray. If a correction or an old logbook makes two signals one, or raises one at an earlier tray, the later one's range stays as it was, even if it runs onward, until it's taken off. Save the earlier signal's range if it isn't on the list.
+- An older logbook wins over `recheck.csv`, which loses the rows that the logbook lacks. **Copy the list before you put an older logbook back.**
 
 ## What's proved
 These go by the rules' numbers in NOTES.md. They're about calls that return, so they don't rule out a panic.
