@@ -1,5 +1,5 @@
 // What's normal for each mold and for the furnace, worked out from a period of samples.
-part blame
+part blame, own
 
 import ./compare
 import ./sample {

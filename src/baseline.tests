@@ -1,4 +1,4 @@
-import ./works { sample_with, steady }
+import ./works { off_by, sample_with, steady }
 
 fn weight_offset(taken: Sample, source: Source) -> Int? {
   Baseline.of(steady(1, 20)).point(taken, source)?.positions.weight.offset
@@ -63,4 +63,49 @@ test "the smallest and largest amounts don't overflow" (is_huge: [Bool; 120]) {
   }
 
   expect Baseline.of(period).point(period[0], :mold(1)) is not none
+}
+
+fn own_of_seven(period: [Sample]) -> OwnBaseline { Baseline.of(steady(1, 24)).own_from(period, 7) }
+
+test "a mold's own baseline has its new amounts, whatever the furnace did" (shifts: [i16; 24]) {
+  var period = off_by(31, 54, [7], 3000)
+  for at, shift in shifts {
+    for edit tumbler in period[at].tumblers {
+      tumbler.amounts.weight += shift
+      tumbler.amounts.diameter -= shift
+    }
+  }
+
+  usual = PerMeasure<Amount> { weight: 306_500, diameter: 80_000 }
+  expect own_of_seven(period) == OwnBaseline { mold: 7, first_tray: 310, last_tray: 540, usual }
+}
+
+test "halves of a thousandth are rounded up in a mold's own amounts" {
+  (extra, usual) = each((5, 303_500), (6, 303_501), (-6, 303_500), (-7, 303_499))
+  expect own_of_seven(off_by(31, 31, [7], extra) + steady(32, 42)).usual.weight == usual
+}
+
+test "only the samples that hold a mold count toward its own period" {
+  var period = steady(30, 42)
+  for at in [0, 5, 12] { period[at].tumblers.remove(6) }
+  own = own_of_seven(period)
+  expect (own.first_tray, own.last_tray) == (310, 410)
+  expect own_of_seven(period[2..]) fails :too_short(9)
+  expect own_of_seven([]) fails :too_short(0)
+}
+
+test "an own amount that no tumbler could have is refused" {
+  period = List.filled_by(10, at => sample_with(at, mold => if mold == 7 { 0 } else { 400_000 }))
+  expect own_of_seven(period) fails :out_of_range(:weight)
+}
+
+test "an own baseline moves just its mold's usual amounts, and puts its center line at zero" {
+  var amended = Baseline.of(steady(1, 24)), expected = copy amended
+  amended.normals.weight.limits[7].center = 12
+  amended.normals.diameter.limits[7].center = -2
+  amended.amend(amended.own_from(off_by(31, 54, [7], 3000, diameter: -200), 7))
+
+  expected.normals.weight.usual[6] = 306_500
+  expected.normals.diameter.usual[6] = 79_800
+  expect amended == expected
 }

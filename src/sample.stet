@@ -62,6 +62,13 @@ pub fn Sample.amount(self, mold: Mold, measure: Measure) -> Int? {
   tumbler.amounts.get(measure)
 }
 
+// The trays of those samples that have a tumbler from this mold.
+pub fn trays_holding(samples: [Sample], mold: Mold) -> List<Tray> {
+  samples.filter_map(taken => {
+    if taken.tumblers.any(tumbler => tumbler.mold == mold) { taken.tray } else { none }
+  })
+}
+
 pub spec fn Sample.has_no_mold_twice(self) -> Bool {
   every later in 0..@tumblers.size {
     every earlier in 0..later { @tumblers[earlier].mold != @tumblers[later].mold }

@@ -1,0 +1,51 @@
+// One mold's own baseline, which amends the whole one.
+part of baseline
+
+// Both ends of its period are samples that hold the mold.
+pub data OwnBaseline { mold: Mold, first_tray: Tray, last_tray: Tray, usual: PerMeasure<Amount> }
+
+// Why a mold can't have its own baseline.
+pub type Refusal =
+  | no_baseline
+  | too_short(count: Size)
+  | out_of_range(Measure)
+  | before_swap(after_tray: Tray)
+  | open_signal
+
+pub fn Refusal.message(self) -> Text {
+  match self {
+    :no_baseline => "A mold's own baseline needs a whole one first. Press b to choose it."
+    :too_short(count) => "Its own baseline needs {fewest_tumblers} tumblers from this mold, and the period has {count}."
+    :out_of_range(measure) => "Its usual {measure.name} wouldn't be from 0.001 to 1000000."
+    :before_swap(tray) => "The period starts before this mold's swap after tray {tray}."
+    :open_signal => "This mold has an open signal, and no swap since its present period began."
+  }
+}
+
+// The mold's own baseline from this period, with the other molds' usual amounts as they are here.
+pub fn Baseline.own_from(self, period: [Sample], mold: Mold) -> OwnBaseline {
+  trays = sample.trays_holding(period, mold)
+  if trays.size < fewest_tumblers { fail Refusal.too_short(trays.size) }
+
+  weight = Amount.of(@own_amount(period, mold, :weight)) else fail Refusal.out_of_range(:weight)
+  diameter =
+    Amount.of(@own_amount(period, mold, :diameter)) else fail Refusal.out_of_range(:diameter)
+  usual = PerMeasure { weight, diameter }
+  OwnBaseline { mold, first_tray: trays[0], last_tray: trays[trays.size - 1], usual }
+}
+
+// The usual amount that would make the mold's changes over the period average zero.
+fn Baseline.own_amount(self, period: [Sample], mold: Mold, measure: Measure) -> Int {
+  usual = @normals.get(measure).usual
+  usual[mold - 1] + mean(period.filter_map(taken => change(usual, taken, :mold(mold), measure)))
+}
+
+pub fn Baseline.amend(edit self, own: OwnBaseline) {
+  @normals.weight.recenter(own.mold, own.usual.weight)
+  @normals.diameter.recenter(own.mold, own.usual.diameter)
+}
+
+fn Normal.recenter(edit self, mold: Mold, usual: Amount) {
+  @usual[mold - 1] = usual
+  @limits[mold].center = 0
+}
