@@ -47,11 +47,12 @@ pub fn Signal.suspect_through(self) -> Tray { @trays.last else @last_seen_at }
 
 // What the inspector's decisions mean for one point.
 pub data Context {
-  // The last tray of the baseline's period.
+  // The last tray of the baseline's period, or of the mold's own.
   approved_through: Tray,
   // The baseline judges the trays after this one.
   watched_after: Tray,
-  // The last tray before this mold was put in, if it has been swapped.
+  // The last tray before this mold was put in, if it has been swapped. To a chart and its signals,
+  // the approval of a mold's own baseline is a swap too.
   swapped_after: Tray? = none,
 }
 

@@ -2,14 +2,29 @@
 // measurements and this.
 import csv
 import json { Json }
-import ./baseline { Baseline }
+import ./baseline { Baseline, OwnBaseline }
 import ./chart { Signal, SignalId, TrayRange }
 import ./rules
-import ./sample { Mold, Source, Tray }
+import ./sample { Mold, Source, Tray, mold_count }
 import ./severity { Severity }
 
 // A baseline is stored as numbers, so that no later edit to the measurements can move its limits.
 pub data Approval { time: Moment, watched_after: Tray, baseline: Baseline }
+
+pub data OwnApproval {
+  time: Moment,
+  watched_after: Tray,
+  // How many whole baselines had been approved. The next one replaces this.
+  approvals_before: Size,
+  baseline: OwnBaseline,
+}
+
+fn OwnApproval.precedes(self, source: Source, tray: Int) -> Bool {
+  source == :mold(@baseline.mold) and @watched_after < tray
+}
+
+// The trays that a baseline was worked out from.
+pub data Period { first: Tray, last: Tray }
 
 // It covers only what its signal had shown.
 pub data Acknowledgment { time: Moment, shown: Severity }
@@ -68,6 +83,7 @@ pub spec fn Recheck.follows(self, signal: Signal) -> Bool {
 
 pub type Logbook {
   pub readonly approvals: List<Approval> = [],
+  pub readonly own_approvals: List<OwnApproval> = [],
   // Each signal's, from the oldest.
   pub readonly acknowledgments: Map<SignalId, List<Acknowledgment>> = Map(),
   // Those of an old logbook, which didn't record what a signal had shown. None is ever added.
@@ -76,10 +92,12 @@ pub type Logbook {
   pub readonly rechecks: Map<SignalId, Recheck> = Map(),
 }
   claim every method except [approve] { @approvals == old @approvals }
+  claim every method except [approve_own] { @own_approvals == old @own_approvals }
   claim every method except [remove_recheck] { @lists_all_of(old self) }
   // No approval, swap or acknowledgment is ever lost.
   claim every method {
     (old @approvals).is_prefix_of(@approvals)
+      and (old @own_approvals).is_prefix_of(@own_approvals)
       and (old @swaps).is_prefix_of(@swaps)
       and @old_acknowledgments == old @old_acknowledgments
       and every id, given in old @acknowledgments {
@@ -94,16 +112,48 @@ pub Logbook is Json {
 
 pub fn Logbook.new() -> Logbook { Logbook {} }
 
-// The approval whose limits a tray is charted against. Trays from before the first approval are
-// drawn against that one, though it doesn't judge them.
-pub fn Logbook.approval_for(self, tray: Tray) -> read Approval? {
+// The approval of the whole baseline that a tray is charted against. Trays from before the first
+// approval are drawn against that one, though it doesn't judge them.
+pub fn Logbook.approval_for(self, tray: Int) -> read Approval? {
   claim (result is none) == @approvals.is_empty()
   claim every at, approval in @approvals {
     is_replaced = any later in @approvals[at + 1..] { later.watched_after < tray }
     if (at == 0 or approval.watched_after < tray) and not is_replaced { result == approval }
   }
 
-  @approvals.get(@approvals.find_last_where(approval => approval.watched_after < tray) else 0)
+  @approvals.get(@approval_index(tray))
+}
+
+fn Logbook.approval_index(self, tray: Int) -> Size {
+  @approvals.find_last_where(approval => approval.watched_after < tray) else 0
+}
+
+// The mold's own baseline for this tray, if it has one that no whole baseline has replaced.
+fn Logbook.own_for(self, source: Source, tray: Int) -> OwnBaseline? {
+  whole = @approval_index(tray)
+  @own_approvals.last_where(
+    own => own.precedes(source, tray) and own.approvals_before > whole
+  )?.baseline
+}
+
+// The whole baseline for this tray, as the molds' own have amended it.
+pub fn Logbook.baseline_for(self, tray: Int) -> Baseline? {
+  var amended = (try @approval_for(tray)).baseline
+  for mold in 1..=mold_count {
+    if @own_for(:mold(mold), tray) is some(own) { amended.amend(own) }
+  }
+
+  amended
+}
+
+// The period, whole or own, that a source is judged by at this tray.
+pub fn Logbook.period_for(self, source: Source, tray: Int) -> Period? {
+  whole = (try @approval_for(tray)).baseline
+  if @own_for(source, tray) is some(own) {
+    Period { first: own.first_tray, last: own.last_tray }
+  } else {
+    Period { first: whole.first_tray, last: whole.last_tray }
+  }
 }
 
 // The first baseline judges every tray after its period. A later one takes over after `latest`, the
@@ -124,6 +174,19 @@ pub fn Logbook.approve(edit self, approved: Baseline, latest: Tray, time: Moment
 
   watched_after = if @approvals.is_empty() { approved.last_tray } else { latest }
   @approvals.push(Approval { time, watched_after, baseline: approved })
+}
+
+// Like a later whole baseline, it takes over after `latest`.
+pub fn Logbook.approve_own(edit self, approved: OwnBaseline, latest: Tray, time: Moment) {
+  require not @approvals.is_empty(), approved.last_tray <= latest
+
+  approvals_before = @approvals.size
+  @own_approvals.push(OwnApproval {
+    time,
+    watched_after: latest,
+    approvals_before,
+    baseline: approved,
+  })
 }
 
 pub fn Logbook.acknowledge(edit self, id: SignalId, take given: Acknowledgment) {
@@ -147,7 +210,7 @@ pub fn Logbook.pin_old_acknowledgments(edit self, signals: [Signal]) {
   }
 }
 
-// The new mold is held to the old one's limits.
+// The new mold is held to the old one's limits, until another baseline is approved.
 pub fn Logbook.record_swap(edit self, swapped: Swap) { @swaps.push(swapped) }
 
 // The last tray before the mold that made this tray's glass was put in, if that was by a swap.
@@ -162,11 +225,22 @@ pub fn Logbook.swap_before(self, source: Source, tray: Tray) -> Tray? {
   @swaps.last_where(swapped => swapped.mold == mold and swapped.after_tray < tray)?.after_tray
 }
 
+// The last tray before the mold's latest fresh start, which is a swap or the approval of its own
+// baseline. An approval still counts once it's replaced, or the swap before it would count again.
+pub fn Logbook.renewal_before(self, source: Source, tray: Tray) -> Tray? {
+  swapped = @swap_before(source, tray)
+  approval = @own_approvals.last_where(own => own.precedes(source, tray)) else return swapped
+  max(approval.watched_after, swapped else 0)
+}
+
 // Both logbooks give this tray the same limits and the same molds.
 pub spec fn Logbook.agrees_on(self, tray: Tray, other: Logbook) -> Bool {
-  @approval_for(tray) == other.approval_for(tray) and every source: Source {
-    @swap_before(source, tray) == other.swap_before(source, tray)
-  }
+  @approval_for(tray) == other.approval_for(tray)
+    and @baseline_for(tray) == other.baseline_for(tray)
+    and every source: Source {
+      @period_for(source, tray) == other.period_for(source, tray)
+        and @renewal_before(source, tray) == other.renewal_before(source, tray)
+    }
 }
 
 pub spec fn Logbook.lists_all_of(self, earlier: Logbook) -> Bool {

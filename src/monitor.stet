@@ -1,6 +1,7 @@
 // The charts of the furnace and of every mold.
+import ./baseline { Baseline }
 import ./chart { Chart, Context, Signal, SignalId }
-import ./logbook { Approval, Logbook }
+import ./logbook { Logbook }
 import ./sample { Sample, Source, Tray, source_count }
 
 pub type Monitor { charts: List<Chart> } where charts.size == source_count
@@ -41,12 +42,12 @@ fn Monitor.add(edit self, taken: Sample, log: Logbook) {
     judged((old self).chart_of(source), taken, log) == @chart_of(source)
   }
 
-  approval = log.approval_for(taken.tray) else return
-  for edit plotted in @charts { judge(edit plotted, taken, approval, log) }
+  limits = log.baseline_for(taken.tray) else return
+  for edit plotted in @charts { judge(edit plotted, taken, limits, log) }
 }
 
-fn judge(edit plotted: Chart, taken: Sample, approval: Approval, log: Logbook) {
-  proved require plotted.ends_before(taken.tray), log.approval_for(taken.tray) == approval
+fn judge(edit plotted: Chart, taken: Sample, limits: Baseline, log: Logbook) {
+  proved require plotted.ends_before(taken.tray), log.baseline_for(taken.tray) == limits
 
   claim plotted.ends_before(taken.tray + 1) and plotted.source == old plotted.source
   claim judged(old plotted, taken, log) == plotted
@@ -54,24 +55,29 @@ fn judge(edit plotted: Chart, taken: Sample, approval: Approval, log: Logbook) {
   // No swap or earlier signal lets glass that's outside its limits get by. There's a range that has
   // its tray, the unsampled ones before it, and all that come after.
   claim every tray: Tray {
-    if approval.baseline.point(taken, plotted.source) is some(point)
+    if limits.point(taken, plotted.source) is some(point)
         and point.is_outside()
+        and log.approval_for(taken.tray) is some(approval)
         and taken.tray > approval.watched_after
-        and tray > approval.baseline.last_tray
+        and log.period_for(plotted.source, taken.tray) is some(period)
+        and tray > period.last
         and (old plotted).ends_before(tray) {
       plotted.open is some(signal) and signal.trays.has(tray)
     }
   }
 
-  point = approval.baseline.point(taken, plotted.source) else return
-  context = Context {
-    approved_through: approval.baseline.last_tray,
-    watched_after: approval.watched_after,
-    swapped_after: log.swap_before(plotted.source, taken.tray),
-  }
-
+  point = limits.point(taken, plotted.source) else return
+  context = context_for(plotted.source, taken.tray, log) else panic("there's a baseline")
   plotted.add(point, context)
   proof chart.outlier_is_not_quiet(plotted.points, point, context)
+}
+
+fn context_for(source: Source, tray: Tray, log: Logbook) -> Context? {
+  Context {
+    approved_through: (try log.period_for(source, tray)).last,
+    watched_after: (try log.approval_for(tray)).watched_after,
+    swapped_after: log.renewal_before(source, tray),
+  }
 }
 
 // The newest comes first.
@@ -105,11 +111,11 @@ pub fn Monitor.signal(self, id: SignalId) -> read Signal? {
 // none if the sample is out of order.
 spec fn judged(plotted: Chart, taken: Sample, log: Logbook) -> Chart? {
   approval = log.approval_for(taken.tray) else return plotted
-  point = approval.baseline.point(taken, plotted.source) else return plotted
+  point = log.baseline_for(taken.tray)?.point(taken, plotted.source) else return plotted
   plotted.with_point(point, Context {
-    approved_through: approval.baseline.last_tray,
+    approved_through: (try log.period_for(plotted.source, taken.tray)).last,
     watched_after: approval.watched_after,
-    swapped_after: log.swap_before(plotted.source, taken.tray),
+    swapped_after: log.renewal_before(plotted.source, taken.tray),
   })
 }
 

@@ -12,6 +12,7 @@ pub data Degrees { high: Degree, low: Degree }
 pub data Severity {
   degrees: PerMeasure<Degrees>,
   // The swaps that put in a mold which then showed a pattern, each by the last tray before it.
+  // The approval of the mold's own baseline counts as one.
   failed_swaps: List<Tray>,
 }
 
