@@ -56,6 +56,11 @@ pub fn Feed.new() -> Feed { Feed {} }
 
 pub fn Feed.latest_tray(self) -> Tray? { @samples.last()?.tray }
 
+// The earliest tray that could be judged next.
+pub fn Feed.next_tray(self) -> Int {
+  if @latest_tray() is some(tray) { tray + 1 } else { 0 }
+}
+
 pub fn Feed.latest_tray_begun(self) -> Tray? {
   @held?.tray else @pending?.taken.tray else @latest_tray()
 }

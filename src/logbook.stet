@@ -213,6 +213,15 @@ pub fn Logbook.pin_old_acknowledgments(edit self, signals: [Signal]) {
 // The new mold is held to the old one's limits, until another baseline is approved.
 pub fn Logbook.record_swap(edit self, swapped: Swap) { @swaps.push(swapped) }
 
+// The tray that the mold's last recorded swap came after.
+pub fn Logbook.last_swap(self, mold: Mold) -> Tray? {
+  @swaps.last_where(swapped => swapped.mold == mold)?.after_tray
+}
+
+pub fn Logbook.is_swapped_after(self, mold: Mold, tray: Tray) -> Bool {
+  @last_swap(mold) is some(after_tray) and after_tray >= tray
+}
+
 // The last tray before the mold that made this tray's glass was put in, if that was by a swap.
 pub fn Logbook.swap_before(self, source: Source, tray: Tray) -> Tray? {
   claim (result is not none) == any swapped in @swaps { swapped.precedes(source, tray) }

@@ -1,7 +1,7 @@
 // Follows the gauge's file, and keeps the inspectors' records on disk.
 import io
 import json
-import ./baseline { Baseline }
+import ./baseline { Baseline, OwnBaseline, Refusal }
 import ./chart { Signal, SignalId }
 import ./feed { Feed }
 import ./logbook { Acknowledgment, Logbook, Swap }
@@ -36,6 +36,7 @@ pub type Station {
   claim @charts.has_judged(@gauge.samples, @log)
   // Nothing that the gauge writes, and no other decision, can move the limits.
   claim every method except [approve, adopt] { @log.approvals == old @log.approvals }
+  claim every method except [approve_own, adopt] { @log.own_approvals == old @log.own_approvals }
   // A saved range stays on the list, and keeps its trays, until the inspector takes it off.
   claim every method except [remove_recheck, adopt] { @log.lists_all_of(old @log) }
   // Nothing that the gauge writes, and no other decision, adds to what has been acknowledged.
@@ -156,6 +157,24 @@ pub fn Station.approve(edit self, approved: Baseline) {
 
   @log = changed
   @charts = Monitor.of(@gauge.samples, @log)
+}
+
+// Why the mold can't now have its own baseline from a period that starts at `first`, whatever its
+// figures are.
+pub fn Station.own_refusal(self, mold: Mold, first: Tray) -> Refusal? {
+  present = @log.period_for(:mold(mold), @gauge.next_tray()) else return :no_baseline
+  is_open = @charts.chart_of(:mold(mold)).open is not none
+  if is_open and not @log.is_swapped_after(mold, present.first) { return :open_signal }
+
+  swapped_after = try @log.last_swap(mold)
+  if first <= swapped_after { :before_swap(swapped_after) } else { none }
+}
+
+pub fn Station.approve_own(edit self, approved: OwnBaseline) {
+  if @own_refusal(approved.mold, approved.first_tray) is some(reason) { fail reason }
+
+  latest = @gauge.latest_tray() else panic("a baseline is made from the gauge's samples")
+  @adopt(@saved_with((edit log) => log.approve_own(approved, latest, Clock.now())))
 }
 
 pub fn Station.is_new(self, signal: Signal) -> Bool {

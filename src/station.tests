@@ -165,6 +165,36 @@ test "a sample that was begun before a swap is from the old mold" {
   expect reopened().charts.signals() == desk.charts.signals()
 }
 
+// Mold 7's own baseline, from these steady samples.
+fn own_of_seven(first: Int, last: Int) -> OwnBaseline {
+  Baseline.of(steady(1, 20)).own_from(steady(first, last), 7)
+}
+
+test "a mold with an open signal gets its own baseline only after a swap, and from after it" {
+  var desk = watching()
+  add_samples(off_by(21, 30, [7], 5000))
+  desk.refresh()
+  expect desk.approve_own(own_of_seven(each(1, 21), 30)) fails :open_signal
+
+  _ = desk.record_swap(7)
+  add_samples(off_by(31, 40, [7], 5000))
+  desk.refresh()
+  expect desk.approve_own(own_of_seven(30, 40)) fails :before_swap(300)
+  desk.approve_own(own_of_seven(31, 40))
+  expect desk.approve_own(own_of_seven(31, 40)) fails :open_signal
+  expect desk.log.own_approvals.size == 1 and reopened().log == desk.log
+}
+
+test "a swap straight after a period's first tray counts as one since that period began" {
+  (first, refusal) = each((20, none), (21, some(Refusal.open_signal)))
+  var desk = watching()
+  _ = desk.record_swap(7)
+  add_samples(steady(21, 32) + [heavy_seven(33)])
+  desk.refresh()
+  desk.approve(Baseline.of(steady(first, 32)))
+  expect desk.own_refusal(7, 210) == refusal
+}
+
 fn listed() -> Text { io.read_text("records/recheck.csv").lines()[1..].join("|") }
 
 fn with_saved_range() -> Station {
@@ -258,7 +288,7 @@ test "a power cut during a save loses nothing that was confirmed" {
   expect not is_confirmed or listed() == "7,201,onward,210,weight over limit"
 }
 
-type Decision = approve | acknowledge | swap | save | remove
+type Decision = approve | approve_own | acknowledge | swap | save | remove
 
 // Makes the decision about the newest signal, and returns whether it was confirmed.
 fn Station.try_to(edit self, decision: Decision) -> Bool {
@@ -266,6 +296,7 @@ fn Station.try_to(edit self, decision: Decision) -> Bool {
   {
     match decision {
       :approve => @approve(Baseline.of(steady(1, 12)))
+      :approve_own => @approve_own(own_of_seven(1, 12))
       :acknowledge => @acknowledge(signal)
       :swap => _ = @record_swap(7)
       :save => @save_recheck(signal)
@@ -334,7 +365,16 @@ fn is_listed_for_seven(tray: Int) -> Bool {
 }
 
 type Repeats = Int where 1 <= it <= 9
-type Event = sound(Repeats) | long_calm | spoiled | unmeasured | swap | new_baseline | power_cut
+
+type Event =
+  | sound(Repeats)
+  | long_calm
+  | spoiled
+  | unmeasured
+  | swap
+  | new_baseline
+  | own_baseline
+  | power_cut
 
 test "if each signal is saved once, every tray that a mold may have spoiled is listed" (
   events: [Event; 10],
@@ -357,6 +397,7 @@ test "if each signal is saved once, every tray that a mold may have spoiled is l
       }
       :swap => _ = desk.record_swap(7)
       :new_baseline => desk.approve(Baseline.of(steady(1, 12)))
+      :own_baseline => desk.approve_own(own_of_seven(next - 12, next - 1)) catch Refusal(_) {}
       :power_cut => {
         Disk.restart(0)
         desk = reopened()
