@@ -1,18 +1,21 @@
 // What the inspector is looking at, and what they can do. This knows nothing of keys or layout.
 import io
-import ./baseline { Baseline }
+import ./baseline { Baseline, Refusal }
 import ./chart { Signal, SignalId }
-import ./proposal { Proposal }
+import ./proposal { OwnProposal, Proposal }
 import ./sample { Measure, Mold, Sample, Source, Tray, source_count }
 import ./station { NoSamples, Station }
 
 const no_samples = "There are no samples yet."
 const no_signal = "No signal is selected. Tab selects one."
+const no_mold = "Choose the mold with ↑ and ↓ first."
 const still_open = "That range has to stay, since its signal is still open."
+const period_changed = "This period's measurements have changed. Look again before you approve it."
 
 pub type Mode =
   | watching
   | choosing_baseline(Proposal)
+  | choosing_own(OwnProposal)
   | confirming_swap(Mold)
   | listing_rechecks(row: Size)
   | confirming_removal(id: SignalId, row: Size)
@@ -49,14 +52,18 @@ pub fn App.samples(self) -> [Sample] { @desk.gauge.samples }
 
 // The baseline that a tray is drawn against. A proposal is only drawn, and judges nothing.
 pub fn App.baseline_for(self, tray: Tray) -> Baseline? {
-  :choosing_baseline(proposed) = @mode else return @desk.log.approval_for(tray)?.baseline
+  if @mode is :choosing_own(OwnProposal { outcome: :usable(_, limits, _), .. }) { return limits }
+  :choosing_baseline(proposed) = @mode else return @desk.log.baseline_for(tray)
   if proposed.outcome is :usable(limits, _) { limits } else { none }
 }
 
-pub fn App.is_in_baseline(self, tray: Tray) -> Bool {
+pub fn App.is_in_baseline(self, source: Source, tray: Tray) -> Bool {
   if @mode is :choosing_baseline(proposed) { return proposed.first <= tray <= proposed.last }
-  @desk.log.approvals.last()?.baseline is some(limits)
-    and limits.first_tray <= tray <= limits.last_tray
+  if @mode is :choosing_own(proposed) and source == :mold(proposed.mold) {
+    return proposed.first <= tray <= proposed.last
+  }
+
+  @desk.log.latest_period(source) is some(period) and period.first <= tray <= period.last
 }
 
 pub fn App.has_limits(self) -> Bool { @baseline_for(0) is not none }
@@ -154,7 +161,7 @@ pub fn App.remove_recheck(edit self, id: SignalId) {
 }
 
 pub fn App.ask_about_swap(edit self) {
-  :mold(mold) = @source else return @refuse("Choose the mold with ↑ and ↓ first.")
+  :mold(mold) = @source else return @refuse(no_mold)
   @mode = :confirming_swap(mold)
 }
 
@@ -177,15 +184,38 @@ pub fn App.choose_baseline(edit self) {
   @propose(period[0].tray, @samples()[cursor].tray)
 }
 
+// Starts with the mold's samples that lead up to the cursor, since its last swap.
+pub fn App.choose_own(edit self) {
+  :mold(mold) = @source else return @refuse("Only a mold has its own baseline. {no_mold}")
+  if not @has_limits() { return @refuse(Refusal.no_baseline.message()) }
+  cursor = @cursor_index() else return @refuse(no_samples)
+
+  var trays = sample.trays_holding(@samples()[..cursor + 1], mold)
+  if @desk.log.last_swap(mold) is some(swapped_after) { trays.retain(tray => tray > swapped_after) }
+  last = trays.last() else return @refuse(Refusal.too_short(0).message())
+  @propose_own(mold, trays.last_items(proposal.advised_samples)[0], last)
+}
+
 pub type PeriodEnd = first | last
 
 // Moves one end of the proposed period to the cursor, pushing the other along if they'd cross.
 pub fn App.move_period_end(edit self, end: PeriodEnd) {
-  :choosing_baseline(Proposal { first, last, .. }) = @mode else return
+  (first, last) = match @mode {
+    :choosing_baseline(shown) => (shown.first, shown.last)
+    :choosing_own(shown) => (shown.first, shown.last)
+    else => return
+  }
+
   tray = @samples()[@cursor_index() else return].tray
-  match end {
-    :first => @propose(tray, max(tray, last))
-    :last => @propose(min(first, tray), tray)
+  (from, to) = match end {
+    :first => (tray, max(tray, last))
+    :last => (min(first, tray), tray)
+  }
+
+  if @mode is :choosing_own(shown) {
+    @propose_own(shown.mold, from, to)
+  } else {
+    @propose(from, to)
   }
 }
 
@@ -197,7 +227,7 @@ pub fn App.approve_baseline(edit self) {
   :choosing_baseline(shown) = @mode else return
   if Proposal.of(@samples(), shown.first, shown.last) != shown {
     @propose(shown.first, shown.last)
-    return @refuse("This period's measurements have changed. Look again before you approve it.")
+    return @refuse(period_changed)
   }
 
   limits = match shown.outcome {
@@ -209,6 +239,36 @@ pub fn App.approve_baseline(edit self) {
   @mode = :watching
   @cursor = none
   @notice = :done("Baseline approved. These limits stay until you approve another.")
+}
+
+fn App.propose_own(edit self, mold: Mold, first: Tray, last: Tray) {
+  in_force = @desk.log.baseline_for(@desk.gauge.next_tray()) else panic("no approval is ever lost")
+  @mode = :choosing_own(OwnProposal.of(@samples(), in_force, mold, first, last))
+}
+
+pub fn App.approve_own(edit self) {
+  :choosing_own(shown) = @mode else return
+  @refresh()
+  @propose_own(shown.mold, shown.first, shown.last)
+  if @desk.own_refusal(shown.mold, shown.first) is some(reason) { return @refuse(reason.message()) }
+  if @mode != :choosing_own(shown) { return @refuse(period_changed) }
+
+  own = match shown.outcome {
+    :usable(own, _, _) => own
+    :unusable(reason) => return @refuse(reason.message())
+  }
+
+  @desk.approve_own(own) catch e {
+    return match e {
+      Refusal(reason) => @refuse(reason.message())
+      io.Error(reason) => @refuse("Not approved: {reason}")
+    }
+  }
+
+  @mode = :watching
+  @cursor = none
+  @notice =
+    :done("Mold {own.mold}: its own baseline is approved. It stays until you approve another.")
 }
 
 fn App.refuse(edit self, take reason: Text) { @notice = :refused(reason) }

@@ -9,7 +9,7 @@ const wide = ui.Length.fixed(76)
 
 pub fn show(edit state: App) {
   match state.mode {
-    :watching | :choosing_baseline(_) => {}
+    :watching | :choosing_baseline(_) | :choosing_own(_) => {}
     :confirming_swap(mold) => swap_question(edit state, mold)
     :listing_rechecks(row) => recheck_list(edit state, row)
     :confirming_removal(id, row) => removal_question(edit state, id, row)

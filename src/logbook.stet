@@ -129,18 +129,20 @@ fn Logbook.approval_index(self, tray: Int) -> Size {
 }
 
 // The mold's own baseline for this tray, if it has one that no whole baseline has replaced.
-fn Logbook.own_for(self, source: Source, tray: Int) -> OwnBaseline? {
+fn Logbook.own_for(self, source: Source, tray: Int) -> read OwnApproval? {
   whole = @approval_index(tray)
-  @own_approvals.last_where(
-    own => own.precedes(source, tray) and own.approvals_before > whole
-  )?.baseline
+  @own_approvals.last_where(own => own.precedes(source, tray) and own.approvals_before > whole)
+}
+
+pub fn Logbook.latest_own(self, mold: Mold) -> read OwnApproval? {
+  @own_for(:mold(mold), Int.max_value())
 }
 
 // The whole baseline for this tray, as the molds' own have amended it.
 pub fn Logbook.baseline_for(self, tray: Int) -> Baseline? {
   var amended = (try @approval_for(tray)).baseline
   for mold in 1..=mold_count {
-    if @own_for(:mold(mold), tray) is some(own) { amended.amend(own) }
+    if @own_for(:mold(mold), tray) is some(own) { amended.amend(own.baseline) }
   }
 
   amended
@@ -149,11 +151,16 @@ pub fn Logbook.baseline_for(self, tray: Int) -> Baseline? {
 // The period, whole or own, that a source is judged by at this tray.
 pub fn Logbook.period_for(self, source: Source, tray: Int) -> Period? {
   whole = (try @approval_for(tray)).baseline
-  if @own_for(source, tray) is some(own) {
+  if @own_for(source, tray)?.baseline is some(own) {
     Period { first: own.first_tray, last: own.last_tray }
   } else {
     Period { first: whole.first_tray, last: whole.last_tray }
   }
+}
+
+// The source's period, whole or own, that was approved last.
+pub fn Logbook.latest_period(self, source: Source) -> Period? {
+  @period_for(source, Int.max_value())
 }
 
 // The first baseline judges every tray after its period. A later one takes over after `latest`, the

@@ -30,7 +30,7 @@ fn mark_for(state: App, source: Source, signals: [Signal], tray: Tray) -> Mark {
   }
 
   if signals.any(signal => signal.id.raised_at == tray) { return :signal }
-  if state.is_in_baseline(tray) { return :baseline }
+  if state.is_in_baseline(source, tray) { return :baseline }
   if signals.any(signal => signal.trays.has(tray)) { :suspect } else { :blank }
 }
 

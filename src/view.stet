@@ -5,9 +5,9 @@ import ./app { App }
 import ./chart { Signal }
 import ./dialogs
 import ./plot
-import ./proposal { Proposal }
+import ./proposal { OwnProposal, Proposal }
 import ./rules
-import ./sample { Sample, Source, mold_count, source_count }
+import ./sample { Measure, Sample, Source, mold_count, source_count }
 import ./series
 import ./styles
 
@@ -32,16 +32,16 @@ pub fn show(edit state: App) {
     chart_panel(state)
   })
 
-  if state.mode is :choosing_baseline(proposed) {
-    proposal_panel(proposed)
-  } else {
-    signal_panel(state)
+  match state.mode {
+    :choosing_baseline(proposed) => proposal_panel(proposed)
+    :choosing_own(proposed) => own_panel(state, proposed)
+    else => signal_panel(state)
   }
 
   if warning(state) is some(text) { ui.label(text, style: styles.alarm) }
   notice_line(state)
 
-  if state.mode is :choosing_baseline(_) {
+  if state.mode is :choosing_baseline(_) | :choosing_own(_) {
     proposal_keys(edit state)
   } else {
     watching_keys(edit state)
@@ -74,6 +74,7 @@ fn watching_keys(edit state: App) {
   if ui.is_pressed(:char('r'), help: "recheck") { state.save_recheck() }
   if ui.is_pressed(:char('l'), help: "list") { state.mode = :listing_rechecks(0) }
   if ui.is_pressed(:char('b'), help: "baseline") { state.choose_baseline() }
+  if ui.is_pressed(:char('o')) { state.choose_own() }
   if ui.is_pressed(:char('e')) { state.mode = :listing_skipped }
   if ui.is_pressed(:char('?'), help: "help") { state.mode = :showing_help }
 }
@@ -81,7 +82,10 @@ fn watching_keys(edit state: App) {
 fn proposal_keys(edit state: App) {
   if ui.is_pressed(:char('['), help: "start here") { state.move_period_end(:first) }
   if ui.is_pressed(:char(']'), help: "end here") { state.move_period_end(:last) }
-  if ui.is_pressed(:enter, help: "approve") { state.approve_baseline() }
+  if ui.is_pressed(:enter, help: "approve") {
+    if state.mode is :choosing_own(_) { state.approve_own() } else { state.approve_baseline() }
+  }
+
   if ui.is_pressed(:escape, help: "cancel") { state.mode = :watching }
 }
 
@@ -90,8 +94,8 @@ fn heading(state: App) {
   var facts = List<Text>()
   facts.push(if gauge.latest_tray() is some(tray) { "tray {tray}" } else { "no samples yet" })
   if gauge.in_progress() is some((_, done)) { facts.push("next {done}/{mold_count}") }
-  if state.desk.log.approvals.last()?.baseline is some(limits) {
-    facts.push("baseline {limits.first_tray}–{limits.last_tray}")
+  if state.desk.log.latest_period(state.source) is some(period) {
+    facts.push("baseline {period.first}–{period.last}")
   }
 
   ui.row(gap: 2, () => {
@@ -230,6 +234,28 @@ fn proposal_panel(proposed: Proposal) {
   })
 }
 
+fn own_panel(state: App, proposed: OwnProposal) {
+  title = "Mold {proposed.mold}: its own baseline"
+  ui.panel(title, height: lower_panel_height, border_style: styles.accent, () => {
+    count = proposed.tumbler_count.with_noun("tumbler", "tumblers")
+    ui.label("Trays {proposed.first}–{proposed.last}, {count}.", style: styles.strong)
+    ui.label(Measure.all.filter_map(measure => usual_change(proposed, measure)).join(" · "))
+    if state.desk.own_refusal(proposed.mold, proposed.first) is some(reason) {
+      ui.label(reason.message(), style: styles.caution)
+    } else if proposed.objection() is some(objection) {
+      ui.label(objection, style: styles.caution)
+    }
+  })
+}
+
+// The mold's old and new usual amounts, to thousandths.
+fn usual_change(proposed: OwnProposal, measure: Measure) -> Text? {
+  :usable(own, _, _) = proposed.outcome else return none
+  from = F64(proposed.in_force.normals.get(measure).usual[own.mold - 1]) / 1000.0
+  to = F64(own.usual.get(measure)) / 1000.0
+  "Usual {measure.name} {from.to_fixed(3)} → {to.to_fixed(3)} {measure.unit}"
+}
+
 fn notice_line(state: App) {
   match state.notice {
     some(:done(text)) => ui.label(text, style: styles.good)
@@ -249,6 +275,14 @@ fn warning(state: App) -> Text? {
       and latest is some(tray)
       and tray < start {
     return "The baseline judges trays after {start}, but the file ends at {tray}."
+  }
+
+  for mold in 1..=mold_count {
+    if desk.log.latest_own(mold)?.watched_after is some(start)
+        and latest is some(tray)
+        and tray < start {
+      return "Mold {mold}'s baseline judges trays after {start}, but the file ends at {tray}."
+    }
   }
 
   last = try desk.gauge.skipped.last()

@@ -431,12 +431,137 @@ test "the recheck list shows both ends of a range, however long its trays' numbe
   expect list_numbered_from(start).contains(" 7    {start + 201}–{start + 219} ")
 }
 
+// Mold 7 is chosen, and was swapped after tray 300.
+fn after_the_swap() -> Screen {
+  var screen = before_tray_300()
+  _ = screen.receive(steady(30, 30))
+  _ = screen.press(down.repeat(7) + "sy")
+  screen
+}
+
+// Samples in which mold 7 is 3 g heavier than the old one, and these molds are over as well.
+fn new_mold(first: Int, last: Int, molds: [Int] = [], weight: Int = 0) -> List<Sample> {
+  var samples = off_by(first, last, molds, weight)
+  for edit taken in samples { taken.tumblers[6].amounts.weight += 3000 }
+  samples
+}
+
+fn with_new_mold_at_540() -> Screen {
+  var screen = after_the_swap()
+  _ = screen.receive(new_mold(31, 54))
+  screen
+}
+
+test "o previews a new mold's own baseline, and Escape changes nothing" {
+  var screen = with_new_mold_at_540()
+  (before, log) = (screen.press(end), screen.state.desk.log)
+  text = screen.press("o")
+  expect text.contains("Mold 7: its own baseline") and text.contains("Trays 310–540, 24 tumblers.")
+  expect has_row(text, ["weight 303.500 → 306.500 g", "diameter 80.000 → 80.000 mm"])
+  expect text.contains("This period has fewer than 25 tumblers.")
+  expect text.contains("Tray 540: 306.40 g, -0.200 (limit ±1.04)") and text.contains("─S!═══")
+  expect screen.press(up).contains("═══───")
+  expect screen.press(down + escape) == before and screen.state.desk.log == log
+}
+
+test "a new mold's own baseline judges what comes afterward, before and after a restart" {
+  var screen = with_new_mold_at_540()
+  expect screen.press("nro" + escape + "o\r").contains("Mold 7: its own baseline is approved")
+  expect screen.receive(new_mold(55, 55)).contains("Tray 550: 306.70 g, +0.300 (limit ±1.04)")
+  expect listed().starts_with("7,301,onward,")
+  expect screen.receive(new_mold(56, 56)).contains("Tray 560: 306.30 g, -0.300 (limit ±1.04)")
+  expect listed().starts_with("7,301,559,")
+
+  _ = screen.receive(new_mold(57, 100))
+  if each(true, false) { screen = Screen.started() }
+  expect listed() == "7,301,559,310,weight over limit, running high"
+  text = screen.press(end + left.repeat(46))
+  expect text.contains("Signal 1 of 1") and text.contains("Tray 540: 306.40 g, +2.80")
+  expect text.contains("Mold 7  ▲▲▲▲▲▲▲▲▲▲")
+  expect text.contains("baseline 310–540") and text.contains("═▒─")
+  expect screen.press(up).contains("baseline 10–240") and not screen.text().contains("═")
+}
+
+test "an own baseline needs a mold, a whole baseline and tumblers since the swap" {
+  var screen = Screen.of(steady(1, 20))
+  expect screen.press("o").contains("Only a mold has its own baseline.")
+  expect screen.press(down + "o").contains("needs a whole one first")
+  expect screen.press("b\rsyo").contains("the period has 0.") and screen.state.mode is :watching
+}
+
+test "an own period needs 10 tumblers, and none from before the swap" {
+  var screen = after_the_swap()
+  _ = screen.receive(new_mold(31, 39))
+  expect screen.press("o\r").count("needs 10 tumblers from this mold, and the period has 9.") == 2
+  _ = screen.receive(new_mold(40, 40))
+  expect screen.press(escape + "o").contains("Trays 310–400")
+    and screen.text().contains("306.500 g")
+  text = screen.press(left.repeat(10) + "[\r")
+  expect text.contains("Trays 300–400") and text.count("this mold's swap after tray 300.") == 2
+  expect screen.state.desk.log.own_approvals.is_empty()
+}
+
+test "an own period leaves out the samples that lack its mold" {
+  var screen = after_the_swap(), samples = new_mold(31, 56)
+  samples[4].tumblers.remove(6)
+  _ = screen.receive(samples[..10])
+  expect screen.press("o\r").contains("the period has 9.")
+  _ = screen.receive(samples[10..11])
+  text = screen.press(escape + "o")
+  expect text.contains("Trays 310–410") and has_row(text, ["→ 306.490 g", "→ 79.999 mm"])
+  expect screen.press(left.repeat(6) + "[").contains("Trays 360–410")
+  _ = screen.receive(samples[11..])
+  expect screen.press(escape + "o").contains("Trays 310–340, 4 tumblers.")
+  expect screen.press(end + escape + "o").contains("Trays 310–560, 25 tumblers.")
+}
+
+test "a signal that opens while an own baseline is on the screen refuses it" {
+  var screen = before_tray_300()
+  _ = screen.receive(steady(30, 54))
+  text = screen.press(down.repeat(6) + "o")
+  expect text.contains("Trays 300–540") and has_row(text, ["→ 303.008 g", "→ 80.001 mm"])
+  expect not text.contains("This period has")
+  _ = screen.press("\r" + down + down + "o")
+
+  io.append_lines("gauge.csv", lines_of(off_by(55, 55, [6, 8], 0, diameter: 500)))
+  if each(true, false) { expect screen.wait().contains("has an open signal") }
+  expect screen.press("\r").count("has an open signal") == 2
+  expect screen.state.desk.log.own_approvals.size == 1
+  _ = screen.press(escape + "nrnr")
+  expect listed() == "6,541,onward,550,diameter over limit|8,531,onward,550,diameter over limit"
+}
+
+test "own figures that changed while they were on the screen aren't approved unseen" {
+  var screen = with_new_mold_at_540()
+  _ = screen.press("o")
+  io.save(
+    "gauge.csv",
+    header + lines_of(steady(1, 30) + new_mold(31, 53) + new_mold(54, 54, [7], 2400)),
+  )
+  expect screen.wait().contains("→ 306.500 g")
+  text = screen.press("\r")
+  expect text.contains("have changed") and screen.state.desk.log.own_approvals.is_empty()
+  expect text.contains("→ 306.600 g")
+    and text.contains("25 tumblers, and 1 tumbler outside its limits.")
+  expect screen.press(up + "\r").contains("Mold 7: its own baseline is approved")
+  expect screen.state.desk.log.latest_own(7)?.baseline.usual.weight == 306_600
+}
+
+test "it says so if the tray numbers go back behind a mold's own baseline" {
+  var screen = with_new_mold_at_540()
+  _ = screen.press("o\r")
+  io.save("gauge.csv", header + lines_of(steady(1, 30)))
+  expect screen.wait()
+    .contains("Mold 7's baseline judges trays after 540, but the file ends at 300.")
+}
+
 test "on a full disk, no decision is shown as made" {
   (keys, notice) = each(
     ("a", "Not acknowledged"),
     ("r", "Not saved"),
     ("sy", "Not recorded"),
     ("b\r", "Not approved"),
+    ("{up}o\r", "Not approved"),
   )
   var screen = watching()
   _ = screen.receive(heavy(23, 23, [7]))
@@ -455,7 +580,7 @@ test "the keys fit on one line, and ? explains the rest" {
 test "a screen of any size can be drawn" {
   var screen = watching()
   _ = screen.receive(heavy(23, 30, [7]))
-  _ = screen.press("nr" + each("", "b", "s", "l", "e", "?"))
+  _ = screen.press("nr" + each("", "b", "o", "s", "l", "e", "?"))
   for columns in [0, 1, 29, 37, 38, 80, 109, 250] {
     for rows in [0, 1, 10, 13, 14, 24, 70] {
       screen.session.resize((columns, rows))
@@ -474,12 +599,14 @@ test "whatever happens, only Enter moves the limits, and the records match the s
   for index, happening in happenings {
     number = 23 + index
     approved = screen.state.desk.log.approvals
-    var is_approval = false
+    own = screen.state.desk.log.own_approvals
+    var is_approval = false, is_own_approval = false
     match happening {
       :key(choice) => {
         events = screen.session.active_events()
         event = events[choice % events.size]
         is_approval = screen.state.mode is :choosing_baseline(_) and event is :key(:enter, _)
+        is_own_approval = screen.state.mode is :choosing_own(_) and event is :key(:enter, _)
         screen.session.send_event(event)
         _ = screen.text()
       }
@@ -494,6 +621,7 @@ test "whatever happens, only Enter moves the limits, and the records match the s
     }
 
     expect is_approval or screen.state.desk.log.approvals == approved
+    expect is_own_approval or screen.state.desk.log.own_approvals == own
   }
 
   desk = screen.state.desk
