@@ -555,6 +555,68 @@ test "it says so if the tray numbers go back behind a mold's own baseline" {
     .contains("Mold 7's baseline judges trays after 540, but the file ends at 300.")
 }
 
+// Receives the samples, and saves the range of every signal.
+fn Screen.save_all_after(edit self, samples: [Sample]) {
+  _ = @receive(samples)
+  _ = @press("\tr".repeat(@state.desk.charts.signals().size))
+}
+
+const new_mold_row = "7,301,559,310,weight over limit, running high"
+
+test "a furnace that was heavy during the period doesn't change a mold's own baseline" {
+  var screen = after_the_swap()
+  screen.save_all_after(new_mold(31, 39))
+  _ = screen.receive(new_mold(40, 54, all_molds, 2000))
+  expect screen.press("o").contains("→ 306.500 g") and screen.press("\r").contains("is approved")
+  screen.save_all_after(new_mold(55, 100))
+  expect listed() == "{new_mold_row}|all,391,549,400,weight over limit, running high"
+}
+
+test "another mold's run goes on through an own baseline's approval" {
+  var screen = after_the_swap()
+  screen.save_all_after(new_mold(31, 49) + new_mold(50, 54, [3], 600))
+  expect screen.press("o\r").contains("baseline 310–540")
+  screen.save_all_after(new_mold(55, 57, [3], 600))
+  expect listed() == "{new_mold_row}|3,481,onward,570,weight running high"
+}
+
+test "a pattern straight after an own baseline makes its signal NEW, and needs quiet samples" {
+  var screen = with_new_mold_at_540()
+  expect not screen.press("naro\r").contains("NEW")
+  expect screen.receive(new_mold(55, 55, [7], 1500)).contains(" 1 NEW")
+  screen.save_all_after(new_mold(56, 78))
+  expect listed() == "7,301,onward,310,weight over limit, running high"
+  screen.save_all_after(new_mold(79, 79))
+  expect listed() == new_mold_row
+}
+
+test "wear can't be approved as a mold's own baseline, until the mold is swapped" {
+  var screen = with_new_mold_at_540()
+  _ = screen.press("nro\r")
+  screen.save_all_after(new_mold(55, 59) + new_mold(60, 80, [7], 2000))
+  expect listed().starts_with("{new_mold_row}|7,581,onward,600,weight over limit")
+  for keys in ["o", "o{left.repeat(20)}[", "{left.repeat(26)}o", "o{home}[", "o["] {
+    expect screen.press(end + keys + "\r").count("has an open signal, and no swap since") == 2
+    _ = screen.press(escape)
+  }
+
+  _ = screen.press("sy")
+  _ = screen.receive(new_mold(81, 90, [7], 2000))
+  expect screen.press(end + "o").contains("306.500 → 308.500 g")
+  expect screen.press("\r").contains("baseline 810–900")
+}
+
+test "a period that's started before the swap, where the mold was out of use, lets no wear by" {
+  var screen = before_tray_300()
+  io.append_lines("gauge.csv", "300,1,300.3,80\n300,2,301.1,80\n300,3,301.5,80\n")
+  _ = screen.wait()
+  expect screen.press(down.repeat(7) + "sy").contains("swap recorded after tray 300")
+  _ = screen.receive(new_mold(31, 54))
+  expect screen.press("o{left.repeat(24)}[\r").contains("baseline 310–540")
+  _ = screen.receive(new_mold(55, 80, [7], 2000))
+  expect screen.press("o\r").count("has an open signal") == 2
+}
+
 test "on a full disk, no decision is shown as made" {
   (keys, notice) = each(
     ("a", "Not acknowledged"),
