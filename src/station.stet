@@ -6,7 +6,7 @@ import ./chart { Signal, SignalId }
 import ./feed { Feed }
 import ./logbook { Acknowledgment, Logbook, Swap }
 import ./monitor { Monitor }
-import ./sample { Mold, Source, Tray }
+import ./sample { Mold, Source, Tray, mold_count }
 
 // A file can change and keep its size and time, so it's read this often even if it looks the same.
 const reread_interval = 5s
@@ -159,12 +159,27 @@ pub fn Station.approve(edit self, approved: Baseline) {
   @charts = Monitor.of(@gauge.samples, @log)
 }
 
+// The molds whose wear or swap a whole baseline might take as normal, if it started at `first`.
+pub fn Station.doubtful_molds(self, first: Tray) -> List<Mold> {
+  var molds = List<Mold>()
+  for mold in 1..=mold_count {
+    if @has_open_signal(mold) or @log.is_swapped_after(mold, first) { molds.push(mold) }
+  }
+
+  molds
+}
+
+fn Station.has_open_signal(self, mold: Mold) -> Bool {
+  @charts.chart_of(:mold(mold)).open is not none
+}
+
 // Why the mold can't now have its own baseline from a period that starts at `first`, whatever its
 // figures are.
 pub fn Station.own_refusal(self, mold: Mold, first: Tray) -> Refusal? {
   present = @log.period_for(:mold(mold), @gauge.next_tray()) else return :no_baseline
-  is_open = @charts.chart_of(:mold(mold)).open is not none
-  if is_open and not @log.is_swapped_after(mold, present.first) { return :open_signal }
+  if @has_open_signal(mold) and not @log.is_swapped_after(mold, present.first) {
+    return :open_signal
+  }
 
   swapped_after = try @log.last_swap(mold)
   if first <= swapped_after { :before_swap(swapped_after) } else { none }

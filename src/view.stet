@@ -33,7 +33,7 @@ pub fn show(edit state: App) {
   })
 
   match state.mode {
-    :choosing_baseline(proposed) => proposal_panel(proposed)
+    :choosing_baseline(proposed) => proposal_panel(state, proposed)
     :choosing_own(proposed) => own_panel(state, proposed)
     else => signal_panel(state)
   }
@@ -225,11 +225,20 @@ fn signal_row(state: App, signal: Signal) {
   })
 }
 
-fn proposal_panel(proposed: Proposal) {
+fn proposal_panel(state: App, proposed: Proposal) {
   ui.panel("New baseline", height: lower_panel_height, border_style: styles.accent, () => {
     count = proposed.sample_count.with_noun("sample", "samples")
     ui.label("Trays {proposed.first}–{proposed.last}, {count}.", style: styles.strong)
-    ui.label("The charts show its limits. Use ← → and then [ or ] to move an end.")
+
+    // At 80 by 24 there's only room for three lines, so this warning takes the hint's place.
+    molds = state.desk.doubtful_molds(proposed.first).map(mold => "{mold}")
+    if molds.is_empty() {
+      ui.label("The charts show its limits. Use ← → and then [ or ] to move an end.")
+    } else {
+      noun = if molds.size == 1 { "mold" } else { "molds" }
+      ui.label("Open signal or recent swap: {noun} {molds.join(", ")}.", style: styles.caution)
+    }
+
     if proposed.objection() is some(objection) { ui.label(objection, style: styles.caution) }
   })
 }

@@ -617,6 +617,39 @@ test "a period that's started before the swap, where the mold was out of use, le
   expect screen.press("o\r").count("has an open signal") == 2
 }
 
+test "a whole baseline warns of open signals and swaps, and replaces a mold's own" {
+  var screen = with_new_mold_at_540()
+  _ = screen.press("nro\r")
+  screen.save_all_after(new_mold(55, 59) + new_mold(60, 60, [3], 1500))
+  expect screen.press(end + "b").contains("Trays 360–600")
+    and screen.text().contains("swap: mold 3.")
+  expect screen.press(left.repeat(29) + "[").contains("swap: mold 3.")
+  expect screen.press(left + "[").contains("swap: molds 3, 7.")
+  text = screen.press("{home}[{right.repeat(23)}]")
+  expect text.contains("Trays 10–240") and text.contains("swap: molds 3, 7.")
+  expect screen.press("\r").contains("baseline 10–240") and screen.state.source == :mold(7)
+
+  screen.save_all_after(new_mold(61, 61))
+  expect listed().ends_with("|7,601,onward,610,weight over limit")
+}
+
+test "no other warning hides a whole baseline's, even if it names every mold" {
+  var screen = watching()
+  _ = screen.press("{down}sy".repeat(12))
+  io.append_lines("gauge.csv", "230,13,300,80\n")
+  _ = screen.wait()
+  (keys, objection) = each(("b", "Fewer than 25 samples"), ("b[\r", "│A baseline needs 10"))
+  text = screen.press(keys)
+  expect text.contains("Open signal or recent swap: molds 1, 2, 3, 4, 5, 6, 7, 8, 9, 10, 11, 12.")
+  expect text.contains(objection) and text.contains("1 skipped") and text.contains("›Mold 12")
+}
+
+test "a whole baseline warns of a signal that opens while it's on the screen" {
+  var screen = watching()
+  expect not screen.press("b").contains("Open signal")
+  expect screen.receive(heavy(23, 23, [5])).contains("Open signal or recent swap: mold 5.")
+}
+
 test "on a full disk, no decision is shown as made" {
   (keys, notice) = each(
     ("a", "Not acknowledged"),
