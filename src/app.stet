@@ -174,7 +174,7 @@ pub fn App.record_swap(edit self, mold: Mold) {
     }
   }
 
-  @notice = :done("Mold {mold}: swap recorded after tray {tray}. Its limits haven't changed.")
+  @notice = :done("Mold {mold}: swap recorded after tray {tray}. Press o for its own baseline.")
 }
 
 // Starts with the samples that lead up to the cursor.

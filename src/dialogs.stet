@@ -92,6 +92,7 @@ const help_text = """
   a     acknowledge the signal          s   record a swap of the mold
   r     save its trays to recheck (✓)   l   show the recheck list
   b     choose and approve a baseline   e   show skipped lines
+  o     give a new mold its own baseline, once it has 10 tumblers
 
   ▲ ▼   outside the limits              ═   the baseline's period
   !     where a signal was raised       ▒   trays to recheck

@@ -672,6 +672,14 @@ test "the keys fit on one line, and ? explains the rest" {
   expect not screen.press("q").contains("Keys and symbols") and not screen.session.has_quit()
 }
 
+test "the help and the notice after a swap tell of o, and fit the screen" {
+  var screen = watching()
+  expect screen.press(up + "sy").contains("after tray 220. Press o for its own baseline.")
+  text = screen.press("?")
+  expect has_row(text, ["o  ", "own baseline, once it has 10 tumblers"])
+  expect text.contains("Keys and symbols") and text.contains("close") and not text.contains("…")
+}
+
 test "a screen of any size can be drawn" {
   var screen = watching()
   _ = screen.receive(heavy(23, 30, [7]))
