@@ -5,7 +5,7 @@ import json { Json }
 import ./baseline { Baseline, OwnBaseline }
 import ./chart { Signal, SignalId, TrayRange }
 import ./rules
-import ./sample { Mold, Source, Tray, mold_count }
+import ./sample { Measure, Mold, Source, Tray, mold_count }
 import ./severity { Severity }
 
 // A baseline is stored as numbers, so that no later edit to the measurements can move its limits.
@@ -140,8 +140,24 @@ pub fn Logbook.latest_own(self, mold: Mold) -> read OwnApproval? {
 
 // The whole baseline for this tray, as the molds' own have amended it.
 pub fn Logbook.baseline_for(self, tray: Int) -> Baseline? {
-  var amended = (try @approval_for(tray)).baseline
-  for mold in 1..=mold_count {
+  claim (result is none) == @approvals.is_empty()
+  claim if result is some(amended) and @approval_for(tray) is some(approval) {
+    amended.has_furnace_of(approval.baseline) and every mold: Mold {
+      amended.has_mold_of(approval.baseline, mold, @own_for(:mold(mold), tray)?.baseline)
+    }
+  }
+
+  whole = (try @approval_for(tray)).baseline
+  var amended = whole
+  for mold in 1..mold_count + 1 {
+    invariant amended.has_furnace_of(whole) and every other: Mold {
+      amended.has_mold_of(
+        whole,
+        other,
+        if other < mold { @own_for(:mold(other), tray)?.baseline } else { none },
+      )
+    }
+
     if @own_for(:mold(mold), tray) is some(own) { amended.amend(own.baseline) }
   }
 
@@ -176,6 +192,10 @@ pub fn Logbook.approve(edit self, approved: Baseline, latest: Tray, time: Moment
     }
   }
 
+  claim every tray: Tray {
+    if tray <= latest and not (old @approvals).is_empty() { (old self).agrees_on(tray, self) }
+  }
+
   claim @approvals.last()?.watched_after
     == if (old @approvals).is_empty() { approved.last_tray } else { latest }
 
@@ -186,6 +206,8 @@ pub fn Logbook.approve(edit self, approved: Baseline, latest: Tray, time: Moment
 // Like a later whole baseline, it takes over after `latest`.
 pub fn Logbook.approve_own(edit self, approved: OwnBaseline, latest: Tray, time: Moment) {
   require not @approvals.is_empty(), approved.last_tray <= latest
+
+  claim every tray: Tray { tray > latest or (old self).agrees_on(tray, self) }
 
   approvals_before = @approvals.size
   @own_approvals.push(OwnApproval {
@@ -251,12 +273,16 @@ pub fn Logbook.renewal_before(self, source: Source, tray: Tray) -> Tray? {
 
 // Both logbooks give this tray the same limits and the same molds.
 pub spec fn Logbook.agrees_on(self, tray: Tray, other: Logbook) -> Bool {
-  @approval_for(tray) == other.approval_for(tray)
-    and @baseline_for(tray) == other.baseline_for(tray)
-    and every source: Source {
-      @period_for(source, tray) == other.period_for(source, tray)
-        and @renewal_before(source, tray) == other.renewal_before(source, tray)
-    }
+  @approval_for(tray) == other.approval_for(tray) and every source: Source {
+    @own_for(source, tray) == other.own_for(source, tray)
+      and @renewal_before(source, tray) == other.renewal_before(source, tray)
+  }
+}
+
+pub proof fn Logbook.gives_same_limits(self, tray: Tray, other: Logbook) {
+  require @agrees_on(tray, other)
+
+  claim @baseline_for(tray) == other.baseline_for(tray)
 }
 
 pub spec fn Logbook.lists_all_of(self, earlier: Logbook) -> Bool {

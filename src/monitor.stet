@@ -67,17 +67,16 @@ fn judge(edit plotted: Chart, taken: Sample, limits: Baseline, log: Logbook) {
   }
 
   point = limits.point(taken, plotted.source) else return
-  context = context_for(plotted.source, taken.tray, log) else panic("there's a baseline")
+  approval = log.approval_for(taken.tray) else panic("the limits were approved")
+  period = log.period_for(plotted.source, taken.tray) else panic("the limits were approved")
+  context = Context {
+    approved_through: period.last,
+    watched_after: approval.watched_after,
+    swapped_after: log.renewal_before(plotted.source, taken.tray),
+  }
+
   plotted.add(point, context)
   proof chart.outlier_is_not_quiet(plotted.points, point, context)
-}
-
-fn context_for(source: Source, tray: Tray, log: Logbook) -> Context? {
-  Context {
-    approved_through: (try log.period_for(source, tray)).last,
-    watched_after: (try log.approval_for(tray)).watched_after,
-    swapped_after: log.renewal_before(source, tray),
-  }
 }
 
 // The newest comes first.
@@ -137,4 +136,20 @@ pub proof fn Monitor.still_stands(self, samples: [Sample], before: Logbook, afte
   require every taken in samples { before.agrees_on(taken.tray, after) }
 
   claim @has_judged(samples, after)
+
+  prove every source: Source {
+    replayed(source, samples, before) == replayed(source, samples, after)
+  } by {
+    replays_agree(source, samples, before, after)
+  }
+}
+
+proof fn replays_agree(source: Source, samples: [Sample], before: Logbook, after: Logbook) {
+  require every taken in samples { before.agrees_on(taken.tray, after) }
+
+  claim replayed(source, samples, before) == replayed(source, samples, after)
+
+  latest = samples.last() else return
+  replays_agree(source, samples[..samples.size - 1], before, after)
+  before.gives_same_limits(latest.tray, after)
 }

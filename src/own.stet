@@ -49,3 +49,26 @@ fn Normal.recenter(edit self, mold: Mold, usual: Amount) {
   @usual[mold - 1] = usual
   @limits[mold].center = 0
 }
+
+// The rules as README.md words them, for the claims.
+
+// It has the whole baseline's period, and its limits for the furnace.
+pub spec fn Baseline.has_furnace_of(self, whole: Baseline) -> Bool {
+  @first_tray == whole.first_tray and @last_tray == whole.last_tray and every measure: Measure {
+    @normals.get(measure).limits[0] == whole.normals.get(measure).limits[0]
+  }
+}
+
+// It has the whole baseline's figures for this mold, except that `own` gives it new usual amounts
+// and a center line of zero.
+pub spec fn Baseline.has_mold_of(self, whole: Baseline, mold: Mold, own: OwnBaseline?) -> Bool {
+  every measure: Measure {
+    (now, was) = (@normals.get(measure), whole.normals.get(measure))
+    if own is some(approved) {
+      now.usual[mold - 1] == approved.usual.get(measure)
+        and now.limits[mold] == Limits { ..was.limits[mold], center: 0 }
+    } else {
+      now.usual[mold - 1] == was.usual[mold - 1] and now.limits[mold] == was.limits[mold]
+    }
+  }
+}
