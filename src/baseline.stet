@@ -86,11 +86,22 @@ fn Baseline.position(self, taken: Sample, source: Source, measure: Measure) -> P
 
 // The amount that a source's chart plots for a sample.
 fn change(usual: [Amount; mold_count], taken: Sample, source: Source, measure: Measure) -> Int? {
+  claim never panics
+
   if taken.tumblers.size < compare.fewest_molds { return none }
 
   deviations = deviations_of(usual, taken, measure)
   :mold(mold) = source else return compare.shared_change(deviations)
   compare.own_change(deviations, try taken.tumblers.find_where(tumbler => tumbler.mold == mold))
+}
+
+fn changes(
+  usual: [Amount; mold_count],
+  period: [Sample],
+  source: Source,
+  measure: Measure,
+) -> List<Int> {
+  period.filter_map(taken => change(usual, taken, source, measure))
 }
 
 fn deviations_of(usual: [Amount; mold_count], taken: Sample, measure: Measure) -> List<Int> {
@@ -100,9 +111,8 @@ fn deviations_of(usual: [Amount; mold_count], taken: Sample, measure: Measure) -
 fn normal(period: [Sample], measure: Measure) -> Normal {
   comparable = period.filter(taken => taken.tumblers.size >= compare.fewest_molds)
   usual = usual_amounts(comparable, measure)
-  series = List.filled_by(source_count, index => {
-    comparable.filter_map(taken => change(usual, taken, Source.at(index), measure))
-  })
+  series =
+    List.filled_by(source_count, index => changes(usual, comparable, Source.at(index), measure))
 
   // The molds share one sigma, which is a far steadier estimate than one for each would be.
   mold_sigma = pooled_sigma(series[1..])

@@ -1,5 +1,5 @@
 // Proofs about which chart a change shows on. They're about `Baseline.point`, which is where the
-// charts get their points.
+// charts get their points, and about a mold's own baseline.
 part of baseline
 
 // A shift in all of the molds goes whole to the furnace's chart, and moves no mold's point.
@@ -23,6 +23,54 @@ pub proof fn shared_shift_moves_only_the_furnace(
   usual = approved.normals.get(measure).usual
   (from, to) = (deviations_of(usual, before, measure), deviations_of(usual, after, measure))
   compare.shared_shift_blames_no_mold(from, to, shift, index_in(before, source))
+}
+
+// However far all of the molds shift together in each sample of a period, a mold's own usual amount
+// comes out the same.
+pub proof fn shared_shifts_leave_an_own_amount(
+  approved: Baseline,
+  before: [Sample],
+  after: [Sample],
+  measure: Measure,
+  shifts: [Int],
+  mold: Mold,
+) {
+  require before.size == after.size == shifts.size
+  require every index, shift in shifts {
+    has_same_molds(before[index], after[index]) and every at in 0..before[index].tumblers.size {
+      gain(before[index], after[index], at, measure) == shift
+    }
+  }
+
+  claim approved.own_amount(after, mold, measure) == approved.own_amount(before, mold, measure)
+
+  usual = approved.normals.get(measure).usual
+  prove every index in 0..shifts.size {
+    change(usual, after[index], :mold(mold), measure)
+      == change(usual, before[index], :mold(mold), measure)
+  } by {
+    shared_shift_moves_only_the_furnace(
+      approved,
+      before[index],
+      after[index],
+      measure,
+      shifts[index],
+      :mold(mold),
+    )
+  }
+
+  filter_maps_agree(before, after, taken => change(usual, taken, :mold(mold), measure))
+  prove changes(usual, after, :mold(mold), measure) == changes(usual, before, :mold(mold), measure)
+}
+
+proof fn filter_maps_agree(before: [Sample], after: [Sample], value_of: fn(Sample) -> Int?) {
+  require before.size == after.size
+  require every at in 0..before.size { value_of(before[at]) == value_of(after[at]) }
+
+  claim before.filter_map(value_of) == after.filter_map(value_of)
+
+  if before.is_empty() { return }
+  filter_maps_agree(before[..before.size - 1], after[..after.size - 1], value_of)
 }
 
 // A shift in one mold goes whole to that mold's chart.

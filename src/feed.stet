@@ -58,6 +58,8 @@ pub fn Feed.latest_tray(self) -> Tray? { @samples.last()?.tray }
 
 // The earliest tray that could be judged next.
 pub fn Feed.next_tray(self) -> Int {
+  claim result == sample.tray_after(@samples)
+
   if @latest_tray() is some(tray) { tray + 1 } else { 0 }
 }
 

@@ -91,6 +91,7 @@ pub type Logbook {
   pub readonly swaps: List<Swap> = [],
   pub readonly rechecks: Map<SignalId, Recheck> = Map(),
 }
+  claim every own in @own_approvals { own.approvals_before <= @approvals.size }
   claim every method except [approve] { @approvals == old @approvals }
   claim every method except [approve_own] { @own_approvals == old @own_approvals }
   claim every method except [remove_recheck] { @lists_all_of(old self) }
@@ -130,6 +131,10 @@ fn Logbook.approval_index(self, tray: Int) -> Size {
 
 // The mold's own baseline for this tray, if it has one that no whole baseline has replaced.
 fn Logbook.own_for(self, source: Source, tray: Int) -> read OwnApproval? {
+  claim if result is some(own) {
+    @own_approvals.has(own) and source == :mold(own.baseline.mold) and own.watched_after < tray
+  }
+
   whole = @approval_index(tray)
   @own_approvals.last_where(own => own.precedes(source, tray) and own.approvals_before > whole)
 }
@@ -166,6 +171,10 @@ pub fn Logbook.baseline_for(self, tray: Int) -> Baseline? {
 
 // The period, whole or own, that a source is judged by at this tray.
 pub fn Logbook.period_for(self, source: Source, tray: Int) -> Period? {
+  spec its = @own_for(source, tray)
+  claim result?.first == (its?.baseline.first_tray else @approval_for(tray)?.baseline.first_tray)
+  claim result?.last == (its?.baseline.last_tray else @approval_for(tray)?.baseline.last_tray)
+
   whole = (try @approval_for(tray)).baseline
   if @own_for(source, tray)?.baseline is some(own) {
     Period { first: own.first_tray, last: own.last_tray }
@@ -196,6 +205,11 @@ pub fn Logbook.approve(edit self, approved: Baseline, latest: Tray, time: Moment
     if tray <= latest and not (old @approvals).is_empty() { (old self).agrees_on(tray, self) }
   }
 
+  // It replaces every mold's own.
+  claim every tray: Tray {
+    every source: Source { tray <= latest or @own_for(source, tray) is none }
+  }
+
   claim @approvals.last()?.watched_after
     == if (old @approvals).is_empty() { approved.last_tray } else { latest }
 
@@ -208,6 +222,19 @@ pub fn Logbook.approve_own(edit self, approved: OwnBaseline, latest: Tray, time:
   require not @approvals.is_empty(), approved.last_tray <= latest
 
   claim every tray: Tray { tray > latest or (old self).agrees_on(tray, self) }
+
+  // It judges all of that mold's later trays, whose runs start afresh.
+  spec chosen = Source.mold(approved.mold)
+  claim every tray: Tray {
+    if tray > latest {
+      @own_for(chosen, tray)?.baseline == approved
+        and @renewal_before(chosen, tray) == max(latest, @swap_before(chosen, tray) else 0)
+    }
+  }
+
+  claim every tray: Tray {
+    every source: Source { source == chosen or @charts_alike(source, tray, old self) }
+  }
 
   approvals_before = @approvals.size
   @own_approvals.push(OwnApproval {
@@ -266,6 +293,12 @@ pub fn Logbook.swap_before(self, source: Source, tray: Tray) -> Tray? {
 // The last tray before the mold's latest fresh start, which is a swap or the approval of its own
 // baseline. An approval still counts once it's replaced, or the swap before it would count again.
 pub fn Logbook.renewal_before(self, source: Source, tray: Tray) -> Tray? {
+  claim result == @swap_before(source, tray) or any own in @own_approvals {
+    source == :mold(own.baseline.mold)
+      and result == own.watched_after
+      and (@swap_before(source, tray) else 0) <= own.watched_after < tray
+  }
+
   swapped = @swap_before(source, tray)
   approval = @own_approvals.last_where(own => own.precedes(source, tray)) else return swapped
   max(approval.watched_after, swapped else 0)
@@ -283,6 +316,20 @@ pub proof fn Logbook.gives_same_limits(self, tray: Tray, other: Logbook) {
   require @agrees_on(tray, other)
 
   claim @baseline_for(tray) == other.baseline_for(tray)
+}
+
+// At this tray, both logbooks give a source's charts the same limits, usual amounts and period, and
+// start its runs at the same tray.
+pub spec fn Logbook.charts_alike(self, source: Source, tray: Tray, other: Logbook) -> Bool {
+  @approval_for(tray) == other.approval_for(tray)
+    and @period_for(source, tray) == other.period_for(source, tray)
+    and @renewal_before(source, tray) == other.renewal_before(source, tray)
+    and @baseline_for(tray) is some(ours)
+    and other.baseline_for(tray) is some(theirs)
+    and match source {
+      :furnace => ours.has_furnace_of(theirs)
+      :mold(mold) => ours.has_mold_of(theirs, mold, none)
+    }
 }
 
 pub spec fn Logbook.lists_all_of(self, earlier: Logbook) -> Bool {

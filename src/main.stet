@@ -19,6 +19,13 @@ claim before App.approve_baseline(_) {
   last ui.is_pressed(key: pressed) returned true and pressed is :enter
 }
 
+// So is a mold's own.
+claim never uses logbook.Logbook.approve_own except [App.approve_own]
+
+claim before App.approve_own(_) {
+  last ui.is_pressed(key: pressed) returned true and pressed is :enter
+}
+
 // A saved range is only ever taken off the list by the inspector's answering y.
 claim never uses logbook.Logbook.remove_recheck except [App.remove_recheck]
 

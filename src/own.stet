@@ -24,6 +24,14 @@ pub fn Refusal.message(self) -> Text {
 
 // The mold's own baseline from this period, with the other molds' usual amounts as they are here.
 pub fn Baseline.own_from(self, period: [Sample], mold: Mold) -> OwnBaseline {
+  require every taken in period { taken.tumblers.size >= compare.fewest_molds }
+
+  claim if succeeds {
+    result.mold == mold and every measure: Measure {
+      result.usual.get(measure) == @own_amount(period, mold, measure)
+    }
+  }
+
   trays = sample.trays_holding(period, mold)
   if trays.size < fewest_tumblers { fail Refusal.too_short(trays.size) }
 
@@ -37,7 +45,7 @@ pub fn Baseline.own_from(self, period: [Sample], mold: Mold) -> OwnBaseline {
 // The usual amount that would make the mold's changes over the period average zero.
 fn Baseline.own_amount(self, period: [Sample], mold: Mold, measure: Measure) -> Int {
   usual = @normals.get(measure).usual
-  usual[mold - 1] + mean(period.filter_map(taken => change(usual, taken, :mold(mold), measure)))
+  usual[mold - 1] + mean(changes(usual, period, :mold(mold), measure))
 }
 
 pub fn Baseline.amend(edit self, own: OwnBaseline) {

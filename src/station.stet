@@ -186,6 +186,38 @@ pub fn Station.own_refusal(self, mold: Mold, first: Tray) -> Refusal? {
 }
 
 pub fn Station.approve_own(edit self, approved: OwnBaseline) {
+  spec chosen = Source.mold(approved.mold)
+  claim if fails { @log.own_approvals == old @log.own_approvals }
+  claim if succeeds {
+    @log.own_approvals.last() is some(own)
+      and own.baseline == approved
+      and own.watched_after == @gauge.latest_tray()
+  }
+
+  // It changes nothing that has been judged, and no other chart's limits, usual amounts or runs.
+  claim @charts == old @charts
+  claim if succeeds {
+    every tray: Tray {
+      every source: Source {
+        source == chosen or @log.charts_alike(source, tray, old @log)
+      }
+    }
+  }
+
+  // A mold with an open signal has been swapped since its present period began.
+  claim if succeeds and @charts.chart_of(chosen).open is not none {
+    (old @log).period_for(chosen, @gauge.next_tray()) is some(present)
+      and any swapped in @log.swaps {
+        swapped.mold == approved.mold and swapped.after_tray >= present.first
+      }
+  }
+
+  // One swap can't excuse wear later on, since the new period starts after it.
+  claim if succeeds
+      and @log.swaps.last_where(swapped => swapped.mold == approved.mold) is some(last) {
+    last.after_tray < approved.first_tray
+  }
+
   if @own_refusal(approved.mold, approved.first_tray) is some(reason) { fail reason }
 
   latest = @gauge.latest_tray() else panic("a baseline is made from the gauge's samples")
