@@ -226,3 +226,62 @@ test "replacing an own baseline doesn't make the swap before it count again" {
   log.approve(Baseline.of(steady(1, 20)), 570, Moment.epoch())
   expect Monitor.of(samples, log).chart_of(:mold(7)).open?.reached.failed_swaps == [500]
 }
+
+// A slow model of one weight chart's figures, from the rules' words.
+data Model { usual: List<Int>, centers: List<Int> }
+
+fn Model.of(whole: Baseline) -> Model {
+  normal = whole.normals.weight
+  Model {
+    usual: normal.usual.map(amount => Int(amount)),
+    centers: normal.limits[1..].map(limits => Int(limits.center)),
+  }
+}
+
+// A mold's weight, less the median of the other eleven molds' deviations.
+fn Model.corrected(self, taken: Sample, mold: Int) -> Int {
+  others = taken.tumblers.filter(other => other.mold != mold)
+  deviations = others.map(other => other.amounts.weight - @usual[other.mold - 1])
+  taken.tumblers[mold - 1].amounts.weight - deviations.sorted()[5]
+}
+
+type FewMolds = Int where 1 <= it <= 3
+type Step = measure | swap(FewMolds) | own(FewMolds) | whole
+
+test "amid noise, each point has the usual amounts that had been approved when it arrived" (
+  seed: u64,
+  steps: [Step; 24],
+) {
+  (samples, time) = (noisy_samples(seed, 36), Moment.epoch())
+  var log = approving(samples[..12]), model = Model.of(Baseline.of(samples[..12]))
+  var known = 12, expected = List<List<Int>>()
+  for step in steps {
+    (period, latest) = (samples[known - 12..known], 10 * known)
+    match step {
+      :measure => {
+        expected.push(List.filled_by(12, at => {
+          model.corrected(samples[known], at + 1) - model.usual[at] - model.centers[at]
+        }))
+
+        known += 1
+      }
+      :swap(mold) => log.record_swap(logbook.Swap { time, mold, after_tray: latest })
+      :own(mold) => {
+        in_force = log.baseline_for(latest + 1) else panic("one was approved")
+        log.approve_own(in_force.own_from(period, mold), latest, time)
+        model.usual[mold - 1] = (period.sum(taken => model.corrected(taken, mold)) + 6) / 12
+        model.centers[mold - 1] = 0
+      }
+      :whole => {
+        log.approve(Baseline.of(period), latest, time)
+        model = Model.of(Baseline.of(period))
+      }
+    }
+  }
+
+  charts = Monitor.of(samples[..known], log)
+  for mold in 1..=12 {
+    offsets = charts.chart_of(:mold(mold)).points[12..].map(point => point.positions.weight.offset)
+    expect offsets == expected.map(row => row[mold - 1])
+  }
+}

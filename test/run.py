@@ -26,8 +26,17 @@ screen.press("na", "acknowledged")
 screen.press("rsy", "recorded")
 add_samples(YEAR + 2, YEAR + 2)
 screen.press("", "ended")
+add_samples(YEAR + 3, YEAR + 26, wear=3)
+screen.press("", "NEW")
+screen.press("nro", "302.878")
+screen.press("\r", "approved")
+add_samples(YEAR + 27, YEAR + 28, wear=3)
+screen.press("", "1051221–1051479")
 screen.quit()
 
 with open("records/recheck.csv") as file:
     rows = file.read().splitlines()[1:]
-assert rows == ["7,1051201,1051219,1051210,weight over limit"], rows
+assert rows == [
+    "7,1051201,1051219,1051210,weight over limit",
+    '7,1051221,1051479,1051230,"weight over limit, running high"',
+], rows
