@@ -39,7 +39,7 @@ If `logbook.json` is missing, and `recheck.csv` has anything but its header and 
 Signals go with their measurements. **Before the gauge's file is archived, deal with the NEW signals and save their ranges.** Only saved ranges are left afterward, and one that still runs onward stays so until it's taken off the list.
 
 ## How it judges
-Each tumbler is set against its own mold's mean in the baseline. The furnace's chart plots the median of a sample's deviations. A mold's chart plots how far it is from the median of the other molds.
+Each tumbler is set against its mold's *usual amount*, which is its mean in the baseline, unless it has a baseline of its own. The furnace's chart plots the median of a sample's deviations. A mold's chart plots how far it is from the median of the other molds.
 
 | Pattern | On the weight or the diameter |
 |-|-|
@@ -58,6 +58,13 @@ A signal is NEW until it's acknowledged. On each measure and side (weight or dia
 
 It's NEW again when any measure and side has a higher degree than when it was last acknowledged, or has its first, and at the first pattern after each swap of its mold. It's still one signal with one range, and stays NEW until it's acknowledged again, even once it has ended.
 
+## A new mold
+A new mold is held to the old one's weight and diameter until you approve its *own baseline*. Record the swap with **s**. Once the mold has 10 tumblers, or better 25, choose it and press **o**. The charts preview it, and the panel has the old and new usual amounts. **[** and **]** move the period's ends to the cursor, **Enter** approves it and **Escape** cancels.
+
+The new amounts allow for what the other molds did in the same samples, so a shift in the furnace doesn't get into them. The limits stay as far apart as they were. It's refused if the period starts before the mold's last swap. It's also refused if the mold has an open signal, and hasn't been swapped since the period that it's now judged by began, since that would approve wear.
+
+It judges the samples that arrive afterward, and for that mold's signals the approval counts as a swap. The header and the ═ mark give the chosen mold's period. It lasts until you approve another for that mold, or a whole baseline with **b**. That one takes every mold as it is, so its panel names those that have an open signal or were swapped after its first tray.
+
 ## Limits
 - Chance can still split a small shift into several signals, with trays between that aren't listed. On simulated noise, a shift of 1.5 sigma that lasted 300 samples was split in 3 runs of 200.
 - Sound molds may be blamed when six to eleven molds shift together. The furnace is reported, and so are the molds that differ from most of the others. With six, that's all twelve, and with more it's the sound ones.
@@ -68,12 +75,12 @@ It's NEW again when any measure and side has a higher degree than when it was la
 ## What's proved
 These go by the rules' numbers in NOTES.md. They're about calls that return, so they don't rule out a panic.
 
-1. **Limits.** A baseline is only approved after Enter is pressed. Nothing that the gauge writes, and no other decision, changes the approvals. Each point has the limits that were approved for its tray. A baseline that replaces another applies to all later trays, and changes no point or signal that's already there. Working out limits from a period is only tested.
+1. **Limits.** A baseline, whole or own, is only approved after Enter is pressed. Nothing that the gauge writes, and no other decision, changes the approvals. Each point has the limits that were approved for its tray. A baseline that replaces another applies to all later trays, and changes no point or signal that's already there. A whole one replaces every mold's own. Working out limits from a period is only tested.
 2. **A shared shift.** Shifting every mold by the same amount moves the furnace's point by just that amount, and no mold's point at all. No second signal is raised on a chart while one is open, though a small shift that looks quiet for long enough can be reported again. Shifts that differ from mold to mold are only tested.
 3. **One worn mold.** Its wear shows in full on its own chart, and can't take the furnace outside the range of the other molds. If the sample has four molds or more, it can't make another mold look further off than the sound ones are apart. With three it can.
-4. **Patterns.** Trays rise, whatever the file holds. Once there's a baseline, each sample that's been read is put once on the furnace's chart and on each of its molds'. Every outlier, run, climb and fall is then put in a signal, if all of its points come after its baseline took over and after the last swap. A signal lists no pattern that didn't show. The charts depend only on the samples and the logbook, so following the gauge gives the same signals as judging those samples all at once. Noticing that the file has changed, and turning its lines into the right samples, are only tested.
+4. **Patterns.** Trays rise, whatever the file holds. Once there's a baseline, each sample that's been read is put once on the furnace's chart and on each of its molds'. Every outlier, run, climb and fall is then put in a signal, if all of its points come after its baseline took over and after the mold's last swap or own approval. A signal lists no pattern that didn't show. The charts depend only on the samples and the logbook, so following the gauge gives the same signals as judging those samples all at once. Noticing that the file has changed, and turning its lines into the right samples, are only tested.
 5. **Trays to recheck.**
-   - Each time a pattern shows, its signal's range goes back to just after the last good sample before it, or to the end of the baseline's period if that's later. It goes no further, and new points never move its start later.
+   - Each time a pattern shows, its signal's range goes back to just after the last good sample before it, or to the end of the baseline's period, whole or own, if that's later. It goes no further, and new points never move its start later.
    - The range has no end while the signal is open. A signal ends exactly when it has had a good sample after a swap, or its 8 or 24 quiet samples. Its range stops just before that good sample, or the first good one of the first 8, or the eighth if none is good.
    - A saved range stays on the list until it's taken off, and its start never moves later or its last tray earlier, whatever happens to the gauge's file. At the start, and each time that the file is checked, it takes in all the trays of its signal, if that's still there, and `recheck.csv` is brought up to date. If a save fails, there's an error for the screen to show instead. The text that's saved has a row for each range, with its mold and trays.
    - That an open signal's range can't be taken off is only tested, and so are the list's header and reasons.
@@ -81,5 +88,8 @@ These go by the rules' numbers in NOTES.md. They're about calls that return, so 
 7. **Acknowledgments.** A signal has exactly the highest degree that it has shown on each measure and side, and the swaps that a pattern came after. An acknowledgment covers just those, and no other signal. A signal is NEW exactly when its last acknowledgment doesn't cover it, or it has none. While the program runs, nothing that the gauge writes, and no other decision, adds an acknowledgment. Those in an old logbook are only tested.
 8. **A lasting shift.** Unless its mold is swapped, a signal that has shown a run, a climb, a fall or outliers in several samples stays open until 24 samples have passed without a pattern. A pattern before then joins it, and its range has no gap.
 9. **Taking a range off.** That only happens after y is pressed. That the question names the range which goes, that old records open with their trays, and that it won't start with a list but no logbook are only tested.
+10. **A mold's own baseline.** It gives that mold its new usual amounts and a center line of zero for all later trays, with the same sigma and distance to its limits, and counts as a swap for it in 5, 7 and 8. It changes no point or signal that's already there, and no other chart's limits, usual amounts, period or start of runs. That it lasts until it's replaced is only tested.
+11. **Its figures.** However far all the molds shift together in each sample of the period, its usual amounts come out the same. That they're the right amounts, from at least 10 tumblers, and the ones that were on the screen is only tested.
+12. **Wear.** A mold with an open signal only gets its own baseline if it has a swap after the first tray of its present period. The new period always starts after its last recorded swap. That it's allowed in the other cases is only tested.
 
 The screen is only tested: what it shows, that it keeps checking the file, and that only the inspector's keys acknowledge a signal or record a swap. On simulated noise with a baseline of 25 samples, there's a false signal about once in 70 samples.
