@@ -397,7 +397,12 @@ test "if each signal is saved once, every tray that a mold may have spoiled is l
       }
       :swap => _ = desk.record_swap(7)
       :new_baseline => desk.approve(Baseline.of(steady(1, 12)))
-      :own_baseline => desk.approve_own(own_of_seven(next - 12, next - 1)) catch Refusal(_) {}
+      :own_baseline => {
+        in_force = desk.log.baseline_for(10 * next) else panic("one was approved")
+        desk.approve_own(
+          in_force.own_from(desk.gauge.samples.last_items(12), 7)
+        ) catch Refusal(_) {}
+      }
       :power_cut => {
         Disk.restart(0)
         desk = reopened()

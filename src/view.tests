@@ -617,6 +617,16 @@ test "a period that's started before the swap, where the mold was out of use, le
   expect screen.press("o\r").count("has an open signal") == 2
 }
 
+test "an own period doesn't vouch for the trays after its mold's last tumbler" {
+  var screen = before_tray_300(), samples = steady(30, 45)
+  samples[15].tumblers.remove(6)
+  io.append_lines("gauge.csv", lines_of(samples) + "450,7,,\n")
+  _ = screen.wait()
+  expect screen.press(down.repeat(7) + "o]\r").contains("tray 450 · baseline 200–440")
+  screen.save_all_after(heavy(46, 46, [7]))
+  expect listed() == "7,441,onward,460,weight over limit"
+}
+
 test "a whole baseline warns of open signals and swaps, and replaces a mold's own" {
   var screen = with_new_mold_at_540()
   _ = screen.press("nro\r")
