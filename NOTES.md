@@ -1,7 +1,8 @@
 # Notes
 
 ## Open questions
-- **May an open range go further back after a mold's own baseline?** The ticket says that it keeps its start. For now that means it never starts later. If the own period ends before the range starts, the next pattern can still take it back to its last good sample, as far as that end, since rule 5 needs those trays.
+- **Should a signal that a late swap splits off a saved one go on the list by itself?** After a swap recorded on time, it would wait for `r`. For now it's saved with the swap if the range ran onward, since that range now ends, and rule 5 needs the later trays.
+- **Should a signal stay if a late swap cuts the run or climb that raised it?** For now it goes, or is raised at a later tray, as if the swap had been recorded on time. Its saved range stays as it was, even if it runs onward, until it's taken off.
 
 ## Rules that must always hold
 1. My limits don't move until I approve a new baseline.
@@ -16,6 +17,8 @@
 10. A mold's own baseline changes nothing already judged, and moves no other chart's limits or usual amounts, nor restarts its runs, before and after a restart.
 11. A shift shared by all the molds during the period makes no difference to a mold's own baseline.
 12. A mold with an open signal never gets its own baseline, unless it has been swapped since its present period began.
+13. A late swap is recorded after just the tray that its question named, and is still there after a restart.
+14. A late swap changes no other mold's signals, nor the furnace's.
 
 ## Other rules
 - Trays are numbered in the order that they're filled, and hold glass from every mold. A sample is one tumbler from each mold, out of one tray. Not every tray is sampled.
@@ -23,7 +26,7 @@
 - A line that's malformed, late, repeats a mold or stands alone in the middle of another tray is skipped and listed, and so is a sample of under three molds. Amounts are rounded to thousandths.
 - A mistyped tray can still get correct lines skipped, if it's on several lines in a row, or if a sample's last line has the next sample's tray. They're listed until the file is corrected.
 - A file that's corrected is judged again, against the same limits. That takes up to 5 seconds if its size and time haven't changed. If tray numbers start over, use a new records folder.
-- A saved range keeps its trays and reasons when lines are corrected or removed. One that runs onward ends when its signal does, but never before an end that it has had or a tray that showed its pattern. To narrow a range after a correction, take it off and save it again.
+- A saved range keeps its trays and reasons when lines are corrected or removed, or a late swap is recorded. One that runs onward ends when its signal does, but never before an end that it has had or a tray that showed its pattern. To narrow a range after a correction, take it off and save it again.
 - A whole baseline needs 10 tumblers from each of the twelve molds, even one that's out of use, and some variation between molds in each measure. One with outliers or under 25 samples gets a warning, but can be approved.
 - A whole baseline replaces every mold's own. Its panel warns of each mold that has an open signal, or whose last recorded swap came after the period's first tray. No other warning hides that one, and it can still be approved.
 - A mold's own period starts as the latest 25 samples up to the cursor that hold it and come after its last recorded swap. If there are none, `o` is refused at once. An end that's put on a sample without the mold moves inward to one that has it.
@@ -32,10 +35,12 @@
 - An own baseline judges the samples that arrive afterward, and lasts, even through a swap, until another for that mold or a whole one. Its approval counts as a swap for that mold's runs, climbs and signals, even once a whole baseline has replaced it, but never for rule 12.
 - The molds share one sigma. The furnace's is at least a third of it.
 - The first baseline judges every sample after its period. A later one judges those that arrive after it's approved, and ends no signal by itself. It never judges the past again, even if it corrects a mistaken one. So an outlier in or before the first baseline's period is never reported, and a run that spans an approval can be missed.
-- A range goes back no further than the end of the baseline's period, which is the mold's own if it has one. If a baseline with an earlier period replaces it, an open signal's range goes further back when a pattern next shows.
+- A range goes back no further than the end of the baseline's period, which is the mold's own if it has one. If a baseline with an earlier period replaces it, an open signal's range goes further back when a pattern next shows. After a mold's own baseline too, an open range may still go further back, and never starts later.
 - A new mold is held to the old one's limits, until its own baseline or a whole one is approved. Runs and climbs start afresh after a swap or a new baseline.
-- A swap counts from after the latest tray that the gauge has begun. If a pattern shows after that, the signal needs its quiet samples, or another swap.
-- A swap or a confirmed removal can't be undone. A swap that's recorded while the latest tray is mistyped keeps that number, so record it again after the correction.
+- With the cursor on the latest sample, a swap counts from after the latest tray that the gauge has begun when `y` is pressed. On an earlier one it's a *late* swap, and counts from after that sample's tray, even if the mold has no tumbler there or the file changes during the question. If a pattern shows after a swap, the signal needs its quiet samples, or another swap.
+- A late swap is refused at `s`, with no question, if the mold's last recorded swap is after that tray or a later one.
+- After a late swap, the mold's samples are judged again as if it had been recorded on time. Each signal with a pattern after it, and before any later approval of the mold's own baseline, is NEW, even one that was acknowledged or has ended. No baseline changes, even if the swap is inside its period. The cursor stays where it was.
+- A swap or a confirmed removal can't be undone. A swap that's recorded while the latest tray is mistyped keeps that number, so record it again after the correction, with the cursor on the latest sample.
 - Going to a signal that has got worse turns the chart to a measure that did.
 - An acknowledgment in an old logbook covers just what the signal showed at the tray that raised it. The first start that finds the signal, and can save, writes that in the logbook, so that a later correction of that tray can make it NEW. Earlier versions can't read a logbook that this one has saved.
 - A row of recheck.csv whose reason names both measures has all its cells in quotes.
