@@ -50,6 +50,13 @@ pub type Station {
 
 pub data NoSamples {}
 
+// A late swap has to come after the mold's last recorded one.
+pub data OutOfOrder { last_swap: Tray }
+
+pub fn OutOfOrder.message(self) -> Text {
+  "Choose a tray later than this mold's last swap, after tray {@last_swap}."
+}
+
 // The measurements are in the file that the recheck list is written to.
 pub data ListIsInput {}
 
@@ -266,6 +273,21 @@ pub fn Station.record_swap(edit self, mold: Mold) -> Tray {
   after_tray = @gauge.latest_tray_begun() else fail NoSamples {}
   @adopt(@saved_with((edit log) => log.record_swap(Swap { time: Clock.now(), mold, after_tray })))
   after_tray
+}
+
+pub fn Station.late_swap_refusal(self, mold: Mold, after_tray: Tray) -> OutOfOrder? {
+  last_swap = try @log.last_swap(mold)
+  if last_swap >= after_tray { OutOfOrder { last_swap } } else { none }
+}
+
+// The samples since that tray were taken for the old mold's, so they're judged again.
+pub fn Station.record_late_swap(edit self, mold: Mold, after_tray: Tray) {
+  if @late_swap_refusal(mold, after_tray) is some(reason) { fail reason }
+
+  swapped = Swap { time: Clock.now(), mold, after_tray }
+  @log = @saved_with((edit log) => log.record_swap(swapped))
+  @charts = Monitor.of(@gauge.samples, @log)
+  @update_rechecks()
 }
 
 pub fn Station.save_recheck(edit self, signal: Signal) {

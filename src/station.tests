@@ -288,7 +288,48 @@ test "a power cut during a save loses nothing that was confirmed" {
   expect not is_confirmed or listed() == "7,201,onward,210,weight over limit"
 }
 
-type Decision = approve | approve_own | acknowledge | swap | save | remove
+test "a late swap ends its mold's signal and saved range at once, and no other's" {
+  var desk = watching()
+  add_samples(off_by(21, 23, [3, 7], 5000) + steady(24, 30))
+  desk.refresh()
+  for signal in desk.charts.signals() { desk.save_recheck(signal) }
+
+  desk.record_late_swap(7, 230)
+  expect listed() == "3,201,onward,210,weight over limit|7,201,239,210,weight over limit"
+  expect reopened().log == desk.log and reopened().charts.signals() == desk.charts.signals()
+}
+
+test "a late swap has to come after its own mold's last swap" {
+  var desk = watching()
+  desk.record_late_swap(7, 100)
+  expect desk.record_late_swap(7, each(90, 100)) fails OutOfOrder { last_swap: 100 }
+  desk.record_late_swap(6, 90)
+  desk.record_late_swap(7, 110)
+  expect reopened().log.swaps.map(swapped => swapped.after_tray) == [100, 90, 110]
+}
+
+test "a late swap that can't be saved ends no signal" {
+  var desk = with_saved_range()
+  add_samples(steady(22, 23))
+  desk.refresh()
+  Fs.free_bytes = 0
+  expect desk.record_late_swap(7, 210) fails io.Error { reason: :full, .. }
+  expect desk.has_open_signal(7) and listed() == "7,201,onward,210,weight over limit"
+}
+
+test "a late swap starts a run afresh, and the range that was saved for it stays" {
+  var desk = watching()
+  add_samples(off_by(21, 32, [7], 600))
+  desk.refresh()
+  desk.save_recheck(desk.charts.signals()[0])
+
+  desk.record_late_swap(7, 230)
+  expect desk.charts.signals().map(signal => signal.id.raised_at) == [320]
+  desk.record_late_swap(7, 240)
+  expect desk.charts.signals().is_empty() and listed() == "7,201,onward,290,weight running high"
+}
+
+type Decision = approve | approve_own | acknowledge | swap | late_swap | save | remove
 
 // Makes the decision about the newest signal, and returns whether it was confirmed.
 fn Station.try_to(edit self, decision: Decision) -> Bool {
@@ -299,6 +340,7 @@ fn Station.try_to(edit self, decision: Decision) -> Bool {
       :approve_own => @approve_own(own_of_seven(1, 12))
       :acknowledge => @acknowledge(signal)
       :swap => _ = @record_swap(7)
+      :late_swap => @record_late_swap(7, 210)
       :save => @save_recheck(signal)
       :remove => @remove_recheck(signal.id)
     }
