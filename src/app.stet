@@ -4,7 +4,7 @@ import ./baseline { Baseline, Refusal }
 import ./chart { Signal, SignalId }
 import ./proposal { OwnProposal, Proposal }
 import ./sample { Measure, Mold, Sample, Source, Tray, source_count }
-import ./station { NoSamples, Station }
+import ./station { NoSamples, OutOfOrder, Station }
 
 const no_samples = "There are no samples yet."
 const no_signal = "No signal is selected. Tab selects one."
@@ -17,6 +17,7 @@ pub type Mode =
   | choosing_baseline(Proposal)
   | choosing_own(OwnProposal)
   | confirming_swap(Mold)
+  | confirming_late_swap(mold: Mold, after_tray: Tray)
   | listing_rechecks(row: Size)
   | confirming_removal(id: SignalId, row: Size)
   | listing_skipped
@@ -162,7 +163,16 @@ pub fn App.remove_recheck(edit self, id: SignalId) {
 
 pub fn App.ask_about_swap(edit self) {
   :mold(mold) = @source else return @refuse(no_mold)
-  @mode = :confirming_swap(mold)
+  if @cursor_index() is some(cursor) and cursor < @samples().size - 1 {
+    after_tray = @samples()[cursor].tray
+    if @desk.late_swap_refusal(mold, after_tray) is some(reason) {
+      return @refuse(reason.message())
+    }
+
+    @mode = :confirming_late_swap(mold, after_tray)
+  } else {
+    @mode = :confirming_swap(mold)
+  }
 }
 
 pub fn App.record_swap(edit self, mold: Mold) {
@@ -175,6 +185,21 @@ pub fn App.record_swap(edit self, mold: Mold) {
   }
 
   @notice = :done("Mold {mold}: swap recorded after tray {tray}. Press o for its own baseline.")
+}
+
+pub fn App.record_late_swap(edit self) {
+  :confirming_late_swap(mold, tray) = @mode else return
+  @mode = :watching
+  @desk.record_late_swap(mold, tray) catch e {
+    return match e {
+      OutOfOrder(reason) => @refuse(reason.message())
+      io.Error(reason) => @refuse("Not recorded: {reason}")
+    }
+  }
+
+  // The swap may have cut the run that raised the selected signal.
+  if @selected_signal() is none { @select_source(@source) }
+  @notice = :done("Mold {mold}: swap recorded after tray {tray}. Its own baseline: End, then o.")
 }
 
 // Starts with the samples that lead up to the cursor.

@@ -3,7 +3,7 @@
 import extra/term_ui as ui
 import ./app { App }
 import ./chart { SignalId }
-import ./sample { Mold }
+import ./sample { Mold, Tray }
 
 const wide = ui.Length.fixed(76)
 
@@ -11,6 +11,7 @@ pub fn show(edit state: App) {
   match state.mode {
     :watching | :choosing_baseline(_) | :choosing_own(_) => {}
     :confirming_swap(mold) => swap_question(edit state, mold)
+    :confirming_late_swap(mold, tray) => late_swap_question(edit state, mold, tray)
     :listing_rechecks(row) => recheck_list(edit state, row)
     :confirming_removal(id, row) => removal_question(edit state, id, row)
     :listing_skipped => skipped_lines(edit state)
@@ -22,6 +23,15 @@ fn swap_question(edit state: App, mold: Mold) {
   ui.dialog("swap", "Mold swap", () => {
     ui.text("Has mold {mold} been replaced?")
     if ui.is_pressed(:char('y'), help: "yes, record it") { state.record_swap(mold) }
+    if ui.is_pressed(:char('n'), help: "no") or ui.is_pressed(:escape) { state.mode = :watching }
+    ui.key_help()
+  })
+}
+
+fn late_swap_question(edit state: App, mold: Mold, tray: Tray) {
+  ui.dialog("late swap", "Earlier mold swap", width: wide, () => {
+    ui.text("Was mold {mold} replaced after tray {tray}?")
+    if ui.is_pressed(:char('y'), help: "yes, record it") { state.record_late_swap() }
     if ui.is_pressed(:char('n'), help: "no") or ui.is_pressed(:escape) { state.mode = :watching }
     ui.key_help()
   })

@@ -54,7 +54,7 @@ pub data NoSamples {}
 pub data OutOfOrder { last_swap: Tray }
 
 pub fn OutOfOrder.message(self) -> Text {
-  "Choose a tray later than this mold's last swap, after tray {@last_swap}."
+  "Not recorded: this mold already has a swap after tray {@last_swap}."
 }
 
 // The measurements are in the file that the recheck list is written to.

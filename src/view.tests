@@ -660,11 +660,140 @@ test "a whole baseline warns of a signal that opens while it's on the screen" {
   expect screen.receive(heavy(23, 23, [5])).contains("Open signal or recent swap: mold 5.")
 }
 
+// Each swap's mold and tray.
+fn Screen.swaps(self) -> Text {
+  @state.desk.log.swaps.map(swapped => "{swapped.mold} after {swapped.after_tray}").join(", ")
+}
+
+// Whether the S mark is just above the cursor's arrow.
+fn is_cursor_on_swap(text: Str) -> Bool {
+  rows = text.lines().map(line => line.char_list())
+  row = rows.find_where(cells => cells.has('↑')) else return false
+  rows[row].find('↑') is some(column) and rows[row - 1][column] == 'S'
+}
+
+// At tray 400, mold 7 is chosen, and the cursor is on 300, the last of its three heavy samples.
+fn pointing_at_tray_300() -> Screen {
+  var screen = Screen.of(steady(1, 24))
+  _ = screen.press("b\r")
+  _ = screen.receive(steady(25, 27) + off_by(28, 30, [7], 1500) + steady(31, 40))
+  _ = screen.press(down.repeat(7) + left.repeat(10))
+  screen
+}
+
+test "a late swap is marked at its tray and ends the signal, before and after a restart" {
+  var screen = pointing_at_tray_300()
+  expect has_row(screen.text(), ["Mold 7 only", "261 onward"])
+  expect screen.press("s").contains("Was mold 7 replaced after tray 300?")
+  expect screen.press("y").contains("Mold 7: swap recorded after tray 300.")
+  _ = screen.press("r")
+
+  if each(true, false) { screen = Screen.started() }
+  text = screen.text()
+  expect text.contains("Tray 300:") and is_cursor_on_swap(text)
+  expect has_row(text, ["Mold 7 only", "✓261–319"])
+  expect listed() == "7,261,319,280,weight over limit"
+}
+
+test "after a late swap, o uses the tumblers since its tray" {
+  var screen = before_tray_300()
+  _ = screen.receive(steady(30, 30) + new_mold(31, 54))
+  expect screen.press(down.repeat(7) + left.repeat(24) + "sy").contains("End, then o.")
+  text = screen.press(end + "o")
+  expect text.contains("Trays 310–540, 24 tumblers.") and text.contains("→ 306.500 g")
+  expect screen.press("\r").contains("its own baseline is approved")
+  screen.save_all_after(new_mold(55, 100))
+  expect listed() == new_mold_row
+}
+
+test "a pattern after a late swap makes the same signal NEW again" {
+  var screen = Screen.of(steady(1, 24))
+  _ = screen.press("b\r")
+  _ = screen.receive(steady(25, 27) + off_by(28, 34, [7], 1500))
+  expect not screen.press("na").contains("NEW")
+  expect screen.press(left.repeat(4) + "syr").contains(" 1 NEW")
+  expect listed() == "7,261,onward,280,weight over limit"
+
+  screen = Screen.started()
+  expect screen.text().contains(" 1 NEW") and not screen.press("a").contains("NEW")
+}
+
+test "only y records a late swap, and new samples don't move its tray" {
+  var screen = pointing_at_tray_300()
+  expect screen.press(up + "s\r").contains("Was mold 6 replaced after tray 300?")
+  expect not screen.press(each("n", escape)).contains("replaced") and screen.swaps() == ""
+
+  _ = screen.press("s")
+  expect screen.receive(steady(41, 41)).contains("Was mold 6 replaced after tray 300?")
+  expect screen.press(left + down + "y").contains("Mold 6: swap recorded after tray 300.")
+  expect screen.press(end + "s").contains("Has mold 6 been replaced?")
+  _ = screen.press("y")
+  expect screen.swaps() == "6 after 300, 6 after 410"
+}
+
+test "a late swap keeps the tray in its question, even if the file loses that sample" {
+  var screen = pointing_at_tray_300()
+  _ = screen.press("s")
+  samples = each(steady(1, 29) + steady(31, 40), steady(1, 29), List<Sample>())
+  io.save("gauge.csv", header + lines_of(samples))
+  expect screen.wait().contains("after tray 300?")
+  _ = screen.press("y")
+  expect Screen.started().swaps() == "7 after 300"
+}
+
+test "a late swap's sample needn't hold its mold" {
+  var screen = before_tray_300(), samples = steady(30, 32)
+  samples[0].tumblers.remove(6)
+  _ = screen.receive(samples)
+  text = screen.press(down.repeat(7) + left + left + "sy")
+  expect text.contains("Tray 300: not measured") and is_cursor_on_swap(text)
+}
+
+test "a cursor that a correction leaves on the latest sample records a swap as of now" {
+  var screen = pointing_at_tray_300()
+  io.save("gauge.csv", header + lines_of(steady(1, each(29, 30))) + "310,1,300,80\n")
+  _ = screen.wait()
+  expect screen.press("s").contains("Has mold 7 been replaced?")
+  expect screen.press("y").contains("swap recorded after tray 310.")
+}
+
+test "a late swap that's out of order is refused, saying why" {
+  var screen = pointing_at_tray_300()
+  _ = screen.press("sy")
+  for key in [left, right] {
+    text = screen.press(key + "s")
+    expect text.contains("already has a swap after tray 300.") and not text.contains("replaced")
+    _ = screen.press("y")
+  }
+
+  _ = screen.press("{left}{up}sy{right}{right}{down}sy")
+  expect screen.swaps() == "7 after 300, 6 after 290, 7 after 310"
+}
+
+test "a whole baseline's warning goes by a late swap's tray" {
+  var screen = before_tray_300()
+  _ = screen.receive(steady(30, 54))
+  text = screen.press(down.repeat(6) + left.repeat(24) + "sy{end}b")
+  expect text.contains("Trays 300–540") and text.contains("recent swap: mold 6.")
+  moved = screen.press(left.repeat(23) + "[")
+  expect moved.contains("Trays 310–540") and not moved.contains("recent swap")
+}
+
+test "a late swap's question, notice and refusal fit, even if trays start with a date" {
+  var samples = steady(1, 3)
+  for edit taken in samples { taken.tray += 202701080000 }
+  var screen = Screen.of(samples)
+  expect screen.press(up + left + "s").contains("Was mold 12 replaced after tray 202701080020?")
+  expect has_row(screen.press("y"), ["after tray 202701080020.", "End, then o."])
+  expect screen.press("s").contains("already has a swap after tray 202701080020.")
+}
+
 test "on a full disk, no decision is shown as made" {
   (keys, notice) = each(
     ("a", "Not acknowledged"),
     ("r", "Not saved"),
     ("sy", "Not recorded"),
+    ("{left}sy", "Not recorded"),
     ("b\r", "Not approved"),
     ("{up}o\r", "Not approved"),
   )
@@ -693,7 +822,7 @@ test "the help and the notice after a swap tell of o, and fit the screen" {
 test "a screen of any size can be drawn" {
   var screen = watching()
   _ = screen.receive(heavy(23, 30, [7]))
-  _ = screen.press("nr" + each("", "b", "o", "s", "l", "e", "?"))
+  _ = screen.press("nr" + each("", "b", "o", "s", "{left}s", "l", "e", "?"))
   for columns in [0, 1, 29, 37, 38, 80, 109, 250] {
     for rows in [0, 1, 10, 13, 14, 24, 70] {
       screen.session.resize((columns, rows))
