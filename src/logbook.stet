@@ -369,6 +369,17 @@ pub fn Logbook.save_rechecks(edit self, signals: [Signal]) {
   for signal in signals { @save_recheck(signal) }
 }
 
+// `signals` are one chart's, from the oldest. If one whose range ran onward has been split, the
+// later ones take over its trays.
+pub fn Logbook.save_split_signals(edit self, signals: [Signal]) {
+  first = signals.find_where(signal => @runs_onward(signal.id)) else return
+  @save_rechecks(signals[first..])
+}
+
+fn Logbook.runs_onward(self, id: SignalId) -> Bool {
+  @rechecks.get(id) is some(saved) and saved.trays.last is none
+}
+
 pub fn Logbook.remove_recheck(edit self, signal: SignalId) {
   claim every id: SignalId {
     @rechecks.get(id) == if id == signal { none } else { (old @rechecks).get(id) }

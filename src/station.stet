@@ -284,9 +284,15 @@ pub fn Station.late_swap_refusal(self, mold: Mold, after_tray: Tray) -> OutOfOrd
 pub fn Station.record_late_swap(edit self, mold: Mold, after_tray: Tray) {
   if @late_swap_refusal(mold, after_tray) is some(reason) { fail reason }
 
-  swapped = Swap { time: Clock.now(), mold, after_tray }
-  @log = @saved_with((edit log) => log.record_swap(swapped))
-  @charts = Monitor.of(@gauge.samples, @log)
+  var changed = @log
+  changed.record_swap(Swap { time: Clock.now(), mold, after_tray })
+  charts = Monitor.of(@gauge.samples, changed)
+
+  // These are saved with the swap, or a power cut in between could take trays off the list.
+  changed.save_split_signals(charts.chart_of(:mold(mold)).signals())
+  @save(changed)
+  @log = changed
+  @charts = charts
   @update_rechecks()
 }
 
@@ -382,13 +388,16 @@ fn Station.export_rechecks(edit self) {
 fn Station.saved_with(edit self, decision: fn(edit Logbook)) -> Logbook {
   var changed = @log
   decision(edit changed)
+  @save(changed)
+  changed
+}
+
+fn Station.save(edit self, changed: Logbook) {
   save_logbook(@records, changed) catch e {
     @is_logbook_in_doubt = true
     @restore_logbook()
     fail e
   }
-
-  changed
 }
 
 // A save can fail after it has replaced the file, and its decision mustn't then take effect at the

@@ -329,6 +329,40 @@ test "a late swap starts a run afresh, and the range that was saved for it stays
   expect desk.charts.signals().is_empty() and listed() == "7,201,onward,290,weight running high"
 }
 
+test "a late swap that splits a saved signal leaves the new mold's bad trays on the list" {
+  var desk = with_saved_range()
+  add_samples(steady(22, 24) + [heavy_seven(25)])
+  desk.refresh()
+  desk.acknowledge(desk.charts.signals()[0])
+  desk.record_late_swap(7, 210)
+
+  add_samples([heavy_seven(26)])
+  if each(true, false) { desk.refresh() } else { desk = reopened() }
+  expect listed() == "7,201,250,210,weight over limit|7,241,onward,250,weight over limit"
+  expect desk.charts.signals().map(signal => desk.is_new(signal)) == [true, false]
+}
+
+test "a power cut during a late swap takes no bad tray off the list" {
+  var desk = with_saved_range()
+  add_samples(steady(22, 24) + [heavy_seven(25)])
+  desk.refresh()
+  Disk.power_loss_after = each(0..14)
+  desk.record_late_swap(7, 210) catch _ {}
+  Disk.restart(each(0..4))
+
+  add_samples([heavy_seven(26)])
+  _ = reopened()
+  expect is_listed_for_seven(260)
+}
+
+test "a late swap saves no signal that wasn't part of a saved one" {
+  var desk = with_saved_range()
+  add_samples(steady(22, 30) + [heavy_seven(31)] + steady(32, 34) + [heavy_seven(35)])
+  desk.refresh()
+  desk.record_late_swap(7, 310)
+  expect desk.charts.signals().size == 3 and listed() == "7,201,219,210,weight over limit"
+}
+
 type Decision = approve | approve_own | acknowledge | swap | late_swap | save | remove
 
 // Makes the decision about the newest signal, and returns whether it was confirmed.
@@ -502,6 +536,36 @@ table Excess | amount: Int {
   shy        | -600
   under      | -1500
   far_under  | -5000
+}
+
+// Twenty steady samples, and then some for each of mold 7's weights in turn.
+fn samples_of(spells: [(Excess, Repeats)]) -> List<Sample> {
+  var samples = steady(1, 20)
+  for (weight, repeats) in spells {
+    samples.append(off_by(samples.size + 1, samples.size + repeats, [7], weight.amount))
+  }
+
+  samples
+}
+
+test "a late swap takes no tray off the list that's still in doubt" (
+  spells: [(Excess, Repeats); 6],
+  choice: u8,
+) {
+  var desk = watching()
+  samples = samples_of(spells)
+  write_samples(samples)
+  desk.refresh()
+  for signal in desk.charts.signals() { desk.save_recheck(signal) }
+  trays = List.filled_by(2 * samples.size + 3, at => 5 * at)
+  were_listed = trays.filter(tray => is_listed_for_seven(tray))
+
+  desk.record_late_swap(7, samples[20 + choice % (samples.size - 20)].tray)
+  for signal in desk.charts.chart_of(:mold(7)).signals() {
+    for tray in were_listed {
+      expect not signal.trays.has(tray) or is_listed_for_seven(tray)
+    }
+  }
 }
 
 type Turn = measure(Excess, Excess, Repeats) | correct(back: Repeats, Excess) | swap
