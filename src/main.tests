@@ -119,12 +119,14 @@ test "every kind of decision survives a power cut" with scenarios {
     press(before, "r", "on the recheck list")
     press(before, "sy", "swap recorded")
     press(before, "\x1b[Ao\r", "Mold 6: its own baseline is approved")
+    press(before, "\x1b[A\x1b[Dsy", "Mold 5: swap recorded after tray 200.")
     scenarios.power_loss()
 
     write_file("gauge.csv", header + lines_of(worn + steady(22, 22)))
     after = started()
     press(after, "", "ended Mold 7 only        ✓201–219")
     press(after, "\x1b[B".repeat(6), "baseline 10–210")
+    press(after, "\x1b[A\x1b[Hs", "already has a swap after tray 200.")
     expect read_file("records/recheck.csv")
       == "mold,first_tray,last_tray,signal_tray,reason\n7,201,219,210,weight over limit\n"
   })

@@ -448,6 +448,7 @@ type Event =
   | spoiled
   | unmeasured
   | swap
+  | late_swap(back: Repeats)
   | new_baseline
   | own_baseline
   | power_cut
@@ -472,6 +473,7 @@ test "if each signal is saved once, every tray that a mold may have spoiled is l
         io.append_lines("gauge.csv", "{lines_of([taken])}{taken.tray},7,,\n")
       }
       :swap => _ = desk.record_swap(7)
+      :late_swap(back) => desk.record_late_swap(7, 10 * (next - 1 - back)) catch OutOfOrder(_) {}
       :new_baseline => desk.approve(Baseline.of(steady(1, 12)))
       :own_baseline => {
         in_force = desk.log.baseline_for(10 * next) else panic("one was approved")
@@ -568,7 +570,38 @@ test "a late swap takes no tray off the list that's still in doubt" (
   }
 }
 
-type Turn = measure(Excess, Excess, Repeats) | correct(back: Repeats, Excess) | swap
+// Mold 7 is swapped after `swap_at` samples, and a baseline is approved halfway through the rest.
+fn signals_with_swap(samples: [Sample], swap_at: Size, is_late: Bool) -> List<Signal> {
+  io.remove_tree("records")
+  var desk = watching()
+  write_samples(samples[..swap_at])
+  desk.refresh()
+  if not is_late { _ = desk.record_swap(7) }
+
+  write_samples(samples[..(swap_at + samples.size) / 2])
+  desk.refresh()
+  desk.approve(Baseline.of(steady(1, 12)))
+  write_samples(samples)
+  desk.refresh()
+  if is_late { desk.record_late_swap(7, 10 * swap_at) }
+  desk.charts.signals()
+}
+
+test "a late swap gives the same signals as one that was recorded on time" (
+  spells: [(Excess, Repeats); 6],
+  choice: u8,
+) {
+  samples = samples_of(spells)
+  swap_at = 20 + choice % (samples.size - 20)
+  expect signals_with_swap(samples, swap_at, is_late: true)
+    == signals_with_swap(samples, swap_at, is_late: false)
+}
+
+type Turn =
+  | measure(Excess, Excess, Repeats)
+  | correct(back: Repeats, Excess)
+  | swap
+  | late_swap(back: Repeats)
 
 data Watch { turn: Turn, is_stopped: Bool, is_acknowledged: Bool }
 
@@ -588,6 +621,10 @@ test "a signal is NEW just when it has shown more than at its last acknowledgmen
         samples[at] = off_by(at + 1, at + 1, [7], weight.amount)[0]
       }
       :swap => _ = desk.record_swap(7)
+      :late_swap(back) => desk.record_late_swap(
+        7,
+        10 * (samples.size - back),
+      ) catch OutOfOrder(_) {}
     }
 
     write_samples(samples)

@@ -3,6 +3,7 @@
 from driver import Screen
 
 YEAR = 365 * 24 * 12
+LEFT = "\x1b[D"
 
 
 def add_samples(first, last, wear=0):
@@ -32,6 +33,10 @@ screen.press("nro", "302.878")
 screen.press("\r", "approved")
 add_samples(YEAR + 27, YEAR + 28, wear=3)
 screen.press("", "1051221–1051479")
+add_samples(YEAR + 29, YEAR + 29, wear=8)
+add_samples(YEAR + 30, YEAR + 33, wear=3)
+screen.press("", "1051530")
+screen.press("nr" + LEFT * 4 + "sy", "1051481–1051499")
 screen.quit()
 
 with open("records/recheck.csv") as file:
@@ -39,4 +44,5 @@ with open("records/recheck.csv") as file:
 assert rows == [
     "7,1051201,1051219,1051210,weight over limit",
     '7,1051221,1051479,1051230,"weight over limit, running high"',
+    "7,1051481,1051499,1051490,weight over limit",
 ], rows
