@@ -188,6 +188,15 @@ pub fn App.record_swap(edit self, mold: Mold) {
 }
 
 pub fn App.record_late_swap(edit self) {
+  // It records the swap that was asked about and says so, or records none and says that.
+  claim if old @mode is :confirming_late_swap(mold, tray) {
+    if @notice is some(:done(_)) {
+      @desk.log.adds_swap_to(old @desk.log, mold, tray)
+    } else {
+      @notice is some(:refused(_)) and @desk.log.swaps == old @desk.log.swaps
+    }
+  }
+
   :confirming_late_swap(mold, tray) = @mode else return
   @mode = :watching
   @desk.record_late_swap(mold, tray) catch e {

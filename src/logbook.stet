@@ -269,6 +269,15 @@ pub fn Logbook.pin_old_acknowledgments(edit self, signals: [Signal]) {
 // The new mold is held to the old one's limits, until another baseline is approved.
 pub fn Logbook.record_swap(edit self, swapped: Swap) { @swaps.push(swapped) }
 
+// It has the earlier logbook's swaps, and just this one more.
+pub spec fn Logbook.adds_swap_to(self, earlier: Logbook, mold: Mold, after_tray: Tray) -> Bool {
+  @swaps.last() is some(added)
+    and @swaps.size == earlier.swaps.size + 1
+    and earlier.swaps.is_prefix_of(@swaps)
+    and added.mold == mold
+    and added.after_tray == after_tray
+}
+
 // The tray that the mold's last recorded swap came after.
 pub fn Logbook.last_swap(self, mold: Mold) -> Tray? {
   @swaps.last_where(swapped => swapped.mold == mold)?.after_tray
@@ -372,6 +381,8 @@ pub fn Logbook.save_rechecks(edit self, signals: [Signal]) {
 // `signals` are one chart's, from the oldest. If one whose range ran onward has been split, the
 // later ones take over its trays.
 pub fn Logbook.save_split_signals(edit self, signals: [Signal]) {
+  claim @swaps == old @swaps
+
   first = signals.find_where(signal => @runs_onward(signal.id)) else return
   @save_rechecks(signals[first..])
 }

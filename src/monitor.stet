@@ -120,6 +120,8 @@ spec fn judged(plotted: Chart, taken: Sample, log: Logbook) -> Chart? {
 
 // A source's chart after all of these samples.
 spec fn replayed(source: Source, samples: [Sample], log: Logbook) -> Chart? {
+  claim if result is some(plotted) { plotted.source == source }
+
   latest = samples.last() else return Chart.new(source)
   judged(try replayed(source, samples[..samples.size - 1], log), latest, log)
 }
@@ -152,4 +154,26 @@ proof fn replays_agree(source: Source, samples: [Sample], before: Logbook, after
   latest = samples.last() else return
   replays_agree(source, samples[..samples.size - 1], before, after)
   before.gives_same_limits(latest.tray, after)
+}
+
+// A chart is the same whatever swaps the other molds have had.
+pub proof fn ignores_other_swaps(
+  source: Source,
+  samples: [Sample],
+  before: Logbook,
+  after: Logbook,
+) {
+  require after.approvals == before.approvals, after.own_approvals == before.own_approvals
+  require every tray: Tray {
+    before.swap_before(source, tray) == after.swap_before(source, tray)
+  }
+
+  claim replayed(source, samples, before) == replayed(source, samples, after)
+
+  latest = samples.last() else return
+  ignores_other_swaps(source, samples[..samples.size - 1], before, after)
+  prove before.approval_for(latest.tray) == after.approval_for(latest.tray)
+  prove before.baseline_for(latest.tray) == after.baseline_for(latest.tray)
+  prove before.period_for(source, latest.tray) == after.period_for(source, latest.tray)
+  prove before.renewal_before(source, latest.tray) == after.renewal_before(source, latest.tray)
 }

@@ -282,14 +282,38 @@ pub fn Station.late_swap_refusal(self, mold: Mold, after_tray: Tray) -> OutOfOrd
 
 // The samples since that tray were taken for the old mold's, so they're judged again.
 pub fn Station.record_late_swap(edit self, mold: Mold, after_tray: Tray) {
+  claim if fails { @log.swaps == old @log.swaps and @charts == old @charts }
+  claim if succeeds {
+    @log.adds_swap_to(old @log, mold, after_tray) and @is_list_current_or_flagged()
+  }
+
+  // Apart from a failed save, it's refused just when it's out of order.
+  claim (fails OutOfOrder)
+    == ((old @log.swaps).last_where(swapped => swapped.mold == mold) is some(last)
+      and last.after_tray >= after_tray)
+
+  // It changes no other mold's signals, nor the furnace's.
+  claim every source: Source {
+    source == :mold(mold) or @charts.chart_of(source) == (old @charts).chart_of(source)
+  }
+
   if @late_swap_refusal(mold, after_tray) is some(reason) { fail reason }
 
   var changed = @log
   changed.record_swap(Swap { time: Clock.now(), mold, after_tray })
+  prove changed.adds_swap_to(@log, mold, after_tray)
   charts = Monitor.of(@gauge.samples, changed)
+  prove every source: Source {
+    if source != :mold(mold) { charts.chart_of(source) == @charts.chart_of(source) }
+  } by {
+    monitor.ignores_other_swaps(source, @gauge.samples, @log, changed)
+  }
 
   // These are saved with the swap, or a power cut in between could take trays off the list.
+  spec judged_by = changed
   changed.save_split_signals(charts.chart_of(:mold(mold)).signals())
+  prove changed.adds_swap_to(@log, mold, after_tray)
+  proof charts.still_stands(@gauge.samples, judged_by, changed)
   @save(changed)
   @log = changed
   @charts = charts
@@ -329,6 +353,7 @@ spec fn Station.do_ranges_follow_signals(self) -> Bool {
 // A saved range follows its signal, and recheck.csv follows the logbook. A failure is kept for the
 // screen, and the next call tries again.
 fn Station.update_rechecks(edit self) {
+  claim @log.swaps == old @log.swaps
   claim @is_list_current_or_flagged()
   claim @recheck_error is none or io.save failed _
 
