@@ -172,6 +172,8 @@ pub proof fn ignores_other_swaps(
 
   latest = samples.last() else return
   ignores_other_swaps(source, samples[..samples.size - 1], before, after)
+
+  // These four are all that `judged` reads from a logbook.
   prove before.approval_for(latest.tray) == after.approval_for(latest.tray)
   prove before.baseline_for(latest.tray) == after.baseline_for(latest.tray)
   prove before.period_for(source, latest.tray) == after.period_for(source, latest.tray)
