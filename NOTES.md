@@ -39,7 +39,7 @@
 - A new mold is held to the old one's limits, until its own baseline or a whole one is approved. Runs and climbs start afresh after a swap or a new baseline.
 - With the cursor on the latest sample, a swap counts from after the latest tray that the gauge has begun when `y` is pressed. On an earlier one it's a *late* swap, and counts from after that sample's tray, even if the mold has no tumbler there or the file changes during the question. If a pattern shows after a swap, the signal needs its quiet samples, or another swap.
 - A late swap is refused at `s`, with no question, if the mold's last recorded swap is after that tray or a later one.
-- After a late swap, the mold's samples are judged again as if it had been recorded on time. Each signal with a pattern after it, and before any later approval of the mold's own baseline, is NEW, even one that was acknowledged or has ended. No baseline changes, even if the swap is inside its period. The cursor stays where it was.
+- After a late swap, the mold's samples are judged again as if it had been recorded on time. Each of its signals with a pattern after the swap, and before any later approval of its own baseline, is NEW, even one that was acknowledged or has ended. No baseline changes, even if the swap is inside its period. The cursor stays where it was.
 - A swap or a confirmed removal can't be undone. A swap that's recorded while the latest tray is mistyped keeps that number, so record it again after the correction, with the cursor on the latest sample.
 - Going to a signal that has got worse turns the chart to a measure that did.
 - An acknowledgment in an old logbook covers just what the signal showed at the tray that raised it. The first start that finds the signal, and can save, writes that in the logbook, so that a later correction of that tray can make it NEW. Earlier versions can't read a logbook that this one has saved.

@@ -58,8 +58,13 @@ A signal is NEW until it's acknowledged. On each measure and side (weight or dia
 
 It's NEW again when any measure and side has a higher degree than when it was last acknowledged, or has its first, and at the first pattern after each swap of its mold. It's still one signal with one range, and stays NEW until it's acknowledged again, even once it has ended.
 
+## A swap that you hear of late
+With the cursor on the latest sample, **s** records a swap as of now. For an earlier one, choose the mold, move the cursor to the last sample before the swap with **←**, and press **s**. The question names the mold and the tray. **y** records it, and **n** or **Escape** doesn't. It's refused if the mold's last recorded swap is after that same tray or a later one. Going to a signal that has ended moves the cursor too, so press **End** first if you mean now.
+
+It counts as if you'd recorded it at that tray, for the S mark, **o**, **b** and the mold's signals, which are worked out again. So a signal may end, be NEW again or become two, and one that was raised by a run or climb across the swap may go. If a signal whose saved range runs onward is split, the later ones are saved for you.
+
 ## A new mold
-A new mold is held to the old one's weight and diameter until you approve its *own baseline*. Record the swap with **s**. Once the mold has 10 tumblers, or better 25, choose it and press **o**. The charts preview it, and the panel has the old and new usual amounts. **[** and **]** move the period's ends to the cursor, **Enter** approves it and **Escape** cancels.
+A new mold is held to the old one's weight and diameter until you approve its *own baseline*. Record the swap with **s**. Once the mold has 10 tumblers, or better 25, choose it and press **End** and **o**. The charts preview it, and the panel has the old and new usual amounts. **[** and **]** move the period's ends to the cursor, **Enter** approves it and **Escape** cancels.
 
 The new amounts allow for what the other molds did in the same samples, so a shift in the furnace doesn't get into them. The limits stay as far apart as they were. It's refused if the period starts before the mold's last swap. It's also refused if the mold has an open signal, and hasn't been swapped since the period that it's now judged by began, since that would approve wear.
 
@@ -70,6 +75,7 @@ It judges the samples that arrive afterward, and for that mold's signals the app
 - Sound molds may be blamed when six to eleven molds shift together. The furnace is reported, and so are the molds that differ from most of the others. With six, that's all twelve, and with more it's the sound ones.
 - Sound molds may also be blamed in a sample of three, since half of one mold's wear shows on both of the others' charts.
 - A saved range follows only the signal with its own signal tray. If a correction or an old logbook makes two signals one, or raises one at an earlier tray, the later one's range stays as it was, even if it runs onward, until it's taken off. Save the earlier signal's range if it isn't on the list.
+- A saved range also stays as it was if a late swap cuts the run or climb that raised its signal. If the signal is now raised at a later tray, save that one's range before you take the old one off.
 - An older logbook wins over `recheck.csv`, which loses the rows that the logbook lacks. **Copy the list before you put an older logbook back.**
 
 ## What's proved
@@ -83,7 +89,7 @@ These go by the rules' numbers in NOTES.md. They're about calls that return, so 
    - Each time a pattern shows, its signal's range goes back to just after the last good sample before it, or to the end of the baseline's period, whole or own, if that's later. It goes no further, and new points never move its start later.
    - The range has no end while the signal is open. A signal ends exactly when it has had a good sample after a swap, or its 8 or 24 quiet samples. Its range stops just before that good sample, or the first good one of the first 8, or the eighth if none is good.
    - A saved range stays on the list until it's taken off, and its start never moves later or its last tray earlier, whatever happens to the gauge's file. At the start, and each time that the file is checked, it takes in all the trays of its signal, if that's still there, and `recheck.csv` is brought up to date. If a save fails, there's an error for the screen to show instead. The text that's saved has a row for each range, with its mold and trays.
-   - That an open signal's range can't be taken off is only tested, and so are the list's header and reasons.
+   - That an open signal's range can't be taken off is only tested, and so are the list's header and reasons, and that a late swap takes no tray off the list that's still in doubt.
 6. **Decisions.** None takes effect until the logbook has been saved and synced, as JSON that means the same logbook when it's read. No later decision drops an approval, a swap or an acknowledgment. Loading the logbook at a start, surviving a power cut or a failing disk, and undoing a save that failed halfway are only tested.
 7. **Acknowledgments.** A signal has exactly the highest degree that it has shown on each measure and side, and the swaps that a pattern came after. An acknowledgment covers just those, and no other signal. A signal is NEW exactly when its last acknowledgment doesn't cover it, or it has none. While the program runs, nothing that the gauge writes, and no other decision, adds an acknowledgment. Those in an old logbook are only tested.
 8. **A lasting shift.** Unless its mold is swapped, a signal that has shown a run, a climb, a fall or outliers in several samples stays open until 24 samples have passed without a pattern. A pattern before then joins it, and its range has no gap.
@@ -91,5 +97,7 @@ These go by the rules' numbers in NOTES.md. They're about calls that return, so 
 10. **A mold's own baseline.** It gives that mold its new usual amounts and a center line of zero for all later trays, with the same sigma and distance to its limits, and counts as a swap for it in 5, 7 and 8. It changes no point or signal that's already there, and no other chart's limits, usual amounts, period or start of runs. That it lasts until it's replaced is only tested.
 11. **Its figures.** However far all the molds shift together in each sample of the period, its usual amounts come out the same. That they're the right amounts, from at least 10 tumblers, and the ones that were on the screen is only tested.
 12. **Wear.** A mold with an open signal only gets its own baseline if it has a swap after the first tray of its present period. The new period always starts after its last recorded swap. That it's allowed in the other cases is only tested.
+13. **A late swap.** Answering yes adds just one swap, with the mold and tray that are kept for the question, and it's saved as in 6. Otherwise it's refused, and no swap or signal changes. It's refused as out of order exactly when the mold's last recorded swap is after that tray or a later one. That the question shows the cursor's tray and keeps it while samples arrive, and that the signals are those of a swap recorded on time, are only tested.
+14. **The other charts.** A late swap changes no point or signal of another mold, or of the furnace.
 
 The screen is only tested: what it shows, that it keeps checking the file, and that only the inspector's keys acknowledge a signal or record a swap. On simulated noise with a baseline of 25 samples, there's a false signal about once in 70 samples.

@@ -103,6 +103,7 @@ const help_text = """
   r     save its trays to recheck (✓)   l   show the recheck list
   b     choose and approve a baseline   e   show skipped lines
   o     give a new mold its own baseline, once it has 10 tumblers
+  ← s   record a swap late, after the tray that the cursor is on
 
   ▲ ▼   outside the limits              ═   the baseline's period
   !     where a signal was raised       ▒   trays to recheck

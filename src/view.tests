@@ -819,6 +819,13 @@ test "the help and the notice after a swap tell of o, and fit the screen" {
   expect text.contains("Keys and symbols") and text.contains("close") and not text.contains("…")
 }
 
+test "the help tells of a late swap" {
+  var screen = watching()
+  text = screen.press("?")
+  expect has_row(text, ["← s ", "record a swap late, after the tray that the cursor is on"])
+  expect text.contains("back to normal.") and text.contains("close")
+}
+
 test "a screen of any size can be drawn" {
   var screen = watching()
   _ = screen.receive(heavy(23, 30, [7]))
