@@ -79,25 +79,25 @@ It judges the samples that arrive afterward, and for that mold's signals the app
 - An older logbook wins over `recheck.csv`, which loses the rows that the logbook lacks. **Copy the list before you put an older logbook back.**
 
 ## What's proved
-These go by the rules' numbers in NOTES.md. They're about calls that return, so they don't rule out a panic.
+These go by the rules' numbers in NOTES.md. None of them rules out a crash.
 
 1. **Limits.** A baseline, whole or own, is only approved after Enter is pressed. Nothing that the gauge writes, and no other decision, changes the approvals. Each point has the limits that were approved for its tray. A baseline that replaces another applies to all later trays, and changes no point or signal that's already there. A whole one replaces every mold's own. Working out limits from a period is only tested.
 2. **A shared shift.** Shifting every mold by the same amount moves the furnace's point by just that amount, and no mold's point at all. No second signal is raised on a chart while one is open, though a small shift that looks quiet for long enough can be reported again. Shifts that differ from mold to mold are only tested.
-3. **One worn mold.** Its wear shows in full on its own chart, and can't take the furnace outside the range of the other molds. If the sample has four molds or more, it can't make another mold look further off than the sound ones are apart. With three it can.
+3. **One worn mold.** Its wear shows in full on its own chart. In each sample, the furnace's point stays between the lowest and highest of the sound molds. If the sample has four molds or more, no sound mold looks further off than the sound ones are apart. With three it can. **It isn't proved that only the worn mold is reported.** Wear still moves the furnace's point a little, which can raise a signal there, and often does with two worn molds or more.
 4. **Patterns.** Trays rise, whatever the file holds. Once there's a baseline, each sample that's been read is put once on the furnace's chart and on each of its molds'. Every outlier, run, climb and fall is then put in a signal, if all of its points come after its baseline took over and after the mold's last swap or own approval. A signal lists no pattern that didn't show. The charts depend only on the samples and the logbook, so following the gauge gives the same signals as judging those samples all at once. Noticing that the file has changed, and turning its lines into the right samples, are only tested.
 5. **Trays to recheck.**
    - Each time a pattern shows, its signal's range goes back to just after the last good sample before it, or to the end of the baseline's period, whole or own, if that's later. It goes no further, and new points never move its start later.
-   - The range has no end while the signal is open. A signal ends exactly when it has had a good sample after a swap, or its 8 or 24 quiet samples. Its range stops just before that good sample, or the first good one of the first 8, or the eighth if none is good.
+   - The range has no end while the signal is open. A signal ends exactly when it has had its 8 or 24 quiet samples, or its mold has been swapped since its last pattern and has then had a good sample. After a swap, its range stops just before that good sample. Otherwise it stops just before the first good one among the first 8 quiet samples, or before the eighth if none is good.
    - A saved range stays on the list until it's taken off, and its start never moves later or its last tray earlier, whatever happens to the gauge's file. At the start, and each time that the file is checked, it takes in all the trays of its signal, if that's still there, and `recheck.csv` is brought up to date. If a save fails, there's an error for the screen to show instead. The text that's saved has a row for each range, with its mold and trays.
    - That an open signal's range can't be taken off is only tested, and so are the list's header and reasons, and that a late swap takes no tray off the list that's still in doubt.
-6. **Decisions.** None takes effect until the logbook has been saved and synced, as JSON that means the same logbook when it's read. No later decision drops an approval, a swap or an acknowledgment. Loading the logbook at a start, surviving a power cut or a failing disk, and undoing a save that failed halfway are only tested.
-7. **Acknowledgments.** A signal has exactly the highest degree that it has shown on each measure and side, and the swaps that a pattern came after. An acknowledgment covers just those, and no other signal. A signal is NEW exactly when its last acknowledgment doesn't cover it, or it has none. While the program runs, nothing that the gauge writes, and no other decision, adds an acknowledgment. Those in an old logbook are only tested.
+6. **Decisions.** None takes effect until the logbook is safely on disk, in a form that reads back the same. No later decision takes an approval, a swap or an acknowledgment out of the logbook. But a swap stops counting, in all of these rules, if another is then recorded for that mold at an earlier tray, as can happen while the gauge's file is cut short. Loading the logbook at a start, surviving a power cut or a failing disk, and undoing a save that failed halfway are only tested.
+7. **Acknowledgments.** A signal keeps the highest degree that it has shown on each measure and side, and which swaps were followed by a pattern. An acknowledgment covers just those, as they stood, and no other signal. Once acknowledged, a signal is NEW again exactly when it has shown more than its last acknowledgment covers. While the program runs, nothing that the gauge writes, and no other decision, adds an acknowledgment. That a signal is NEW until it's first acknowledged is only tested, and so are the acknowledgments in an old logbook.
 8. **A lasting shift.** Unless its mold is swapped, a signal that has shown a run, a climb, a fall or outliers in several samples stays open until 24 samples have passed without a pattern. A pattern before then joins it, and its range has no gap.
 9. **Taking a range off.** That only happens after y is pressed. That the question names the range which goes, that old records open with their trays, and that it won't start with a list but no logbook are only tested.
 10. **A mold's own baseline.** It gives that mold its new usual amounts and a center line of zero for all later trays, with the same sigma and distance to its limits, and counts as a swap for it in 5, 7 and 8. It changes no point or signal that's already there, and no other chart's limits, usual amounts, period or start of runs. That it lasts until it's replaced is only tested.
 11. **Its figures.** However far all the molds shift together in each sample of the period, its usual amounts come out the same. That they're the right amounts, from at least 10 tumblers, and the ones that were on the screen is only tested.
 12. **Wear.** A mold with an open signal only gets its own baseline if it has a swap after the first tray of its present period. The new period always starts after its last recorded swap. That it's allowed in the other cases is only tested.
-13. **A late swap.** Answering yes adds just one swap, with the mold and tray that are kept for the question, and it's saved as in 6. Otherwise it's refused, and no swap or signal changes. It's refused as out of order exactly when the mold's last recorded swap is after that tray or a later one. That the question shows the cursor's tray and keeps it while samples arrive, and that the signals are those of a swap recorded on time, are only tested.
+13. **A late swap.** Answering yes either saves just one swap, for the question's mold and tray, or is refused and changes no swap or signal. A yes is refused as out of order exactly when the mold's last recorded swap is after that tray or a later one. These are only tested: that **s** refuses such a swap before it asks, that the question shows the cursor's tray and keeps it while samples arrive, and that the signals are those of a swap recorded on time.
 14. **The other charts.** A late swap changes no point or signal of another mold, or of the furnace.
 
 The screen is only tested: what it shows, that it keeps checking the file, and that only the inspector's keys acknowledge a signal or record a swap. On simulated noise with a baseline of 25 samples, there's a false signal about once in 70 samples.
