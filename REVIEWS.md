@@ -56,3 +56,45 @@ README.md or NOTES.md allows each of these. I saw each, and each could hurt.
 - A swap doesn't end a signal that was both over and under its limits, since only a point just on the center line is then good. With +1.5 g at 280, −1.5 g at 290 and a swap after 300, it's still open at 500.
 - When eleven molds shift, the sound one is blamed. In a sample of three, one worn mold gets all three blamed.
 - A swap recorded while the latest line has 4100 for 410 keeps that tray. After the correction, that mold's late swaps are refused because of it.
+
+## 2027-01-08, a second review, at 2365bb3
+I ran the built program in a terminal, looking where the review above didn't. Its bugs are still open, and I use its figures. I tried:
+- A late swap with an error or a kill at each sync of its save, and a full disk at each rename. The swap and its rows were always kept or lost together, and none that the screen called recorded was lost. I didn't cut real power.
+- Several molds replaced at once, stray lines, notes in another column, byte-order marks, folders and links replaced while in use, and odd arguments.
+- 48 runs of 2400 random keys, while the file grew, was cut or lost lines. There was no panic, and the records always opened again.
+- A noisy year with 2060 signals. It starts in 1.5 s and takes under 200 MB, and keys take under 10 ms with 1200 ranges saved.
+- Small shifts and coarse gauges on random noise (normal, 0.2 g). README.md's figures are fair: a shift of 1.5 sigma was split in 4 runs of 200, and there was a false signal once in 94 samples.
+
+### Bugs, worst first
+1. **Molds that are replaced together get wrong own baselines, and the furnace is then reported for good.**
+   - Input: swap molds 1–4 after 300. Each is 3 g heavier from 310. At 540, approve their own baselines in turn with `o` and Enter. The file ends at 2000.
+   - Right: 303.5, 304, 304.5 and 305 g, which is what they weigh, and no open signal, since the furnace never changed. That's what I get if they're replaced one at a time, 24 samples apart.
+   - Seen: 303.400, 303.900, 304.400 and 304.950 g, with no warning about the other new molds. At 2000, and after a restart, the furnace's row is `all,301,onward,390,weight running high`. NOTES.md's formula does give those amounts, but nothing tells of this result. Unlike bug 1 above, it lasts after every mold has been dealt with.
+   - With molds 1–8, mold 1 is approved at 300.675 g. The furnace, mold 2 and the sound molds 9–12 are still open at 2000.
+   - On random noise, with five molds replaced, the 100 samples after the approvals raised a furnace weight signal in 52 runs of 100. It's 22 if the new molds weigh the same as the old.
+
+2. **Once the records folder has been replaced, a second screen can use it, and decisions are lost.**
+   - Input: mold 7 is 1.5 g heavy at 280–300. At 400, with a screen running, put a copy in the folder's place, as a restore would: `mv rec rec.old; cp -a rec.old rec`. Start a second screen on `rec`, and press `n`, `r`, `s` and `y`. On the first, press `n` and `a`. Stop both, and start again.
+   - Right: one of the screens is refused. NOTES.md allows only one on a folder, and by rule 6 whatever a screen calls saved is there after a restart.
+   - Seen: both run, and neither warns. The second shows the range as saved and says "swap recorded after tray 400", but recheck.csv loses the row at once. After the restart, the swap and the range are both gone.
+
+3. **One stray line in the middle of a tray gets the rest of that tray skipped.**
+   - Input: mold 7 is 9 g heavy at 280, and the file ends at 300. Between that tray's lines for molds 5 and 6, add `2800,5,302.4,79.99`.
+   - Right: one skipped line, and a signal for mold 7. NOTES.md says that a line which "stands alone in the middle of another tray is skipped", and this is neither of its two cases where a mistyped tray costs correct lines.
+   - Seen: no signal, and a warning of 8 skipped lines. It's the same with `290,1,300.7,80.02`, a tumbler from the next tray that's measured too soon.
+
+### For the owner to decide
+README.md or NOTES.md allows each of these, or doesn't rule it out. I saw each.
+
+**Bad trays can go unlisted.**
+- A small shift's range often starts long after it did. With mold 7 off by one sigma for 300 samples, a median of 76 of them were in no range. In 200 runs, 27 were split and 15 had no signal.
+- A note in an ignored column can hide its tumbler. If the 9 g outlier's note is `chip 1/4" from rim`, or is quoted and has a line break, it's listed as skipped and raises no signal. A blank diameter does the same.
+- A baseline that's approved while the file is cut short judges the past again. Mold 7 is 0.5 g heavy at 280–400, and at 800 its signal is NEW, for 261–419. Cut the file to 340, approve 10–240 again and put the file back, and the signal has gone for good.
+- A start that goes to an ended NEW signal leaves all of "Recent weight" at that tray until the cursor is moved. Mine showed trays up to 280, while mold 7 was 5 g heavy at 1010–1050. The new signal is listed, but `r` saves the old one.
+
+**A fault can be approved as normal.**
+- `b` doesn't warn of a climb in its period. If every mold gains 0.1 g a sample through 10–250, it proposes furnace limits of ±2.21 g.
+
+**The list can have too much.**
+- A mold that's retired with an open signal stays on the list. Mold 7 is 1.5 g heavy at 280–300, and then out of use. At 1000 its range still runs onward and can't be taken off, and no period since 300 can be a whole baseline.
+- A coarse gauge raises more false signals: one in 51 samples if it reads to 0.5 g, and one in 26 if it reads to 1 g.
