@@ -795,6 +795,47 @@ test "a late swap's question, notice and refusal fit, even if trays start with a
   expect screen.press("s").contains("already has a swap after tray 202701080020.")
 }
 
+// The baseline is trays 10 to 240, and it's steady through tray 270.
+fn before_tray_280() -> Screen {
+  var screen = Screen.of(steady(1, 24))
+  _ = screen.press("b\r")
+  _ = screen.receive(steady(25, 27))
+  screen
+}
+
+const worn_six_row = "6,271,onward,280,weight over limit, running high"
+const worn_seven_row = "7,261,onward,280,weight over limit, running high"
+
+fn sorted_rows() -> List<Text> { listed().split('|').map(row => "{row}").sorted() }
+
+test "two worn molds don't get a steady furnace reported" {
+  var screen = before_tray_280()
+  screen.save_all_after(off_by(28, 50, [6, 7], 1500))
+  expect sorted_rows() == [worn_six_row, worn_seven_row]
+}
+
+test "a shift in the furnace is still reported while two molds are worn" {
+  var screen = before_tray_280(), samples = off_by(28, 50, [6, 7], 1500)
+  for edit taken in samples[17..] {
+    for edit tumbler in taken.tumblers { tumbler.amounts.weight += 2000 }
+  }
+
+  screen.save_all_after(samples)
+  expect sorted_rows() == [worn_six_row, worn_seven_row, "all,441,onward,450,weight over limit"]
+}
+
+test "a worn mold doesn't get a steady furnace reported while another is out of use" {
+  var screen = Screen.of(steady(1, 24)), samples = steady(25, 27) + off_by(28, 50, [7], 1500)
+  _ = screen.press("b\r")
+  for edit taken in samples {
+    taken.tumblers.remove(5)
+    io.append_lines("gauge.csv", "{lines_of([taken])}{taken.tray},6,,\n")
+  }
+
+  screen.save_all_after([])
+  expect listed() == worn_seven_row
+}
+
 test "on a full disk, no decision is shown as made" {
   (keys, notice) = each(
     ("a", "Not acknowledged"),
