@@ -139,6 +139,46 @@ test "amid noise, a damaged mold's range has every tray that it spoiled" (
   expect signals.any(signal => signal.trays.has(351) and signal.trays.has(409))
 }
 
+table Condition | weight: Int | diameter: Int {
+  sound         | 0           | 0
+  near_limit    | 2000        | -200
+  heavy         | 9000        | 0
+  light         | -9000       | 0
+  wide          | 0           | 900
+  out_of_use    | 0           | 0
+}
+
+test "amid noise, the furnace's point is the median of the molds that are inside their limits" (
+  seed: u64,
+  conditions: [Condition; 12],
+) {
+  samples = noisy_samples(seed, 13)
+  approved = Baseline.of(samples[..12])
+  var taken = copy samples[12]
+  for at, condition in conditions {
+    taken.tumblers[at].amounts.weight += condition.weight
+    taken.tumblers[at].amounts.diameter += condition.diameter
+  }
+
+  taken.tumblers.retain(tumbler => conditions[tumbler.mold - 1] is not :out_of_use)
+  if taken.tumblers.size < 3 { return }
+
+  for measure in sample.Measure.all {
+    normal = approved.normals.get(measure)
+    var used = taken.tumblers.filter(tumbler => {
+      approved.point(taken, :mold(tumbler.mold))?.positions.get(measure) is some(position)
+        and position.offset.abs() <= position.reach
+    })
+
+    if used.size < 3 or 2 * used.size <= taken.tumblers.size { used = taken.tumblers }
+    deviations =
+      used.map(tumbler => tumbler.amounts.get(measure) - normal.usual[tumbler.mold - 1]).sorted()
+    median = (deviations[(used.size - 1) / 2] + deviations[used.size / 2]).floor_div(2)
+    expect approved.point(taken, :furnace)?.positions.get(measure).offset
+      == median - normal.limits[0].center
+  }
+}
+
 test "amid noise, a lasting shift of 1.5 sigma is seldom reported twice" {
   set_time_limit(120s)
   var splits = 0
