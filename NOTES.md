@@ -19,6 +19,7 @@
 12. A mold with an open signal never gets its own baseline, unless it has been swapped since its present period began.
 13. A late swap is recorded after just the tray that its question named, and is still there after a restart.
 14. A late swap changes no other mold's signals, nor the furnace's.
+15. A mold that's left out of the furnace's point has no part in it, and a shift in all the molds still moves that point by just that amount.
 
 ## Other rules
 - Trays are numbered in the order that they're filled, and hold glass from every mold. A sample is one tumbler from each mold, out of one tray. Not every tray is sampled.
@@ -33,7 +34,7 @@
 - A mold's own usual amount is the mean, over the period, of its amount less the median of the other molds' deviations from their usual amounts now in force. Each median is rounded down to thousandths, as on the charts, and the mean's halves are rounded up. Its center line becomes zero, and its sigma and the distance to its limits stay.
 - An own baseline is refused for the furnace, before the first baseline, with under 10 of the mold's tumblers, with one from before its last recorded swap, by rule 12, or if a usual amount wouldn't be from 0.001 to 1000000. The file is checked again at Enter, and figures that have changed have to be looked at again. Under 25 tumblers, or one outside the proposed limits, gets a warning.
 - An own baseline judges the samples that arrive afterward, and lasts, even through a swap, until another for that mold or a whole one. Its approval counts as a swap for that mold's runs, climbs and signals, even once a whole baseline has replaced it, but never for rule 12.
-- The molds share one sigma. The furnace's is at least a third of it.
+- The molds share one sigma. The furnace's is at least a third of it. A whole baseline's limits come from all of its period's tumblers, even those that the furnace's point would leave out.
 - The first baseline judges every sample after its period. A later one judges those that arrive after it's approved, and ends no signal by itself. It never judges the past again, even if it corrects a mistaken one. So an outlier in or before the first baseline's period is never reported, and a run that spans an approval can be missed.
 - A range goes back no further than the end of the baseline's period, which is the mold's own if it has one. If a baseline with an earlier period replaces it, an open signal's range goes further back when a pattern next shows. After a mold's own baseline too, an open range may still go further back, and never starts later.
 - A new mold is held to the old one's limits, until its own baseline or a whole one is approved. Runs and climbs start afresh after a swap or a new baseline.

@@ -39,7 +39,7 @@ If `logbook.json` is missing, and `recheck.csv` has anything but its header and 
 Signals go with their measurements. **Before the gauge's file is archived, deal with the NEW signals and save their ranges.** Only saved ranges are left afterward, and one that still runs onward stays so until it's taken off the list.
 
 ## How it judges
-Each tumbler is set against its mold's *usual amount*, which is its mean in the baseline, unless it has a baseline of its own. The furnace's chart plots the median of a sample's deviations. A mold's chart plots how far it is from the median of the other molds.
+Each tumbler is set against its mold's *usual amount*, which is its mean in the baseline, unless it has a baseline of its own. A mold's chart plots how far its deviation is from the median of the other molds'. The furnace's chart plots the median of a sample's deviations. On each measure, that leaves out the molds whose own points are past a limit there, if at least three, and more than half of the sample's molds, are left. Otherwise it uses them all.
 
 | Pattern | On the weight or the diameter |
 |-|-|
@@ -72,6 +72,7 @@ It judges the samples that arrive afterward, and for that mold's signals the app
 
 ## Limits
 - Chance can still split a small shift into several signals, with trays between that aren't listed. On simulated noise, a shift of 1.5 sigma that lasted 300 samples was split in 3 runs of 200.
+- Smaller wear, which leaves a mold's points inside its limits, can still get the furnace reported. So can many worn molds, since none is then left out of the furnace's point.
 - Sound molds may be blamed when six to eleven molds shift together. The furnace is reported, and so are the molds that differ from most of the others. With six, that's all twelve, and with more it's the sound ones.
 - Sound molds may also be blamed in a sample of three, since half of one mold's wear shows on both of the others' charts.
 - A saved range follows only the signal with its own signal tray. If a correction or an old logbook makes two signals one, or raises one at an earlier tray, the later one's range stays as it was, even if it runs onward, until it's taken off. Save the earlier signal's range if it isn't on the list.
@@ -83,7 +84,7 @@ These go by the rules' numbers in NOTES.md. None of them rules out a crash.
 
 1. **Limits.** A baseline, whole or own, is only approved after Enter is pressed. Nothing that the gauge writes, and no other decision, changes the approvals. Each point has the limits that were approved for its tray. A baseline that replaces another applies to all later trays, and changes no point or signal that's already there. A whole one replaces every mold's own. Working out limits from a period is only tested.
 2. **A shared shift.** Shifting every mold by the same amount moves the furnace's point by just that amount, and no mold's point at all. No second signal is raised on a chart while one is open, though a small shift that looks quiet for long enough can be reported again. Shifts that differ from mold to mold are only tested.
-3. **One worn mold.** Its wear shows in full on its own chart. In each sample, the furnace's point stays between the lowest and highest of the sound molds. If the sample has four molds or more, no sound mold looks further off than the sound ones are apart. With three it can. **It isn't proved that only the worn mold is reported.** Wear still moves the furnace's point a little, which can raise a signal there, and often does with two worn molds or more.
+3. **One worn mold.** Its wear shows in full on its own chart. In each sample, the furnace's point stays between the lowest and highest of the sound molds. If the sample has four molds or more, no sound mold looks further off than the sound ones are apart. With three it can. **It isn't proved that only the worn mold is reported,** since smaller wear still moves the furnace's point a little.
 4. **Patterns.** Trays rise, whatever the file holds. Once there's a baseline, each sample that's been read is put once on the furnace's chart and on each of its molds'. Every outlier, run, climb and fall is then put in a signal, if all of its points come after its baseline took over and after the mold's last swap or own approval. A signal lists no pattern that didn't show. The charts depend only on the samples and the logbook, so following the gauge gives the same signals as judging those samples all at once. Noticing that the file has changed, and turning its lines into the right samples, are only tested.
 5. **Trays to recheck.**
    - Each time a pattern shows, its signal's range goes back to just after the last good sample before it, or to the end of the baseline's period, whole or own, if that's later. It goes no further, and new points never move its start later.
@@ -99,5 +100,6 @@ These go by the rules' numbers in NOTES.md. None of them rules out a crash.
 12. **Wear.** A mold with an open signal only gets its own baseline if it has a swap after the first tray of its present period. The new period always starts after its last recorded swap. That it's allowed in the other cases is only tested.
 13. **A late swap.** Answering yes either saves just one swap, for the question's mold and tray, or is refused and changes no swap or signal. A yes is refused as out of order exactly when the mold's last recorded swap is after that tray or a later one. These are only tested: that **s** refuses such a swap before it asks, that the question shows the cursor's tray and keeps it while samples arrive, and that the signals are those of a swap recorded on time.
 14. **The other charts.** A late swap changes no point or signal of another mold, or of the furnace.
+15. **The furnace's point.** It's worked out from just the molds whose own points are inside their limits, if those are at least three and more than half, and otherwise from them all. 2 and 3 hold either way.
 
 The screen is only tested: what it shows, that it keeps checking the file, and that only the inspector's keys acknowledge a signal or record a swap. On simulated noise with a baseline of 25 samples, there's a false signal about once in 70 samples.

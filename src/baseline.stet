@@ -79,12 +79,54 @@ pub fn Baseline.point(self, taken: Sample, source: Source) -> Point? {
 }
 
 fn Baseline.position(self, taken: Sample, source: Source, measure: Measure) -> Position? {
-  Normal { usual, limits } = @normals.get(measure)
-  Limits { center, sigma, reach } = limits[source.index()]
-  Position { offset: (try change(usual, taken, source, measure)) - center, sigma, reach }
+  approved = @normals.get(measure)
+  Limits { center, sigma, reach } = approved.limits[source.index()]
+  plotted = if source is :furnace {
+    change(approved.usual, approved.furnace_sample(taken, measure), source, measure)
+  } else {
+    change(approved.usual, taken, source, measure)
+  }
+
+  Position { offset: (try plotted) - center, sigma, reach }
 }
 
-// The amount that a source's chart plots for a sample.
+// The tumblers that the furnace's point comes from. Worn molds pull even a median to their side, by
+// enough to make a run. But if half of the molds are off, there's no telling which are sound.
+fn Normal.furnace_sample(self, taken: Sample, measure: Measure) -> Sample {
+  rest = taken.without(@molds_outside(taken, measure))
+  left = rest.tumblers.size
+  if left >= compare.fewest_molds and 2 * left > taken.tumblers.size { rest } else { taken }
+}
+
+fn Normal.molds_outside(self, taken: Sample, measure: Measure) -> List<Mold> {
+  claim never panics
+  claim every mold: Mold { result.has(mold) == @is_past_a_limit(taken, mold, measure) }
+
+  if taken.tumblers.size < compare.fewest_molds { return [] }
+
+  deviations = deviations_of(@usual, taken, measure)
+  plotted = compare.own_changes(deviations)
+  var molds = List<Mold>()
+  for mold in 1..mold_count + 1 {
+    invariant every other: Mold {
+      molds.has(other) == (other < mold and @is_past_a_limit(taken, other, measure))
+    }
+
+    at = taken.tumblers.find_where(tumbler => tumbler.mold == mold) else continue
+    proof compare.own_changes_agree(deviations, at)
+    Limits { center, reach, .. } = @limits[mold]
+    if plotted[at] > center + reach or plotted[at] < center - reach { molds.push(mold) }
+  }
+
+  molds
+}
+
+spec fn Normal.is_past_a_limit(self, taken: Sample, mold: Mold, measure: Measure) -> Bool {
+  change(@usual, taken, :mold(mold), measure) is some(plotted)
+    and (plotted - @limits[mold].center).abs() > @limits[mold].reach
+}
+
+// How far a source is from its usual amounts, going by all of these tumblers.
 fn change(usual: [Amount; mold_count], taken: Sample, source: Source, measure: Measure) -> Int? {
   claim never panics
 

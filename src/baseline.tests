@@ -24,7 +24,9 @@ test "a furnace that wanders during the period widens its own limits, and not th
 
 test "a sample's change is split between the furnace and a mold" {
   taken = sample_with(21, mold => if mold == 5 { 8000 } else { 3000 })
-  expect weight_offset(taken, :furnace) == 3000
+
+  // Mold 5 is past its limit, and the median of the other eleven's noise is -100.
+  expect weight_offset(taken, :furnace) == 2900
   expect weight_offset(taken, :mold(5)) == 5300
   expect weight_offset(taken, :mold(6)) == -300
 }
@@ -37,6 +39,22 @@ test "leaving out the heaviest molds doesn't make the furnace look light" {
 
   taken.tumblers.truncate(2)
   expect weight_offset(taken, each(Source.furnace, Source.mold(1))) is none
+}
+
+test "molds are left out of the furnace's point only if three, and more than half, are left" {
+  (deviations, offset) = each(
+    (copy [0, 10, 30, 9000][..], 10),
+    ([0, 10, 1500], 10),
+    ([-9000, 0, 10, 30, 50, 9000, 9000], 20),
+    ([-9000, 0, 10, 30, 9000, 9000], 20),
+  )
+  var taken = sample_with(21, _ => 0)
+  taken.tumblers.truncate(deviations.size)
+  for at, deviation in deviations {
+    taken.tumblers[at].amounts.weight = 300_500 + 500 * at + deviation
+  }
+
+  expect weight_offset(taken, :furnace) == offset
 }
 
 test "a period that's too short, lacks a mold or doesn't vary is refused" {

@@ -19,10 +19,111 @@ pub proof fn shared_shift_moves_only_the_furnace(
       and rise(was, now, measure) == if source is :furnace { shift } else { 0 }
   }
 
+  figures = approved.normals.get(measure)
+  shared_shift_moves_a_change(figures.usual, before, after, measure, shift, source)
+  if source is not :furnace { return }
+
+  // The same molds are left out of the furnace's point, and the rest have all shifted.
+  (were_out, are_out) =
+    (figures.molds_outside(before, measure), figures.molds_outside(after, measure))
+  prove every mold: Mold { were_out.has(mold) == are_out.has(mold) } by {
+    shared_shift_moves_a_change(figures.usual, before, after, measure, shift, :mold(mold))
+  }
+
+  the_rest_shift_too(before, after, were_out, are_out, measure, shift)
+  shared_shift_moves_a_change(
+    figures.usual,
+    before.without(were_out),
+    after.without(are_out),
+    measure,
+    shift,
+    source,
+  )
+}
+
+proof fn shared_shift_moves_a_change(
+  usual: [Amount; mold_count],
+  before: Sample,
+  after: Sample,
+  measure: Measure,
+  shift: Int,
+  source: Source,
+) {
+  require is_shifted(before, after, measure, shift)
+
+  claim if change(usual, before, source, measure) is some(was) {
+    change(usual, after, source, measure) is some(now)
+      and now - was == if source is :furnace { shift } else { 0 }
+  } else {
+    change(usual, after, source, measure) is none
+  }
+
   if before.tumblers.size < compare.fewest_molds { return }
-  usual = approved.normals.get(measure).usual
   (from, to) = (deviations_of(usual, before, measure), deviations_of(usual, after, measure))
   compare.shared_shift_blames_no_mold(from, to, shift, index_in(before, source))
+}
+
+proof fn the_rest_shift_too(
+  before: Sample,
+  after: Sample,
+  were_out: [Mold],
+  are_out: [Mold],
+  measure: Measure,
+  shift: Int,
+) {
+  require is_shifted(before, after, measure, shift)
+  require every mold: Mold { were_out.has(mold) == are_out.has(mold) }
+  decreases before.tumblers.size
+
+  claim is_shifted(before.without(were_out), after.without(are_out), measure, shift)
+
+  if before.tumblers.is_empty() { return }
+  last = before.tumblers.size - 1
+  the_rest_shift_too(
+    Sample { ..before, tumblers: before.tumblers[..last] },
+    Sample { ..after, tumblers: after.tumblers[..last] },
+    were_out,
+    are_out,
+    measure,
+    shift,
+  )
+}
+
+// The furnace's point is the median of just the molds whose own points are inside their limits, if
+// those are at least three and more than half. Otherwise it's the median of them all.
+pub proof fn molds_past_a_limit_have_no_part_in_the_furnace(
+  approved: Baseline,
+  taken: Sample,
+  measure: Measure,
+  past: [Mold],
+) {
+  require every mold: Mold {
+    past.has(mold)
+      == (approved.point(taken, :mold(mold)) is some(point)
+        and point.positions.get(measure).offset.abs() > point.positions.get(measure).reach)
+  }
+
+  claim if approved.point(taken, :furnace) is some(point) {
+    figures = approved.normals.get(measure)
+    left = taken.tumblers.filter(tumbler => not past.has(tumbler.mold))
+    used = if left.size >= 3 and 2 * left.size > taken.tumblers.size {
+      left
+    } else {
+      taken.tumblers
+    }
+
+    figures.limits[0].center + point.positions.get(measure).offset == compare.shared_change(
+      deviations_of(figures.usual, Sample { ..taken, tumblers: used }, measure)
+    )
+  }
+
+  found = approved.normals.get(measure).molds_outside(taken, measure)
+  prove every mold: Mold { past.has(mold) == found.has(mold) }
+  filter_same(
+    taken.tumblers,
+    tumbler => not past.has(tumbler.mold),
+    tumbler => not found.has(tumbler.mold),
+  )
 }
 
 // However far all of the molds shift together in each sample of a period, a mold's own usual amount
@@ -126,8 +227,12 @@ pub proof fn wear_stays_off_the_other_charts(
   }
 
   if taken.tumblers.size < compare.fewest_molds { return }
-  deviations = deviations_of(approved.normals.get(measure).usual, taken, measure)
-  (worn_at, source_at) = (index_in(taken, :mold(worn)), index_in(taken, source))
+  figures = approved.normals.get(measure)
+  used = if source is :furnace { figures.furnace_sample(taken, measure) } else { taken }
+  prove used.has_no_mold_twice()
+  prove every tumbler in used.tumblers { taken.tumblers.has(tumbler) }
+  deviations = deviations_of(figures.usual, used, measure)
+  (worn_at, source_at) = (index_in(used, :mold(worn)), index_in(used, source))
   compare.one_mold_cannot_blame_the_furnace(deviations, worn_at, low, high)
   if deviations.size >= 4 and source_at != worn_at {
     compare.one_mold_cannot_blame_another(deviations, worn_at, source_at, low, high)
@@ -143,6 +248,11 @@ spec fn index_in(taken: Sample, source: Source) -> Int {
 spec fn has_same_molds(before: Sample, after: Sample) -> Bool {
   before.tumblers.size == after.tumblers.size
     and every at, tumbler in before.tumblers { tumbler.mold == after.tumblers[at].mold }
+}
+
+spec fn is_shifted(before: Sample, after: Sample, measure: Measure, shift: Int) -> Bool {
+  has_same_molds(before, after)
+    and every at in 0..before.tumblers.size { gain(before, after, at, measure) == shift }
 }
 
 spec fn gain(before: Sample, after: Sample, at: Int, measure: Measure) -> Int? {

@@ -21,6 +21,24 @@ pub fn own_change(deviations: [Int], index: Size) -> Int {
   deviations[index] - median(without(deviations, index))
 }
 
+// Every mold's `own_change`, for the cost of one sort.
+pub fn own_changes(deviations: [Int]) -> List<Int> {
+  require deviations.size >= fewest_molds
+
+  ordered = deviations.sorted()
+  (lower, upper) = ((ordered.size - 2) / 2, (ordered.size - 1) / 2)
+  deviations.map(own => {
+    own - (other_at(ordered, own, lower) + other_at(ordered, own, upper)).floor_div(2)
+  })
+}
+
+// The value that would be at this index, if `own` were taken out.
+fn other_at(ordered: [Int], own: Int, index: Size) -> Int {
+  require index + 1 < ordered.size
+
+  if ordered[index] < own { ordered[index] } else { ordered[index + 1] }
+}
+
 fn without(values: [Int], index: Size) -> List<Int> {
   require index < values.size
 
@@ -32,6 +50,20 @@ fn median(values: [Int]) -> Int {
 
   ordered = values.sorted()
   (ordered[(values.size - 1) / 2] + ordered[values.size / 2]).floor_div(2)
+}
+
+pub proof fn own_changes_agree(deviations: [Int], index: Size) {
+  require deviations.size >= fewest_molds, index < deviations.size
+
+  claim own_changes(deviations)[index] == own_change(deviations, index)
+
+  spec ordered = deviations.sorted()
+  prove ordered.has(deviations[index])
+  at = ordered.find(deviations[index]) else return
+  permutation_sorted(without(deviations, index).sorted(), without(ordered, at), (a, b) => a < b)
+  prove every other in 0..ordered.size - 1 {
+    without(ordered, at)[other] == other_at(ordered, deviations[index], other)
+  }
 }
 
 // A shift in all of the molds goes whole to the furnace's chart, and none of it to a mold's.

@@ -62,6 +62,10 @@ pub fn Sample.amount(self, mold: Mold, measure: Measure) -> Int? {
   tumbler.amounts.get(measure)
 }
 
+pub fn Sample.without(self, molds: [Mold]) -> Sample {
+  Sample { tray: @tray, tumblers: @tumblers.filter(tumbler => not molds.has(tumbler.mold)) }
+}
+
 // The trays of those samples that have a tumbler from this mold.
 pub fn trays_holding(samples: [Sample], mold: Mold) -> List<Tray> {
   samples.filter_map(taken => {
