@@ -836,6 +836,41 @@ test "a worn mold doesn't get a steady furnace reported while another is out of 
   expect listed() == worn_seven_row
 }
 
+test "a signal stays, and ends at a good sample, if a late swap cuts the run that raised it" {
+  var screen = before_tray_280()
+  _ = screen.receive(off_by(28, 36, [7], 500) + steady(37, 40))
+  (keys, status) = each(("n", "›NEW"), ("nr", "›NEW"), ("na", "›ended"))
+  expect screen.press(keys + left.repeat(6) + "sy").contains("swap recorded after tray 340.")
+  if each(true, false) { screen = Screen.started() }
+  expect has_row(screen.press("\tr"), [status, "Mold 7 only", "261–379"])
+  expect listed() == "7,261,379,350,weight running high"
+}
+
+test "a cut run that goes on makes its signal NEW again, and its saved range ends" {
+  var screen = before_tray_280()
+  _ = screen.receive(off_by(28, 45, [7], 500))
+  expect not screen.press("nra").contains("NEW")
+  expect screen.press(left.repeat(15) + "sy").contains(" 1 NEW")
+  if each(true, false) { screen = Screen.started() }
+  expect screen.receive(steady(46, 80)).contains("Signal 1 of 1")
+  expect listed() == "7,261,459,350,weight running high"
+}
+
+test "a signal stays if a late swap cuts the climb that raised it" {
+  var screen = before_tray_280(), samples = steady(28, 40)
+  for at in 0..8 {
+    for edit tumbler in samples[at].tumblers {
+      tumbler.amounts.weight = 300_000 + 500 * tumbler.mold
+    }
+
+    samples[at].tumblers[6].amounts.weight += 100 * at - 400
+  }
+
+  expect has_row(screen.receive(samples), ["Mold 7 only", "weight climbing"])
+  _ = screen.press("n" + left.repeat(9) + "syr")
+  expect listed() == "7,261,359,350,weight climbing"
+}
+
 test "on a full disk, no decision is shown as made" {
   (keys, notice) = each(
     ("a", "Not acknowledged"),
