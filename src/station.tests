@@ -570,6 +570,27 @@ test "a late swap takes no tray off the list that's still in doubt" (
   }
 }
 
+test "no late swap erases a signal or what raised it, before or after a restart" (
+  spells: [(Excess, Repeats); 6],
+  gaps: [Repeats; 4],
+) {
+  set_time_limit(120s)
+  var desk = watching(), after_tray = 200
+  write_samples(samples_of(spells.flat_map(spell => List.filled(2, spell))))
+  desk.refresh()
+  for gap in gaps {
+    before = desk.charts.signals()
+    after_tray += 10 * gap
+    desk.record_late_swap(7, after_tray)
+    for signal in before {
+      expect desk.charts.signal(signal.id)?.reached_at_first.degrees
+        == signal.reached_at_first.degrees
+    }
+  }
+
+  expect reopened().charts.signals() == desk.charts.signals()
+}
+
 // Mold 7 is swapped after `swap_at` samples, and a baseline is approved halfway through the rest.
 fn signals_with_swap(samples: [Sample], swap_at: Size, is_late: Bool) -> List<Signal> {
   io.remove_tree("records")
