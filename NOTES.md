@@ -1,9 +1,5 @@
 # Notes
 
-## Open questions
-- **Should a signal that a late swap splits off a saved one go on the list by itself?** After a swap recorded on time, it would wait for `r`. For now it's saved with the swap if the range ran onward, since that range now ends, and rule 5 needs the later trays.
-- **Should a signal stay if a late swap cuts the run or climb that raised it?** For now it goes, or is raised at a later tray, as if the swap had been recorded on time. Its saved range stays as it was, even if it runs onward, until it's taken off.
-
 ## Rules that must always hold
 1. My limits don't move until I approve a new baseline.
 2. A shift in all the molds is reported once, against the furnace, and no mold is blamed for it.
@@ -20,6 +16,7 @@
 13. A late swap is recorded after just the tray that its question named, and is still there after a restart.
 14. A late swap changes no other mold's signals, nor the furnace's.
 15. A mold that's left out of the furnace's point has no part in it, and a shift in all the molds still moves that point by just that amount.
+16. A late swap never erases a signal, before or after a restart.
 
 ## Other rules
 - Trays are numbered in the order that they're filled, and hold glass from every mold. A sample is one tumbler from each mold, out of one tray. Not every tray is sampled.
@@ -40,7 +37,9 @@
 - A new mold is held to the old one's limits, until its own baseline or a whole one is approved. Runs and climbs start afresh after a swap or a new baseline.
 - With the cursor on the latest sample, a swap counts from after the latest tray that the gauge has begun when `y` is pressed. On an earlier one it's a *late* swap, and counts from after that sample's tray, even if the mold has no tumbler there or the file changes during the question. If a pattern shows after a swap, the signal needs its quiet samples, or another swap.
 - A late swap is refused at `s`, with no question, if the mold's last recorded swap is after that tray or a later one.
-- After a late swap, the mold's samples are judged again as if it had been recorded on time. Each of its signals with a pattern after the swap, and before any later approval of its own baseline, is NEW, even one that was acknowledged or has ended. No baseline changes, even if the swap is inside its period. The cursor stays where it was.
+- After a late swap, the mold's samples are judged again as if it had been recorded on time, except that the patterns which had raised a signal still count at that tray. Each of its signals with a pattern after the swap, and before any later approval of its own baseline, is NEW, even one that was acknowledged or has ended. No baseline changes, even if the swap is inside its period. The cursor stays where it was.
+- A run or climb that a late swap cut counts only while the file still shows it. It's a pattern after no swap, not even an earlier one. An outlier at the same tray isn't cut, so it's a pattern after the swap.
+- A late swap keeps the signals that are there when `y` is pressed, so not one whose lines are out of the file just then. A late swap in an old logbook keeps none.
 - A swap or a confirmed removal can't be undone. A swap that's recorded while the latest tray is mistyped keeps that number, so record it again after the correction, with the cursor on the latest sample.
 - Going to a signal that has got worse turns the chart to a measure that did.
 - An acknowledgment in an old logbook covers just what the signal showed at the tray that raised it. The first start that finds the signal, and can save, writes that in the logbook, so that a later correction of that tray can make it NEW. Earlier versions can't read a logbook that this one has saved.

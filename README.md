@@ -61,7 +61,9 @@ It's NEW again when any measure and side has a higher degree than when it was la
 ## A swap that you hear of late
 With the cursor on the latest sample, **s** records a swap as of now. For an earlier one, choose the mold, move the cursor to the last sample before the swap with **←**, and press **s**. The question names the mold and the tray. **y** records it, and **n** or **Escape** doesn't. It's refused if the mold's last recorded swap is after that same tray or a later one. Going to a signal that has ended moves the cursor too, so press **End** first if you mean now.
 
-It counts as if you'd recorded it at that tray, for the S mark, **o**, **b** and the mold's signals, which are worked out again. So a signal may end, be NEW again or become two, and one that was raised by a run or climb across the swap may go. If a signal whose saved range runs onward is split, the later ones are saved for you.
+It counts as if you'd recorded it at that tray, for the S mark, **o**, **b** and the mold's signals, which are worked out again. So a signal may end, be NEW again or become two. If a signal whose saved range runs onward is split, the later ones are saved for you.
+
+No signal goes. One that was raised by a run or climb across the swap stays, with the same signal tray. That *cut* pattern isn't one after the swap: it undoes no acknowledgment, and the first good sample after the signal tray ends the signal, unless a pattern comes first.
 
 ## A new mold
 A new mold is held to the old one's weight and diameter until you approve its *own baseline*. Record the swap with **s**. Once the mold has 10 tumblers, or better 25, choose it and press **End** and **o**. The charts preview it, and the panel has the old and new usual amounts. **[** and **]** move the period's ends to the cursor, **Enter** approves it and **Escape** cancels.
@@ -76,7 +78,7 @@ It judges the samples that arrive afterward, and for that mold's signals the app
 - Sound molds may be blamed when six to eleven molds shift together. The furnace is reported, and so are the molds that differ from most of the others. With six, that's all twelve, and with more it's the sound ones.
 - Sound molds may also be blamed in a sample of three, since half of one mold's wear shows on both of the others' charts.
 - A saved range follows only the signal with its own signal tray. If a correction or an old logbook makes two signals one, or raises one at an earlier tray, the later one's range stays as it was, even if it runs onward, until it's taken off. Save the earlier signal's range if it isn't on the list.
-- A saved range also stays as it was if a late swap cuts the run or climb that raised its signal. If the signal is now raised at a later tray, save that one's range before you take the old one off.
+- A saved range also stays as it was if an earlier version recorded a late swap that cut the run or climb which raised its signal. If the signal is now raised at a later tray, save that one's range before you take the old one off.
 - An older logbook wins over `recheck.csv`, which loses the rows that the logbook lacks. **Copy the list before you put an older logbook back.**
 
 ## What's proved

@@ -206,8 +206,6 @@ pub fn App.record_late_swap(edit self) {
     }
   }
 
-  // The swap may have cut the run that raised the selected signal.
-  if @selected_signal() is none { @select_source(@source) }
   @notice = :done("Mold {mold}: swap recorded after tray {tray}. Its own baseline: End, then o.")
 }
 

@@ -33,9 +33,12 @@ pub data Signal {
   findings: List<Finding>,
   reached: Severity,
   // What it showed at the tray that raised it.
+  raised_by: List<Finding>,
   reached_at_first: Severity,
   // The latest tray whose sample showed a pattern.
   last_seen_at: Tray,
+  // The same, leaving out the patterns that a late swap has cut.
+  last_uncut_at: Tray? = none,
   trays: TrayRange,
   // The searches that `trays` already allows for. Making them again for each sample of a long fault
   // would take quadratic time.
@@ -54,11 +57,14 @@ pub data Context {
   // The last tray before this mold was put in, if it has been swapped. To a chart and its signals,
   // the approval of a mold's own baseline is a swap too.
   swapped_after: Tray? = none,
+  // The patterns that had raised a signal at this tray when a late swap was recorded. If they still
+  // show, they count even though the swap cuts them.
+  kept: List<Finding> = [],
 }
 
-// Patterns start afresh with new limits or a new mold.
-fn Context.fresh_after(self) -> Tray {
-  if @swapped_after is some(tray) { max(tray, @watched_after) } else { @watched_after }
+// Whether the pattern that these points end with began before the swap.
+fn Context.cuts(self, points: [Point], finding: Finding) -> Bool {
+  @swapped_after is some(tray) and points[points.size - finding.pattern.samples].tray <= tray
 }
 
 pub type Chart {
@@ -75,6 +81,9 @@ pub type Chart {
   }
   claim if @open is some(signal) {
     is_raised_on(signal, @source, @points) and every other in @ended { other.id != signal.id }
+  }
+  claim if @open is some(signal) {
+    @points.last() is some(latest) and signal.last_seen_at <= latest.tray
   }
   // While a problem lasts, its range takes in every new tray.
   claim if @open is some(signal) { signal.trays.last is none }
@@ -164,12 +173,17 @@ pub fn Chart.add(edit self, point: Point, context: Context) {
     }
   }
 
-  // A swap has failed once a pattern shows after it.
+  // A swap has failed once a pattern shows after it, and one that it cut doesn't count.
+  claim if @open is some(signal) {
+    signal.last_uncut_at
+      == if has_uncut_pattern(@points, context) { point.tray } else { (old @open)?.last_uncut_at }
+  }
+
   claim if @open is some(signal) {
     every tray: Tray {
       signal.reached.failed_swaps.has(tray)
         == ((old @open is some(before) and before.reached.failed_swaps.has(tray))
-          or (context.swapped_after == tray and not is_quiet(@points, context)))
+          or (context.swapped_after == tray and has_uncut_pattern(@points, context)))
     }
   }
 
@@ -192,7 +206,7 @@ pub fn Chart.add(edit self, point: Point, context: Context) {
   // A lull can't split a shift. Unless its mold is swapped, a signal whose patterns have spanned
   // more than one sample stays open until 24 samples have gone by without one.
   claim if old @open is some(before) and not is_blip(before) and @open is none {
-    (context.swapped_after is some(tray) and tray >= before.last_seen_at)
+    (context.swapped_after is some(tray) and tray >= (before.last_uncut_at else 0))
       or (@points.size >= 24 and @points[@points.size - 24].tray > before.last_seen_at)
   }
 
@@ -218,13 +232,15 @@ pub fn Chart.add(edit self, point: Point, context: Context) {
   if found.is_empty() { return @end_if_recovered(point, context) }
 
   prove shows(@points, found[0], context)
+  is_uncut = found.any(finding => not context.cuts(@points, finding))
   var reached = @open?.reached else Severity.new()
-  reached.add(found, point, context.swapped_after)
+  reached.add(found, point, if is_uncut { context.swapped_after } else { none })
 
   var signal = @open.take() else Signal {
     id: SignalId { source: @source, raised_at: point.tray },
     findings: [],
     reached,
+    raised_by: found,
     reached_at_first: reached,
     last_seen_at: point.tray,
     trays: TrayRange { first: point.tray, last: none },
@@ -232,6 +248,7 @@ pub fn Chart.add(edit self, point: Point, context: Context) {
 
   signal.reached = reached
   signal.last_seen_at = point.tray
+  if is_uncut { signal.last_uncut_at = point.tray }
   signal.add_findings(found, @points, context.approved_through)
   @open = signal
 }
@@ -252,6 +269,7 @@ fn Signal.add_findings(edit self, found: [Finding], points: [Point], approved_th
 
   claim continues(self, old self) and @reached == old @reached
   claim @trays.last == old @trays.last and @last_seen_at == old @last_seen_at
+  claim @last_uncut_at == old @last_uncut_at
   claim every finding: Finding {
     @findings.has(finding) == ((old @findings).has(finding) or found.has(finding))
   }
@@ -280,6 +298,7 @@ spec fn is_raised_on(signal: Signal, source: Source, points: [Point]) -> Bool {
 
 spec fn continues(signal: Signal, before: Signal) -> Bool {
   signal.id == before.id
+    and signal.raised_by == before.raised_by
     and signal.reached_at_first == before.reached_at_first
     and signal.trays.first <= before.trays.first
     and every finding in before.findings { signal.findings.has(finding) }
@@ -290,7 +309,10 @@ fn patterns_shown(points: [Point], context: Context) -> List<Finding> {
 
   claim every finding: Finding { result.has(finding) == shows(points, finding, context) }
 
-  rules.findings(points_after(points.last_items(rules.longest_pattern), context.fresh_after()))
+  // Patterns start afresh with new limits or a new mold.
+  watched = points_after(points.last_items(rules.longest_pattern), context.watched_after)
+  rules.findings(watched)
+    .filter(finding => not context.cuts(points, finding) or context.kept.has(finding))
 }
 
 fn points_after(points: [Point], tray: Tray) -> [Point] {
@@ -311,7 +333,12 @@ fn Chart.end_if_recovered(edit self, latest: Point, context: Context) {
 // the old mold may still be on its way to the gauge.
 fn Signal.recovery_by_swap(self, latest: Point, context: Context) -> Tray? {
   swapped_after = try context.swapped_after
-  if @last_seen_at <= swapped_after < latest.tray and @is_good(latest) { latest.tray } else { none }
+  has_failed = @last_uncut_at is some(tray) and tray > swapped_after
+  if swapped_after < latest.tray and not has_failed and @is_good(latest) {
+    latest.tray
+  } else {
+    none
+  }
 }
 
 // If the latest points are quiet and average out near the center line, returns the tray of the
@@ -355,11 +382,26 @@ fn Signal.is_good(self, point: Point) -> Bool { @findings.all(finding => finding
 
 // The rules as README.md and NOTES.md word them, for the claims.
 
-// The chart ends with this pattern, and all of its points have the same limits and the same mold.
+// The chart ends with this pattern, and all of its points have the same limits. They have the same
+// mold too, unless the pattern raised a signal before the swap was recorded.
 spec fn shows(points: [Point], finding: Finding, context: Context) -> Bool {
-  if not rules.ends_with(points, finding) { return false }
-  first = points[points.size - finding.pattern.samples].tray
-  first > context.watched_after and if context.swapped_after is some(tray) { first > tray }
+  begins_after(points, finding, context.watched_after)
+    and (context.kept.has(finding) or begins_after(points, finding, context.swapped_after))
+}
+
+spec fn begins_after(points: [Point], finding: Finding, start: Tray?) -> Bool {
+  rules.ends_with(points, finding)
+    and if start is some(tray) { points[points.size - finding.pattern.samples].tray > tray }
+}
+
+spec fn has_uncut_pattern(points: [Point], context: Context) -> Bool {
+  any finding: Finding {
+    shows(points, finding, context) and begins_after(points, finding, context.swapped_after)
+  }
+}
+
+spec fn Context.fresh_after(self) -> Tray {
+  if @swapped_after is some(tray) { max(tray, @watched_after) } else { @watched_after }
 }
 
 // The highest degree among the patterns that the chart ends with, on one measure and side.
@@ -416,10 +458,10 @@ spec fn is_blip(signal: Signal) -> Bool {
     and every finding in signal.findings { finding.pattern is :outlier }
 }
 
-// This is a good sample from a mold that was put in after the signal's last pattern.
+// This is a good sample from a mold that was put in after the signal's last uncut pattern.
 spec fn is_cured_by_swap(signal: Signal, point: Point, context: Context) -> Bool {
   context.swapped_after is some(tray)
-    and signal.last_seen_at <= tray < point.tray
+    and (signal.last_uncut_at else 0) <= tray < point.tray
     and is_clear_of(signal, point)
 }
 

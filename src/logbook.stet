@@ -4,7 +4,7 @@ import csv
 import json { Json }
 import ./baseline { Baseline, OwnBaseline }
 import ./chart { Signal, SignalId, TrayRange }
-import ./rules
+import ./rules { Finding }
 import ./sample { Measure, Mold, Source, Tray, mold_count }
 import ./severity { Severity }
 
@@ -89,6 +89,8 @@ pub type Logbook {
   // Those of an old logbook, which didn't record what a signal had shown. None is ever added.
   pub readonly old_acknowledgments: Map<SignalId, Moment> = Map(),
   pub readonly swaps: List<Swap> = [],
+  // The patterns that had raised each signal when a swap at an earlier tray was recorded.
+  pub readonly kept_patterns: Map<SignalId, List<Finding>> = Map(),
   pub readonly rechecks: Map<SignalId, Recheck> = Map(),
 }
   claim every own in @own_approvals { own.approvals_before <= @approvals.size }
@@ -269,6 +271,17 @@ pub fn Logbook.pin_old_acknowledgments(edit self, signals: [Signal]) {
 // The new mold is held to the old one's limits, until another baseline is approved.
 pub fn Logbook.record_swap(edit self, swapped: Swap) { @swaps.push(swapped) }
 
+// Keeps a late swap from erasing those of its mold's signals that were raised after its tray.
+pub fn Logbook.keep_signals(edit self, signals: [Signal], after_tray: Tray) {
+  for signal in signals {
+    if signal.id.raised_at > after_tray { @kept_patterns[signal.id] = signal.raised_by }
+  }
+}
+
+pub fn Logbook.kept_at(self, source: Source, tray: Tray) -> List<Finding> {
+  @kept_patterns.get(SignalId { source, raised_at: tray }) else []
+}
+
 // It has the earlier logbook's swaps, and just this one more.
 pub spec fn Logbook.adds_swap_to(self, earlier: Logbook, mold: Mold, after_tray: Tray) -> Bool {
   @swaps.last() is some(added)
@@ -313,11 +326,12 @@ pub fn Logbook.renewal_before(self, source: Source, tray: Tray) -> Tray? {
   max(approval.watched_after, swapped else 0)
 }
 
-// Both logbooks give this tray the same limits and the same molds.
+// Both logbooks give this tray the same limits, molds and kept patterns.
 pub spec fn Logbook.agrees_on(self, tray: Tray, other: Logbook) -> Bool {
   @approval_for(tray) == other.approval_for(tray) and every source: Source {
     @own_for(source, tray) == other.own_for(source, tray)
       and @renewal_before(source, tray) == other.renewal_before(source, tray)
+      and @kept_at(source, tray) == other.kept_at(source, tray)
   }
 }
 

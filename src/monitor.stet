@@ -73,6 +73,7 @@ fn judge(edit plotted: Chart, taken: Sample, limits: Baseline, log: Logbook) {
     approved_through: period.last,
     watched_after: approval.watched_after,
     swapped_after: log.renewal_before(plotted.source, taken.tray),
+    kept: log.kept_at(plotted.source, taken.tray),
   }
 
   plotted.add(point, context)
@@ -115,6 +116,7 @@ spec fn judged(plotted: Chart, taken: Sample, log: Logbook) -> Chart? {
     approved_through: (try log.period_for(plotted.source, taken.tray)).last,
     watched_after: approval.watched_after,
     swapped_after: log.renewal_before(plotted.source, taken.tray),
+    kept: log.kept_at(plotted.source, taken.tray),
   })
 }
 
@@ -166,6 +168,7 @@ pub proof fn ignores_other_swaps(
   require after.approvals == before.approvals, after.own_approvals == before.own_approvals
   require every tray: Tray {
     before.swap_before(source, tray) == after.swap_before(source, tray)
+      and before.kept_at(source, tray) == after.kept_at(source, tray)
   }
 
   claim replayed(source, samples, before) == replayed(source, samples, after)
@@ -173,7 +176,7 @@ pub proof fn ignores_other_swaps(
   latest = samples.last() else return
   ignores_other_swaps(source, samples[..samples.size - 1], before, after)
 
-  // These four are all that `judged` reads from a logbook.
+  // Besides the kept patterns, these four are all that `judged` reads from a logbook.
   prove before.approval_for(latest.tray) == after.approval_for(latest.tray)
   prove before.baseline_for(latest.tray) == after.baseline_for(latest.tray)
   prove before.period_for(source, latest.tray) == after.period_for(source, latest.tray)

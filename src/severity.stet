@@ -25,7 +25,8 @@ pub fn Severity.degree(self, measure: Measure, side: Side) -> Degree {
   if side is :high { @degrees.get(measure).high } else { @degrees.get(measure).low }
 }
 
-// Takes in the patterns that end at `latest`, whose mold was put in after `swapped_after`.
+// Takes in the patterns that end at `latest`. If one of them is all from a mold that a swap put in,
+// that was after `swapped_after`.
 pub fn Severity.add(edit self, found: [Finding], latest: Point, swapped_after: Tray?) {
   require not found.is_empty()
 

@@ -300,6 +300,7 @@ pub fn Station.record_late_swap(edit self, mold: Mold, after_tray: Tray) {
   if @late_swap_refusal(mold, after_tray) is some(reason) { fail reason }
 
   var changed = @log
+  changed.keep_signals(@charts.chart_of(:mold(mold)).signals(), after_tray)
   changed.record_swap(Swap { time: Clock.now(), mold, after_tray })
   prove changed.adds_swap_to(@log, mold, after_tray)
   charts = Monitor.of(@gauge.samples, changed)

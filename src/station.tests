@@ -317,16 +317,44 @@ test "a late swap that can't be saved ends no signal" {
   expect desk.has_open_signal(7) and listed() == "7,201,onward,210,weight over limit"
 }
 
-test "a late swap starts a run afresh, and the range that was saved for it stays" {
+test "a signal and its saved range stay through two late swaps that cut its run" {
   var desk = watching()
   add_samples(off_by(21, 32, [7], 600))
   desk.refresh()
   desk.save_recheck(desk.charts.signals()[0])
 
   desk.record_late_swap(7, 230)
-  expect desk.charts.signals().map(signal => signal.id.raised_at) == [320]
-  desk.record_late_swap(7, 240)
-  expect desk.charts.signals().is_empty() and listed() == "7,201,onward,290,weight running high"
+  expect desk.charts.signals().map(signal => signal.id.raised_at) == [290]
+  desk.record_late_swap(7, 260)
+  expect desk.has_open_signal(7) and listed() == "7,201,onward,290,weight running high"
+
+  add_samples(steady(33, 34))
+  desk.refresh()
+  expect listed() == "7,201,339,290,weight running high"
+}
+
+test "a cut run counts only while the file shows it" {
+  var desk = watching()
+  samples = steady(1, 20) + off_by(21, 29, [7], 600)
+  write_samples(samples)
+  desk.refresh()
+  desk.record_late_swap(7, 250)
+
+  write_samples(steady(1, 29))
+  expect reopened().charts.signals().is_empty()
+  write_samples(samples)
+  expect reopened().charts.signals().map(signal => signal.id.raised_at) == [290]
+}
+
+test "an outlier at the end of a cut run is a pattern after the swap" {
+  var desk = watching()
+  add_samples(off_by(21, 28, [7], 600) + [heavy_seven(29)] + steady(30, 52))
+  desk.refresh()
+  desk.acknowledge(desk.charts.signals()[0])
+  desk.record_late_swap(7, 250)
+  desk.save_recheck(desk.charts.signals()[0])
+  expect listed() == `7,201,onward,290,"weight over limit, running high"`
+  expect desk.is_new(desk.charts.signals()[0])
 }
 
 test "a late swap that splits a saved signal leaves the new mold's bad trays on the list" {
@@ -503,26 +531,42 @@ test "if each signal is saved once, every tray that a mold may have spoiled is l
   }
 }
 
+// A pattern on mold 7's chart, in a slow model from the rules' words.
+data Sighting { tray: Int, measure: Measure, sign: Int, degree: Int, length: Int }
+
+// The patterns that end at this tray. Those in `kept` count even across a swap.
+fn Station.sightings_at(self, tray: Int, kept: [Sighting]) -> List<Sighting> {
+  since = @charts.chart_of(:mold(7)).points.filter(point => 200 < point.tray <= tray).reversed()
+  var found = List<Sighting>()
+  for measure in Measure.all {
+    limits = since[0].positions.get(measure)
+    for sign in [1, -1] {
+      leans = since.map(other => sign * other.positions.get(measure).offset)
+      is_run = leans.size >= 9 and leans[..9].all(lean => 2 * lean > limits.sigma)
+      is_trend = leans.size >= 8 and every at in 0..7 { leans[at] > leans[at + 1] }
+      outlier = Sighting { tray, measure, sign, degree: 2, length: 1 }
+      if is_run { found.push(Sighting { ..outlier, degree: 1, length: 9 }) }
+      if is_trend { found.push(Sighting { ..outlier, degree: 1, length: 8 }) }
+      if leans[0] > limits.reach { found.push(outlier) }
+      if leans[0] > 2 * limits.reach { found.push(Sighting { ..outlier, degree: 3 }) }
+    }
+  }
+
+  found.filter(seen => kept.has(seen) or not @is_cut(seen))
+}
+
+fn Station.is_cut(self, seen: Sighting) -> Bool {
+  @log.swaps.any(swapped => seen.tray - 10 * seen.length < swapped.after_tray < seen.tray)
+}
+
 // Each degree that a signal of mold 7 has reached or passed, and each swap that it has outlasted.
-// This is a slow model, from the rule's words.
-fn Station.shown_by(self, signal: Signal) -> Set<Text> {
-  points = @charts.chart_of(:mold(7)).points
+fn Station.shown_by(self, signal: Signal, kept: [Sighting]) -> Set<Text> {
   var shown = Set<Text>()
-  for point in points {
-    if point.tray < signal.id.raised_at or point.tray > signal.last_seen_at { continue }
-    swap = @log.swaps.last_where(swapped => swapped.after_tray < point.tray)?.after_tray else 0
-    since = points.filter(other => max(swap, 200) < other.tray <= point.tray).reversed()
-    for measure in Measure.all {
-      limits = point.positions.get(measure)
-      for sign in [1, -1] {
-        leans = since.map(other => sign * other.positions.get(measure).offset)
-        is_run = leans.size >= 9 and leans[..9].all(lean => 2 * lean > limits.sigma)
-        is_trend = leans.size >= 8 and every at in 0..7 { leans[at] > leans[at + 1] }
-        is_outlier = leans[0] > limits.reach
-        if is_run or is_trend or is_outlier { shown.extend(["{measure} {sign} 1", "swap {swap}"]) }
-        if is_outlier { shown.add("{measure} {sign} 2") }
-        if leans[0] > 2 * limits.reach { shown.add("{measure} {sign} 3") }
-      }
+  for tray in signal.id.raised_at..=signal.last_seen_at by 10 {
+    swap = @log.swaps.last_where(swapped => swapped.after_tray < tray)?.after_tray
+    for seen in @sightings_at(tray, kept) {
+      for degree in 1..=seen.degree { shown.add("{seen.measure} {seen.sign} {degree}") }
+      if swap is some(after_tray) and not @is_cut(seen) { shown.add("swap {after_tray}") }
     }
   }
 
@@ -591,31 +635,49 @@ test "no late swap erases a signal or what raised it, before or after a restart"
   expect reopened().charts.signals() == desk.charts.signals()
 }
 
+type Recorded = on_time | late | not_yet
+
 // Mold 7 is swapped after `swap_at` samples, and a baseline is approved halfway through the rest.
-fn signals_with_swap(samples: [Sample], swap_at: Size, is_late: Bool) -> List<Signal> {
+fn signals_with_swap(samples: [Sample], swap_at: Size, recorded: Recorded) -> List<Signal> {
   io.remove_tree("records")
   var desk = watching()
   write_samples(samples[..swap_at])
   desk.refresh()
-  if not is_late { _ = desk.record_swap(7) }
+  if recorded is :on_time { _ = desk.record_swap(7) }
 
   write_samples(samples[..(swap_at + samples.size) / 2])
   desk.refresh()
   desk.approve(Baseline.of(steady(1, 12)))
   write_samples(samples)
   desk.refresh()
-  if is_late { desk.record_late_swap(7, 10 * swap_at) }
+  if recorded is :late { desk.record_late_swap(7, 10 * swap_at) }
   desk.charts.signals()
 }
 
-test "a late swap gives the same signals as one that was recorded on time" (
+test "a late swap gives the signals of one recorded on time, apart from one whose run it cuts" (
   spells: [(Excess, Repeats); 6],
   choice: u8,
 ) {
   samples = samples_of(spells)
   swap_at = 20 + choice % (samples.size - 20)
-  expect signals_with_swap(samples, swap_at, is_late: true)
-    == signals_with_swap(samples, swap_at, is_late: false)
+  var late = signals_with_swap(samples, swap_at, :late)
+  var timely = signals_with_swap(samples, swap_at, :on_time)
+  for was in signals_with_swap(samples, swap_at, :not_yet) {
+    since_swap = was.id.raised_at / 10 - swap_at
+    is_cut = was.raised_by.any(finding => 0 < since_swap < finding.pattern.samples)
+    if was.id.source != :mold(7) or not is_cut { continue }
+
+    // The cut signal stays, and takes in the patterns that show while it's open.
+    kept = late.remove(late.find_where(signal => signal.id == was.id) else panic("it was erased"))
+    timely.retain(signal => {
+      not (signal.id.source == :mold(7)
+        and kept.id.raised_at <= signal.id.raised_at
+        and signal.last_seen_at <= kept.last_seen_at
+        and signal.findings.all(finding => kept.findings.has(finding)))
+    })
+  }
+
+  expect late == timely
 }
 
 type Turn =
@@ -631,6 +693,7 @@ test "a signal is NEW just when it has shown more than at its last acknowledgmen
 ) {
   set_time_limit(120s)
   var desk = watching(), samples = steady(1, 29), seen = Map<SignalId, Set<Text>>()
+  var kept = List<Sighting>()
   for watch in watches {
     match watch.turn {
       :measure(weight, diameter, repeats) => {
@@ -642,16 +705,20 @@ test "a signal is NEW just when it has shown more than at its last acknowledgmen
         samples[at] = off_by(at + 1, at + 1, [7], weight.amount)[0]
       }
       :swap => _ = desk.record_swap(7)
-      :late_swap(back) => desk.record_late_swap(
-        7,
-        10 * (samples.size - back),
-      ) catch OutOfOrder(_) {}
+      :late_swap(back) => {
+        signals = desk.charts.chart_of(:mold(7)).signals()
+        raising = signals.flat_map(signal => desk.sightings_at(signal.id.raised_at, kept))
+        {
+          desk.record_late_swap(7, 10 * (samples.size - back))
+          kept.extend(raising)
+        } catch OutOfOrder(_) {}
+      }
     }
 
     write_samples(samples)
     if watch.is_stopped { desk = reopened() } else { desk.refresh() }
     for signal in desk.charts.chart_of(:mold(7)).signals() {
-      shown = desk.shown_by(signal)
+      shown = desk.shown_by(signal, kept)
       expect desk.is_new(signal)
         != (seen.get(signal.id) is some(covered) and covered.has_all(shown))
       if watch.is_acknowledged and desk.is_new(signal) {

@@ -718,11 +718,11 @@ test "a pattern after a late swap makes the same signal NEW again" {
   expect screen.text().contains(" 1 NEW") and not screen.press("a").contains("NEW")
 }
 
-test "if a late swap cuts the selected signal's run, r saves the one that replaces it" {
+test "if a late swap cuts the selected signal's run, r still saves that signal" {
   var screen = before_tray_300()
   _ = screen.receive(off_by(30, 40, [7], 600))
   _ = screen.press("n" + left.repeat(9) + "syr")
-  expect listed() == "7,281,onward,400,weight running high"
+  expect listed() == "7,281,onward,370,weight running high"
 }
 
 test "only y records a late swap, and new samples don't move its tray" {
