@@ -100,8 +100,9 @@ These go by the rules' numbers in NOTES.md. None of them rules out a crash.
 10. **A mold's own baseline.** It gives that mold its new usual amounts and a center line of zero for all later trays, with the same sigma and distance to its limits, and counts as a swap for it in 5, 7 and 8. It changes no point or signal that's already there, and no other chart's limits, usual amounts, period or start of runs. That it lasts until it's replaced is only tested.
 11. **Its figures.** However far all the molds shift together in each sample of the period, its usual amounts come out the same. That they're the right amounts, from at least 10 tumblers, and the ones that were on the screen is only tested.
 12. **Wear.** A mold with an open signal only gets its own baseline if it has a swap after the first tray of its present period. The new period always starts after its last recorded swap. That it's allowed in the other cases is only tested.
-13. **A late swap.** Answering yes either saves just one swap, for the question's mold and tray, or is refused and changes no swap or signal. A yes is refused as out of order exactly when the mold's last recorded swap is after that tray or a later one. These are only tested: that **s** refuses such a swap before it asks, that the question shows the cursor's tray and keeps it while samples arrive, and that the signals are those of a swap recorded on time.
+13. **A late swap.** Answering yes either saves just one swap, for the question's mold and tray, or is refused and changes no swap or signal. A yes is refused as out of order exactly when the mold's last recorded swap is after that tray or a later one. These are only tested: that **s** refuses such a swap before it asks, that the question shows the cursor's tray and keeps it while samples arrive, and that the signals are those of a swap recorded on time, apart from a cut one.
 14. **The other charts.** A late swap changes no point or signal of another mold, or of the furnace.
 15. **The furnace's point.** It's worked out from just the molds whose own points are inside their limits, if those are at least three and more than half, and otherwise from them all. 2 and 3 hold either way.
+16. **No signal is erased.** After a late swap, its mold has every signal that it had, with the same signal tray. The saved logbook gives those signals again from the same samples. In 4, 5, 7 and 8, a cut pattern that's kept counts as a pattern, but not as one since the swap.
 
 The screen is only tested: what it shows, that it keeps checking the file, and that only the inspector's keys acknowledge a signal or record a swap. On simulated noise with a baseline of 25 samples, there's a false signal about once in 70 samples.

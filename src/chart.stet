@@ -1,5 +1,7 @@
 // One source's points and signals. A problem is one signal for as long as it lasts, however many
 // samples, patterns and measures show it.
+part rejudging
+
 import ./baseline { Point }
 import ./rules { Finding }
 import ./sample { Measure, Source, Tray }
@@ -64,6 +66,8 @@ pub data Context {
 
 // Whether the pattern that these points end with began before the swap.
 fn Context.cuts(self, points: [Point], finding: Finding) -> Bool {
+  require points.size >= finding.pattern.samples
+
   @swapped_after is some(tray) and points[points.size - finding.pattern.samples].tray <= tray
 }
 
@@ -83,7 +87,8 @@ pub type Chart {
     is_raised_on(signal, @source, @points) and every other in @ended { other.id != signal.id }
   }
   claim if @open is some(signal) {
-    @points.last() is some(latest) and signal.last_seen_at <= latest.tray
+    @points.last() is some(latest)
+      and (signal.last_uncut_at else 0) <= signal.last_seen_at <= latest.tray
   }
   // While a problem lasts, its range takes in every new tray.
   claim if @open is some(signal) { signal.trays.last is none }
@@ -152,6 +157,9 @@ pub fn Chart.add(edit self, point: Point, context: Context) {
         not is_quiet(@points, context)
           and signal.id == SignalId { source: @source, raised_at: point.tray }
           and signal.reached_at_first == signal.reached
+          and every finding: Finding {
+            signal.raised_by.has(finding) == shows(@points, finding, context)
+          }
       }
   }
 
@@ -192,7 +200,7 @@ pub fn Chart.add(edit self, point: Point, context: Context) {
     if @open is some(signal) {
       @ended == old @ended
         and continues(signal, before)
-        and (signal.last_seen_at == before.last_seen_at or not is_quiet(@points, context))
+        and (signal == before or not is_quiet(@points, context))
     } else {
       @ended.last() is some(signal)
         and @ended == old @ended + [signal]

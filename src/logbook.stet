@@ -3,7 +3,7 @@
 import csv
 import json { Json }
 import ./baseline { Baseline, OwnBaseline }
-import ./chart { Signal, SignalId, TrayRange }
+import ./chart { Chart, Signal, SignalId, TrayRange }
 import ./rules { Finding }
 import ./sample { Measure, Mold, Source, Tray, mold_count }
 import ./severity { Severity }
@@ -272,9 +272,46 @@ pub fn Logbook.pin_old_acknowledgments(edit self, signals: [Signal]) {
 pub fn Logbook.record_swap(edit self, swapped: Swap) { @swaps.push(swapped) }
 
 // Keeps a late swap from erasing those of its mold's signals that were raised after its tray.
-pub fn Logbook.keep_signals(edit self, signals: [Signal], after_tray: Tray) {
-  for signal in signals {
+pub fn Logbook.keep_signals(edit self, plotted: Chart, after_tray: Tray) {
+  claim @keeps_patterns_of(plotted, old self, after_tray)
+  claim every id: SignalId {
+    id.source == plotted.source or @kept_patterns.get(id) == (old @kept_patterns).get(id)
+  }
+
+  signals = plotted.signals()
+  for at, signal in signals {
+    invariant every id: SignalId {
+      if id.raised_at > after_tray and signals[..at].any(done => done.id == id) {
+        any done in signals[..at] { done.id == id and @kept_patterns.get(id) == done.raised_by }
+      } else {
+        @kept_patterns.get(id) == (old @kept_patterns).get(id)
+      }
+    }
+
     if signal.id.raised_at > after_tray { @kept_patterns[signal.id] = signal.raised_by }
+  }
+}
+
+// It keeps what raised the chart's signals after that tray, and adds nothing else to `earlier`.
+pub spec fn Logbook.keeps_patterns_of(
+  self,
+  plotted: Chart,
+  earlier: Logbook,
+  after_tray: Tray,
+) -> Bool {
+  every tray: Tray {
+    (now, was) = (@kept_at(plotted.source, tray), earlier.kept_at(plotted.source, tray))
+    if tray <= after_tray {
+      now == was
+    } else {
+      every finding: Finding {
+        if plotted.has_raised(tray, finding) {
+          now.has(finding)
+        } else {
+          was.has(finding) or not now.has(finding)
+        }
+      }
+    }
   }
 }
 
@@ -324,6 +361,27 @@ pub fn Logbook.renewal_before(self, source: Source, tray: Tray) -> Tray? {
   swapped = @swap_before(source, tray)
   approval = @own_approvals.last_where(own => own.precedes(source, tray)) else return swapped
   max(approval.watched_after, swapped else 0)
+}
+
+pub proof fn Logbook.renews_no_earlier_than(
+  self,
+  earlier: Logbook,
+  mold: Mold,
+  after_tray: Tray,
+  tray: Tray,
+) {
+  require @adds_swap_to(earlier, mold, after_tray), not earlier.is_swapped_after(mold, after_tray)
+  require @own_approvals == earlier.own_approvals
+
+  spec source = Source.mold(mold)
+  claim tray > after_tray or @renewal_before(source, tray) == earlier.renewal_before(source, tray)
+  claim if earlier.renewal_before(source, tray) is some(was) {
+    @renewal_before(source, tray) is some(now) and was <= now < tray
+  }
+
+  prove @swap_before(source, tray)
+    == if tray > after_tray { after_tray } else { earlier.swap_before(source, tray) }
+  prove tray <= after_tray or earlier.swap_before(source, tray) == earlier.last_swap(mold)
 }
 
 // Both logbooks give this tray the same limits, molds and kept patterns.

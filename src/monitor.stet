@@ -2,7 +2,7 @@
 import ./baseline { Baseline }
 import ./chart { Chart, Context, Signal, SignalId }
 import ./logbook { Logbook }
-import ./sample { Sample, Source, Tray, source_count }
+import ./sample { Mold, Sample, Source, Tray, source_count }
 
 pub type Monitor { charts: List<Chart> } where charts.size == source_count
   claim every index, plotted in @charts { plotted.source.index() == index }
@@ -77,6 +77,7 @@ fn judge(edit plotted: Chart, taken: Sample, limits: Baseline, log: Logbook) {
   }
 
   plotted.add(point, context)
+  prove (old plotted).with_point(point, context) == plotted
   proof chart.outlier_is_not_quiet(plotted.points, point, context)
 }
 
@@ -110,14 +111,18 @@ pub fn Monitor.signal(self, id: SignalId) -> read Signal? {
 // A chart after one more sample, which is judged against the limits approved for its tray. It's
 // none if the sample is out of order.
 spec fn judged(plotted: Chart, taken: Sample, log: Logbook) -> Chart? {
-  approval = log.approval_for(taken.tray) else return plotted
+  if log.approval_for(taken.tray) is none { return plotted }
   point = log.baseline_for(taken.tray)?.point(taken, plotted.source) else return plotted
-  plotted.with_point(point, Context {
-    approved_through: (try log.period_for(plotted.source, taken.tray)).last,
-    watched_after: approval.watched_after,
-    swapped_after: log.renewal_before(plotted.source, taken.tray),
-    kept: log.kept_at(plotted.source, taken.tray),
-  })
+  plotted.with_point(point, try context_at(plotted.source, taken.tray, log))
+}
+
+spec fn context_at(source: Source, tray: Tray, log: Logbook) -> Context? {
+  Context {
+    approved_through: (try log.period_for(source, tray)).last,
+    watched_after: (try log.approval_for(tray)).watched_after,
+    swapped_after: log.renewal_before(source, tray),
+    kept: log.kept_at(source, tray),
+  }
 }
 
 // A source's chart after all of these samples.
@@ -181,4 +186,75 @@ pub proof fn ignores_other_swaps(
   prove before.baseline_for(latest.tray) == after.baseline_for(latest.tray)
   prove before.period_for(source, latest.tray) == after.period_for(source, latest.tray)
   prove before.renewal_before(source, latest.tray) == after.renewal_before(source, latest.tray)
+}
+
+// After a late swap, a mold's chart has every signal that it had.
+pub proof fn late_swap_erases_no_signal(
+  mold: Mold,
+  after_tray: Tray,
+  samples: [Sample],
+  before: Logbook,
+  after: Logbook,
+  was: Chart,
+  now: Chart,
+) {
+  require sample.is_in_tray_order(samples)
+  require replayed(:mold(mold), samples, before) == was,
+    replayed(:mold(mold), samples, after) == now
+  require after.approvals == before.approvals, after.own_approvals == before.own_approvals
+  require after.adds_swap_to(before, mold, after_tray),
+    not before.is_swapped_after(mold, after_tray)
+  require after.keeps_patterns_of(was, before, after_tray)
+
+  claim every id: SignalId { not was.has_id(id) or now.has_id(id) }
+
+  source = Source.mold(mold)
+  prove every taken in samples { is_late_at(taken.tray, before, after, was) } by {
+    prove before.approval_for(taken.tray) == after.approval_for(taken.tray)
+    after.renews_no_earlier_than(before, mold, after_tray, taken.tray)
+  }
+
+  replay_keeps_signals(source, samples, before, after, was, now)
+}
+
+spec fn is_late_at(tray: Tray, before: Logbook, after: Logbook, was: Chart) -> Bool {
+  earlier = context_at(was.source, tray, before) else return true
+  later = context_at(was.source, tray, after) else return true
+  later.is_late_form_of(earlier, was, tray)
+}
+
+proof fn replay_keeps_signals(
+  source: Source,
+  samples: [Sample],
+  before: Logbook,
+  after: Logbook,
+  was: Chart,
+  now: Chart,
+) {
+  require sample.is_in_tray_order(samples)
+  require replayed(source, samples, before) == was, replayed(source, samples, after) == now
+  require after.approvals == before.approvals, after.own_approvals == before.own_approvals
+  require every taken in samples { is_late_at(taken.tray, before, after, was) }
+
+  claim now.keeps_signals_of(was)
+
+  latest = samples.last() else return
+  rest = samples[..samples.size - 1]
+  was_shorter = replayed(source, rest, before) else return
+  now_shorter = replayed(source, rest, after) else return
+  prove before.baseline_for(latest.tray) == after.baseline_for(latest.tray)
+  point = before.baseline_for(latest.tray)?.point(latest, source) else {
+    replay_keeps_signals(source, rest, before, after, was_shorter, now_shorter)
+    return
+  }
+
+  earlier = context_at(source, latest.tray, before) else return
+  later = context_at(source, latest.tray, after) else return
+  chart.raises_only_at_its_tray(was_shorter, point, earlier, was)
+  prove every taken in rest { is_late_at(taken.tray, before, after, was_shorter) } by {
+    prove taken.tray != point.tray and is_late_at(taken.tray, before, after, was)
+  }
+
+  replay_keeps_signals(source, rest, before, after, was_shorter, now_shorter)
+  chart.next_point_keeps_signals(point, was_shorter, now_shorter, earlier, later, was, now)
 }

@@ -297,10 +297,16 @@ pub fn Station.record_late_swap(edit self, mold: Mold, after_tray: Tray) {
     source == :mold(mold) or @charts.chart_of(source) == (old @charts).chart_of(source)
   }
 
+  // It erases none of that mold's.
+  spec was = (old @charts).chart_of(:mold(mold))
+  claim every id: SignalId {
+    not was.has_id(id) or @charts.chart_of(:mold(mold)).has_id(id)
+  }
+
   if @late_swap_refusal(mold, after_tray) is some(reason) { fail reason }
 
   var changed = @log
-  changed.keep_signals(@charts.chart_of(:mold(mold)).signals(), after_tray)
+  changed.keep_signals(@charts.chart_of(:mold(mold)), after_tray)
   changed.record_swap(Swap { time: Clock.now(), mold, after_tray })
   prove changed.adds_swap_to(@log, mold, after_tray)
   charts = Monitor.of(@gauge.samples, changed)
@@ -309,6 +315,16 @@ pub fn Station.record_late_swap(edit self, mold: Mold, after_tray: Tray) {
   } by {
     monitor.ignores_other_swaps(source, @gauge.samples, @log, changed)
   }
+
+  proof monitor.late_swap_erases_no_signal(
+    mold,
+    after_tray,
+    @gauge.samples,
+    @log,
+    changed,
+    @charts.chart_of(:mold(mold)),
+    charts.chart_of(:mold(mold)),
+  )
 
   // These are saved with the swap, or a power cut in between could take trays off the list.
   spec judged_by = changed
