@@ -871,6 +871,56 @@ test "a signal stays if a late swap cuts the climb that raised it" {
   expect listed() == "7,261,359,350,weight climbing"
 }
 
+// At tray 540, these molds have been 3 g heavier since their swaps after tray 300. The furnace is
+// chosen.
+fn with_new_molds(count: Size) -> Screen {
+  var screen = before_tray_300()
+  _ = screen.receive(steady(30, 30))
+  _ = screen.press("{down}sy".repeat(count) + up.repeat(count))
+  _ = screen.receive(off_by(31, 54, all_molds[..count], 3000))
+  screen
+}
+
+const too_many_new = "Too many molds are new. Try Escape, then b."
+
+test "molds that were replaced together each get their own weight" {
+  count = each(4, 8)
+  var screen = with_new_molds(count)
+  for mold in 1..=count {
+    expect not screen.press(down + "o").contains(too_many_new)
+    _ = screen.press("\r")
+    expect screen.state.desk.log.latest_own(mold)?.baseline.usual.weight == 303_000 + 500 * mold
+  }
+
+  _ = screen.receive(off_by(55, 200, all_molds[..count], 3000))
+  expect screen.state.desk.charts.signals().all(signal => signal.trays.last is not none)
+  if count == 4 {
+    expect screen.state.desk.charts.chart_of(:furnace).signals().is_empty()
+  }
+}
+
+test "an own baseline warns if under three other molds aren't new, and can still be approved" {
+  (count, weight, warns) = each((9, "303.500", false), (10, "300.600", true))
+  var screen = with_new_molds(count)
+  text = screen.press(down + "o")
+  expect text.contains("→ {weight} g") and text.contains(too_many_new) == warns
+  expect screen.press("\r").contains("its own baseline is approved")
+}
+
+test "the warning that too many molds are new hides no other, and none hides it" {
+  var screen = with_new_molds(12)
+  io.append_lines("gauge.csv", "550,13,300,80\n")
+  _ = screen.wait()
+  (keys, other) = each(
+    ("", "│This period has fewer than 25 tumblers."),
+    ("[\r", "│Its own baseline needs 10 tumblers"),
+    ("{home}[\r", "│The period starts before this mold's swap"),
+  )
+  text = screen.press(up + "o" + keys)
+  expect text.contains(too_many_new) and text.contains(other) and text.contains("│Trays ")
+  expect text.contains("1 skipped") and text.contains("›Mold 12")
+}
+
 test "on a full disk, no decision is shown as made" {
   (keys, notice) = each(
     ("a", "Not acknowledged"),
