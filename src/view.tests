@@ -921,6 +921,84 @@ test "the warning that too many molds are new hides no other, and none hides it"
   expect text.contains("1 skipped") and text.contains("›Mold 12")
 }
 
+type SampleNumber = Int where 28 <= it <= 42
+
+type History =
+  | unswapped
+  | swapped_in_baseline
+  | swapped(after: SampleNumber, again: Bool)
+  | swapped_and_approved
+  | retired(after: SampleNumber)
+
+test "an own amount is set against just the molds whose usual amounts still hold" (
+  others: [History; 11],
+  retired_after: SampleNumber,
+) {
+  set_time_limit(120s)
+  histories = [History.retired(max(retired_after, 40))] + others[..]
+  var screen = before_tray_300(), samples = steady(30, 42), swaps = List<(Int, Int)>()
+  for at, history in histories {
+    match history {
+      :swapped_in_baseline => swaps.push((at + 1, 10))
+      :swapped(after, again) => {
+        swaps.push((at + 1, 10 * after))
+        if again { swaps.push((at + 1, 10 * after + 30)) }
+      }
+      :swapped_and_approved => swaps.push((at + 1, 290))
+      :retired(after) => for edit taken in samples {
+        // Three molds always stay in use.
+        if taken.tray > 10 * after and at < 9 {
+          taken.tumblers.retain(tumbler => tumbler.mold != at + 1)
+        }
+      }
+      :unswapped => {}
+    }
+  }
+
+  for (mold, after_tray) in swaps {
+    screen.state.desk.record_late_swap(mold, after_tray)
+    for edit taken in samples {
+      for edit tumbler in taken.tumblers {
+        if tumbler.mold == mold and taken.tray > after_tray { tumbler.amounts.weight += 3000 }
+      }
+    }
+  }
+
+  _ = screen.receive(samples + steady(43, 43))
+  _ = screen.press(left)
+  for at, history in histories {
+    if history is :swapped_and_approved {
+      _ = screen.press("{down.repeat(at + 1)}o\r{up.repeat(at + 1)}{left}")
+    }
+  }
+
+  usual =
+    screen.state.desk.log.baseline_for(440)?.normals.weight.usual else panic("one was approved")
+  var amounts = List<Int>(), warns = false
+  for taken in steady(1, 29) + samples {
+    amount = taken.amount(1, :weight) else continue
+    var used = taken.tumblers[1..].filter(other => {
+      histories[other.mold - 1] is :swapped_and_approved
+        or not swaps.any(((mold, after_tray)) => mold == other.mold and after_tray < taken.tray)
+    })
+
+    if used.size < 3 {
+      warns = true
+      used = taken.tumblers[1..]
+    }
+
+    deviations = used.map(other => other.amounts.weight - usual[other.mold - 1]).sorted()
+    amounts.push(
+      amount - (deviations[(used.size - 1) / 2] + deviations[used.size / 2]).floor_div(2)
+    )
+  }
+
+  expect screen.press("{down}o{home}[").contains(too_many_new) == warns
+  :choosing_own(OwnProposal { outcome: :usable(own, _, _), .. }) =
+    screen.state.mode else panic("it has 40 tumblers")
+  expect own.usual.weight == (2 * amounts.sum() + amounts.size) / (2 * amounts.size)
+}
+
 test "on a full disk, no decision is shown as made" {
   (keys, notice) = each(
     ("a", "Not acknowledged"),
