@@ -28,8 +28,8 @@
 - A whole baseline needs 10 tumblers from each of the twelve molds, even one that's out of use, and some variation between molds in each measure. One with outliers or under 25 samples gets a warning, but can be approved.
 - A whole baseline replaces every mold's own. Its panel warns of each mold that has an open signal, or whose last recorded swap came after the period's first tray. No other warning hides that one, and it can still be approved.
 - A mold's own period starts as the latest 25 samples up to the cursor that hold it and come after its last recorded swap. If there are none, `o` is refused at once. An end that's put on a sample without the mold moves inward to one that has it.
-- A mold's own usual amount is the mean, over the period, of its amount less the median of the other molds' deviations from their usual amounts now in force. Each median is rounded down to thousandths, as on the charts, and the mean's halves are rounded up. Its center line becomes zero, and its sigma and the distance to its limits stay.
-- An own baseline is refused for the furnace, before the first baseline, with under 10 of the mold's tumblers, with one from before its last recorded swap, by rule 12, or if a usual amount wouldn't be from 0.001 to 1000000. The file is checked again at Enter, and figures that have changed have to be looked at again. Under 25 tumblers, or one outside the proposed limits, gets a warning.
+- A mold's own usual amount is the mean, over the period, of its amount less the median of the other molds' deviations from their usual amounts now in force, leaving out the new ones as README.md says. Each median is rounded down to thousandths, as on the charts, and the mean's halves are rounded up. Its center line becomes zero, and its sigma and the distance to its limits stay.
+- An own baseline is refused for the furnace, before the first baseline, with under 10 of the mold's tumblers, with one from before its last recorded swap, by rule 12, or if a usual amount wouldn't be from 0.001 to 1000000. The file is checked again at Enter, and figures that have changed have to be looked at again. Under 25 tumblers, or one outside the proposed limits, gets a warning. That count and the preview set the mold against all the others, as its chart will, so they can show it outside while most molds are new. A sample with no other new mold never causes the warning that too many are, however few molds it has.
 - An own baseline judges the samples that arrive afterward, and lasts, even through a swap, until another for that mold or a whole one. Its approval counts as a swap for that mold's runs, climbs and signals, even once a whole baseline has replaced it, but never for rule 12.
 - The molds share one sigma. The furnace's is at least a third of it. A whole baseline's limits come from all of its period's tumblers, even those that the furnace's point would leave out.
 - The first baseline judges every sample after its period. A later one judges those that arrive after it's approved, and ends no signal by itself. It never judges the past again, even if it corrects a mistaken one. So an outlier in or before the first baseline's period is never reported, and a run that spans an approval can be missed.

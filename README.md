@@ -68,7 +68,9 @@ No signal goes. One that was raised by a run or climb across the swap stays, wit
 ## A new mold
 A new mold is held to the old one's weight and diameter until you approve its *own baseline*. Record the swap with **s**. Once the mold has 10 tumblers, or better 25, choose it and press **End** and **o**. The charts preview it, and the panel has the old and new usual amounts. **[** and **]** move the period's ends to the cursor, **Enter** approves it and **Escape** cancels.
 
-The new amounts allow for what the other molds did in the same samples, so a shift in the furnace doesn't get into them. The limits stay as far apart as they were. It's refused if the period starts before the mold's last swap. It's also refused if the mold has an open signal, and hasn't been swapped since the period that it's now judged by began, since that would approve wear.
+The new amounts allow for what the other molds did in the same samples, so a shift in the furnace doesn't get into them. That leaves out any that's new too: one that was swapped before the sample, and since the period that it's now judged by began. If under three others would be left, the sample uses them all, and the panel's title warns that too many molds are new. You can still approve, but **b** is then the better way.
+
+The limits stay as far apart as they were. It's refused if the period starts before the mold's last swap. It's also refused if the mold has an open signal, and hasn't been swapped since the period that it's now judged by began, since that would approve wear.
 
 It judges the samples that arrive afterward, and for that mold's signals the approval counts as a swap. The header and the ═ mark give the chosen mold's period. It lasts until you approve another for that mold, or a whole baseline with **b**. That one takes every mold as it is, so its panel names those that have an open signal or were swapped after its first tray.
 

@@ -275,7 +275,8 @@ pub fn App.approve_baseline(edit self) {
 
 fn App.propose_own(edit self, mold: Mold, first: Tray, last: Tray) {
   in_force = @desk.log.baseline_for(@desk.gauge.next_tray()) else panic("no approval is ever lost")
-  @mode = :choosing_own(OwnProposal.of(@samples(), in_force, mold, first, last))
+  new_molds = @desk.log.new_molds()
+  @mode = :choosing_own(OwnProposal.of(@samples(), in_force, new_molds, mold, first, last))
 }
 
 pub fn App.approve_own(edit self) {

@@ -135,33 +135,59 @@ pub proof fn shared_shifts_leave_an_own_amount(
   measure: Measure,
   shifts: [Int],
   mold: Mold,
+  new_molds: [NewMold],
 ) {
   require before.size == after.size == shifts.size
   require every index, shift in shifts {
-    has_same_molds(before[index], after[index]) and every at in 0..before[index].tumblers.size {
-      gain(before[index], after[index], at, measure) == shift
-    }
+    before[index].tray == after[index].tray
+      and is_shifted(before[index], after[index], measure, shift)
   }
 
-  claim approved.own_amount(after, mold, measure) == approved.own_amount(before, mold, measure)
+  claim approved.own_amount(after, mold, new_molds, measure)
+    == approved.own_amount(before, mold, new_molds, measure)
 
   usual = approved.normals.get(measure).usual
   prove every index in 0..shifts.size {
-    change(usual, after[index], :mold(mold), measure)
-      == change(usual, before[index], :mold(mold), measure)
+    change_among_old(usual, after[index], mold, new_molds, measure)
+      == change_among_old(usual, before[index], mold, new_molds, measure)
   } by {
-    shared_shift_moves_only_the_furnace(
-      approved,
+    shared_shift_leaves_a_change_among_old(
+      usual,
       before[index],
       after[index],
       measure,
       shifts[index],
-      :mold(mold),
+      mold,
+      new_molds,
     )
   }
 
-  filter_maps_agree(before, after, taken => change(usual, taken, :mold(mold), measure))
-  prove changes(usual, after, :mold(mold), measure) == changes(usual, before, :mold(mold), measure)
+  filter_maps_agree(
+    before,
+    after,
+    taken => change_among_old(usual, taken, mold, new_molds, measure),
+  )
+}
+
+proof fn shared_shift_leaves_a_change_among_old(
+  usual: [Amount; mold_count],
+  before: Sample,
+  after: Sample,
+  measure: Measure,
+  shift: Int,
+  mold: Mold,
+  new_molds: [NewMold],
+) {
+  require before.tray == after.tray, is_shifted(before, after, measure, shift)
+
+  claim change_among_old(usual, after, mold, new_molds, measure)
+    == change_among_old(usual, before, mold, new_molds, measure)
+
+  out = new_others(before.tray, mold, new_molds)
+  the_rest_shift_too(before, after, out, out, measure, shift)
+  shared_shift_moves_a_change(usual, before, after, measure, shift, :mold(mold))
+  (from, to) = (before.without(out), after.without(out))
+  shared_shift_moves_a_change(usual, from, to, measure, shift, :mold(mold))
 }
 
 proof fn filter_maps_agree(before: [Sample], after: [Sample], value_of: fn(Sample) -> Int?) {

@@ -2,7 +2,7 @@
 // measurements and this.
 import csv
 import json { Json }
-import ./baseline { Baseline, OwnBaseline }
+import ./baseline { Baseline, NewMold, OwnBaseline }
 import ./chart { Chart, Signal, SignalId, TrayRange }
 import ./rules { Finding }
 import ./sample { Measure, Mold, Source, Tray, mold_count }
@@ -335,6 +335,22 @@ pub fn Logbook.last_swap(self, mold: Mold) -> Tray? {
 
 pub fn Logbook.is_swapped_after(self, mold: Mold, tray: Tray) -> Bool {
   @last_swap(mold) is some(after_tray) and after_tray >= tray
+}
+
+// The molds that have been swapped since the period that each is now judged by began, with the
+// earliest such swap.
+pub fn Logbook.new_molds(self) -> List<NewMold> {
+  var found = List<NewMold>()
+  for mold in 1..=mold_count {
+    period = @latest_period(:mold(mold)) else continue
+    if not @is_swapped_after(mold, period.first) { continue }
+
+    since = @swaps.filter(swapped => swapped.mold == mold and swapped.after_tray >= period.first)
+    after_tray = since.map(swapped => swapped.after_tray).min() else panic("it has been swapped")
+    found.push(NewMold { mold, after_tray })
+  }
+
+  found
 }
 
 // The last tray before the mold that made this tray's glass was put in, if that was by a swap.

@@ -4,6 +4,12 @@ part of baseline
 // Both ends of its period are samples that hold the mold.
 pub data OwnBaseline { mold: Mold, first_tray: Tray, last_tray: Tray, usual: PerMeasure<Amount> }
 
+// A mold whose tumblers after this tray aren't from the one that its usual amounts are for.
+pub data NewMold { mold: Mold, after_tray: Tray }
+
+// With fewer others to set a mold against, one worn one would move their median.
+const fewest_others = 3
+
 // Why a mold can't have its own baseline.
 pub type Refusal =
   | no_baseline
@@ -23,29 +29,68 @@ pub fn Refusal.message(self) -> Text {
 }
 
 // The mold's own baseline from this period, with the other molds' usual amounts as they are here.
-pub fn Baseline.own_from(self, period: [Sample], mold: Mold) -> OwnBaseline {
+pub fn Baseline.own_from(
+  self,
+  period: [Sample],
+  mold: Mold,
+  new_molds: [NewMold] = [],
+) -> OwnBaseline {
   require every taken in period { taken.tumblers.size >= compare.fewest_molds }
 
   claim if succeeds {
     result.mold == mold and every measure: Measure {
-      result.usual.get(measure) == @own_amount(period, mold, measure)
+      result.usual.get(measure) == @own_amount(period, mold, new_molds, measure)
     }
   }
 
   trays = sample.trays_holding(period, mold)
   if trays.size < fewest_tumblers { fail Refusal.too_short(trays.size) }
 
-  weight = Amount.of(@own_amount(period, mold, :weight)) else fail Refusal.out_of_range(:weight)
-  diameter =
-    Amount.of(@own_amount(period, mold, :diameter)) else fail Refusal.out_of_range(:diameter)
+  weight =
+    Amount.of(@own_amount(period, mold, new_molds, :weight)) else fail Refusal.out_of_range(:weight)
+  diameter = Amount.of(@own_amount(period, mold, new_molds, :diameter))
+    else fail Refusal.out_of_range(:diameter)
   usual = PerMeasure { weight, diameter }
   OwnBaseline { mold, first_tray: trays[0], last_tray: trays[trays.size - 1], usual }
 }
 
 // The usual amount that would make the mold's changes over the period average zero.
-fn Baseline.own_amount(self, period: [Sample], mold: Mold, measure: Measure) -> Int {
+fn Baseline.own_amount(
+  self,
+  period: [Sample],
+  mold: Mold,
+  new_molds: [NewMold],
+  measure: Measure,
+) -> Int {
   usual = @normals.get(measure).usual
-  usual[mold - 1] + mean(changes(usual, period, :mold(mold), measure))
+  usual[mold - 1]
+    + mean(period.filter_map(taken => change_among_old(usual, taken, mold, new_molds, measure)))
+}
+
+fn change_among_old(
+  usual: [Amount; mold_count],
+  taken: Sample,
+  mold: Mold,
+  new_molds: [NewMold],
+  measure: Measure,
+) -> Int? {
+  change(usual, without_new(taken, mold, new_molds) else taken, :mold(mold), measure)
+}
+
+// The sample without the other molds that are new in it, or none if too many are.
+fn without_new(taken: Sample, mold: Mold, new_molds: [NewMold]) -> Sample? {
+  rest = taken.without(new_others(taken.tray, mold, new_molds))
+  left = rest.tumblers.size
+  if left - 1 >= fewest_others or left == taken.tumblers.size { rest } else { none }
+}
+
+fn new_others(tray: Tray, mold: Mold, new_molds: [NewMold]) -> List<Mold> {
+  new_molds.filter(new => new.mold != mold and new.after_tray < tray).map(new => new.mold)
+}
+
+// Whether some tumbler of this mold has to be set against other new molds.
+pub fn has_too_many_new(period: [Sample], mold: Mold, new_molds: [NewMold]) -> Bool {
+  period.any(taken => taken.holds(mold) and without_new(taken, mold, new_molds) is none)
 }
 
 pub fn Baseline.amend(edit self, own: OwnBaseline) {

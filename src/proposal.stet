@@ -1,5 +1,5 @@
 // A period that the inspector is considering as the baseline, or as one mold's own.
-import ./baseline { Baseline, OwnBaseline, Refusal, Unusable }
+import ./baseline { Baseline, NewMold, OwnBaseline, Refusal, Unusable }
 import ./sample { Mold, Sample, Source, Tray, source_count }
 
 // The customary size of a baseline.
@@ -56,6 +56,7 @@ pub data OwnProposal {
   first: Tray,
   last: Tray,
   tumbler_count: Size,
+  has_too_many_new: Bool,
   in_force: Baseline,
   outcome: OwnOutcome,
 }
@@ -64,6 +65,7 @@ pub data OwnProposal {
 pub fn OwnProposal.of(
   samples: [Sample],
   in_force: Baseline,
+  new_molds: [NewMold],
   mold: Mold,
   first: Tray,
   last: Tray,
@@ -75,13 +77,19 @@ pub fn OwnProposal.of(
     first: trays.first() else first,
     last: trays.last() else last,
     tumbler_count: trays.size,
+    has_too_many_new: baseline.has_too_many_new(period, mold, new_molds),
     in_force,
-    outcome: own_outcome_of(period, in_force, mold),
+    outcome: own_outcome_of(period, in_force, new_molds, mold),
   }
 }
 
-fn own_outcome_of(period: [Sample], in_force: Baseline, mold: Mold) -> OwnOutcome {
-  own = in_force.own_from(period, mold) catch reason { return :unusable(reason) }
+fn own_outcome_of(
+  period: [Sample],
+  in_force: Baseline,
+  new_molds: [NewMold],
+  mold: Mold,
+) -> OwnOutcome {
+  own = in_force.own_from(period, mold, new_molds) catch reason { return :unusable(reason) }
   var limits = in_force
   limits.amend(own)
   outliers =

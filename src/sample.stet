@@ -62,15 +62,15 @@ pub fn Sample.amount(self, mold: Mold, measure: Measure) -> Int? {
   tumbler.amounts.get(measure)
 }
 
+pub fn Sample.holds(self, mold: Mold) -> Bool { @tumblers.any(tumbler => tumbler.mold == mold) }
+
 pub fn Sample.without(self, molds: [Mold]) -> Sample {
   Sample { tray: @tray, tumblers: @tumblers.filter(tumbler => not molds.has(tumbler.mold)) }
 }
 
 // The trays of those samples that have a tumbler from this mold.
 pub fn trays_holding(samples: [Sample], mold: Mold) -> List<Tray> {
-  samples.filter_map(taken => {
-    if taken.tumblers.any(tumbler => tumbler.mold == mold) { taken.tray } else { none }
-  })
+  samples.filter_map(taken => if taken.holds(mold) { taken.tray } else { none })
 }
 
 pub spec fn Sample.has_no_mold_twice(self) -> Bool {

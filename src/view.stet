@@ -244,8 +244,14 @@ fn proposal_panel(state: App, proposed: Proposal) {
 }
 
 fn own_panel(state: App, proposed: OwnProposal) {
-  title = "Mold {proposed.mold}: its own baseline"
-  ui.panel(title, height: lower_panel_height, border_style: styles.accent, () => {
+  // At 80 by 24 the three lines inside are all taken, so this warning goes in the title.
+  var title = "Mold {proposed.mold}: its own baseline", border_style = styles.accent
+  if proposed.has_too_many_new {
+    title.add(" · Too many molds are new. Try Escape, then b.")
+    border_style = styles.caution
+  }
+
+  ui.panel(title, height: lower_panel_height, border_style: border_style, () => {
     count = proposed.tumbler_count.with_noun("tumbler", "tumblers")
     ui.label("Trays {proposed.first}–{proposed.last}, {count}.", style: styles.strong)
     ui.label(Measure.all.filter_map(measure => usual_change(proposed, measure)).join(" · "))
