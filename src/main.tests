@@ -3,7 +3,7 @@ import extra/tui
 import server/scenarios {
   HostProcess, becomes_true, read_file, run_command, start_command, write_file,
 }
-import ./works { header, lines_of, sample_with, steady }
+import ./works { header, lines_of, off_by, sample_with, steady }
 
 const arguments = "gauge.csv records"
 
@@ -52,6 +52,52 @@ test "a second screen can't use the same records until the first has quit" with 
     first.type_text("q")
     expect first.wait_for_exit(1s) == 0
     _ = started()
+  })
+}
+
+fn move_folder(from: Path, to: Path) {
+  scenarios.main_host().edit_disk((edit disk) => with Fs, Disk, FileInfo, FileControl = edit disk {
+    expect Fs.rename(:path(from), :path(to)) is :done
+  })
+}
+
+const record_files = ["logbook.json", "recheck.csv"]
+
+fn copy_records(from: Str, to: Str) {
+  for name in record_files {
+    write_file("{to}/{name}", read_file("{from}/{name}") else panic("it was saved"))
+  }
+}
+
+// A screen at tray 400, where mold 7 was heavy at trays 280 to 300.
+fn with_new_signal() -> HostProcess {
+  write_file("gauge.csv", header + lines_of(steady(1, 24)))
+  process = started()
+  press(process, "b\r", "Baseline approved")
+  write_file(
+    "gauge.csv",
+    header + lines_of(steady(1, 27) + off_by(28, 30, [7], 1500) + steady(31, 40)),
+  )
+  press(process, "", "1 NEW")
+  process
+}
+
+test "a screen whose records folder was replaced is refused, and says why" with scenarios {
+  on_machine(() => {
+    first = with_new_signal()
+    move_folder("records", "old")
+    copy_records("old", "records")
+    second = started()
+    press(second, "nrsy", "swap recorded after tray 400")
+    press(first, "na", "Not acknowledged: the records folder has been replaced")
+    for process in [first, second] {
+      process.type_text("q")
+      expect process.wait_for_exit(1s) == 0
+    }
+
+    third = started()
+    press(third, "", "✓261 onward")
+    press(third, "\x1b[Ds", "already has a swap after tray 400.")
   })
 }
 
