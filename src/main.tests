@@ -1,4 +1,6 @@
 // These tests run the real main on a simulated machine.
+import sim
+import tasks
 import extra/tui
 import server/scenarios {
   HostProcess, becomes_true, read_file, run_command, start_command, write_file,
@@ -98,6 +100,69 @@ test "a screen whose records folder was replaced is refused, and says why" with 
     third = started()
     press(third, "", "✓261 onward")
     press(third, "\x1b[Ds", "already has a swap after tray 400.")
+  })
+}
+
+table Decision | keys: Str {
+  acknowledge  | "na"
+  save         | "nr"
+  swap         | "nsy"
+  late_swap    | "n\x1b[Dsy"
+  approve      | "b\r"
+  approve_own  | "\x1b[Bo\r"
+}
+
+fn records_in(folder: Str) -> List<Text?> { record_files.map(name => read_file("{folder}/{name}")) }
+
+fn decide_and_quit(process: HostProcess, decision: Decision) {
+  process.type_text(decision.keys)
+  _ = tasks.sleep(600ms)
+  process.type_text("q")
+  expect process.wait_for_exit(1s) == 0
+}
+
+// Makes the decision on another screen, in a copy of the records, and returns what that saved.
+fn decide_in_a_copy(decision: Decision) -> List<Text?> {
+  copy_records("records", "copy")
+  second = start_command("gauge.csv copy", has_terminal: true)
+  press(second, "", "Mold 12")
+  decide_and_quit(second, decision)
+  expect records_in("copy") != records_in("records")
+  records_in("copy")
+}
+
+test "no decision writes over another screen's, even if just the files are restored"
+    with scenarios {
+  set_time_limit(120s)
+  on_machine(() => {
+    first = with_new_signal()
+    saved = decide_in_a_copy(each(Decision.all))
+    if each(true, false) { move_folder("records", "old") }
+    copy_records("copy", "records")
+    decide_and_quit(first, each(Decision.all))
+    expect records_in("records") == saved
+  })
+}
+
+test "nothing is written in a folder that's put in place at any step of a save" with scenarios {
+  set_time_limit(120s)
+  on_machine(() => {
+    first = with_new_signal()
+    saved = decide_in_a_copy(:swap)
+    step = each(1..=120)
+    (_, restore) = sim.pause_at_file_operation(
+      step,
+      1m,
+      () => decide_and_quit(first, :save),
+      _ => {
+        move_folder("records", "old")
+        move_folder("copy", "records")
+      },
+    )
+
+    // The last step is past the end, so none is left out.
+    expect step < 120 or restore is none
+    expect restore is none or records_in("records") == saved
   })
 }
 
