@@ -17,6 +17,7 @@
 14. A late swap changes no other mold's signals, nor the furnace's.
 15. A mold that's left out of the furnace's point has no part in it, and a shift in all the molds still moves that point by just that amount.
 16. A late swap never erases a signal, before or after a restart.
+17. No screen writes over a decision that another has called saved.
 
 ## Other rules
 - Trays are numbered in the order that they're filled, and hold glass from every mold. A sample is one tumbler from each mold, out of one tray. Not every tray is sampled.
@@ -47,6 +48,7 @@
 - If someone edits or removes recheck.csv while the program runs, it's put back within a second, so make notes in a copy.
 - Delete asks before it takes a range off the recheck list, naming the mold and trays. Only y removes it, and n or Escape goes back to the list. An open signal's range is refused, even if it opened again during the question.
 - A decision that can't be saved is refused. In case it reached the disk anyway, the logbook is written again without it as soon as the disk allows. If the program stops before then, it may be there at the next start.
-- Only one screen can use a records folder at a time.
+- Only one screen can use a records folder at a time. One whose folder was moved or replaced saves again if that same folder is put back.
+- A logbook.json that's copied in under a running screen is written over at the next save, unless it has an approval, a swap, an acknowledgment or a range that the screen lacks. So is one that's damaged or missing.
 - Without logbook.json, it won't start if recheck.csv is there but can't be read.
 - It won't start if the measurements are the records folder's own recheck.csv.

@@ -36,6 +36,8 @@ The second is a folder for the records. `logbook.json` has the inspectors' decis
 
 If `logbook.json` is missing, and `recheck.csv` has anything but its header and blank lines, the program won't start, since that may be the last copy. Put the logbook back, or move the list away.
 
+If the folder is moved or replaced under a running screen, as by a restore, that screen says so, refuses every decision and writes nothing there. The same goes for a `logbook.json` that's copied in with decisions that the screen lacks, though it only says so when it has something to save. Quit and start again.
+
 Signals go with their measurements. **Before the gauge's file is archived, deal with the NEW signals and save their ranges.** Only saved ranges are left afterward, and one that still runs onward stays so until it's taken off the list.
 
 ## How it judges
@@ -81,6 +83,7 @@ It judges the samples that arrive afterward, and for that mold's signals the app
 - Sound molds may also be blamed in a sample of three, since half of one mold's wear shows on both of the others' charts.
 - A saved range follows only the signal with its own signal tray. If a correction or an old logbook makes two signals one, or raises one at an earlier tray, the later one's range stays as it was, even if it runs onward, until it's taken off. Save the earlier signal's range if it isn't on the list.
 - A saved range also stays as it was if an earlier version recorded a late swap that cut the run or climb which raised its signal. If the signal is now raised at a later tray, save that one's range before you take the old one off.
+- If another screen has only taken ranges off, and its `logbook.json` is copied over a running screen's own, that looks like an older logbook, so the ranges come back.
 - An older logbook wins over `recheck.csv`, which loses the rows that the logbook lacks. **Copy the list before you put an older logbook back.**
 
 ## What's proved
@@ -106,5 +109,6 @@ These go by the rules' numbers in NOTES.md. None of them rules out a crash.
 14. **The other charts.** A late swap changes no point or signal of another mold, or of the furnace.
 15. **The furnace's point.** It's worked out from just the molds whose own points are inside their limits, if those are at least three and more than half, and otherwise from them all. 2 and 3 hold either way.
 16. **No signal is erased.** After a late swap, its mold has every signal that it had, with the same signal tray. The saved logbook gives those signals again from the same samples. In 4, 5, 7 and 8, a cut pattern that's kept counts as a pattern, but not as one since the swap.
+17. **Two screens.** Neither record is written without a check of the logbook that's there. That the checks and the lock keep out a second screen, and that a replaced folder is never written in, are only tested.
 
 The screen is only tested: what it shows, that it keeps checking the file, and that only the inspector's keys acknowledge a signal or record a swap. On simulated noise with a baseline of 25 samples, there's a false signal about once in 70 samples.

@@ -1,8 +1,8 @@
 // What the inspector is looking at, and what they can do. This knows nothing of keys or layout.
-import io
 import ./baseline { Baseline, Refusal }
 import ./chart { Signal, SignalId }
 import ./proposal { OwnProposal, Proposal }
+import ./records { SaveError }
 import ./sample { Measure, Mold, Sample, Source, Tray, source_count }
 import ./station { NoSamples, OutOfOrder, Station }
 
@@ -180,7 +180,7 @@ pub fn App.record_swap(edit self, mold: Mold) {
   tray = @desk.record_swap(mold) catch e {
     return match e {
       NoSamples(_) => @refuse(no_samples)
-      io.Error(reason) => @refuse("Not recorded: {reason}")
+      SaveError(reason) => @refuse("Not recorded: {reason}")
     }
   }
 
@@ -202,7 +202,7 @@ pub fn App.record_late_swap(edit self) {
   @desk.record_late_swap(mold, tray) catch e {
     return match e {
       OutOfOrder(reason) => @refuse(reason.message())
-      io.Error(reason) => @refuse("Not recorded: {reason}")
+      SaveError(reason) => @refuse("Not recorded: {reason}")
     }
   }
 
@@ -294,7 +294,7 @@ pub fn App.approve_own(edit self) {
   @desk.approve_own(own) catch e {
     return match e {
       Refusal(reason) => @refuse(reason.message())
-      io.Error(reason) => @refuse("Not approved: {reason}")
+      SaveError(reason) => @refuse("Not approved: {reason}")
     }
   }
 

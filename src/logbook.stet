@@ -115,6 +115,18 @@ pub Logbook is Json {
 
 pub fn Logbook.new() -> Logbook { Logbook {} }
 
+// Whether saving this in place of `other` would lose none of its decisions.
+pub fn Logbook.has_decisions_of(self, other: Logbook) -> Bool {
+  other.approvals == @approvals.first_items(other.approvals.size)
+    and other.own_approvals == @own_approvals.first_items(other.own_approvals.size)
+    and other.swaps == @swaps.first_items(other.swaps.size)
+    and other.acknowledgments.all(
+      (id, given) => @acknowledgments.get(id)?.first_items(given.size) == given
+    )
+    and other.old_acknowledgments.all((id, _) => @old_acknowledgments.has(id))
+    and other.rechecks.all((id, _) => @rechecks.has(id))
+}
+
 // The approval of the whole baseline that a tray is charted against. Trays from before the first
 // approval are drawn against that one, though it doesn't judge them.
 pub fn Logbook.approval_for(self, tray: Int) -> read Approval? {

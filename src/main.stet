@@ -9,7 +9,8 @@ import terminal
 import extra/term_ui as ui
 import ./app { App }
 import ./logbook
-import ./station { ListIsInput, ListWithoutLogbook, Station }
+import ./records { ListWithoutLogbook, Records }
+import ./station { ListIsInput, Station }
 import ./view
 
 // A baseline is only ever approved by the inspector's pressing Enter.
@@ -33,6 +34,9 @@ claim before App.remove_recheck(_, _) {
   last ui.is_pressed(key: pressed) returned true and pressed is :char('y')
 }
 
+// Files are only written through the folder that this screen has locked.
+claim never uses files except [files.read, Records.open, Records.lock, Records.write]
+
 // Charts the tumblers from twelve molds, and tells a worn mold from a change in the furnace.
 data Options {
   measurements: cli.File,  // the CSV file that the gauge adds to
@@ -47,10 +51,11 @@ const time_to_stop = 5s
 type Failure { message: LogLine }
 
 // Two screens on one folder would overwrite each other's decisions.
-fn lock_records(records: Path) -> io.Lock {
+fn lock_records(path: Path) -> (Records, io.Lock) {
   {
-    io.make_folders(records)
-    io.lock("{records}/", 0s)
+    folder = Records.open(path)
+    lock = folder.lock()
+    (folder, lock)
   } catch e {
     if e.reason is :busy {
       fail Failure { message: "another screen is using those records" }
@@ -78,8 +83,8 @@ fn run_on_screen(edit state: App) -> ui.Ending {
 }
 
 fn run(options: Options) -> ui.Ending {
-  _lock = lock_records(options.records.path())
-  desk = Station.open(options.measurements.path(), options.records.path()) catch e {
+  (folder, _lock) = lock_records(options.records.path())
+  desk = Station.open(options.measurements.path(), folder) catch e {
     match e {
       io.Error(reason) => fail Failure { message: "{reason}" }
       json.Error(reason) => fail Failure { message: "logbook.json is damaged: {reason}" }

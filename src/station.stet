@@ -1,11 +1,11 @@
 // Follows the gauge's file, and keeps the inspectors' records on disk.
 import io
-import json
 import ./baseline { Baseline, OwnBaseline, Refusal }
 import ./chart { Signal, SignalId }
 import ./feed { Feed }
 import ./logbook { Acknowledgment, Logbook, Swap }
 import ./monitor { Monitor }
+import ./records { Records, SaveError }
 import ./sample { Mold, Source, Tray, mold_count }
 
 // A file can change and keep its size and time, so it's read this often even if it looks the same.
@@ -15,14 +15,14 @@ data Look { stat: io.Stat?, time: MonotonicTime }
 
 pub type Station {
   measurements: Path,
-  records: Path,
+  records: Records,
   pub readonly gauge: Feed = Feed.new(),
   pub readonly log: Logbook,
   pub readonly charts: Monitor,
   // Why the measurements couldn't be read at the last try.
   pub readonly read_error: io.Error? = none,
   // Why the recheck list couldn't be brought up to date at the last try.
-  pub readonly recheck_error: io.Error? = none,
+  pub readonly recheck_error: SaveError? = none,
   // The lines that `gauge` has read, to tell a file that has grown from one that was corrected.
   lines_read: List<u8> = [],
   last_read: Look? = none,
@@ -43,9 +43,8 @@ pub type Station {
   claim every pub method except [acknowledge] { @log.acknowledgments == old @log.acknowledgments }
   // No change to the logbook takes effect unless it has been saved.
   claim every pub method {
-    identical(@log, old @log) or any save_logbook(records, saved) returned _ {
-      records == @records and identical(saved, @log)
-    }
+    identical(@log, old @log)
+      or any Records.save_logbook(_, saved) returned _ { identical(saved, @log) }
   }
 
 pub data NoSamples {}
@@ -60,54 +59,18 @@ pub fn OutOfOrder.message(self) -> Text {
 // The measurements are in the file that the recheck list is written to.
 pub data ListIsInput {}
 
-// The logbook is missing, so the recheck list may be the last copy of what it holds.
-pub data ListWithoutLogbook {}
-
-fn logbook_path(records: Path) -> Path { "{records}/logbook.json" }
-
-fn list_path(records: Path) -> Path { "{records}/recheck.csv" }
-
-pub fn Station.open(take measurements: Path, take records: Path) -> Station {
+pub fn Station.open(take measurements: Path, take folder: Records) -> Station {
   claim if succeeds { result.is_list_current_or_flagged() }
 
-  if io.is_same_file(measurements, list_path(records)) { fail ListIsInput {} }
+  if folder.is_list(measurements) { fail ListIsInput {} }
 
-  log = load_logbook(records)
+  log = folder.load_logbook()
   charts = Monitor.of([], log)
-  var opened = Station { measurements, records, log, charts }
+  var opened = Station { measurements, records: folder, log, charts }
   opened.read_measurements()
   opened.pin_old_acknowledgments()
   opened.update_rechecks()
   opened
-}
-
-fn load_logbook(records: Path) -> Logbook {
-  saved = io.read(logbook_path(records)) catch io.Error { reason: :missing, .. } {
-    if not is_list_empty(records) { fail ListWithoutLogbook {} }
-    return Logbook.new()
-  }
-
-  json.decode_saved<Logbook>(saved)
-}
-
-// Whether recheck.csv is missing, or has only its header and blank lines. A spreadsheet may have
-// added a byte-order mark.
-fn is_list_empty(records: Path) -> Bool {
-  contents = io.read(list_path(records)) catch io.Error { reason: :missing, .. } { return true }
-  header = Logbook.new().recheck_csv()
-  text = contents.utf8() else return false
-  text.trim_prefix("\u{feff}").lines().all(line => line.is_blank() or line == header.trim())
-}
-
-fn save_logbook(records: Path, log: Logbook) {
-  // It's saved to last through a power cut, as JSON that reads back as this logbook.
-  claim if succeeds {
-    any io.save(path, contents, is_durable) returned _ {
-      path == logbook_path(records) and is_durable and json.means_as_saved(contents, log)
-    }
-  }
-
-  io.save(logbook_path(records), json.pretty(json.encode(log)))
 }
 
 // Catches up with the gauge. A failure is kept for the screen, and the next call tries again.
@@ -259,7 +222,7 @@ fn Station.pin_old_acknowledgments(edit self) {
   pinned.pin_old_acknowledgments(@charts.signals())
   if pinned == @log { return }
 
-  save_logbook(@records, pinned) catch _ { return }
+  @records.save_logbook(pinned) catch _ { return }
   @adopt(pinned)
 }
 
@@ -372,7 +335,7 @@ spec fn Station.do_ranges_follow_signals(self) -> Bool {
 fn Station.update_rechecks(edit self) {
   claim @log.swaps == old @log.swaps
   claim @is_list_current_or_flagged()
-  claim @recheck_error is none or io.save failed _
+  claim @recheck_error is none or Records.save_logbook failed _ or Records.save_list failed _
 
   @recheck_error = none
   @follow_saved_signals() catch e { @recheck_error = e }
@@ -402,27 +365,14 @@ fn Station.follow_saved_signals(edit self) {
 fn Station.export_rechecks(edit self) {
   claim if succeeds { @exported == @log.recheck_csv() }
 
-  // It goes by the file, and never by what an earlier call wrote.
   claim if @exported is some(text) {
-    if io.save called {
-      last io.save(path, contents, _) returned _
-        and path == list_path(@records)
-        and contents == text.bytes
-    } else {
-      any io.read_text(path, _) returned contents {
-        path == list_path(@records) and contents == text
-      }
-    }
+    any Records.save_list(_, listed) returned _ { listed == text }
   }
-
-  // A file that can't be read is written again, like one that's wrong.
-  @exported = io.read_text(list_path(@records)) catch _ { none }
-  listed = @log.recheck_csv()
-  if @exported == listed { return }
 
   // A save that fails may or may not have replaced the file.
   @exported = none
-  io.save(list_path(@records), listed)
+  listed = @log.recheck_csv()
+  @records.save_list(listed)
   @exported = listed
 }
 
@@ -435,7 +385,7 @@ fn Station.saved_with(edit self, decision: fn(edit Logbook)) -> Logbook {
 }
 
 fn Station.save(edit self, changed: Logbook) {
-  save_logbook(@records, changed) catch e {
+  @records.save_logbook(changed) catch e {
     @is_logbook_in_doubt = true
     @restore_logbook()
     fail e
@@ -446,7 +396,7 @@ fn Station.save(edit self, changed: Logbook) {
 // next start. The inspector has been told of that failure, so this one is just tried again later.
 fn Station.restore_logbook(edit self) {
   if not @is_logbook_in_doubt { return }
-  save_logbook(@records, @log) catch _ { return }
+  @records.save_logbook(@log) catch _ { return }
   @is_logbook_in_doubt = false
 }
 

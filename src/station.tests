@@ -1,4 +1,6 @@
 import csv
+import file_details
+import json
 import system { FakeDisk }
 import tasks
 import ./sample { Measure, Sample }
@@ -10,7 +12,7 @@ fn write_samples(samples: [Sample]) { io.save("gauge.csv", header + lines_of(sam
 
 fn add_samples(samples: [Sample]) { io.append_lines("gauge.csv", lines_of(samples)) }
 
-fn reopened() -> Station { Station.open("gauge.csv", "records") }
+fn reopened() -> Station { Station.open("gauge.csv", Records.open("records")) }
 
 // Twenty steady samples, approved as the baseline.
 fn watching() -> Station {
@@ -99,7 +101,11 @@ test "the charts stay while the file is missing" {
 test "a baseline that can't be saved doesn't take effect" {
   var desk = watching()
   Fs.free_bytes = 0
-  expect desk.approve(Baseline.of(steady(1, 12))) fails io.Error { reason: :full, .. }
+  expect desk.approve(Baseline.of(steady(1, 12))) fails SaveError.disk(io.Error {
+    reason: :full,
+    ..,
+  })
+
   expect desk.log.approvals.size == 1 and reopened().log == desk.log
 }
 
@@ -141,7 +147,7 @@ test "without a logbook, a recheck list that can't be read is left alone" {
   io.make_folders("records")
   write_samples([])
   io.save("records/recheck.csv", [0xff, 0xfe, '7', 0])
-  expect reopened() fails ListWithoutLogbook {}
+  expect reopened() fails records.ListWithoutLogbook {}
 
   Fs.denied = ["records/recheck.csv"]
   expect reopened() fails io.Error { reason: :denied, .. }
@@ -288,6 +294,43 @@ test "a power cut during a save loses nothing that was confirmed" {
   expect not is_confirmed or listed() == "7,201,onward,210,weight over limit"
 }
 
+test "a screen saves again once its own folder is put back" {
+  var desk = with_saved_range()
+  io.rename("records", "away")
+  desk.refresh()
+  expect desk.recheck_error is some(:replaced) and not io.exists("records")
+  expect desk.record_swap(7) fails :replaced
+
+  io.rename("away", "records")
+  desk.refresh()
+  _ = desk.record_swap(7)
+  expect desk.recheck_error is none and reopened().log.swaps.size == 1
+}
+
+test "a logbook that's older, damaged or missing is written again at the next decision" {
+  var desk = watching()
+  older = io.read_text("records/logbook.json")
+  _ = desk.record_swap(6)
+  match each(some(older), some("shopping list"), none) {
+    some(text) => io.save("records/logbook.json", text)
+    none => io.remove("records/logbook.json")
+  }
+
+  _ = desk.record_swap(7)
+  expect reopened().log.swaps.size == 2
+}
+
+test "a record may be a link to another file in its folder" {
+  name: Str = each("logbook.json", "recheck.csv")
+  _ = watching()
+  io.rename("records/{name}", "records/linked")
+  file_details.make_symlink("linked", "records/{name}")
+  add_samples([heavy_seven(21)])
+  var desk = reopened()
+  desk.save_recheck(desk.charts.signals()[0])
+  expect io.read_text("records/linked").contains("weight over limit")
+}
+
 test "a late swap ends its mold's signal and saved range at once, and no other's" {
   var desk = watching()
   add_samples(off_by(21, 23, [3, 7], 5000) + steady(24, 30))
@@ -313,7 +356,7 @@ test "a late swap that can't be saved ends no signal" {
   add_samples(steady(22, 23))
   desk.refresh()
   Fs.free_bytes = 0
-  expect desk.record_late_swap(7, 210) fails io.Error { reason: :full, .. }
+  expect desk.record_late_swap(7, 210) fails SaveError.disk(io.Error { reason: :full, .. })
   expect desk.has_open_signal(7) and listed() == "7,201,onward,210,weight over limit"
 }
 

@@ -283,7 +283,8 @@ fn notice_line(state: App) {
 fn warning(state: App) -> Text? {
   desk = state.desk
   if desk.read_error is some(error) { return "Not following the gauge: {error}" }
-  if desk.recheck_error is some(error) { return "recheck.csv is out of date: {error}" }
+  if desk.recheck_error is some(:disk(error)) { return "recheck.csv is out of date: {error}" }
+  if desk.recheck_error is some(error) { return "Quit and start again: {error}." }
 
   latest = desk.gauge.latest_tray()
   if desk.log.approvals.last()?.watched_after is some(start)

@@ -2,6 +2,7 @@
 import csv
 import io
 import system { FakeDisk }
+import ./records { Records }
 import ./sample { Sample }
 import ./station { Station }
 import ./works { header, lines_of, off_by, steady }
@@ -27,7 +28,10 @@ fn Screen.of(samples: [Sample]) -> Screen {
 }
 
 fn Screen.started() -> Screen {
-  Screen { state: App.new(Station.open("gauge.csv", "records")), session: ui.Session.new((80, 24)) }
+  Screen {
+    state: App.new(Station.open("gauge.csv", Records.open("records"))),
+    session: ui.Session.new((80, 24)),
+  }
 }
 
 fn Screen.text(edit self) -> Text {
@@ -1085,7 +1089,7 @@ test "whatever happens, only Enter moves the limits, and the records match the s
   }
 
   desk = screen.state.desk
-  restarted = Station.open("gauge.csv", "records")
+  restarted = Station.open("gauge.csv", Records.open("records"))
   expect restarted.log == desk.log and restarted.charts.signals() == desk.charts.signals()
 }
 
