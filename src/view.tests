@@ -1003,6 +1003,21 @@ test "an own amount is set against just the molds whose usual amounts still hold
   expect own.usual.weight == (2 * amounts.sum() + amounts.size) / (2 * amounts.size)
 }
 
+test "a stray line for a mold that's already measured doesn't hide a heavy tumbler" {
+  stray = each("2800,5,302.4,79.99", "290,1,300.7,80.02")
+  lines = lines_of(off_by(28, 28, [7], 9000) + steady(29, 30)).replace("280,6,", "{stray}\n280,6,")
+  var screen = before_tray_280()
+  is_live = each(true, false)
+  for line in lines.lines() {
+    io.append_lines("gauge.csv", "{line}\n")
+    if is_live { _ = screen.wait() }
+  }
+
+  if not is_live { screen = Screen.started() }
+  expect screen.press("nr").contains("1 skipped (press e). Line 331:")
+  expect listed() == "7,261,onward,280,weight over limit"
+}
+
 test "on a full disk, no decision is shown as made" {
   (keys, notice) = each(
     ("a", "Not acknowledged"),
