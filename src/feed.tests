@@ -79,6 +79,35 @@ test "a mistyped tray costs only its own line, wherever that is in the sample" {
   expect gauge.skipped.map(skipped => Int(skipped.line)) == [14 + at]
 }
 
+table Elsewhere | tray: Int {
+  long_past     | 2
+  previous      | 10
+  just_before   | 15
+  just_after    | 25
+  next          | 30
+  far_ahead     | 2000
+}
+
+test "a line that stands alone in the middle of another tray is the only one skipped" (
+  place: u8,
+  stray: Elsewhere,
+  mold: Mold,
+  unmeasured: [Mold?; 3],
+  is_blank: Bool,
+) {
+  var samples = steady(1, 3)
+  samples[1] = samples[1].without(unmeasured.filter_map(lacked => lacked))
+  text = header + lines_of(samples)
+  var lines = text.lines().map(line => "{line}\n")
+  at = 14 + place % (samples[1].tumblers.size - 1)
+  lines.insert(at, "{stray.tray},{mold},{if is_blank { "," } else { "300,80" }}\n")
+
+  var gauge = Feed.new()
+  for line in lines { _ = gauge.add_lines(line) }
+  expect gauge.skipped.map(skipped => Int(skipped.line)) == [at + 1]
+  expect gauge.samples == samples and gauge == feed_of(lines.join(""))
+}
+
 test "a tray that starts with a mold that the last one lacks begins at its second line" {
   text = "{header}{three_molds(5)}6,4,300,80\n"
   expect feed_of(text).trays() == [] and feed_of(text).latest_tray_begun() == 6
