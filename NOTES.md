@@ -1,5 +1,8 @@
 # Notes
 
+## Open questions
+- **Which line is the stray when two trays overlap?** If tray 270 lacks mold 12, and the lines then go `280,1`, `270,12`, `280,2`, each of the first two stands alone in the middle of the other's tray. For now `280,1` is skipped, since `270,12` completes its sample.
+
 ## Rules that must always hold
 1. My limits don't move until I approve a new baseline.
 2. A shift in all the molds is reported once, against the furnace, and no mold is blamed for it.
@@ -21,7 +24,7 @@
 
 ## Other rules
 - Trays are numbered in the order that they're filled, and hold glass from every mold. A sample is one tumbler from each mold, out of one tray. Not every tray is sampled.
-- A line is read once its line break is written. A sample is judged when all twelve molds have a line, or the next tray begins. If that tray's first line is for a mold that the sample lacks, it takes one more line, in case the tray was mistyped.
+- A line is read once its line break is written. A sample is judged when all twelve molds have a line, or else one line after the next tray begins, in case that line was a stray. A line that's malformed, or repeats one of the sample's molds, doesn't count as that one line.
 - A line that's malformed, late, repeats a mold or stands alone in the middle of another tray is skipped and listed, and so is a sample of under three molds. Amounts are rounded to thousandths.
 - A mistyped tray can still get correct lines skipped, if it's on several lines in a row, or if a sample's last line has the next sample's tray. They're listed until the file is corrected.
 - A file that's corrected is judged again, against the same limits. That takes up to 5 seconds if its size and time haven't changed. If tray numbers start over, use a new records folder.

@@ -24,7 +24,7 @@ In a terminal of at least 80 by 24:
 Press **Page Up** to go back to the quiet start of the shift, **b** to propose it as the baseline, and **Enter** to approve it. Two signals appear: the furnace ran heavy for a while, and mold 7 is wearing. Press **n** to go to mold 7's, **a** to acknowledge it, **r** to save its trays, and **s** then **y** to record a swap. **?** explains the keys and symbols, and **q** quits.
 
 ## Files
-The first argument is the CSV file that the gauge adds to, with a line for each tumbler. It's checked twice a second. The lines for one tray make a *sample*, and tray numbers have to rise. Other columns are ignored. Leave both amounts blank for a mold that's out of use.
+The first argument is the CSV file that the gauge adds to, with a line for each tumbler. It's checked twice a second. The lines for one tray make a *sample*, and tray numbers have to rise. Other columns are ignored. Leave both amounts blank for a mold that's out of use, or its sample waits for the next tray's second line.
 
     tray,mold,weight_g,diameter_mm
     1000,1,310.4,78.02

@@ -33,8 +33,8 @@ pub type Feed {
   pub readonly skipped: List<Skipped> = [],
   columns: Columns? = none,
   pending: Pending? = none,
-  // A line for a mold that `pending` lacks, but with another tray. The line after it will show
-  // whether that tray has begun or was mistyped.
+  // A line for another tray than `pending`'s. The line after it will show whether that tray has
+  // begun, or this one was a stray.
   held: Reading? = none,
   line_count: Size = 0,
 }
@@ -103,19 +103,24 @@ fn Feed.add_line(edit self, line: [u8]) {
   amounts = parse_amounts(cells[columns.weight], cells[columns.diameter])
   reading = Reading { line: @line_count, tray, mold, amounts }
 
-  @release_held(reading)
-  if @awaits(mold) and @pending?.taken.tray != tray and not @is_past(tray) {
+  // A repeat is skipped whichever tray is being measured, so it says nothing about a held line.
+  if @is_repeat(reading) { fail Problem.repeated_mold }
+
+  @release_held(tray)
+  if @pending is some(begun) and begun.taken.tray != tray and not @is_past(tray) {
     @held = reading
   } else {
     @add_reading(reading)
   }
 }
 
-fn Feed.awaits(self, mold: Mold) -> Bool { @pending is some(begun) and not begun.molds.has(mold) }
+fn Feed.is_repeat(self, reading: Reading) -> Bool {
+  @pending is some(begun) and begun.taken.tray == reading.tray and begun.molds.has(reading.mold)
+}
 
-fn Feed.release_held(edit self, next: Reading) {
+fn Feed.release_held(edit self, next: Tray) {
   held = @held.take() else return
-  if @awaits(next.mold) and @pending?.taken.tray == next.tray {
+  if @pending?.taken.tray == next {
     @skipped.push(Skipped { line: held.line, problem: :stray })
   } else {
     @add_reading(held) catch problem { @skipped.push(Skipped { line: held.line, problem }) }
@@ -128,7 +133,7 @@ fn Feed.add_reading(edit self, reading: Reading) {
   Reading { line, tray, mold, amounts } = reading
   if @is_past(tray) { fail Problem.late }
   if @pending?.taken.tray != tray { @finish_sample() }
-  if @pending is some(begun) and begun.molds.has(mold) { fail Problem.repeated_mold }
+  if @is_repeat(reading) { fail Problem.repeated_mold }
 
   var pending = @pending.take()
     else Pending { taken: Sample { tray, tumblers: [] }, molds: [], first_line: line }

@@ -26,10 +26,10 @@ test "columns are found by name, as a spreadsheet might write them" {
     == Tumbler { mold: 12, amounts: PerMeasure { weight: 301_500, diameter: 80_013 } }
 }
 
-test "a sample is complete when every mold has a line, or the next tray begins" {
+test "a sample is complete when every mold has a line, or the next tray has two" {
   var text = header + three_molds(5)
   expect feed_of(text).trays() == [] and feed_of(text).in_progress() == (5, 3)
-  expect feed_of(text + "6,1,300,80\n").trays() == [5]
+  expect feed_of(text + "6,1,300,80\n6,2,300,80\n").trays() == [5]
 
   for mold in 4..=12 { text.add("5,{mold},,\n") }
   expect feed_of(text).samples[0].tumblers.size == 3 and feed_of(text).in_progress() is none
@@ -108,8 +108,14 @@ test "a line that stands alone in the middle of another tray is the only one ski
   expect gauge.samples == samples and gauge == feed_of(lines.join(""))
 }
 
-test "a tray that starts with a mold that the last one lacks begins at its second line" {
-  text = "{header}{three_molds(5)}6,4,300,80\n"
+test "a repeated mold doesn't decide whether the line before it was a stray" {
+  text = "{header}{three_molds(5)}6,3,300,80\n5,3,300,80\n"
+  expect feed_of("{text}5,4,300,80\n").in_progress() == (5, 4)
+  expect feed_of("{text}6,4,300,80\n").in_progress() == (6, 2)
+}
+
+test "after a sample that lacks a mold, the next tray begins at its second line" {
+  text = "{header}{three_molds(5)}6,{each(2, 4)},300,80\n"
   expect feed_of(text).trays() == [] and feed_of(text).latest_tray_begun() == 6
 
   gauge = feed_of("{text}6,{each(1, 5)},300,80\n")
