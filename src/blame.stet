@@ -119,11 +119,6 @@ pub proof fn molds_past_a_limit_have_no_part_in_the_furnace(
 
   found = approved.normals.get(measure).molds_outside(taken, measure)
   prove every mold: Mold { past.has(mold) == found.has(mold) }
-  filter_same(
-    taken.tumblers,
-    tumbler => not past.has(tumbler.mold),
-    tumbler => not found.has(tumbler.mold),
-  )
 }
 
 // However far all of the molds shift together in each sample of a period, a mold's own usual amount

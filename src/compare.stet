@@ -58,7 +58,6 @@ pub proof fn own_changes_agree(deviations: [Int], index: Size) {
   claim own_changes(deviations)[index] == own_change(deviations, index)
 
   spec ordered = deviations.sorted()
-  prove ordered.has(deviations[index])
   at = ordered.find(deviations[index]) else return
   permutation_sorted(without(deviations, index).sorted(), without(ordered, at), (a, b) => a < b)
   prove every other in 0..ordered.size - 1 {

@@ -391,27 +391,6 @@ pub fn Logbook.renewal_before(self, source: Source, tray: Tray) -> Tray? {
   max(approval.watched_after, swapped else 0)
 }
 
-pub proof fn Logbook.renews_no_earlier_than(
-  self,
-  earlier: Logbook,
-  mold: Mold,
-  after_tray: Tray,
-  tray: Tray,
-) {
-  require @adds_swap_to(earlier, mold, after_tray), not earlier.is_swapped_after(mold, after_tray)
-  require @own_approvals == earlier.own_approvals
-
-  spec source = Source.mold(mold)
-  claim tray > after_tray or @renewal_before(source, tray) == earlier.renewal_before(source, tray)
-  claim if earlier.renewal_before(source, tray) is some(was) {
-    @renewal_before(source, tray) is some(now) and was <= now < tray
-  }
-
-  prove @swap_before(source, tray)
-    == if tray > after_tray { after_tray } else { earlier.swap_before(source, tray) }
-  prove tray <= after_tray or earlier.swap_before(source, tray) == earlier.last_swap(mold)
-}
-
 // Both logbooks give this tray the same limits, molds and kept patterns.
 pub spec fn Logbook.agrees_on(self, tray: Tray, other: Logbook) -> Bool {
   @approval_for(tray) == other.approval_for(tray) and every source: Source {

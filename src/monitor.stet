@@ -208,13 +208,7 @@ pub proof fn late_swap_erases_no_signal(
 
   claim every id: SignalId { not was.has_id(id) or now.has_id(id) }
 
-  source = Source.mold(mold)
-  prove every taken in samples { is_late_at(taken.tray, before, after, was) } by {
-    prove before.approval_for(taken.tray) == after.approval_for(taken.tray)
-    after.renews_no_earlier_than(before, mold, after_tray, taken.tray)
-  }
-
-  replay_keeps_signals(source, samples, before, after, was, now)
+  replay_keeps_signals(:mold(mold), samples, before, after, was, now)
 }
 
 spec fn is_late_at(tray: Tray, before: Logbook, after: Logbook, was: Chart) -> Bool {

@@ -6,6 +6,7 @@ pub spec fn Chart.has_id(self, id: SignalId) -> Bool {
   @open?.id == id or any signal in @ended { signal.id == id }
 }
 
+// This pattern was one of those that raised a signal at this tray.
 pub spec fn Chart.has_raised(self, tray: Tray, finding: Finding) -> Bool {
   (@open is some(latest) and latest.id.raised_at == tray and latest.raised_by.has(finding))
     or any signal in @ended {
@@ -94,7 +95,6 @@ pub proof fn next_point_keeps_signals(
     if was.open is none and shows(points, finding, earlier) { shows(points, finding, later) }
   }
 
-  prove every id: SignalId { not was_next.has_id(id) or now_next.has_id(id) }
   signal = now_next.open else return
   if is_quiet(points, later) {
     prove now.open == signal
