@@ -83,6 +83,7 @@ It judges the samples that arrive afterward, and for that mold's signals the app
 - Sound molds may also be blamed in a sample of three, since half of one mold's wear shows on both of the others' charts.
 - A saved range follows only the signal with its own signal tray. If a correction or an old logbook makes two signals one, or raises one at an earlier tray, the later one's range stays as it was, even if it runs onward, until it's taken off. Save the earlier signal's range if it isn't on the list.
 - A saved range also stays as it was if an earlier version recorded a late swap that cut the run or climb which raised its signal. If the signal is now raised at a later tray, save that one's range before you take the old one off.
+- A range that an earlier version saved for the furnace stays as it was, if its signal came only from worn molds and is no longer raised. You can then take it off.
 - If another screen has only taken ranges off, and its `logbook.json` is copied over a running screen's own, that looks like an older logbook, so the ranges come back.
 - An older logbook wins over `recheck.csv`, which loses the rows that the logbook lacks. **Copy the list before you put an older logbook back.**
 

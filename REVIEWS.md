@@ -12,7 +12,7 @@ I didn't try a power cut or a failing disk, or measure how often chance splits a
 In the cases below, sample n is from tray 10n. Mold m weighs 300 + 0.5m + w grams and measures 80 + w/10 mm, where w is 0.1, −0.1, 0.2 or −0.2 as (n + m) mod 4 is 0, 1, 2 or 3. Trays 10–240 are approved as the baseline.
 
 ### Bugs, worst first
-1. **Worn molds get a steady furnace reported.**
+1. **Worn molds get a steady furnace reported.** Since fixed.
    - Input: mold 6 is out of use from 250 (blank amounts), and mold 7 is 1.5 g heavy from 280. The file ends at 500.
    - Right: one signal, for mold 7. The other ten haven't changed, and SPEC.md's first line is to tell one worn mold from a change in all the glass. Without the wear there's no signal.
    - Seen: also `NEW Furnace, all molds 261 onward`, which `r` saves as `all,261,onward,350,weight running high`. With all twelve in use, and 6 and 7 both 1.5 g heavy from 280, it's `all,271,onward,360,weight running high`. README.md's limits only tell of six molds or more.
@@ -37,7 +37,7 @@ In the cases below, sample n is from tray 10n. Mold m weighs 300 + 0.5m + w gram
 README.md or NOTES.md allows each of these. I saw each, and each could hurt.
 
 **Bad trays can go unlisted.**
-- A late swap can erase a NEW signal without saying so. Mold 7 is 0.5 g heavy at 280–360, and at 400 its signal is `261 onward`. After a swap after 340 there's no signal, and so no range to save.
+- A late swap can erase a NEW signal without saying so. Mold 7 is 0.5 g heavy at 280–360, and at 400 its signal is `261 onward`. After a swap after 340 there's no signal, and so no range to save. Since fixed.
 - A correction can split a saved signal, and unlike a late swap, it doesn't save the later part. Mold 7 is 1.5 g heavy at 280, 290, 450 and from 600, and is saved at 620 as `261 onward`. Once 450 is corrected, the only row is 261–620, though the mold is still heavy. The later signal is NEW.
 - Starting with an older logbook empties recheck.csv of the rows that it lacks, with no warning or copy.
 - A signal that wasn't saved goes when the gauge's file is archived.
@@ -51,7 +51,7 @@ README.md or NOTES.md allows each of these. I saw each, and each could hurt.
 - `b` doesn't warn of an open signal on the furnace. With every mold 2 g heavy from 280, it proposes 360–600 with no warning.
 
 **The list can have too much, or the wrong mold.**
-- If a late swap cuts a saved signal's run, its row can run onward for good. Mold 7 is 0.5 g heavy at 280–450, and at 450 it's saved and then swapped after 300. At 800 the screen has 261–459, unsaved, and the row is still `7,261,onward,350,weight running high`.
+- If a late swap cuts a saved signal's run, its row can run onward for good. Mold 7 is 0.5 g heavy at 280–450, and at 450 it's saved and then swapped after 300. At 800 the screen has 261–459, unsaved, and the row is still `7,261,onward,350,weight running high`. Since fixed.
 - After the file is archived at 5000, an outlier at 5010 has the range `241 onward`, though the archived samples were good.
 - A swap doesn't end a signal that was both over and under its limits, since only a point just on the center line is then good. With +1.5 g at 280, −1.5 g at 290 and a swap after 300, it's still open at 500.
 - When eleven molds shift, the sound one is blamed. In a sample of three, one worn mold gets all three blamed.
@@ -66,19 +66,19 @@ I ran the built program in a terminal, looking where the review above didn't. It
 - Small shifts and coarse gauges on random noise (normal, 0.2 g). README.md's figures are fair: a shift of 1.5 sigma was split in 4 runs of 200, and there was a false signal once in 94 samples.
 
 ### Bugs, worst first
-1. **Molds that are replaced together get wrong own baselines, and the furnace is then reported for good.**
+1. **Molds that are replaced together get wrong own baselines, and the furnace is then reported for good.** Since fixed.
    - Input: swap molds 1–4 after 300. Each is 3 g heavier from 310. At 540, approve their own baselines in turn with `o` and Enter. The file ends at 2000.
    - Right: 303.5, 304, 304.5 and 305 g, which is what they weigh, and no open signal, since the furnace never changed. That's what I get if they're replaced one at a time, 24 samples apart.
    - Seen: 303.400, 303.900, 304.400 and 304.950 g, with no warning about the other new molds. At 2000, and after a restart, the furnace's row is `all,301,onward,390,weight running high`. NOTES.md's formula does give those amounts, but nothing tells of this result. Unlike bug 1 above, it lasts after every mold has been dealt with.
    - With molds 1–8, mold 1 is approved at 300.675 g. The furnace, mold 2 and the sound molds 9–12 are still open at 2000.
    - On random noise, with five molds replaced, the 100 samples after the approvals raised a furnace weight signal in 52 runs of 100. It's 22 if the new molds weigh the same as the old.
 
-2. **Once the records folder has been replaced, a second screen can use it, and decisions are lost.**
+2. **Once the records folder has been replaced, a second screen can use it, and decisions are lost.** Since fixed.
    - Input: mold 7 is 1.5 g heavy at 280–300. At 400, with a screen running, put a copy in the folder's place, as a restore would: `mv rec rec.old; cp -a rec.old rec`. Start a second screen on `rec`, and press `n`, `r`, `s` and `y`. On the first, press `n` and `a`. Stop both, and start again.
    - Right: one of the screens is refused. NOTES.md allows only one on a folder, and by rule 6 whatever a screen calls saved is there after a restart.
    - Seen: both run, and neither warns. The second shows the range as saved and says "swap recorded after tray 400", but recheck.csv loses the row at once. After the restart, the swap and the range are both gone.
 
-3. **One stray line in the middle of a tray gets the rest of that tray skipped.**
+3. **One stray line in the middle of a tray gets the rest of that tray skipped.** Since fixed.
    - Input: mold 7 is 9 g heavy at 280, and the file ends at 300. Between that tray's lines for molds 5 and 6, add `2800,5,302.4,79.99`.
    - Right: one skipped line, and a signal for mold 7. NOTES.md says that a line which "stands alone in the middle of another tray is skipped", and this is neither of its two cases where a mistyped tray costs correct lines.
    - Seen: no signal, and a warning of 8 skipped lines. It's the same with `290,1,300.7,80.02`, a tumbler from the next tray that's measured too soon.
