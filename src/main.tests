@@ -133,6 +133,7 @@ fn decide_in_a_copy(decision: Decision) -> List<Text?> {
 
 test "no decision writes over another screen's, even if just the files are restored"
     with scenarios {
+  run_as_written()
   set_time_limit(120s)
   on_machine(() => {
     first = with_new_signal()
@@ -145,6 +146,7 @@ test "no decision writes over another screen's, even if just the files are resto
 }
 
 test "nothing is written in a folder that's put in place at any step of a save" with scenarios {
+  run_as_written()
   set_time_limit(120s)
   on_machine(() => {
     first = with_new_signal()
