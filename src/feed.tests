@@ -1,4 +1,4 @@
-import ./works { header, lines_of, steady }
+import ./works { file_of, header, lines_of, steady }
 
 fn feed_of(bytes: [u8]) -> Feed {
   var gauge = Feed.new()
@@ -11,7 +11,7 @@ fn Feed.trays(self) -> List<Int> { @samples.map(taken => Int(taken.tray)) }
 fn three_molds(tray: Int) -> Text { "{tray},1,300,80\n{tray},2,300,80\n{tray},3,300,80\n" }
 
 test "samples read back the same, wherever the gauge pauses" (pause: u16) {
-  text = header + lines_of(steady(1, 3))
+  text = file_of(steady(1, 3))
   var gauge = Feed.new()
   used = gauge.add_lines(text.bytes[..pause % text.size])
   expect used + gauge.add_lines(text.bytes[used..]) == text.size
@@ -64,14 +64,14 @@ test "one mistyped tray doesn't block the trays after it" {
 }
 
 test "a line that's mistyped as the next tray doesn't get into that sample" {
-  gauge = feed_of(header + lines_of(steady(1, 3)).replace("10,4,", "20,4,"))
+  gauge = feed_of(file_of(steady(1, 3)).replace("10,4,", "20,4,"))
   expect gauge.samples[1..] == steady(2, 3)
 }
 
 test "a mistyped tray costs only its own line, wherever that is in the sample" {
   at = each(0..12)
   tray = each(2, 10, 15, 25, 35, 2000)
-  gauge = feed_of(header + lines_of(steady(1, 3)).replace("\n20,{at + 1},", "\n{tray},{at + 1},"))
+  gauge = feed_of(file_of(steady(1, 3)).replace("\n20,{at + 1},", "\n{tray},{at + 1},"))
 
   var expected = steady(1, 3)
   expected[1].tumblers.remove(at)
@@ -97,7 +97,7 @@ test "a line that stands alone in the middle of another tray is the only one ski
 ) {
   var samples = steady(1, 3)
   samples[1] = samples[1].without(unmeasured.filter_map(lacked => lacked))
-  text = header + lines_of(samples)
+  text = file_of(samples)
   var lines = text.lines().map(line => "{line}\n")
   at = 14 + place % (samples[1].tumblers.size - 1)
   lines.insert(at, "{stray.tray},{mold},{if is_blank { "," } else { "300,80" }}\n")
@@ -140,7 +140,7 @@ test "in any order of lines, trays rise and no sample has a mold twice" (
 }
 
 test "a damaged byte in one sample spares the ones after it" (position: u8, byte: u8) {
-  var bytes = (header + lines_of(steady(1, 3))).into_bytes()
+  var bytes = file_of(steady(1, 3)).into_bytes()
   bytes[header.size + position % 200] = byte
   expect feed_of(bytes).samples.last_items(2) == steady(2, 3)
 }

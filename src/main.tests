@@ -5,13 +5,17 @@ import extra/tui
 import server/scenarios {
   HostProcess, becomes_true, read_file, run_command, start_command, write_file,
 }
-import ./works { header, lines_of, off_by, sample_with, steady }
+import ./sample { Sample }
+import ./works { file_of, off_by, sample_with, steady }
 
 const arguments = "gauge.csv records"
 
+// The machine has a disk of its own, which `works.write_samples` can't reach.
+fn put_on_machine(samples: [Sample]) { write_file("gauge.csv", file_of(samples)) }
+
 fn on_machine(scene: fn()) {
   scenarios.run(main, autostart: false, () => {
-    write_file("gauge.csv", header + lines_of(steady(1, 20)))
+    put_on_machine(steady(1, 20))
     scene()
   })
 }
@@ -38,7 +42,7 @@ test "the screen follows the file, until q or Ctrl-C" with scenarios {
   (key, exit_code) = each(("q", 0), ("\x03", 130))
   on_machine(() => {
     process = started()
-    write_file("gauge.csv", header + lines_of(steady(1, 21)))
+    put_on_machine(steady(1, 21))
     press(process, "", "tray 210")
     process.type_text(key)
     expect process.wait_for_exit(1s) == exit_code
@@ -73,13 +77,10 @@ fn copy_records(from: Str, to: Str) {
 
 // A screen at tray 400, where mold 7 was heavy at trays 280 to 300.
 fn with_new_signal() -> HostProcess {
-  write_file("gauge.csv", header + lines_of(steady(1, 24)))
+  put_on_machine(steady(1, 24))
   process = started()
   press(process, "b\r", "Baseline approved")
-  write_file(
-    "gauge.csv",
-    header + lines_of(steady(1, 27) + off_by(28, 30, [7], 1500) + steady(31, 40)),
-  )
+  put_on_machine(steady(1, 27) + off_by(28, 30, [7], 1500) + steady(31, 40))
   press(process, "", "1 NEW")
   process
 }
@@ -185,7 +186,7 @@ test "it says why it can't start" with scenarios {
 test "it won't start if the recheck list would overwrite the measurements" with scenarios {
   name = each("records/recheck.csv", "./records/../records/recheck.csv")
   on_machine(() => {
-    measured = header + lines_of(steady(1, 2))
+    measured = file_of(steady(1, 2))
     write_file("records/recheck.csv", measured)
     refused = run_command("{name} records")
     expect read_file("records/recheck.csv") == measured
@@ -195,13 +196,10 @@ test "it won't start if the recheck list would overwrite the measurements" with 
 
 test "it won't start without the logbook, if the recheck list has a range" with scenarios {
   on_machine(() => {
-    write_file("gauge.csv", header + lines_of(steady(1, 24)))
+    put_on_machine(steady(1, 24))
     before = started()
     press(before, "b\r", "Baseline approved")
-    write_file(
-      "gauge.csv",
-      header + lines_of(steady(1, 29) + [sample_with(30, _ => 400)] + steady(31, 38)),
-    )
+    put_on_machine(steady(1, 29) + [sample_with(30, _ => 400)] + steady(31, 38))
     press(before, "", "1 NEW")
     press(before, "r", "on the recheck list")
     before.type_text("q")
@@ -226,7 +224,7 @@ test "every kind of decision survives a power cut" with scenarios {
     worn = steady(1, 20) + [sample_with(21, mold => if mold == 7 { 5000 } else { 0 })]
     before = started()
     press(before, "b\r", "Baseline approved")
-    write_file("gauge.csv", header + lines_of(worn))
+    put_on_machine(worn)
     press(before, "", "1 NEW")
     press(before, "na", "is acknowledged")
     press(before, "r", "on the recheck list")
@@ -235,7 +233,7 @@ test "every kind of decision survives a power cut" with scenarios {
     press(before, "\x1b[A\x1b[Dsy", "Mold 5: swap recorded after tray 200.")
     scenarios.power_loss()
 
-    write_file("gauge.csv", header + lines_of(worn + steady(22, 22)))
+    put_on_machine(worn + steady(22, 22))
     after = started()
     press(after, "", "ended Mold 7 only        ✓201–219")
     press(after, "\x1b[B".repeat(6), "baseline 10–210")

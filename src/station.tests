@@ -4,13 +4,11 @@ import json
 import system { FakeDisk }
 import tasks
 import ./sample { Measure, Sample }
-import ./works { header, lines_of, off_by, sample_with, steady }
+import ./works {
+  add_lines, add_samples, file_of, lines_of, off_by, sample_with, steady, write_samples,
+}
 
 with Fs, Disk, FileInfo, FileControl = FakeDisk.new()
-
-fn write_samples(samples: [Sample]) { io.save("gauge.csv", header + lines_of(samples)) }
-
-fn add_samples(samples: [Sample]) { io.append_lines("gauge.csv", lines_of(samples)) }
 
 fn reopened() -> Station { Station.open("gauge.csv", Records.open("records")) }
 
@@ -65,7 +63,7 @@ test "a correction that keeps the file's size and time is judged within 5 second
   add_samples(steady(21, 21))
   desk.refresh()
 
-  rewrite_with_same_stat(header + lines_of(steady(1, 20) + [heavy_seven(21)]))
+  rewrite_with_same_stat(file_of(steady(1, 20) + [heavy_seven(21)]))
   _ = tasks.sleep(5s)
   desk.refresh()
   expect desk.charts.signals().size == 1
@@ -157,11 +155,11 @@ test "without a logbook, a recheck list that can't be read is left alone" {
 test "a sample that was begun before a swap is from the old mold" {
   var desk = watching()
   (first_line, some(rest)) = lines_of(steady(22, 22)).cut('\n') else panic("there are 12 lines")
-  io.append_lines("gauge.csv", "{lines_of([heavy_seven(21)])}{first_line}\n")
+  add_lines("{lines_of([heavy_seven(21)])}{first_line}\n")
   desk.refresh()
   expect desk.record_swap(7) == 220
 
-  io.append_lines("gauge.csv", rest)
+  add_lines(rest)
   desk.refresh()
   expect desk.charts.signals()[0].trays.text() == "201 onward"
 
@@ -541,7 +539,7 @@ test "if each signal is saved once, every tray that a mold may have spoiled is l
       :unmeasured => {
         var taken = sample_with(next, _ => 0)
         taken.tumblers.remove(6)
-        io.append_lines("gauge.csv", "{lines_of([taken])}{taken.tray},7,,\n")
+        add_lines("{lines_of([taken])}{taken.tray},7,,\n")
       }
       :swap => _ = desk.record_swap(7)
       :late_swap(back) => desk.record_late_swap(7, 10 * (next - 1 - back)) catch OutOfOrder(_) {}

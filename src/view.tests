@@ -1,65 +1,21 @@
 // These tests press keys and read the screen, with no terminal.
-import csv
 import io
 import system { FakeDisk }
 import ./records { Records }
 import ./sample { Sample }
+import ./screen/driver {
+  Screen, delete, down, end, escape, has_row, home, left, listed, page_up, right, up,
+}
 import ./station { Station }
-import ./works { header, lines_of, off_by, steady }
+import ./works { add_lines, add_samples, all_molds, heavy, lines_of, off_by, steady, write_samples }
 
 with Fs, Disk, FileInfo, FileControl = FakeDisk.new()
-
-const up = "\x1b[A"
-const down = "\x1b[B"
-const right = "\x1b[C"
-const left = "\x1b[D"
-const home = "\x1b[H"
-const end = "\x1b[F"
-const delete = "\x1b[3~"
-const page_up = "\x1b[5~"
-const escape = "\x1b"
-
-type Screen { state: App, session: ui.Session }
-
-fn Screen.of(samples: [Sample]) -> Screen {
-  io.make_folders("records")
-  io.save("gauge.csv", header + lines_of(samples))
-  Screen.started()
-}
-
-fn Screen.started() -> Screen {
-  Screen {
-    state: App.new(Station.open("gauge.csv", Records.open("records"))),
-    session: ui.Session.new((80, 24)),
-  }
-}
-
-fn Screen.text(edit self) -> Text {
-  @session.render((edit provider) => with ui.View = edit provider { show(edit @state) }).text()
-}
-
-fn Screen.press(edit self, keys: Str) -> Text {
-  _ = @text()
-  @session.send_keys(keys, uses_alt: false)
-  @text()
-}
-
-fn Screen.wait(edit self) -> Text {
-  _ = @text()
-  @session.advance(refresh_interval)
-  @text()
-}
-
-fn Screen.receive(edit self, samples: [Sample]) -> Text {
-  io.append_lines("gauge.csv", lines_of(samples))
-  @wait()
-}
 
 test "the heading follows the gauge" {
   var screen = Screen.of([])
   expect screen.text().contains("no samples yet")
   expect screen.receive(steady(1, 2)).contains("tray 20")
-  io.append_lines("gauge.csv", "30,1,300,80\n")
+  add_lines("30,1,300,80\n")
   expect screen.wait().contains("tray 20 · next 1/12")
 }
 
@@ -71,14 +27,14 @@ test "Up and Down go round the furnace and the molds" {
 
 test "skipped lines and a missing file are shown until they're put right" {
   var screen = Screen.of(steady(1, 1))
-  io.append_lines("gauge.csv", "20,13,300,80\n20,1,heavy,80\n")
+  add_lines("20,13,300,80\n20,1,heavy,80\n")
   expect screen.wait().contains("2 skipped (press e). Line 15: the weight")
   expect screen.press("e").contains("Line 14: the mold isn't a number from 1 to 12")
   expect not screen.press(escape).contains("Line 14")
 
   io.remove("gauge.csv")
   expect screen.wait().contains("Not following the gauge")
-  io.save("gauge.csv", header)
+  write_samples([])
   expect not screen.wait().contains("Not following") and not screen.text().contains("skipped")
 }
 
@@ -98,8 +54,6 @@ test "the cursor stays where it was put, and follows the gauge from the end" {
   expect screen.press(end + left + right).contains("1010 ↑")
   expect screen.receive(steady(102, 102)).contains("Tray 1020:")
 }
-
-fn heavy(first: Int, last: Int, molds: [Int]) -> List<Sample> { off_by(first, last, molds, 5000) }
 
 test "the last 25 samples are proposed, and nothing is approved until Enter" {
   var screen = Screen.of(steady(1, 30))
@@ -122,7 +76,7 @@ test "[ and ] move the ends of the period" {
 test "a period that changed while it was on the screen isn't approved unseen" {
   var screen = Screen.of(steady(1, 20))
   _ = screen.press("b")
-  io.save("gauge.csv", header + lines_of(steady(1, 15)))
+  write_samples(steady(1, 15))
   _ = screen.wait()
   expect screen.press("\r").contains("have changed") and screen.state.desk.log.approvals.is_empty()
   expect screen.press("\r").contains("baseline 10–150")
@@ -135,29 +89,13 @@ test "limits stay fixed, whatever arrives" {
 }
 
 test "it says so if the tray numbers go back behind the baseline" {
-  var screen = Screen.of(steady(1, 20))
-  _ = screen.press("b\r")
-  io.save("gauge.csv", header + lines_of(steady(1, 2)))
+  var screen = Screen.watching(steady(1, 20), period: 20)
+  write_samples(steady(1, 2))
   expect screen.wait().contains("judges trays after 200, but the file ends at 20.")
 }
 
-const all_molds = [1, 2, 3, 4, 5, 6, 7, 8, 9, 10, 11, 12]
-
-// The baseline is trays 10 to 200, and two more steady samples have come since.
-fn watching() -> Screen {
-  var screen = Screen.of(steady(1, 20))
-  _ = screen.press("b\r")
-  _ = screen.receive(steady(21, 22))
-  screen
-}
-
-// Whether one line has all of these words.
-fn has_row(text: Str, words: [Str]) -> Bool {
-  text.lines().any(line => words.all(word => line.contains(word)))
-}
-
 test "a shared shift is one row, and no mold is marked" {
-  var screen = watching()
+  var screen = Screen.watching(steady(1, 22), period: 20)
   text = screen.receive(heavy(23, 40, all_molds))
   expect text.contains("Signal 1 of 1") and text.contains(" 1 NEW")
   expect has_row(text, ["NEW", "Furnace, all molds", "221 onward", "weight over limit"])
@@ -166,16 +104,16 @@ test "a shared shift is one row, and no mold is marked" {
 
 test "a mistyped tray in another mold's line neither hides a worn mold nor blames a sound one" {
   (worn, trays) = each((7, "221 onward"), (2, "211 onward"))
-  var screen = watching()
+  var screen = Screen.watching(steady(1, 22), period: 20)
   lines = lines_of(heavy(23, 23, [worn]) + steady(24, 24))
-  io.append_lines("gauge.csv", lines.replace("230,4,", "2300,4,"))
+  add_lines(lines.replace("230,4,", "2300,4,"))
   text = screen.wait()
   expect text.contains(" 1 NEW") and has_row(text, ["Mold {worn} only", trays])
   expect text.contains("1 skipped")
 }
 
 test "n turns to a new signal, and acknowledging it leaves it open" {
-  var screen = watching()
+  var screen = Screen.watching(steady(1, 22), period: 20)
   expect has_row(screen.receive(heavy(23, 23, [7])), ["Mold 7", "▲ NEW"])
   expect screen.press("a").contains("No signal is selected")
   expect screen.press("mn").contains("Mold 7: weight in g, against the others")
@@ -186,7 +124,7 @@ test "n turns to a new signal, and acknowledging it leaves it open" {
 }
 
 test "a signal that arrives just before a key isn't acknowledged by it" {
-  var screen = watching()
+  var screen = Screen.watching(steady(1, 22), period: 20)
   _ = screen.receive(heavy(23, 23, [7]))
   _ = screen.press("n")
   _ = screen.receive(heavy(24, 24, [3]))
@@ -195,27 +133,13 @@ test "a signal that arrives just before a key isn't acknowledged by it" {
 }
 
 test "a signal that ended unseen still has to be acknowledged" {
-  var screen = watching()
+  var screen = Screen.watching(steady(1, 22), period: 20)
   expect has_row(screen.receive(heavy(23, 23, [7]) + steady(24, 40)), ["NEW", "221–239"])
   expect has_row(screen.press("na"), ["ended", "221–239"]) and screen.text().contains("Tray 230:")
 }
 
-// The baseline is trays 10 to 240, and it's steady through tray 290. The weight's limits are
-// 0.261 g for the furnace and 1.040 g for a mold.
-fn before_tray_300() -> Screen {
-  var screen = Screen.of(steady(1, 24))
-  _ = screen.press("b\r")
-  _ = screen.receive(steady(25, 29))
-  screen
-}
-
-// The cells of recheck.csv, below its header.
-fn listed() -> Text {
-  csv.rows(io.read_text("records/recheck.csv"), ',')[1..].map(row => row.join(",")).join("|")
-}
-
 test "an acknowledged signal is NEW again when another measure goes out" {
-  var screen = before_tray_300()
+  var screen = Screen.watching(steady(1, 29))
   _ = screen.receive(off_by(30, 30, [7], 1500))
   expect not screen.press("na").contains("NEW")
   text = screen.receive(steady(31, 32) + off_by(33, 33, [7], 0, diameter: 5000))
@@ -231,7 +155,7 @@ test "an acknowledged signal is NEW again when another measure goes out" {
 }
 
 test "an acknowledged signal is NEW again at each higher degree" {
-  var screen = before_tray_300()
+  var screen = Screen.watching(steady(1, 29))
   expect screen.receive(off_by(30, 38, all_molds, 150)).contains(" 1 NEW")
   _ = screen.press("a")
   expect not screen.receive(off_by(39, 39, all_molds, 150)).contains("NEW")
@@ -244,7 +168,7 @@ test "an acknowledged signal is NEW again at each higher degree" {
 }
 
 test "an acknowledged signal isn't NEW again for a pattern that's no worse" {
-  var screen = before_tray_300()
+  var screen = Screen.watching(steady(1, 29))
   _ = screen.receive(off_by(30, 30, all_molds, 400))
   _ = screen.press("a")
   for number in 31..=40 {
@@ -254,7 +178,7 @@ test "an acknowledged signal isn't NEW again for a pattern that's no worse" {
 }
 
 test "an acknowledged signal is NEW again at the first pattern after each swap" {
-  var screen = before_tray_300()
+  var screen = Screen.watching(steady(1, 29))
   _ = screen.receive(off_by(30, 30, [7], 1500))
   _ = screen.press("na")
   _ = screen.receive(off_by(31, 31, [7], 1500))
@@ -267,17 +191,17 @@ test "an acknowledged signal is NEW again at the first pattern after each swap" 
 }
 
 test "a signal that has ended is NEW again if a correction makes it worse" {
-  var screen = before_tray_300()
+  var screen = Screen.watching(steady(1, 29))
   _ = screen.receive(off_by(30, 30, [7], 1500) + steady(31, 38))
   expect has_row(screen.press("na"), ["ended", "281–319"])
 
-  io.save("gauge.csv", header + lines_of(steady(1, 29) + heavy(30, 30, [7]) + steady(31, 38)))
+  write_samples(steady(1, 29) + heavy(30, 30, [7]) + steady(31, 38))
   if each(true, false) { screen = Screen.started() }
   expect has_row(screen.wait(), ["NEW", "281–319"])
   expect has_row(screen.press("a"), ["ended", "281–319"])
 }
 
-// This logbook doesn't say what its signals had shown. It has the baseline of `before_tray_300`,
+// This logbook doesn't say what its signals had shown. It has trays 10–240 as its baseline,
 // and these signals acknowledged and saved: mold 7's from tray 300 (281–319), and the furnace's
 // from 380 (291–399) and from 560 (471 onward).
 const old_logbook: [u8] = embed "golden/old_logbook.json"
@@ -300,13 +224,13 @@ test "an acknowledgment in an old logbook covers just the tray that raised its s
 
 test "an acknowledgment in an old logbook doesn't cover a later correction of that tray" {
   var screen = with_old_logbook(off_by(30, 30, [7], 1500))
-  io.save("gauge.csv", header + lines_of(steady(1, 29) + heavy(30, 30, [7])))
+  write_samples(steady(1, 29) + heavy(30, 30, [7]))
   if each(true, false) { screen = Screen.started() }
   expect screen.wait().contains(" 1 NEW")
 }
 
 test "a shift that shows again after a lull is one signal, with every tray between" {
-  var screen = before_tray_300()
+  var screen = Screen.watching(steady(1, 29))
   _ = screen.receive(off_by(30, 38, all_molds, 150))
   _ = screen.press("ar")
   for number in 39..=80 {
@@ -330,7 +254,7 @@ test "an old logbook keeps all its trays when two of its signals are now one" {
 
 test "one outlier ends after 8 quiet samples, and two after 24" {
   (last_heavy, ends_at, last_tray) = each((30, 38, 309), (31, 55, 319))
-  var screen = before_tray_300()
+  var screen = Screen.watching(steady(1, 29))
   _ = screen.receive(off_by(30, last_heavy, all_molds, 400) + steady(last_heavy + 1, ends_at - 1))
   _ = screen.press("r")
   expect listed() == "all,291,onward,300,weight over limit"
@@ -339,7 +263,7 @@ test "one outlier ends after 8 quiet samples, and two after 24" {
 }
 
 test "Tab and Shift-Tab scroll through the signals" {
-  var screen = watching()
+  var screen = Screen.watching(steady(1, 22), period: 20)
   for mold in 1..=5 { _ = screen.receive(heavy(22 + mold, 22 + mold, [mold])) }
   expect has_row(screen.press("\t\t"), ["›NEW", "Mold 4 only"])
   expect has_row(screen.press("\x1b[Z\x1b[Z"), ["›NEW", "Mold 1 only"])
@@ -355,7 +279,7 @@ test "a swap needs a mold, a sample and a yes" {
 }
 
 test "a swap ends only that mold's signal, at its next good sample" {
-  var screen = watching()
+  var screen = Screen.watching(steady(1, 22), period: 20)
   _ = screen.receive(heavy(23, 25, [3, 7]))
   expect screen.press("nsy").contains("Mold 3: swap recorded after tray 250.")
   text = screen.receive(steady(26, 26))
@@ -364,7 +288,7 @@ test "a swap ends only that mold's signal, at its next good sample" {
 }
 
 test "a saved range is listed, and can be taken off once its signal has ended" {
-  var screen = watching()
+  var screen = Screen.watching(steady(1, 22), period: 20)
   expect screen.press("r").contains("No signal is selected")
   _ = screen.receive(heavy(23, 23, all_molds))
   expect screen.press("r").contains("✓221 onward")
@@ -378,7 +302,7 @@ test "a saved range is listed, and can be taken off once its signal has ended" {
 
 // The recheck list is open, and has the furnace's trays 291–309.
 fn listing_a_range() -> Screen {
-  var screen = before_tray_300()
+  var screen = Screen.watching(steady(1, 29))
   _ = screen.receive(off_by(30, 30, all_molds, 400) + steady(31, 38))
   _ = screen.press("rl")
   screen
@@ -411,7 +335,7 @@ test "the question is about the selected range, and goes back to it" {
 test "a range stays if its signal opens again before the answer" {
   var screen = listing_a_range()
   _ = screen.press(delete)
-  io.save("gauge.csv", header + lines_of(steady(1, 29) + off_by(30, 38, all_molds, 400)))
+  write_samples(steady(1, 29) + off_by(30, 38, all_molds, 400))
   expect screen.wait().contains("take trays 291 onward off")
   expect screen.press("y").contains("has to stay") and listed().starts_with("all,291,onward,")
 }
@@ -420,9 +344,7 @@ test "a range stays if its signal opens again before the answer" {
 fn list_numbered_from(start: Int) -> Text {
   var samples = steady(1, 20) + heavy(21, 21, [7]) + steady(22, 29)
   for edit taken in samples { taken.tray += start }
-  var screen = Screen.of(samples[..20])
-  _ = screen.press("b\r")
-  _ = screen.receive(samples[20..])
+  var screen = Screen.watching(samples, period: 20)
   screen.press("nrl")
 }
 
@@ -437,8 +359,7 @@ test "the recheck list shows both ends of a range, however long its trays' numbe
 
 // Mold 7 is chosen, and was swapped after tray 300.
 fn after_the_swap() -> Screen {
-  var screen = before_tray_300()
-  _ = screen.receive(steady(30, 30))
+  var screen = Screen.watching(steady(1, 30))
   _ = screen.press(down.repeat(7) + "sy")
   screen
 }
@@ -520,14 +441,13 @@ test "an own period leaves out the samples that lack its mold" {
 }
 
 test "a signal that opens while an own baseline is on the screen refuses it" {
-  var screen = before_tray_300()
-  _ = screen.receive(steady(30, 54))
+  var screen = Screen.watching(steady(1, 54))
   text = screen.press(down.repeat(6) + "o")
   expect text.contains("Trays 300–540") and has_row(text, ["→ 303.008 g", "→ 80.001 mm"])
   expect not text.contains("This period has")
   _ = screen.press("\r" + down + down + "o")
 
-  io.append_lines("gauge.csv", lines_of(off_by(55, 55, [6, 8], 0, diameter: 500)))
+  add_samples(off_by(55, 55, [6, 8], 0, diameter: 500))
   if each(true, false) { expect screen.wait().contains("has an open signal") }
   expect screen.press("\r").count("has an open signal") == 2
   expect screen.state.desk.log.own_approvals.size == 1
@@ -538,10 +458,7 @@ test "a signal that opens while an own baseline is on the screen refuses it" {
 test "own figures that changed while they were on the screen aren't approved unseen" {
   var screen = with_new_mold_at_540()
   _ = screen.press("o")
-  io.save(
-    "gauge.csv",
-    header + lines_of(steady(1, 30) + new_mold(31, 53) + new_mold(54, 54, [7], 2400)),
-  )
+  write_samples(steady(1, 30) + new_mold(31, 53) + new_mold(54, 54, [7], 2400))
   expect screen.wait().contains("→ 306.500 g")
   text = screen.press("\r")
   expect text.contains("have changed") and screen.state.desk.log.own_approvals.is_empty()
@@ -554,15 +471,9 @@ test "own figures that changed while they were on the screen aren't approved uns
 test "it says so if the tray numbers go back behind a mold's own baseline" {
   var screen = with_new_mold_at_540()
   _ = screen.press("o\r")
-  io.save("gauge.csv", header + lines_of(steady(1, 30)))
+  write_samples(steady(1, 30))
   expect screen.wait()
     .contains("Mold 7's baseline judges trays after 540, but the file ends at 300.")
-}
-
-// Receives the samples, and saves the range of every signal.
-fn Screen.save_all_after(edit self, samples: [Sample]) {
-  _ = @receive(samples)
-  _ = @press("\tr".repeat(@state.desk.charts.signals().size))
 }
 
 const new_mold_row = "7,301,559,310,weight over limit, running high"
@@ -611,8 +522,8 @@ test "wear can't be approved as a mold's own baseline, until the mold is swapped
 }
 
 test "a period that's started before the swap, where the mold was out of use, lets no wear by" {
-  var screen = before_tray_300()
-  io.append_lines("gauge.csv", "300,1,300.3,80\n300,2,301.1,80\n300,3,301.5,80\n")
+  var screen = Screen.watching(steady(1, 29))
+  add_lines("300,1,300.3,80\n300,2,301.1,80\n300,3,301.5,80\n")
   _ = screen.wait()
   expect screen.press(down.repeat(7) + "sy").contains("swap recorded after tray 300")
   _ = screen.receive(new_mold(31, 54))
@@ -622,9 +533,9 @@ test "a period that's started before the swap, where the mold was out of use, le
 }
 
 test "an own period doesn't vouch for the trays after its mold's last tumbler" {
-  var screen = before_tray_300(), samples = steady(30, 45)
+  var screen = Screen.watching(steady(1, 29)), samples = steady(30, 45)
   samples[15].tumblers.remove(6)
-  io.append_lines("gauge.csv", lines_of(samples) + "450,7,,\n")
+  add_lines(lines_of(samples) + "450,7,,\n")
   _ = screen.wait()
   expect screen.press(down.repeat(7) + "o]\r").contains("tray 450 · baseline 200–440")
   screen.save_all_after(heavy(46, 46, [7]))
@@ -648,9 +559,9 @@ test "a whole baseline warns of open signals and swaps, and replaces a mold's ow
 }
 
 test "no other warning hides a whole baseline's, even if it names every mold" {
-  var screen = watching()
+  var screen = Screen.watching(steady(1, 22), period: 20)
   _ = screen.press("{down}sy".repeat(12))
-  io.append_lines("gauge.csv", "230,13,300,80\n")
+  add_lines("230,13,300,80\n")
   _ = screen.wait()
   (keys, objection) = each(("b", "Fewer than 25 samples"), ("b[\r", "│A baseline needs 10"))
   text = screen.press(keys)
@@ -659,7 +570,7 @@ test "no other warning hides a whole baseline's, even if it names every mold" {
 }
 
 test "a whole baseline warns of a signal that opens while it's on the screen" {
-  var screen = watching()
+  var screen = Screen.watching(steady(1, 22), period: 20)
   expect not screen.press("b").contains("Open signal")
   expect screen.receive(heavy(23, 23, [5])).contains("Open signal or recent swap: mold 5.")
 }
@@ -678,9 +589,7 @@ fn is_cursor_on_swap(text: Str) -> Bool {
 
 // At tray 400, mold 7 is chosen, and the cursor is on 300, the last of its three heavy samples.
 fn pointing_at_tray_300() -> Screen {
-  var screen = Screen.of(steady(1, 24))
-  _ = screen.press("b\r")
-  _ = screen.receive(steady(25, 27) + off_by(28, 30, [7], 1500) + steady(31, 40))
+  var screen = Screen.watching(steady(1, 27) + off_by(28, 30, [7], 1500) + steady(31, 40))
   _ = screen.press(down.repeat(7) + left.repeat(10))
   screen
 }
@@ -700,8 +609,7 @@ test "a late swap is marked at its tray and ends the signal, before and after a 
 }
 
 test "after a late swap, o uses the tumblers since its tray" {
-  var screen = before_tray_300()
-  _ = screen.receive(steady(30, 30) + new_mold(31, 54))
+  var screen = Screen.watching(steady(1, 30) + new_mold(31, 54))
   expect screen.press(down.repeat(7) + left.repeat(24) + "sy").contains("End, then o.")
   text = screen.press(end + "o")
   expect text.contains("Trays 310–540, 24 tumblers.") and text.contains("→ 306.500 g")
@@ -711,9 +619,7 @@ test "after a late swap, o uses the tumblers since its tray" {
 }
 
 test "a pattern after a late swap makes the same signal NEW again" {
-  var screen = Screen.of(steady(1, 24))
-  _ = screen.press("b\r")
-  _ = screen.receive(steady(25, 27) + off_by(28, 34, [7], 1500))
+  var screen = Screen.watching(steady(1, 27) + off_by(28, 34, [7], 1500))
   expect not screen.press("na").contains("NEW")
   expect screen.press(left.repeat(4) + "syr").contains(" 1 NEW")
   expect listed() == "7,261,onward,280,weight over limit"
@@ -723,7 +629,7 @@ test "a pattern after a late swap makes the same signal NEW again" {
 }
 
 test "if a late swap cuts the selected signal's run, r still saves that signal" {
-  var screen = before_tray_300()
+  var screen = Screen.watching(steady(1, 29))
   _ = screen.receive(off_by(30, 40, [7], 600))
   _ = screen.press("n" + left.repeat(9) + "syr")
   expect listed() == "7,281,onward,370,weight running high"
@@ -746,14 +652,14 @@ test "a late swap keeps the tray in its question, even if the file loses that sa
   var screen = pointing_at_tray_300()
   _ = screen.press("s")
   samples = each(steady(1, 29) + steady(31, 40), steady(1, 29), List<Sample>())
-  io.save("gauge.csv", header + lines_of(samples))
+  write_samples(samples)
   expect screen.wait().contains("after tray 300?")
   _ = screen.press("y")
   expect Screen.started().swaps() == "7 after 300"
 }
 
 test "a late swap's sample needn't hold its mold" {
-  var screen = before_tray_300(), samples = steady(30, 32)
+  var screen = Screen.watching(steady(1, 29)), samples = steady(30, 32)
   samples[0].tumblers.remove(6)
   _ = screen.receive(samples)
   text = screen.press(down.repeat(7) + left + left + "sy")
@@ -762,7 +668,8 @@ test "a late swap's sample needn't hold its mold" {
 
 test "a cursor that a correction leaves on the latest sample records a swap as of now" {
   var screen = pointing_at_tray_300()
-  io.save("gauge.csv", header + lines_of(steady(1, each(29, 30))) + "310,1,300,80\n")
+  write_samples(steady(1, each(29, 30)))
+  add_lines("310,1,300,80\n")
   _ = screen.wait()
   expect screen.press("s").contains("Has mold 7 been replaced?")
   expect screen.press("y").contains("swap recorded after tray 310.")
@@ -782,8 +689,7 @@ test "a late swap that's out of order is refused, saying why" {
 }
 
 test "a whole baseline's warning goes by a late swap's tray" {
-  var screen = before_tray_300()
-  _ = screen.receive(steady(30, 54))
+  var screen = Screen.watching(steady(1, 54))
   text = screen.press(down.repeat(6) + left.repeat(24) + "sy{end}b")
   expect text.contains("Trays 300–540") and text.contains("recent swap: mold 6.")
   moved = screen.press(left.repeat(23) + "[")
@@ -799,27 +705,19 @@ test "a late swap's question, notice and refusal fit, even if trays start with a
   expect screen.press("s").contains("already has a swap after tray 202701080020.")
 }
 
-// The baseline is trays 10 to 240, and it's steady through tray 270.
-fn before_tray_280() -> Screen {
-  var screen = Screen.of(steady(1, 24))
-  _ = screen.press("b\r")
-  _ = screen.receive(steady(25, 27))
-  screen
-}
-
 const worn_six_row = "6,271,onward,280,weight over limit, running high"
 const worn_seven_row = "7,261,onward,280,weight over limit, running high"
 
 fn sorted_rows() -> List<Text> { listed().split('|').map(row => "{row}").sorted() }
 
 test "two worn molds don't get a steady furnace reported" {
-  var screen = before_tray_280()
+  var screen = Screen.watching(steady(1, 27))
   screen.save_all_after(off_by(28, 50, [6, 7], 1500))
   expect sorted_rows() == [worn_six_row, worn_seven_row]
 }
 
 test "a shift in the furnace is still reported while two molds are worn" {
-  var screen = before_tray_280(), samples = off_by(28, 50, [6, 7], 1500)
+  var screen = Screen.watching(steady(1, 27)), samples = off_by(28, 50, [6, 7], 1500)
   for edit taken in samples[17..] {
     for edit tumbler in taken.tumblers { tumbler.amounts.weight += 2000 }
   }
@@ -829,11 +727,10 @@ test "a shift in the furnace is still reported while two molds are worn" {
 }
 
 test "a worn mold doesn't get a steady furnace reported while another is out of use" {
-  var screen = Screen.of(steady(1, 24)), samples = steady(25, 27) + off_by(28, 50, [7], 1500)
-  _ = screen.press("b\r")
+  var screen = Screen.watching(steady(1, 24)), samples = steady(25, 27) + off_by(28, 50, [7], 1500)
   for edit taken in samples {
     taken.tumblers.remove(5)
-    io.append_lines("gauge.csv", "{lines_of([taken])}{taken.tray},6,,\n")
+    add_lines("{lines_of([taken])}{taken.tray},6,,\n")
   }
 
   screen.save_all_after([])
@@ -841,7 +738,7 @@ test "a worn mold doesn't get a steady furnace reported while another is out of 
 }
 
 test "a signal stays, and ends at a good sample, if a late swap cuts the run that raised it" {
-  var screen = before_tray_280()
+  var screen = Screen.watching(steady(1, 27))
   _ = screen.receive(off_by(28, 36, [7], 500) + steady(37, 40))
   (keys, status) = each(("n", "›NEW"), ("nr", "›NEW"), ("na", "›ended"))
   expect screen.press(keys + left.repeat(6) + "sy").contains("swap recorded after tray 340.")
@@ -851,7 +748,7 @@ test "a signal stays, and ends at a good sample, if a late swap cuts the run tha
 }
 
 test "a cut run that goes on makes its signal NEW again, and its saved range ends" {
-  var screen = before_tray_280()
+  var screen = Screen.watching(steady(1, 27))
   _ = screen.receive(off_by(28, 45, [7], 500))
   expect not screen.press("nra").contains("NEW")
   expect screen.press(left.repeat(15) + "sy").contains(" 1 NEW")
@@ -861,7 +758,7 @@ test "a cut run that goes on makes its signal NEW again, and its saved range end
 }
 
 test "a signal stays if a late swap cuts the climb that raised it" {
-  var screen = before_tray_280(), samples = steady(28, 40)
+  var screen = Screen.watching(steady(1, 27)), samples = steady(28, 40)
   for at in 0..8 {
     for edit tumbler in samples[at].tumblers {
       tumbler.amounts.weight = 300_000 + 500 * tumbler.mold
@@ -878,8 +775,7 @@ test "a signal stays if a late swap cuts the climb that raised it" {
 // At tray 540, these molds have been 3 g heavier since their swaps after tray 300. The furnace is
 // chosen.
 fn with_new_molds(count: Size) -> Screen {
-  var screen = before_tray_300()
-  _ = screen.receive(steady(30, 30))
+  var screen = Screen.watching(steady(1, 30))
   _ = screen.press("{down}sy".repeat(count) + up.repeat(count))
   _ = screen.receive(off_by(31, 54, all_molds[..count], 3000))
   screen
@@ -913,7 +809,7 @@ test "an own baseline warns if under three other molds aren't new, and can still
 
 test "the warning that too many molds are new hides no other, and none hides it" {
   var screen = with_new_molds(12)
-  io.append_lines("gauge.csv", "550,13,300,80\n")
+  add_lines("550,13,300,80\n")
   _ = screen.wait()
   (keys, other) = each(
     ("", "│This period has fewer than 25 tumblers."),
@@ -940,7 +836,7 @@ test "an own amount is set against just the molds whose usual amounts still hold
 ) {
   set_time_limit(120s)
   histories = [History.retired(max(retired_after, 40))] + others[..]
-  var screen = before_tray_300(), samples = steady(30, 42), swaps = List<(Int, Int)>()
+  var screen = Screen.watching(steady(1, 29)), samples = steady(30, 42), swaps = List<(Int, Int)>()
   for at, history in histories {
     match history {
       :swapped_in_baseline => swaps.push((at + 1, 10))
@@ -1006,10 +902,10 @@ test "an own amount is set against just the molds whose usual amounts still hold
 test "a stray line for a mold that's already measured doesn't hide a heavy tumbler" {
   stray = each("2800,5,302.4,79.99", "290,1,300.7,80.02")
   lines = lines_of(off_by(28, 28, [7], 9000) + steady(29, 30)).replace("280,6,", "{stray}\n280,6,")
-  var screen = before_tray_280()
+  var screen = Screen.watching(steady(1, 27))
   is_live = each(true, false)
   for line in lines.lines() {
-    io.append_lines("gauge.csv", "{line}\n")
+    add_lines("{line}\n")
     if is_live { _ = screen.wait() }
   }
 
@@ -1027,7 +923,7 @@ test "on a full disk, no decision is shown as made" {
     ("b\r", "Not approved"),
     ("{up}o\r", "Not approved"),
   )
-  var screen = watching()
+  var screen = Screen.watching(steady(1, 22), period: 20)
   _ = screen.receive(heavy(23, 23, [7]))
   before = screen.state.desk.log
   Fs.free_bytes = 0
@@ -1035,14 +931,14 @@ test "on a full disk, no decision is shown as made" {
 }
 
 test "the keys fit on one line, and ? explains the rest" {
-  var screen = watching()
+  var screen = Screen.watching(steady(1, 22), period: 20)
   expect has_row(screen.text(), ["n next", "? help", "q quit"])
   expect screen.press("?").contains("the last sample before a swap")
   expect not screen.press("q").contains("Keys and symbols") and not screen.session.has_quit()
 }
 
 test "the help and the notice after a swap tell of o, and fit the screen" {
-  var screen = watching()
+  var screen = Screen.watching(steady(1, 22), period: 20)
   expect screen.press(up + "sy").contains("after tray 220. Press o for its own baseline.")
   text = screen.press("?")
   expect has_row(text, ["o  ", "own baseline, once it has 10 tumblers"])
@@ -1050,14 +946,14 @@ test "the help and the notice after a swap tell of o, and fit the screen" {
 }
 
 test "the help tells of a late swap" {
-  var screen = watching()
+  var screen = Screen.watching(steady(1, 22), period: 20)
   text = screen.press("?")
   expect has_row(text, ["← s ", "record a swap late, after the tray that the cursor is on"])
   expect text.contains("back to normal.") and text.contains("close")
 }
 
 test "a screen of any size can be drawn" {
-  var screen = watching()
+  var screen = Screen.watching(steady(1, 22), period: 20)
   _ = screen.receive(heavy(23, 30, [7]))
   _ = screen.press("nr" + each("", "b", "o", "s", "{left}s", "l", "e", "?"))
   for columns in [0, 1, 29, 37, 38, 80, 109, 250] {
@@ -1074,7 +970,7 @@ test "whatever happens, only Enter moves the limits, and the records match the s
   happenings: [Happening; 30],
 ) {
   set_time_limit(120s)
-  var screen = watching()
+  var screen = Screen.watching(steady(1, 22), period: 20)
   for index, happening in happenings {
     number = 23 + index
     approved = screen.state.desk.log.approvals

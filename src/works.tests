@@ -1,4 +1,5 @@
 // A made-up glassworks for the tests. Sample n comes from tray 10 n.
+import io
 import ./baseline { Point, Position }
 import ./sample { PerMeasure, Sample, Tumbler }
 
@@ -22,6 +23,8 @@ pub fn steady(first: Int, last: Int) -> List<Sample> {
   List.filled_by(last - first + 1, index => sample_with(first + index, _ => 0))
 }
 
+pub const all_molds = [1, 2, 3, 4, 5, 6, 7, 8, 9, 10, 11, 12]
+
 // Samples in which these molds are over by this many milligrams and micrometers.
 pub fn off_by(first: Int, last: Int, molds: [Int], weight: Int, diameter: Int = 0) -> List<Sample> {
   var samples = steady(first, last)
@@ -33,6 +36,11 @@ pub fn off_by(first: Int, last: Int, molds: [Int], weight: Int, diameter: Int = 
   }
 
   samples
+}
+
+// Samples in which these molds are 5 g over, which is far past any limit.
+pub fn heavy(first: Int, last: Int, molds: [Int]) -> List<Sample> {
+  off_by(first, last, molds, 5000)
 }
 
 // A point on charts whose sigma is 10 and whose limits are at 30.
@@ -61,3 +69,12 @@ pub fn lines_of(samples: [Sample]) -> Text {
 }
 
 fn decimal(thousandths: Int) -> Text { "{thousandths / 1000}.{(thousandths % 1000).zero_pad(3)}" }
+
+// The whole of a gauge's file.
+pub fn file_of(samples: [Sample]) -> Text { header + lines_of(samples) }
+
+pub fn write_samples(samples: [Sample]) { io.save("gauge.csv", file_of(samples)) }
+
+pub fn add_samples(samples: [Sample]) { add_lines(lines_of(samples)) }
+
+pub fn add_lines(lines: Str) { io.append_lines("gauge.csv", lines) }
