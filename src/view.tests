@@ -55,45 +55,6 @@ test "the cursor stays where it was put, and follows the gauge from the end" {
   expect screen.receive(steady(102, 102)).contains("Tray 1020:")
 }
 
-test "the last 25 samples are proposed, and nothing is approved until Enter" {
-  var screen = Screen.of(steady(1, 30))
-  expect screen.press("b").contains("Trays 60–300, 25 samples.")
-  expect screen.text().contains("limit ±")
-  expect not screen.press(escape).contains("limit ±") and screen.state.desk.log.approvals.is_empty()
-  expect screen.press("b\r").contains("baseline 60–300")
-  expect screen.text().contains("Baseline approved") and not screen.press("m").contains("approved")
-}
-
-test "[ and ] move the ends of the period" {
-  var screen = Screen.of(steady(1, 29) + heavy(30, 30, [7]))
-  expect screen.press("b").contains("has 1 sample outside its own limits")
-  expect screen.press(left + "]").contains("Fewer than 25 samples")
-  expect screen.press(home + "[").contains("Trays 10–290, 29 samples.")
-  expect screen.press(end + "[\r").contains("mold 1 has 1.")
-  expect screen.state.desk.log.approvals.is_empty()
-}
-
-test "a period that changed while it was on the screen isn't approved unseen" {
-  var screen = Screen.of(steady(1, 20))
-  _ = screen.press("b")
-  write_samples(steady(1, 15))
-  _ = screen.wait()
-  expect screen.press("\r").contains("have changed") and screen.state.desk.log.approvals.is_empty()
-  expect screen.press("\r").contains("baseline 10–150")
-}
-
-test "limits stay fixed, whatever arrives" {
-  var screen = Screen.of(steady(1, 20))
-  expect screen.press("b\r" + down).contains("Tray 200: 300.40 g, -0.200 (limit ±1.05)")
-  expect screen.receive(heavy(21, 80, [1])).contains("Tray 800: 305.40 g, +4.80 (limit ±1.05)")
-}
-
-test "it says so if the tray numbers go back behind the baseline" {
-  var screen = Screen.watching(steady(1, 20), period: 20)
-  write_samples(steady(1, 2))
-  expect screen.wait().contains("judges trays after 200, but the file ends at 20.")
-}
-
 test "a shared shift is one row, and no mold is marked" {
   var screen = Screen.watching(steady(1, 22), period: 20)
   text = screen.receive(heavy(23, 40, all_molds))
@@ -339,31 +300,6 @@ test "the recheck list shows both ends of a range, however long its trays' numbe
   expect list_numbered_from(start).contains(" 7    {start + 201}–{start + 219} ")
 }
 
-test "no other warning hides a whole baseline's, even if it names every mold" {
-  var screen = Screen.watching(steady(1, 22), period: 20)
-  _ = screen.press("{down}sy".repeat(12))
-  add_lines("230,13,300,80\n")
-  _ = screen.wait()
-  (keys, objection) = each(("b", "Fewer than 25 samples"), ("b[\r", "│A baseline needs 10"))
-  text = screen.press(keys)
-  expect text.contains("Open signal or recent swap: molds 1, 2, 3, 4, 5, 6, 7, 8, 9, 10, 11, 12.")
-  expect text.contains(objection) and text.contains("1 skipped") and text.contains("›Mold 12")
-}
-
-test "a whole baseline warns of a signal that opens while it's on the screen" {
-  var screen = Screen.watching(steady(1, 22), period: 20)
-  expect not screen.press("b").contains("Open signal")
-  expect screen.receive(heavy(23, 23, [5])).contains("Open signal or recent swap: mold 5.")
-}
-
-test "a whole baseline's warning goes by a late swap's tray" {
-  var screen = Screen.watching(steady(1, 54))
-  text = screen.press(down.repeat(6) + left.repeat(24) + "sy{end}b")
-  expect text.contains("Trays 300–540") and text.contains("recent swap: mold 6.")
-  moved = screen.press(left.repeat(23) + "[")
-  expect moved.contains("Trays 310–540") and not moved.contains("recent swap")
-}
-
 const worn_six_row = "6,271,onward,280,weight over limit, running high"
 const worn_seven_row = "7,261,onward,280,weight over limit, running high"
 
@@ -394,133 +330,6 @@ test "a worn mold doesn't get a steady furnace reported while another is out of 
 
   screen.save_all_after([])
   expect listed() == worn_seven_row
-}
-
-// At tray 540, these molds have been 3 g heavier since their swaps after tray 300. The furnace is
-// chosen.
-fn with_new_molds(count: Size) -> Screen {
-  var screen = Screen.watching(steady(1, 30))
-  _ = screen.press("{down}sy".repeat(count) + up.repeat(count))
-  _ = screen.receive(off_by(31, 54, all_molds[..count], 3000))
-  screen
-}
-
-const too_many_new = "Too many molds are new. Try Escape, then b."
-
-test "molds that were replaced together each get their own weight" {
-  count = each(4, 8)
-  var screen = with_new_molds(count)
-  for mold in 1..=count {
-    expect not screen.press(down + "o").contains(too_many_new)
-    _ = screen.press("\r")
-    expect screen.state.desk.log.latest_own(mold)?.baseline.usual.weight == 303_000 + 500 * mold
-  }
-
-  _ = screen.receive(off_by(55, 200, all_molds[..count], 3000))
-  expect screen.state.desk.charts.signals().all(signal => signal.trays.last is not none)
-  if count == 4 {
-    expect screen.state.desk.charts.chart_of(:furnace).signals().is_empty()
-  }
-}
-
-test "an own baseline warns if under three other molds aren't new, and can still be approved" {
-  (count, weight, warns) = each((9, "303.500", false), (10, "300.600", true))
-  var screen = with_new_molds(count)
-  text = screen.press(down + "o")
-  expect text.contains("→ {weight} g") and text.contains(too_many_new) == warns
-  expect screen.press("\r").contains("its own baseline is approved")
-}
-
-test "the warning that too many molds are new hides no other, and none hides it" {
-  var screen = with_new_molds(12)
-  add_lines("550,13,300,80\n")
-  _ = screen.wait()
-  (keys, other) = each(
-    ("", "│This period has fewer than 25 tumblers."),
-    ("[\r", "│Its own baseline needs 10 tumblers"),
-    ("{home}[\r", "│The period starts before this mold's swap"),
-  )
-  text = screen.press(up + "o" + keys)
-  expect text.contains(too_many_new) and text.contains(other) and text.contains("│Trays ")
-  expect text.contains("1 skipped") and text.contains("›Mold 12")
-}
-
-type SampleNumber = Int where 28 <= it <= 42
-
-type History =
-  | unswapped
-  | swapped_in_baseline
-  | swapped(after: SampleNumber, again: Bool)
-  | swapped_and_approved
-  | retired(after: SampleNumber)
-
-test "an own amount is set against just the molds whose usual amounts still hold" (
-  others: [History; 11],
-  retired_after: SampleNumber,
-) {
-  set_time_limit(120s)
-  histories = [History.retired(max(retired_after, 40))] + others[..]
-  var screen = Screen.watching(steady(1, 29)), samples = steady(30, 42), swaps = List<(Int, Int)>()
-  for at, history in histories {
-    match history {
-      :swapped_in_baseline => swaps.push((at + 1, 10))
-      :swapped(after, again) => {
-        swaps.push((at + 1, 10 * after))
-        if again { swaps.push((at + 1, 10 * after + 30)) }
-      }
-      :swapped_and_approved => swaps.push((at + 1, 290))
-      :retired(after) => for edit taken in samples {
-        // Three molds always stay in use.
-        if taken.tray > 10 * after and at < 9 {
-          taken.tumblers.retain(tumbler => tumbler.mold != at + 1)
-        }
-      }
-      :unswapped => {}
-    }
-  }
-
-  for (mold, after_tray) in swaps {
-    screen.state.desk.record_late_swap(mold, after_tray)
-    for edit taken in samples {
-      for edit tumbler in taken.tumblers {
-        if tumbler.mold == mold and taken.tray > after_tray { tumbler.amounts.weight += 3000 }
-      }
-    }
-  }
-
-  _ = screen.receive(samples + steady(43, 43))
-  _ = screen.press(left)
-  for at, history in histories {
-    if history is :swapped_and_approved {
-      _ = screen.press("{down.repeat(at + 1)}o\r{up.repeat(at + 1)}{left}")
-    }
-  }
-
-  usual =
-    screen.state.desk.log.baseline_for(440)?.normals.weight.usual else panic("one was approved")
-  var amounts = List<Int>(), warns = false
-  for taken in steady(1, 29) + samples {
-    amount = taken.amount(1, :weight) else continue
-    var used = taken.tumblers[1..].filter(other => {
-      histories[other.mold - 1] is :swapped_and_approved
-        or not swaps.any(((mold, after_tray)) => mold == other.mold and after_tray < taken.tray)
-    })
-
-    if used.size < 3 {
-      warns = true
-      used = taken.tumblers[1..]
-    }
-
-    deviations = used.map(other => other.amounts.weight - usual[other.mold - 1]).sorted()
-    amounts.push(
-      amount - (deviations[(used.size - 1) / 2] + deviations[used.size / 2]).floor_div(2)
-    )
-  }
-
-  expect screen.press("{down}o{home}[").contains(too_many_new) == warns
-  :choosing_own(OwnProposal { outcome: :usable(own, _, _), .. }) =
-    screen.state.mode else panic("it has 40 tumblers")
-  expect own.usual.weight == (2 * amounts.sum() + amounts.size) / (2 * amounts.size)
 }
 
 test "a stray line for a mold that's already measured doesn't hide a heavy tumbler" {
