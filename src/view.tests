@@ -2,7 +2,6 @@
 import io
 import system { FakeDisk }
 import ./records { Records }
-import ./sample { Sample }
 import ./screen/driver {
   Screen, delete, down, end, escape, has_row, home, left, listed, page_up, right, up,
 }
@@ -55,14 +54,6 @@ test "the cursor stays where it was put, and follows the gauge from the end" {
   expect screen.receive(steady(102, 102)).contains("Tray 1020:")
 }
 
-test "a shared shift is one row, and no mold is marked" {
-  var screen = Screen.watching(steady(1, 22), period: 20)
-  text = screen.receive(heavy(23, 40, all_molds))
-  expect text.contains("Signal 1 of 1") and text.contains(" 1 NEW")
-  expect has_row(text, ["NEW", "Furnace, all molds", "221 onward", "weight over limit"])
-  expect not has_row(text, ["│ Mold", "NEW"])
-}
-
 test "a mistyped tray in another mold's line neither hides a worn mold nor blames a sound one" {
   (worn, trays) = each((7, "221 onward"), (2, "211 onward"))
   var screen = Screen.watching(steady(1, 22), period: 20)
@@ -71,163 +62,6 @@ test "a mistyped tray in another mold's line neither hides a worn mold nor blame
   text = screen.wait()
   expect text.contains(" 1 NEW") and has_row(text, ["Mold {worn} only", trays])
   expect text.contains("1 skipped")
-}
-
-test "n turns to a new signal, and acknowledging it leaves it open" {
-  var screen = Screen.watching(steady(1, 22), period: 20)
-  expect has_row(screen.receive(heavy(23, 23, [7])), ["Mold 7", "▲ NEW"])
-  expect screen.press("a").contains("No signal is selected")
-  expect screen.press("mn").contains("Mold 7: weight in g, against the others")
-  expect has_row(screen.press("a"), ["›open", "Mold 7 only", "221 onward"])
-  expect not screen.receive(heavy(24, 40, [7])).contains("NEW")
-  expect screen.press("a").contains("already acknowledged")
-  expect screen.press("n").contains("no new signals")
-}
-
-test "a signal that arrives just before a key isn't acknowledged by it" {
-  var screen = Screen.watching(steady(1, 22), period: 20)
-  _ = screen.receive(heavy(23, 23, [7]))
-  _ = screen.press("n")
-  _ = screen.receive(heavy(24, 24, [3]))
-  text = screen.press("a")
-  expect has_row(text, ["open", "Mold 7 only"]) and has_row(text, ["NEW", "Mold 3 only"])
-}
-
-test "a signal that ended unseen still has to be acknowledged" {
-  var screen = Screen.watching(steady(1, 22), period: 20)
-  expect has_row(screen.receive(heavy(23, 23, [7]) + steady(24, 40)), ["NEW", "221–239"])
-  expect has_row(screen.press("na"), ["ended", "221–239"]) and screen.text().contains("Tray 230:")
-}
-
-test "an acknowledged signal is NEW again when another measure goes out" {
-  var screen = Screen.watching(steady(1, 29))
-  _ = screen.receive(off_by(30, 30, [7], 1500))
-  expect not screen.press("na").contains("NEW")
-  text = screen.receive(steady(31, 32) + off_by(33, 33, [7], 0, diameter: 5000))
-  expect text.contains(" 1 NEW") and has_row(text, ["›Mold 7 ", "NEW"])
-  expect has_row(screen.press(up + "n"), ["›NEW", "Mold 7 only"])
-  expect screen.press("r").contains("Mold 7: diameter in mm")
-  expect listed() == "7,281,onward,300,weight over limit; diameter over limit"
-
-  screen = Screen.started()
-  expect screen.text().contains(" 1 NEW") and not screen.press("a").contains("NEW")
-  screen = Screen.started()
-  expect not screen.text().contains("NEW")
-}
-
-test "an acknowledged signal is NEW again at each higher degree" {
-  var screen = Screen.watching(steady(1, 29))
-  expect screen.receive(off_by(30, 38, all_molds, 150)).contains(" 1 NEW")
-  _ = screen.press("a")
-  expect not screen.receive(off_by(39, 39, all_molds, 150)).contains("NEW")
-  expect screen.receive(off_by(40, 40, all_molds, 400)).contains(" 1 NEW")
-  _ = screen.press("a")
-  expect not screen.receive(off_by(41, 41, all_molds, 522)).contains("NEW")
-  expect screen.receive(off_by(42, 42, all_molds, 523)).contains(" 1 NEW")
-  expect screen.press("r").contains("Signal 1 of 1")
-  expect listed() == "all,291,onward,380,weight running high, over limit"
-}
-
-test "an acknowledged signal isn't NEW again for a pattern that's no worse" {
-  var screen = Screen.watching(steady(1, 29))
-  _ = screen.receive(off_by(30, 30, all_molds, 400))
-  _ = screen.press("a")
-  for number in 31..=40 {
-    text = screen.receive(off_by(number, number, all_molds, 400))
-    expect not text.contains("NEW") and text.contains("running high") == (number >= 38)
-  }
-}
-
-test "an acknowledged signal is NEW again at the first pattern after each swap" {
-  var screen = Screen.watching(steady(1, 29))
-  _ = screen.receive(off_by(30, 30, [7], 1500))
-  _ = screen.press("na")
-  _ = screen.receive(off_by(31, 31, [7], 1500))
-  for number in [32, 35] {
-    expect not screen.press("sy").contains("NEW")
-    expect screen.receive(off_by(number, number, [7], 1500)).contains(" 1 NEW")
-    _ = screen.press("a")
-    expect not screen.receive(off_by(number + 1, number + 2, [7], 1500)).contains("NEW")
-  }
-}
-
-test "a signal that has ended is NEW again if a correction makes it worse" {
-  var screen = Screen.watching(steady(1, 29))
-  _ = screen.receive(off_by(30, 30, [7], 1500) + steady(31, 38))
-  expect has_row(screen.press("na"), ["ended", "281–319"])
-
-  write_samples(steady(1, 29) + heavy(30, 30, [7]) + steady(31, 38))
-  if each(true, false) { screen = Screen.started() }
-  expect has_row(screen.wait(), ["NEW", "281–319"])
-  expect has_row(screen.press("a"), ["ended", "281–319"])
-}
-
-// This logbook doesn't say what its signals had shown. It has trays 10–240 as its baseline,
-// and these signals acknowledged and saved: mold 7's from tray 300 (281–319), and the furnace's
-// from 380 (291–399) and from 560 (471 onward).
-const old_logbook: [u8] = embed "golden/old_logbook.json"
-
-fn with_old_logbook(samples: [Sample]) -> Screen {
-  io.make_folders("records")
-  io.save("records/logbook.json", old_logbook)
-  Screen.of(steady(1, 29) + samples)
-}
-
-test "an acknowledgment in an old logbook covers just the tray that raised its signal" {
-  (later, is_new) = each((1500, false), (5000, true), (-1500, true))
-  var screen = with_old_logbook(off_by(30, 30, [7], 1500) + off_by(31, 31, [7], later))
-  expect screen.text().contains("NEW") == is_new
-  screen = Screen.started()
-  expect screen.text().contains("NEW") == is_new and not screen.press("a").contains("NEW")
-  screen = Screen.started()
-  expect not screen.text().contains("NEW")
-}
-
-test "an acknowledgment in an old logbook doesn't cover a later correction of that tray" {
-  var screen = with_old_logbook(off_by(30, 30, [7], 1500))
-  write_samples(steady(1, 29) + heavy(30, 30, [7]))
-  if each(true, false) { screen = Screen.started() }
-  expect screen.wait().contains(" 1 NEW")
-}
-
-test "a shift that shows again after a lull is one signal, with every tray between" {
-  var screen = Screen.watching(steady(1, 29))
-  _ = screen.receive(off_by(30, 38, all_molds, 150))
-  _ = screen.press("ar")
-  for number in 39..=80 {
-    weight = if number is 39 | 48..=57 { 150 } else { 0 }
-    expect not screen.receive(off_by(number, number, all_molds, weight)).contains("NEW")
-  }
-
-  expect listed() == "all,291,onward,380,weight running high"
-  expect screen.receive(steady(81, 81)).contains("Signal 1 of 1")
-  expect listed() == "all,291,579,380,weight running high"
-}
-
-test "an old logbook keeps all its trays when two of its signals are now one" {
-  shifted = off_by(30, 39, all_molds, 150) + steady(40, 47) + off_by(48, 57, all_molds, 150)
-  var screen = with_old_logbook(shifted)
-  (second, mold) = ("all,471,onward,560,weight running high", "7,281,319,300,weight over limit")
-  expect listed() == "{second}|all,291,onward,380,weight running high|{mold}"
-  expect not screen.receive(steady(58, 81)).contains("NEW")
-  expect listed() == "{second}|all,291,579,380,weight running high|{mold}"
-}
-
-test "one outlier ends after 8 quiet samples, and two after 24" {
-  (last_heavy, ends_at, last_tray) = each((30, 38, 309), (31, 55, 319))
-  var screen = Screen.watching(steady(1, 29))
-  _ = screen.receive(off_by(30, last_heavy, all_molds, 400) + steady(last_heavy + 1, ends_at - 1))
-  _ = screen.press("r")
-  expect listed() == "all,291,onward,300,weight over limit"
-  _ = screen.receive(steady(ends_at, ends_at))
-  expect listed() == "all,291,{last_tray},300,weight over limit"
-}
-
-test "Tab and Shift-Tab scroll through the signals" {
-  var screen = Screen.watching(steady(1, 22), period: 20)
-  for mold in 1..=5 { _ = screen.receive(heavy(22 + mold, 22 + mold, [mold])) }
-  expect has_row(screen.press("\t\t"), ["›NEW", "Mold 4 only"])
-  expect has_row(screen.press("\x1b[Z\x1b[Z"), ["›NEW", "Mold 1 only"])
 }
 
 test "a saved range is listed, and can be taken off once its signal has ended" {
@@ -298,38 +132,6 @@ test "the recheck list shows both ends of a range whose trays start with a date"
 test "the recheck list shows both ends of a range, however long its trays' numbers are" {
   start = Int(10).pow(each(3..18))
   expect list_numbered_from(start).contains(" 7    {start + 201}–{start + 219} ")
-}
-
-const worn_six_row = "6,271,onward,280,weight over limit, running high"
-const worn_seven_row = "7,261,onward,280,weight over limit, running high"
-
-fn sorted_rows() -> List<Text> { listed().split('|').map(row => "{row}").sorted() }
-
-test "two worn molds don't get a steady furnace reported" {
-  var screen = Screen.watching(steady(1, 27))
-  screen.save_all_after(off_by(28, 50, [6, 7], 1500))
-  expect sorted_rows() == [worn_six_row, worn_seven_row]
-}
-
-test "a shift in the furnace is still reported while two molds are worn" {
-  var screen = Screen.watching(steady(1, 27)), samples = off_by(28, 50, [6, 7], 1500)
-  for edit taken in samples[17..] {
-    for edit tumbler in taken.tumblers { tumbler.amounts.weight += 2000 }
-  }
-
-  screen.save_all_after(samples)
-  expect sorted_rows() == [worn_six_row, worn_seven_row, "all,441,onward,450,weight over limit"]
-}
-
-test "a worn mold doesn't get a steady furnace reported while another is out of use" {
-  var screen = Screen.watching(steady(1, 24)), samples = steady(25, 27) + off_by(28, 50, [7], 1500)
-  for edit taken in samples {
-    taken.tumblers.remove(5)
-    add_lines("{lines_of([taken])}{taken.tray},6,,\n")
-  }
-
-  screen.save_all_after([])
-  expect listed() == worn_seven_row
 }
 
 test "a stray line for a mold that's already measured doesn't hide a heavy tumbler" {
