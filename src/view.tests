@@ -1,40 +1,17 @@
-// These tests press keys and read the screen, with no terminal.
+// Moving around the screen, and what holds of it as a whole. The other subjects are in screen/.
 import io
 import system { FakeDisk }
 import ./records { Records }
-import ./screen/driver {
-  Screen, delete, down, end, escape, has_row, home, left, listed, page_up, right, up,
-}
+import ./screen/driver { Screen, down, end, has_row, home, left, page_up, right, up }
 import ./station { Station }
-import ./works { add_lines, all_molds, heavy, lines_of, off_by, steady, write_samples }
+import ./works { all_molds, heavy, steady }
 
 with Fs, Disk, FileInfo, FileControl = FakeDisk.new()
-
-test "the heading follows the gauge" {
-  var screen = Screen.of([])
-  expect screen.text().contains("no samples yet")
-  expect screen.receive(steady(1, 2)).contains("tray 20")
-  add_lines("30,1,300,80\n")
-  expect screen.wait().contains("tray 20 · next 1/12")
-}
 
 test "Up and Down go round the furnace and the molds" {
   var screen = Screen.of([])
   expect screen.press(down).contains("›Mold 1 ")
   expect screen.press(up + up).contains("›Mold 12")
-}
-
-test "skipped lines and a missing file are shown until they're put right" {
-  var screen = Screen.of(steady(1, 1))
-  add_lines("20,13,300,80\n20,1,heavy,80\n")
-  expect screen.wait().contains("2 skipped (press e). Line 15: the weight")
-  expect screen.press("e").contains("Line 14: the mold isn't a number from 1 to 12")
-  expect not screen.press(escape).contains("Line 14")
-
-  io.remove("gauge.csv")
-  expect screen.wait().contains("Not following the gauge")
-  write_samples([])
-  expect not screen.wait().contains("Not following") and not screen.text().contains("skipped")
 }
 
 test "the chart shows the chosen mold and measure" {
@@ -52,101 +29,6 @@ test "the cursor stays where it was put, and follows the gauge from the end" {
   expect screen.press(home + left + right).contains("↑ 20 ")
   expect screen.press(end + left + right).contains("1010 ↑")
   expect screen.receive(steady(102, 102)).contains("Tray 1020:")
-}
-
-test "a mistyped tray in another mold's line neither hides a worn mold nor blames a sound one" {
-  (worn, trays) = each((7, "221 onward"), (2, "211 onward"))
-  var screen = Screen.watching(steady(1, 22), period: 20)
-  lines = lines_of(heavy(23, 23, [worn]) + steady(24, 24))
-  add_lines(lines.replace("230,4,", "2300,4,"))
-  text = screen.wait()
-  expect text.contains(" 1 NEW") and has_row(text, ["Mold {worn} only", trays])
-  expect text.contains("1 skipped")
-}
-
-test "a saved range is listed, and can be taken off once its signal has ended" {
-  var screen = Screen.watching(steady(1, 22), period: 20)
-  expect screen.press("r").contains("No signal is selected")
-  _ = screen.receive(heavy(23, 23, all_molds))
-  expect screen.press("r").contains("✓221 onward")
-  expect has_row(screen.press("l" + delete), ["all  221 onward", "weight over limit"])
-  expect screen.text().contains("has to stay")
-
-  expect screen.receive(steady(24, 31)).contains("all  221–239")
-  expect not screen.press(delete + "y").contains("all  221")
-  expect not screen.press(escape).contains("✓")
-}
-
-// The recheck list is open, and has the furnace's trays 291–309.
-fn listing_a_range() -> Screen {
-  var screen = Screen.watching(steady(1, 29))
-  _ = screen.receive(off_by(30, 30, all_molds, 400) + steady(31, 38))
-  _ = screen.press("rl")
-  screen
-}
-
-test "Delete asks first, and only y takes the range off" {
-  var screen = listing_a_range()
-  text = screen.press(delete + delete + "\r ")
-  expect listed() == "all,291,309,300,weight over limit"
-  expect text.contains("For all molds, take trays 291–309 off the list?")
-  expect screen.press(each(escape, "n")).contains("all  291–309")
-  expect screen.press("y").contains("all  291–309")
-
-  expect screen.press(delete + "y").contains("Trays to recheck") and listed() == ""
-  screen = Screen.started()
-  expect not screen.press("l").contains("all  291") and listed() == ""
-}
-
-test "the question is about the selected range, and goes back to it" {
-  var screen = listing_a_range()
-  _ = screen.press(escape + "a")
-  _ = screen.receive(heavy(39, 39, [7]) + steady(40, 47))
-  question = "For mold 7, take trays 381–399 off the list?"
-  expect screen.press("nrl" + down + delete).contains(question)
-  expect screen.press("n" + delete).contains(question)
-  _ = screen.press("y")
-  expect listed() == "all,291,309,300,weight over limit"
-}
-
-test "a range stays if its signal opens again before the answer" {
-  var screen = listing_a_range()
-  _ = screen.press(delete)
-  write_samples(steady(1, 29) + off_by(30, 38, all_molds, 400))
-  expect screen.wait().contains("take trays 291 onward off")
-  expect screen.press("y").contains("has to stay") and listed().starts_with("all,291,onward,")
-}
-
-// The open recheck list, which has the trays from `start` + 201 to `start` + 219.
-fn list_numbered_from(start: Int) -> Text {
-  var samples = steady(1, 20) + heavy(21, 21, [7]) + steady(22, 29)
-  for edit taken in samples { taken.tray += start }
-  var screen = Screen.watching(samples, period: 20)
-  screen.press("nrl")
-}
-
-test "the recheck list shows both ends of a range whose trays start with a date" {
-  expect list_numbered_from(202701080000).contains(" 7    202701080201–202701080219 weight")
-}
-
-test "the recheck list shows both ends of a range, however long its trays' numbers are" {
-  start = Int(10).pow(each(3..18))
-  expect list_numbered_from(start).contains(" 7    {start + 201}–{start + 219} ")
-}
-
-test "a stray line for a mold that's already measured doesn't hide a heavy tumbler" {
-  stray = each("2800,5,302.4,79.99", "290,1,300.7,80.02")
-  lines = lines_of(off_by(28, 28, [7], 9000) + steady(29, 30)).replace("280,6,", "{stray}\n280,6,")
-  var screen = Screen.watching(steady(1, 27))
-  is_live = each(true, false)
-  for line in lines.lines() {
-    add_lines("{line}\n")
-    if is_live { _ = screen.wait() }
-  }
-
-  if not is_live { screen = Screen.started() }
-  expect screen.press("nr").contains("1 skipped (press e). Line 331:")
-  expect listed() == "7,261,onward,280,weight over limit"
 }
 
 test "on a full disk, no decision is shown as made" {
