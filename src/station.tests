@@ -13,7 +13,7 @@ with Fs, Disk, FileInfo, FileControl = FakeDisk.new()
 fn reopened() -> Station { Station.open("gauge.csv", Records.open("records")) }
 
 // Twenty steady samples, approved as the baseline.
-fn watching() -> Station {
+fn with_baseline() -> Station {
   io.make_folders("records")
   write_samples(steady(1, 20))
   var desk = reopened()
@@ -26,7 +26,7 @@ fn heavy_seven(number: Int) -> Sample {
 }
 
 test "new lines are judged as they arrive, and the same after a restart" {
-  var desk = watching()
+  var desk = with_baseline()
   for taken in steady(21, 22) + [heavy_seven(23)] {
     add_samples([taken])
     desk.refresh()
@@ -38,7 +38,7 @@ test "new lines are judged as they arrive, and the same after a restart" {
 }
 
 test "a corrected file is judged again, against the same limits" {
-  var desk = watching()
+  var desk = with_baseline()
   approved = desk.log
   add_samples([heavy_seven(21)])
   desk.refresh()
@@ -59,7 +59,7 @@ fn rewrite_with_same_stat(contents: [u8]) {
 }
 
 test "a correction that keeps the file's size and time is judged within 5 seconds" {
-  var desk = watching()
+  var desk = with_baseline()
   add_samples(steady(21, 21))
   desk.refresh()
 
@@ -72,7 +72,7 @@ test "a correction that keeps the file's size and time is judged within 5 second
 test "5 seconds after any edits in place, the samples are those that a restart would read" (
   edits: [(u16, u8); 2],
 ) {
-  var desk = watching(), contents = io.read("gauge.csv")
+  var desk = with_baseline(), contents = io.read("gauge.csv")
   for (position, byte) in edits {
     contents[position % contents.size] = byte
     rewrite_with_same_stat(contents)
@@ -86,7 +86,7 @@ test "5 seconds after any edits in place, the samples are those that a restart w
 }
 
 test "the charts stay while the file is missing" {
-  var desk = watching()
+  var desk = with_baseline()
   io.remove("gauge.csv")
   desk.refresh()
   expect desk.read_error is not none and desk.gauge.samples.size == 20
@@ -97,7 +97,7 @@ test "the charts stay while the file is missing" {
 }
 
 test "a baseline that can't be saved doesn't take effect" {
-  var desk = watching()
+  var desk = with_baseline()
   Fs.free_bytes = 0
   expect desk.approve(Baseline.of(steady(1, 12))) fails SaveError.disk(io.Error {
     reason: :full,
@@ -108,7 +108,7 @@ test "a baseline that can't be saved doesn't take effect" {
 }
 
 test "a damaged logbook is refused" {
-  _ = watching()
+  _ = with_baseline()
   saved = io.read_text("records/logbook.json")
   io.save("records/logbook.json", saved.replace(`"sigma": 88`, each(`"sigma": 0`, `"sgima": 88`)))
   expect reopened() fails json.Error { .. }
@@ -153,7 +153,7 @@ test "without a logbook, a recheck list that can't be read is left alone" {
 }
 
 test "a sample that was begun before a swap is from the old mold" {
-  var desk = watching()
+  var desk = with_baseline()
   (first_line, some(rest)) = lines_of(steady(22, 22)).cut('\n') else panic("there are 12 lines")
   add_lines("{lines_of([heavy_seven(21)])}{first_line}\n")
   desk.refresh()
@@ -170,28 +170,28 @@ test "a sample that was begun before a swap is from the old mold" {
 }
 
 // Mold 7's own baseline, from these steady samples.
-fn own_of_seven(first: Int, last: Int) -> OwnBaseline {
+fn steady_own(first: Int, last: Int) -> OwnBaseline {
   Baseline.of(steady(1, 20)).own_from(steady(first, last), 7)
 }
 
 test "a mold with an open signal gets its own baseline only after a swap, and from after it" {
-  var desk = watching()
+  var desk = with_baseline()
   add_samples(off_by(21, 30, [7], 5000))
   desk.refresh()
-  expect desk.approve_own(own_of_seven(each(1, 21), 30)) fails :open_signal
+  expect desk.approve_own(steady_own(each(1, 21), 30)) fails :open_signal
 
   _ = desk.record_swap(7)
   add_samples(off_by(31, 40, [7], 5000))
   desk.refresh()
-  expect desk.approve_own(own_of_seven(30, 40)) fails :before_swap(300)
-  desk.approve_own(own_of_seven(31, 40))
-  expect desk.approve_own(own_of_seven(31, 40)) fails :open_signal
+  expect desk.approve_own(steady_own(30, 40)) fails :before_swap(300)
+  desk.approve_own(steady_own(31, 40))
+  expect desk.approve_own(steady_own(31, 40)) fails :open_signal
   expect desk.log.own_approvals.size == 1 and reopened().log == desk.log
 }
 
 test "a swap straight after a period's first tray counts as one since that period began" {
   (first, refusal) = each((20, none), (21, some(Refusal.open_signal)))
-  var desk = watching()
+  var desk = with_baseline()
   _ = desk.record_swap(7)
   add_samples(steady(21, 32) + [heavy_seven(33)])
   desk.refresh()
@@ -199,10 +199,11 @@ test "a swap straight after a period's first tray counts as one since that perio
   expect desk.own_refusal(7, 210) == refusal
 }
 
-fn listed() -> Text { io.read_text("records/recheck.csv").lines()[1..].join("|") }
+// The lines of recheck.csv below its header, just as they're written.
+fn list_lines() -> Text { io.read_text("records/recheck.csv").lines()[1..].join("|") }
 
 fn with_saved_range() -> Station {
-  var desk = watching()
+  var desk = with_baseline()
   add_samples([heavy_seven(21)])
   desk.refresh()
   desk.save_recheck(desk.charts.signals()[0])
@@ -212,34 +213,34 @@ fn with_saved_range() -> Station {
 test "a saved range takes in the trays that are made after it was saved" {
   var desk = with_saved_range()
   desk.save_recheck(desk.charts.signals()[0])
-  expect listed() == "7,201,onward,210,weight over limit"
+  expect list_lines() == "7,201,onward,210,weight over limit"
 
   add_samples([heavy_seven(22), heavy_seven(23)] + steady(24, 47))
   if each(true, false) { desk.refresh() } else { _ = reopened() }
-  expect listed() == "7,201,239,210,weight over limit"
+  expect list_lines() == "7,201,239,210,weight over limit"
 }
 
 test "a saved range outlives its measurements" {
   _ = with_saved_range()
   write_samples(steady(30, 50))
   expect reopened().charts.signals().is_empty()
-  expect listed() == "7,201,onward,210,weight over limit"
+  expect list_lines() == "7,201,onward,210,weight over limit"
 }
 
 test "a saved range keeps its trays and its reason when older lines are archived" {
   var samples = steady(21, 27) + [heavy_seven(28)] + steady(29, 55)
   for edit taken in samples[..11] { taken.tumblers[6].amounts.diameter += 60 }
-  var desk = watching()
+  var desk = with_baseline()
   add_samples(samples)
   desk.refresh()
   desk.save_recheck(desk.charts.signals()[0])
-  saved = listed()
+  saved = list_lines()
   expect saved == `"7","201","319","280","weight over limit; diameter running high"`
 
   // What's left is too short to show the run.
   write_samples(samples[4..])
   if each(true, false) { desk.refresh() } else { _ = reopened() }
-  expect listed() == saved
+  expect list_lines() == saved
 }
 
 test "a saved range keeps a spoiled tray whose lines were lost from the file's end" {
@@ -251,7 +252,7 @@ test "a saved range keeps a spoiled tray whose lines were lost from the file's e
   desk.refresh()
   add_samples(steady(28, 40))
   desk.refresh()
-  expect listed() == "7,201,270,210,weight over limit"
+  expect list_lines() == "7,201,270,210,weight over limit"
 }
 
 test "recheck.csv is put back if it's removed, or an older copy is saved over it" {
@@ -263,7 +264,7 @@ test "recheck.csv is put back if it's removed, or an older copy is saved over it
   }
 
   if each(true, false) { desk.refresh() } else { desk.save_recheck(desk.charts.signals()[0]) }
-  expect listed() == "7,201,onward,210,weight over limit"
+  expect list_lines() == "7,201,onward,210,weight over limit"
 }
 
 test "the recheck list catches up when the disk has room again" {
@@ -271,15 +272,15 @@ test "the recheck list catches up when the disk has room again" {
   add_samples(steady(22, 29))
   Fs.free_bytes = 0
   desk.refresh()
-  expect desk.recheck_error is not none and listed().contains("onward")
+  expect desk.recheck_error is not none and list_lines().contains("onward")
 
   Fs.free_bytes = 1 << 20
   desk.refresh()
-  expect desk.recheck_error is none and listed() == "7,201,219,210,weight over limit"
+  expect desk.recheck_error is none and list_lines() == "7,201,219,210,weight over limit"
 }
 
 test "a power cut during a save loses nothing that was confirmed" {
-  var desk = watching()
+  var desk = with_baseline()
   add_samples([heavy_seven(21)])
   desk.refresh()
 
@@ -289,7 +290,7 @@ test "a power cut during a save loses nothing that was confirmed" {
   Disk.restart(each(0..10))
 
   expect reopened().log.approvals == desk.log.approvals
-  expect not is_confirmed or listed() == "7,201,onward,210,weight over limit"
+  expect not is_confirmed or list_lines() == "7,201,onward,210,weight over limit"
 }
 
 test "a screen saves again once its own folder is put back" {
@@ -306,7 +307,7 @@ test "a screen saves again once its own folder is put back" {
 }
 
 test "a logbook that's older, damaged or missing is written again at the next decision" {
-  var desk = watching()
+  var desk = with_baseline()
   older = io.read_text("records/logbook.json")
   _ = desk.record_swap(6)
   match each(some(older), some("shopping list"), none) {
@@ -320,7 +321,7 @@ test "a logbook that's older, damaged or missing is written again at the next de
 
 test "a record may be a link to another file in its folder" {
   name: Str = each("logbook.json", "recheck.csv")
-  _ = watching()
+  _ = with_baseline()
   io.rename("records/{name}", "records/linked")
   file_details.make_symlink("linked", "records/{name}")
   add_samples([heavy_seven(21)])
@@ -330,18 +331,18 @@ test "a record may be a link to another file in its folder" {
 }
 
 test "a late swap ends its mold's signal and saved range at once, and no other's" {
-  var desk = watching()
+  var desk = with_baseline()
   add_samples(off_by(21, 23, [3, 7], 5000) + steady(24, 30))
   desk.refresh()
   for signal in desk.charts.signals() { desk.save_recheck(signal) }
 
   desk.record_late_swap(7, 230)
-  expect listed() == "3,201,onward,210,weight over limit|7,201,239,210,weight over limit"
+  expect list_lines() == "3,201,onward,210,weight over limit|7,201,239,210,weight over limit"
   expect reopened().log == desk.log and reopened().charts.signals() == desk.charts.signals()
 }
 
 test "a late swap has to come after its own mold's last swap" {
-  var desk = watching()
+  var desk = with_baseline()
   desk.record_late_swap(7, 100)
   expect desk.record_late_swap(7, each(90, 100)) fails OutOfOrder { last_swap: 100 }
   desk.record_late_swap(6, 90)
@@ -355,11 +356,11 @@ test "a late swap that can't be saved ends no signal" {
   desk.refresh()
   Fs.free_bytes = 0
   expect desk.record_late_swap(7, 210) fails SaveError.disk(io.Error { reason: :full, .. })
-  expect desk.has_open_signal(7) and listed() == "7,201,onward,210,weight over limit"
+  expect desk.has_open_signal(7) and list_lines() == "7,201,onward,210,weight over limit"
 }
 
 test "a signal and its saved range stay through two late swaps that cut its run" {
-  var desk = watching()
+  var desk = with_baseline()
   add_samples(off_by(21, 32, [7], 600))
   desk.refresh()
   desk.save_recheck(desk.charts.signals()[0])
@@ -367,15 +368,15 @@ test "a signal and its saved range stay through two late swaps that cut its run"
   desk.record_late_swap(7, 230)
   expect desk.charts.signals().map(signal => signal.id.raised_at) == [290]
   desk.record_late_swap(7, 260)
-  expect desk.has_open_signal(7) and listed() == "7,201,onward,290,weight running high"
+  expect desk.has_open_signal(7) and list_lines() == "7,201,onward,290,weight running high"
 
   add_samples(steady(33, 34))
   desk.refresh()
-  expect listed() == "7,201,339,290,weight running high"
+  expect list_lines() == "7,201,339,290,weight running high"
 }
 
 test "a cut run counts only while the file shows it" {
-  var desk = watching()
+  var desk = with_baseline()
   samples = steady(1, 20) + off_by(21, 29, [7], 600)
   write_samples(samples)
   desk.refresh()
@@ -388,13 +389,13 @@ test "a cut run counts only while the file shows it" {
 }
 
 test "an outlier at the end of a cut run is a pattern after the swap" {
-  var desk = watching()
+  var desk = with_baseline()
   add_samples(off_by(21, 28, [7], 600) + [heavy_seven(29)] + steady(30, 52))
   desk.refresh()
   desk.acknowledge(desk.charts.signals()[0])
   desk.record_late_swap(7, 250)
   desk.save_recheck(desk.charts.signals()[0])
-  expect listed() == `7,201,onward,290,"weight over limit, running high"`
+  expect list_lines() == `7,201,onward,290,"weight over limit, running high"`
   expect desk.is_new(desk.charts.signals()[0])
 }
 
@@ -407,7 +408,7 @@ test "a late swap that splits a saved signal leaves the new mold's bad trays on 
 
   add_samples([heavy_seven(26)])
   if each(true, false) { desk.refresh() } else { desk = reopened() }
-  expect listed() == "7,201,250,210,weight over limit|7,241,onward,250,weight over limit"
+  expect list_lines() == "7,201,250,210,weight over limit|7,241,onward,250,weight over limit"
   expect desk.charts.signals().map(signal => desk.is_new(signal)) == [true, false]
 }
 
@@ -429,7 +430,7 @@ test "a late swap saves no signal that wasn't part of a saved one" {
   add_samples(steady(22, 30) + [heavy_seven(31)] + steady(32, 34) + [heavy_seven(35)])
   desk.refresh()
   desk.record_late_swap(7, 310)
-  expect desk.charts.signals().size == 3 and listed() == "7,201,219,210,weight over limit"
+  expect desk.charts.signals().size == 3 and list_lines() == "7,201,219,210,weight over limit"
 }
 
 type Decision = approve | approve_own | acknowledge | swap | late_swap | save | remove
@@ -440,7 +441,7 @@ fn Station.try_to(edit self, decision: Decision) -> Bool {
   {
     match decision {
       :approve => @approve(Baseline.of(steady(1, 12)))
-      :approve_own => @approve_own(own_of_seven(1, 12))
+      :approve_own => @approve_own(steady_own(1, 12))
       :acknowledge => @acknowledge(signal)
       :swap => _ = @record_swap(7)
       :late_swap => @record_late_swap(7, 210)
@@ -456,7 +457,7 @@ fn Station.try_to(edit self, decision: Decision) -> Bool {
 
 // A station with one ended signal, where this decision would change the logbook.
 fn ready_for(decision: Decision) -> Station {
-  var desk = watching()
+  var desk = with_baseline()
   add_samples([heavy_seven(21)] + steady(22, 29))
   desk.refresh()
   if decision is :remove { desk.save_recheck(desk.charts.signals()[0]) }
@@ -526,7 +527,7 @@ test "if each signal is saved once, every tray that a mold may have spoiled is l
   events: [Event; 10],
 ) {
   set_time_limit(120s)
-  var desk = watching(), spoiled_trays = List<Int>()
+  var desk = with_baseline(), spoiled_trays = List<Int>()
   for event in events {
     next = desk.gauge.samples.size + 1
     match event {
@@ -639,7 +640,7 @@ test "a late swap takes no tray off the list that's still in doubt" (
   spells: [(Excess, Repeats); 6],
   choice: u8,
 ) {
-  var desk = watching()
+  var desk = with_baseline()
   samples = samples_of(spells)
   write_samples(samples)
   desk.refresh()
@@ -660,7 +661,7 @@ test "no late swap erases a signal or what raised it, before or after a restart"
   gaps: [Repeats; 4],
 ) {
   set_time_limit(120s)
-  var desk = watching(), after_tray = 200
+  var desk = with_baseline(), after_tray = 200
   write_samples(samples_of(spells.flat_map(spell => List.filled(2, spell))))
   desk.refresh()
   for gap in gaps {
@@ -681,7 +682,7 @@ type Recorded = on_time | late | not_yet
 // Mold 7 is swapped after `swap_at` samples, and a baseline is approved halfway through the rest.
 fn signals_with_swap(samples: [Sample], swap_at: Size, recorded: Recorded) -> List<Signal> {
   io.remove_tree("records")
-  var desk = watching()
+  var desk = with_baseline()
   write_samples(samples[..swap_at])
   desk.refresh()
   if recorded is :on_time { _ = desk.record_swap(7) }
@@ -733,7 +734,7 @@ test "a signal is NEW just when it has shown more than at its last acknowledgmen
   watches: [Watch; 8],
 ) {
   set_time_limit(120s)
-  var desk = watching(), samples = steady(1, 29), seen = Map<SignalId, Set<Text>>()
+  var desk = with_baseline(), samples = steady(1, 29), seen = Map<SignalId, Set<Text>>()
   var kept = List<Sighting>()
   for watch in watches {
     match watch.turn {

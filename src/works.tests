@@ -5,13 +5,13 @@ import ./sample { PerMeasure, Sample, Tumbler }
 
 // Each mold goes through these in turn, from a place of its own. They alternate, so they never make
 // a run or a climb, and every sample has them all, so the furnace is perfectly steady.
-const noise = [100, -100, 200, -200]
+const wobbles = [100, -100, 200, -200]
 
 // `extra` gives each mold's added weight, in milligrams.
 pub fn sample_with(number: Int, extra: fn(Int) -> Int) -> Sample {
   tumblers = List.filled_by(12, index => {
     mold = index + 1
-    wobble = noise[(number + mold) % noise.size]
+    wobble = wobbles[(number + mold) % wobbles.size]
     weight = 300_000 + 500 * mold + wobble + extra(mold)
     Tumbler { mold, amounts: PerMeasure { weight, diameter: 80_000 + wobble / 10 } }
   })

@@ -1,22 +1,12 @@
 #!/usr/bin/env python3
 """Works a shift on the built program, with a year of samples, one every five minutes, behind it."""
 from driver import Screen
+from gauge import add_samples, start_file
 
 YEAR = 365 * 24 * 12
 LEFT = "\x1b[D"
 
-
-def add_samples(first, last, wear=0):
-    with open("gauge.csv", "a") as file:
-        for number in range(first, last + 1):
-            for mold in range(1, 13):
-                noise = [0.1, -0.1, 0.2, -0.2][(number + mold) % 4]
-                weight = 300 + noise + (wear if mold == 7 else 0)
-                file.write(f"{10 * number},{mold},{weight:.1f},{80 + noise / 10:.2f}\n")
-
-
-with open("gauge.csv", "w") as file:
-    file.write("tray,mold,weight_g,diameter_mm\n")
+start_file()
 add_samples(1, YEAR)
 
 screen = Screen("gauge.csv", "records")
@@ -29,7 +19,7 @@ add_samples(YEAR + 2, YEAR + 2)
 screen.press("", "ended")
 add_samples(YEAR + 3, YEAR + 26, wear=3)
 screen.press("", "NEW")
-screen.press("nro", "302.878")
+screen.press("nro", "306.378")
 screen.press("\r", "approved")
 add_samples(YEAR + 27, YEAR + 28, wear=3)
 screen.press("", "1051221–1051479")
