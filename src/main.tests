@@ -49,6 +49,21 @@ test "the screen follows the file, until q or Ctrl-C" with scenarios {
   })
 }
 
+test "SIGTERM during a question keeps what was decided, and records no answer" with scenarios {
+  on_machine(() => {
+    before = with_new_signal()
+    press(before, "nras", "Has mold 7 been replaced?")
+    before.signal(:term)
+    expect before.wait_for_exit(1s) == 128 + 15
+
+    after = started()
+    press(after, "\x1b[B".repeat(7), "✓261 onward")
+    expect not screen(after).contains("NEW")
+    saved = read_file("records/logbook.json") else panic("a baseline was approved")
+    expect json.decode_saved<logbook.Logbook>(saved).swaps.is_empty()
+  })
+}
+
 test "a second screen can't use the same records until the first has quit" with scenarios {
   on_machine(() => {
     first = started()

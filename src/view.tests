@@ -2,9 +2,11 @@
 import io
 import system { FakeDisk }
 import ./records { Records }
-import ./screen/driver { Screen, down, end, has_row, home, left, page_up, right, up }
+import ./screen/driver {
+  Screen, down, end, has_row, home, left, listed, page_down, page_up, right, up,
+}
 import ./station { Station }
-import ./works { all_molds, heavy, steady }
+import ./works { all_molds, heavy, off_by, steady }
 
 with Fs, Disk, FileInfo, FileControl = FakeDisk.new()
 
@@ -31,6 +33,15 @@ test "the cursor stays where it was put, and follows the gauge from the end" {
   expect screen.receive(steady(102, 102)).contains("Tray 1020:")
 }
 
+test "Page Up and Page Down move 40 samples, and the last page follows the gauge again" {
+  var screen = Screen.watching(steady(1, 100))
+  expect screen.press(page_up + page_up).contains("Tray 200:")
+  expect screen.press(page_down).contains("Tray 600:")
+  expect screen.receive(steady(101, 101)).contains("Tray 600:")
+  expect screen.press(page_down + page_down).contains("Tray 1010:")
+  expect screen.receive(steady(102, 102)).contains("Tray 1020:")
+}
+
 test "on a full disk, no decision is shown as made" {
   (keys, notice) = each(
     ("a", "Not acknowledged"),
@@ -45,6 +56,20 @@ test "on a full disk, no decision is shown as made" {
   before = screen.state.desk.log
   Fs.free_bytes = 0
   expect screen.press("n" + keys).contains(notice) and screen.state.desk.log == before
+}
+
+test "while the records folder is moved away, the screen says so and saves nothing" {
+  var screen = Screen.watching(steady(1, 27) + off_by(28, 30, [7], 1500) + steady(31, 40))
+  io.rename("records", "away")
+  expect screen.wait()
+    .contains("Quit and start again: the records folder has been replaced or moved.")
+  expect screen.press("nr").contains("Not saved: the records folder has been replaced or moved")
+  expect not io.exists("records")
+
+  io.rename("away", "records")
+  expect not screen.wait().contains("Quit and start again")
+  _ = screen.press("r")
+  expect listed() == "7,261,onward,280,weight over limit"
 }
 
 test "the keys fit on one line, and ? explains the rest" {

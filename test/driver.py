@@ -34,9 +34,12 @@ class Screen:
 
     def quit(self):
         os.write(self.keyboard, b"q")
+        assert self.wait_for_exit() == 0
+
+    def wait_for_exit(self):
         try:
             while os.read(self.keyboard, 65536):
                 pass
         except OSError:
             pass  # The program has closed the terminal.
-        assert self.process.wait() == 0
+        return self.process.wait()

@@ -17,6 +17,7 @@ pub const home = "\x1b[H"
 pub const end = "\x1b[F"
 pub const delete = "\x1b[3~"
 pub const page_up = "\x1b[5~"
+pub const page_down = "\x1b[6~"
 pub const escape = "\x1b"
 
 pub data Screen { state: App, session: ui.Session }

@@ -2,7 +2,7 @@
 import io
 import system { FakeDisk }
 import ../works { add_lines, heavy, lines_of, off_by, steady, write_samples }
-import ./driver { Screen, escape, has_row, listed }
+import ./driver { Screen, down, escape, has_row, left, listed, up }
 
 with Fs, Disk, FileInfo, FileControl = FakeDisk.new()
 
@@ -50,4 +50,16 @@ test "a stray line for a mold that's already measured doesn't hide a heavy tumbl
   if not is_live { screen = Screen.started() }
   expect screen.press("nr").contains("1 skipped (press e). Line 331:")
   expect listed() == "7,261,onward,280,weight over limit"
+}
+
+test "when two trays overlap, only the line that came too soon is skipped" {
+  var screen = Screen.watching(steady(1, 26))
+  var lines = lines_of(steady(27, 30)).lines().map(line => "{line}\n")
+  lines.swap(11, 12)
+  add_lines(lines.join(""))
+  if each(true, false) { screen = Screen.started() }
+  expect screen.wait().contains("1 skipped (press e). Line 325:")
+    and screen.text().contains("Signals: 0")
+  expect screen.press(down + left + left).contains("Tray 280: not measured")
+  expect screen.press(up + up + left).contains("Tray 270: 305.80 g")
 }

@@ -218,3 +218,32 @@ test "it says so if the tray numbers go back behind a mold's own baseline" {
   expect screen.wait()
     .contains("Mold 7's baseline judges trays after 540, but the file ends at 300.")
 }
+
+test "of two baselines that are ahead of the file, the warning names the whole one" {
+  var screen = Screen.watching(steady(1, 54))
+  _ = screen.press(down.repeat(7) + "o\r")
+  write_samples(steady(1, 30))
+  expect screen.wait()
+    .contains("Mold 7's baseline judges trays after 540, but the file ends at 300.")
+
+  write_samples(steady(1, 20))
+  text = screen.wait()
+  expect text.contains("The baseline judges trays after 240, but the file ends at 200.")
+  expect text.count("judges trays") == 1
+
+  write_samples(steady(1, 54))
+  expect not screen.wait().contains("judges trays")
+}
+
+test "while the file is cut short, o goes by the baseline that would judge its next sample" {
+  var screen = with_new_mold_at_540()
+  _ = screen.press("o\r")
+  _ = screen.receive(new_mold(55, 56))
+  expect screen.press("o").contains("Usual weight 306.500 →")
+  _ = screen.press(escape)
+
+  write_samples(steady(1, 30) + new_mold(31, 50))
+  expect screen.wait().contains("baseline 310–540")
+  text = screen.press("o")
+  expect text.contains("Trays 310–500, 20 tumblers.") and text.contains("303.500 → 306.500 g")
+}

@@ -19,6 +19,16 @@ const worn_seven_row = "7,261,onward,280,weight over limit, running high"
 
 fn sorted_rows() -> List<Text> { listed().split('|').map(row => "{row}").sorted() }
 
+test "a fall in every mold's diameter is one signal, against the furnace" {
+  var screen = Screen.watching(steady(1, 28))
+  for number in 29..=35 {
+    _ = screen.receive(off_by(number, number, all_molds, 0, diameter: 28 - number))
+  }
+
+  expect screen.press("r").contains("Signal 1 of 1")
+  expect listed() == "all,271,onward,350,diameter falling"
+}
+
 test "two worn molds don't get a steady furnace reported" {
   var screen = Screen.watching(steady(1, 27))
   screen.save_all_after(off_by(28, 50, [6, 7], 1500))
@@ -75,4 +85,24 @@ test "Tab and Shift-Tab scroll through the signals" {
   for mold in 1..=5 { _ = screen.receive(heavy(22 + mold, 22 + mold, [mold])) }
   expect has_row(screen.press("\t\t"), ["›NEW", "Mold 4 only"])
   expect has_row(screen.press("\x1b[Z\x1b[Z"), ["›NEW", "Mold 1 only"])
+}
+
+test "n goes round the signals that are still NEW, from the newest" {
+  _ = Screen.watching(
+    steady(1, 29)
+      + off_by(30, 30, [2], 3000)
+      + off_by(31, 31, [5], 3000)
+      + off_by(32, 32, [9], 3000)
+      + steady(33, 33)
+  )
+  var screen = Screen.started()
+  expect has_row(screen.text(), ["›NEW", "Mold 9 only"])
+  for mold in [5, 2, 9] {
+    expect has_row(screen.press("n"), ["›NEW", "Mold {mold} only"])
+  }
+
+  _ = screen.press("a")
+  for mold in [5, 2, 5] {
+    expect has_row(screen.press("n"), ["›NEW", "Mold {mold} only"])
+  }
 }
