@@ -1,7 +1,7 @@
 // What the inspector is looking at, and what they can do. This knows nothing of keys or layout.
 import ./baseline { Baseline, Refusal }
 import ./chart { Signal, SignalId }
-import ./proposal { OwnProposal, Proposal }
+import ./proposal { Figures, Proposal }
 import ./records { SaveError }
 import ./sample { Measure, Mold, Sample, Source, Tray, source_count }
 import ./station { NoSamples, OutOfOrder, Station }
@@ -15,7 +15,6 @@ const period_changed = "This period's measurements have changed. Look again befo
 pub type Mode =
   | watching
   | choosing_baseline(Proposal)
-  | choosing_own(OwnProposal)
   | confirming_swap(Mold)
   | confirming_late_swap(mold: Mold, after_tray: Tray)
   | listing_rechecks(row: Size)
@@ -51,23 +50,32 @@ pub fn App.refresh(edit self) {
 
 pub fn App.samples(self) -> [Sample] { @desk.gauge.samples }
 
-// The baseline that a tray is drawn against. A proposal is only drawn, and judges nothing.
+// The proposal that the charts are drawn against, which judges nothing. An unusable whole one
+// leaves them without limits, but an unusable own one leaves them as they are, since it only amends
+// those.
+fn App.preview(self) -> read Proposal? {
+  :choosing_baseline(shown) = @mode else return none
+  if shown.kind is :whole or shown.outcome is :usable(_) { shown } else { none }
+}
+
+// The baseline that a tray is drawn against.
 pub fn App.baseline_for(self, tray: Tray) -> Baseline? {
-  if @mode is :choosing_own(OwnProposal { outcome: :usable(_, limits, _), .. }) { return limits }
-  :choosing_baseline(proposed) = @mode else return @desk.log.baseline_for(tray)
-  if proposed.outcome is :usable(limits, _) { limits } else { none }
+  shown = @preview() else return @desk.log.baseline_for(tray)
+  shown.figures()?.limits
+}
+
+pub fn App.has_limits(self) -> Bool {
+  shown = @preview() else return not @desk.log.approvals.is_empty()
+  shown.outcome is :usable(_)
 }
 
 pub fn App.is_in_baseline(self, source: Source, tray: Tray) -> Bool {
-  if @mode is :choosing_baseline(proposed) { return proposed.first <= tray <= proposed.last }
-  if @mode is :choosing_own(proposed) and source == :mold(proposed.mold) {
-    return proposed.first <= tray <= proposed.last
+  if @mode is :choosing_baseline(shown) and shown.applies_to(source) {
+    return shown.first <= tray <= shown.last
   }
 
   @desk.log.latest_period(source) is some(period) and period.first <= tray <= period.last
 }
-
-pub fn App.has_limits(self) -> Bool { @baseline_for(0) is not none }
 
 // The index of the sample under the cursor, if there are any.
 pub fn App.cursor_index(self) -> Size? {
@@ -213,7 +221,7 @@ pub fn App.record_late_swap(edit self) {
 pub fn App.choose_baseline(edit self) {
   cursor = @cursor_index() else return @refuse(no_samples)
   period = @samples()[..cursor + 1].last_items(proposal.advised_samples)
-  @propose(period[0].tray, @samples()[cursor].tray)
+  @mode = :choosing_baseline(Proposal.whole(@samples(), period[0].tray, @samples()[cursor].tray))
 }
 
 // Starts with the mold's samples that lead up to the cursor, since its last swap.
@@ -225,73 +233,71 @@ pub fn App.choose_own(edit self) {
   var trays = sample.trays_holding(@samples()[..cursor + 1], mold)
   if @desk.log.last_swap(mold) is some(swapped_after) { trays.retain(tray => tray > swapped_after) }
   last = trays.last() else return @refuse(Refusal.too_short(0).message())
-  @propose_own(mold, trays.last_items(proposal.advised_samples)[0], last)
+  first = trays.last_items(proposal.advised_samples)[0]
+  @mode = :choosing_baseline(@own_proposal(mold, first, last))
+}
+
+fn App.own_proposal(self, mold: Mold, first: Tray, last: Tray) -> Proposal {
+  in_force = @desk.log.baseline_for(@desk.gauge.next_tray()) else panic("no approval is ever lost")
+  Proposal.own(@samples(), in_force, @desk.log.new_molds(), mold, first, last)
+}
+
+// Works out the same kind of baseline from these trays, as the samples now are.
+fn App.propose_again(edit self, shown: Proposal, first: Tray, last: Tray) {
+  @mode = :choosing_baseline(match shown.kind {
+    :whole => Proposal.whole(@samples(), first, last)
+    :own(details) => @own_proposal(details.mold, first, last)
+  })
 }
 
 pub type PeriodEnd = first | last
 
 // Moves one end of the proposed period to the cursor, pushing the other along if they'd cross.
 pub fn App.move_period_end(edit self, end: PeriodEnd) {
-  (first, last) = match @mode {
-    :choosing_baseline(shown) => (shown.first, shown.last)
-    :choosing_own(shown) => (shown.first, shown.last)
-    else => return
-  }
-
+  :choosing_baseline(shown) = @mode else return
   tray = @samples()[@cursor_index() else return].tray
-  (from, to) = match end {
-    :first => (tray, max(tray, last))
-    :last => (min(first, tray), tray)
-  }
-
-  if @mode is :choosing_own(shown) {
-    @propose_own(shown.mold, from, to)
-  } else {
-    @propose(from, to)
+  match end {
+    :first => @propose_again(shown, tray, max(tray, shown.last))
+    :last => @propose_again(shown, min(shown.first, tray), tray)
   }
 }
 
-fn App.propose(edit self, first: Tray, last: Tray) {
-  @mode = :choosing_baseline(Proposal.of(@samples(), first, last))
+// Why the proposal can't be approved just now, whatever its figures are. Open signals and swaps can
+// refuse an own baseline, but a whole one only gets a warning of them.
+pub fn App.refusal_of(self, shown: Proposal) -> Refusal? {
+  match shown.kind {
+    :whole => none
+    :own(details) => @desk.own_refusal(details.mold, shown.first)
+  }
 }
 
 pub fn App.approve_baseline(edit self) {
-  :choosing_baseline(shown) = @mode else return
-  if Proposal.of(@samples(), shown.first, shown.last) != shown {
-    @propose(shown.first, shown.last)
-    return @refuse(period_changed)
-  }
+  :choosing_baseline(shown) = copy @mode else return
 
-  limits = match shown.outcome {
-    :usable(limits, _) => limits
-    :unusable(reason) => return @refuse(reason.message())
-  }
+  // Only an own baseline checks the file again, since a signal that has just opened refuses it.
+  if shown.kind is :own(_) { @refresh() }
 
-  @desk.approve(limits) catch e { return @refuse("Not approved: {e}") }
-  @mode = :watching
-  @cursor = none
-  @notice = :done("Baseline approved. These limits stay until you approve another.")
+  @propose_again(shown, shown.first, shown.last)
+  if @refusal_of(shown) is some(reason) { return @refuse(reason.message()) }
+  if @mode != :choosing_baseline(shown) { return @refuse(period_changed) }
+
+  match shown.outcome {
+    :usable(figures) => @approve(figures)
+    :unusable(reason) => @refuse(reason)
+  }
 }
 
-fn App.propose_own(edit self, mold: Mold, first: Tray, last: Tray) {
-  in_force = @desk.log.baseline_for(@desk.gauge.next_tray()) else panic("no approval is ever lost")
-  new_molds = @desk.log.new_molds()
-  @mode = :choosing_own(OwnProposal.of(@samples(), in_force, new_molds, mold, first, last))
-}
-
-pub fn App.approve_own(edit self) {
-  :choosing_own(shown) = @mode else return
-  @refresh()
-  @propose_own(shown.mold, shown.first, shown.last)
-  if @desk.own_refusal(shown.mold, shown.first) is some(reason) { return @refuse(reason.message()) }
-  if @mode != :choosing_own(shown) { return @refuse(period_changed) }
-
-  own = match shown.outcome {
-    :usable(own, _, _) => own
-    :unusable(reason) => return @refuse(reason.message())
-  }
-
-  @desk.approve_own(own) catch e {
+fn App.approve(edit self, figures: Figures) {
+  {
+    if figures.own is some(own) {
+      @desk.approve_own(own)
+      @notice =
+        :done("Mold {own.mold}: its own baseline is approved. It stays until you approve another.")
+    } else {
+      @desk.approve(figures.limits)
+      @notice = :done("Baseline approved. These limits stay until you approve another.")
+    }
+  } catch e {
     return match e {
       Refusal(reason) => @refuse(reason.message())
       SaveError(reason) => @refuse("Not approved: {reason}")
@@ -300,8 +306,6 @@ pub fn App.approve_own(edit self) {
 
   @mode = :watching
   @cursor = none
-  @notice =
-    :done("Mold {own.mold}: its own baseline is approved. It stays until you approve another.")
 }
 
 fn App.refuse(edit self, take reason: Text) { @notice = :refused(reason) }

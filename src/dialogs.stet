@@ -9,7 +9,7 @@ const wide = ui.Length.fixed(76)
 
 pub fn show(edit state: App) {
   match state.mode {
-    :watching | :choosing_baseline(_) | :choosing_own(_) => {}
+    :watching | :choosing_baseline(_) => {}
     :confirming_swap(mold) => swap_question(edit state, mold)
     :confirming_late_swap(mold, tray) => late_swap_question(edit state, mold, tray)
     :listing_rechecks(row) => recheck_list(edit state, row)

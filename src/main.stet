@@ -13,17 +13,11 @@ import ./records { ListWithoutLogbook, Records }
 import ./station { ListIsInput, Station }
 import ./view
 
-// A baseline is only ever approved by the inspector's pressing Enter.
+// A baseline, whole or own, is only ever approved by the inspector's pressing Enter.
 claim never uses logbook.Logbook.approve except [App.approve_baseline]
+claim never uses logbook.Logbook.approve_own except [App.approve_baseline]
 
 claim before App.approve_baseline(_) {
-  last ui.is_pressed(key: pressed) returned true and pressed is :enter
-}
-
-// So is a mold's own.
-claim never uses logbook.Logbook.approve_own except [App.approve_own]
-
-claim before App.approve_own(_) {
   last ui.is_pressed(key: pressed) returned true and pressed is :enter
 }
 

@@ -1,18 +1,59 @@
-// A period that the inspector is considering as the baseline, or as one mold's own.
-import ./baseline { Baseline, NewMold, OwnBaseline, Refusal, Unusable }
+// A period that the inspector is considering as the whole baseline, or as one mold's own.
+import ./baseline { Baseline, NewMold, OwnBaseline }
 import ./sample { Mold, Sample, Source, Tray, source_count }
 
 // The customary size of a baseline.
 pub const advised_samples = 25
 
-// `outliers` counts the period's own samples that its limits would reject.
-pub type Outcome = usable(limits: Baseline, outliers: Size) | unusable(Unusable)
+pub data Proposal {
+  kind: Kind,
+  first: Tray,
+  last: Tray,
+  // How many of the period's samples count, which for an own baseline are those that hold its mold.
+  sample_count: Size,
+  outcome: Outcome,
+}
 
-pub data Proposal { first: Tray, last: Tray, sample_count: Size, outcome: Outcome }
+pub type Kind = whole | own(OwnDetails)
 
-pub fn Proposal.of(samples: [Sample], first: Tray, last: Tray) -> Proposal {
+// `in_force` is the baseline that the mold's own would amend.
+pub data OwnDetails { mold: Mold, in_force: Baseline, has_too_many_new: Bool }
+
+pub type Outcome = usable(Figures) | unusable(reason: Text)
+
+pub data Figures {
+  // What the charts would be judged against.
+  limits: Baseline,
+  // For an own baseline, the part of `limits` that's to be approved.
+  own: OwnBaseline? = none,
+  // How many of the samples that count would be rejected, on the charts that get new limits.
+  outliers: Size,
+}
+
+pub fn Proposal.whole(samples: [Sample], first: Tray, last: Tray) -> Proposal {
   period = samples_between(samples, first, last)
-  Proposal { first, last, sample_count: period.size, outcome: outcome_of(period) }
+  Proposal { kind: :whole, first, last, sample_count: period.size, outcome: whole_outcome(period) }
+}
+
+// The period's ends move inward to samples that hold the mold, if there are any.
+pub fn Proposal.own(
+  samples: [Sample],
+  in_force: Baseline,
+  new_molds: [NewMold],
+  mold: Mold,
+  first: Tray,
+  last: Tray,
+) -> Proposal {
+  period = samples_between(samples, first, last)
+  trays = sample.trays_holding(period, mold)
+  has_too_many_new = baseline.has_too_many_new(period, mold, new_molds)
+  Proposal {
+    kind: :own(OwnDetails { mold, in_force, has_too_many_new }),
+    first: trays.first() else first,
+    last: trays.last() else last,
+    sample_count: trays.size,
+    outcome: own_outcome(period, in_force, new_molds, mold),
+  }
 }
 
 fn samples_between(samples: [Sample], first: Tray, last: Tray) -> [Sample] {
@@ -22,90 +63,68 @@ fn samples_between(samples: [Sample], first: Tray, last: Tray) -> [Sample] {
   samples[start..samples.partition_point(taken => taken.tray <= last)]
 }
 
-fn outcome_of(period: [Sample]) -> Outcome {
-  limits = Baseline.of(period) catch reason { return :unusable(reason) }
-  :usable(limits, period.count(taken => has_outlier(limits, taken)))
+fn whole_outcome(period: [Sample]) -> Outcome {
+  limits = Baseline.of(period) catch reason { return :unusable(reason.message()) }
+  sources = List.filled_by(source_count, index => Source.at(index))
+  :usable(Figures { limits, outliers: count_outliers(period, limits, sources) })
 }
 
-fn has_outlier(limits: Baseline, taken: Sample) -> Bool {
-  for index in 0..source_count {
-    if limits.point(taken, Source.at(index)) is some(point) and point.is_outside() { return true }
+fn own_outcome(period: [Sample], in_force: Baseline, new_molds: [NewMold], mold: Mold) -> Outcome {
+  own = in_force.own_from(period, mold, new_molds) catch reason {
+    return :unusable(reason.message())
   }
 
-  false
+  var limits = in_force
+  limits.amend(own)
+  :usable(Figures { limits, own, outliers: count_outliers(period, limits, [Source.mold(mold)]) })
+}
+
+// How many samples are outside these limits, for any of these sources.
+fn count_outliers(period: [Sample], limits: Baseline, sources: [Source]) -> Size {
+  period.count(taken => {
+    sources.any(source => limits.point(taken, source) is some(point) and point.is_outside())
+  })
+}
+
+pub fn Proposal.figures(self) -> read Figures? {
+  if @outcome is :usable(figures) { figures } else { none }
+}
+
+// Whether this would become the period that the source is judged by.
+pub fn Proposal.applies_to(self, source: Source) -> Bool {
+  match @kind {
+    :whole => true
+    :own(details) => source == :mold(details.mold)
+  }
 }
 
 // Why the inspector can't approve this period, or should think twice.
 pub fn Proposal.objection(self) -> Text? {
-  match @outcome {
-    :unusable(reason) => reason.message()
-    :usable(_, outliers) if outliers > 0 =>
-      "This period has {outliers.with_noun("sample", "samples")} outside its own limits."
-    :usable(_, _) if @sample_count < advised_samples =>
-      "Fewer than {advised_samples} samples will cause more false alarms."
-    :usable(_, _) => none
-  }
-}
-
-// `limits` is the baseline as `own` would amend it, and `outliers` counts the mold's tumblers in
-// the period that it would reject.
-pub type OwnOutcome = usable(own: OwnBaseline, limits: Baseline, outliers: Size) | unusable(Refusal)
-
-pub data OwnProposal {
-  mold: Mold,
-  first: Tray,
-  last: Tray,
-  tumbler_count: Size,
-  has_too_many_new: Bool,
-  in_force: Baseline,
-  outcome: OwnOutcome,
-}
-
-// The period's ends move inward to samples that hold the mold, if there are any.
-pub fn OwnProposal.of(
-  samples: [Sample],
-  in_force: Baseline,
-  new_molds: [NewMold],
-  mold: Mold,
-  first: Tray,
-  last: Tray,
-) -> OwnProposal {
-  period = samples_between(samples, first, last)
-  trays = sample.trays_holding(period, mold)
-  OwnProposal {
-    mold,
-    first: trays.first() else first,
-    last: trays.last() else last,
-    tumbler_count: trays.size,
-    has_too_many_new: baseline.has_too_many_new(period, mold, new_molds),
-    in_force,
-    outcome: own_outcome_of(period, in_force, new_molds, mold),
-  }
-}
-
-fn own_outcome_of(
-  period: [Sample],
-  in_force: Baseline,
-  new_molds: [NewMold],
-  mold: Mold,
-) -> OwnOutcome {
-  own = in_force.own_from(period, mold, new_molds) catch reason { return :unusable(reason) }
-  var limits = in_force
-  limits.amend(own)
-  outliers =
-    period.count(taken => limits.point(taken, :mold(mold)) is some(point) and point.is_outside())
-  :usable(own, limits, outliers)
-}
-
-// Why the inspector can't approve these figures, or should think twice.
-pub fn OwnProposal.objection(self) -> Text? {
   outliers = match @outcome {
-    :usable(_, _, count) => count
-    :unusable(reason) => return reason.message()
+    :usable(figures) => figures.outliers
+    :unusable(reason) => return reason
   }
 
+  is_short = @sample_count < advised_samples
+  match @kind {
+    :whole => whole_doubt(outliers, is_short)
+    :own(_) => own_doubts(outliers, is_short)
+  }
+}
+
+fn whole_doubt(outliers: Size, is_short: Bool) -> Text? {
+  if outliers > 0 {
+    "This period has {outliers.with_noun("sample", "samples")} outside its own limits."
+  } else if is_short {
+    "Fewer than {advised_samples} samples will cause more false alarms."
+  } else {
+    none
+  }
+}
+
+fn own_doubts(outliers: Size, is_short: Bool) -> Text? {
   var doubts = List<Text>()
-  if @tumbler_count < advised_samples { doubts.push("fewer than {advised_samples} tumblers") }
+  if is_short { doubts.push("fewer than {advised_samples} tumblers") }
   if outliers > 0 {
     doubts.push("{outliers.with_noun("tumbler", "tumblers")} outside its limits")
   }

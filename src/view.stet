@@ -2,12 +2,13 @@
 import extra/term_ui as ui
 import extra/tui { Run, Style }
 import ./app { App }
+import ./baseline { Baseline, OwnBaseline }
 import ./chart { Signal }
 import ./dialogs
 import ./plot
-import ./proposal { OwnProposal, Proposal }
+import ./proposal { OwnDetails, Proposal }
 import ./rules
-import ./sample { Measure, Sample, Source, mold_count, source_count }
+import ./sample { Measure, Sample, Source, Tray, mold_count, source_count }
 import ./series
 import ./styles
 
@@ -32,16 +33,16 @@ pub fn show(edit state: App) {
     chart_panel(state)
   })
 
-  match state.mode {
-    :choosing_baseline(proposed) => proposal_panel(state, proposed)
-    :choosing_own(proposed) => own_panel(state, proposed)
-    else => signal_panel(state)
+  if state.mode is :choosing_baseline(proposed) {
+    proposal_panel(state, proposed)
+  } else {
+    signal_panel(state)
   }
 
   if warning(state) is some(text) { ui.label(text, style: styles.alarm) }
   notice_line(state)
 
-  if state.mode is :choosing_baseline(_) | :choosing_own(_) {
+  if state.mode is :choosing_baseline(_) {
     proposal_keys(edit state)
   } else {
     watching_keys(edit state)
@@ -82,10 +83,7 @@ fn watching_keys(edit state: App) {
 fn proposal_keys(edit state: App) {
   if ui.is_pressed(:char('['), help: "start here") { state.move_period_end(:first) }
   if ui.is_pressed(:char(']'), help: "end here") { state.move_period_end(:last) }
-  if ui.is_pressed(:enter, help: "approve") {
-    if state.mode is :choosing_own(_) { state.approve_own() } else { state.approve_baseline() }
-  }
-
+  if ui.is_pressed(:enter, help: "approve") { state.approve_baseline() }
   if ui.is_pressed(:escape, help: "cancel") { state.mode = :watching }
 }
 
@@ -225,50 +223,66 @@ fn signal_row(state: App, signal: Signal) {
   })
 }
 
+// At 80 by 24 there's only room for three lines: the period, one about its kind, and an objection.
 fn proposal_panel(state: App, proposed: Proposal) {
-  ui.panel("New baseline", height: lower_panel_height, border_style: styles.accent, () => {
-    count = proposed.sample_count.with_noun("sample", "samples")
-    ui.label("Trays {proposed.first}–{proposed.last}, {count}.", style: styles.strong)
-
-    // At 80 by 24 there's only room for three lines, so this warning takes the hint's place.
-    molds = state.desk.doubtful_molds(proposed.first).map(mold => "{mold}")
-    if molds.is_empty() {
-      ui.label("The charts show its limits. Use ← → and then [ or ] to move an end.")
-    } else {
-      noun = if molds.size == 1 { "mold" } else { "molds" }
-      ui.label("Open signal or recent swap: {noun} {molds.join(", ")}.", style: styles.caution)
-    }
-
-    if proposed.objection() is some(objection) { ui.label(objection, style: styles.caution) }
-  })
-}
-
-fn own_panel(state: App, proposed: OwnProposal) {
-  // At 80 by 24 the three lines inside are all taken, so this warning goes in the title.
-  var title = "Mold {proposed.mold}: its own baseline", border_style = styles.accent
-  if proposed.has_too_many_new {
-    title.add(" · Too many molds are new. Try Escape, then b.")
-    border_style = styles.caution
+  (title, border_style) = match proposed.kind {
+    :whole => (copy "New baseline", styles.accent)
+    :own(details) => own_title(details)
   }
 
   ui.panel(title, height: lower_panel_height, border_style: border_style, () => {
-    count = proposed.tumbler_count.with_noun("tumbler", "tumblers")
-    ui.label("Trays {proposed.first}–{proposed.last}, {count}.", style: styles.strong)
-    ui.label(Measure.all.filter_map(measure => usual_change(proposed, measure)).join(" · "))
-    if state.desk.own_refusal(proposed.mold, proposed.first) is some(reason) {
-      ui.label(reason.message(), style: styles.caution)
-    } else if proposed.objection() is some(objection) {
-      ui.label(objection, style: styles.caution)
+    match proposed.kind {
+      :whole => {
+        period_line(proposed, "sample", "samples")
+        doubtful_molds_line(state, proposed.first)
+      }
+      :own(details) => {
+        period_line(proposed, "tumbler", "tumblers")
+        usual_amounts_line(details.in_force, proposed.figures()?.own)
+      }
     }
+
+    objection = state.refusal_of(proposed)?.message() else proposed.objection()
+    if objection is some(text) { ui.label(text, style: styles.caution) }
   })
 }
 
-// The mold's old and new usual amounts, to thousandths.
-fn usual_change(proposed: OwnProposal, measure: Measure) -> Text? {
-  :usable(own, _, _) = proposed.outcome else return none
-  from = F64(proposed.in_force.normals.get(measure).usual[own.mold - 1]) / 1000.0
-  to = F64(own.usual.get(measure)) / 1000.0
-  "Usual {measure.name} {from.to_fixed(3)} → {to.to_fixed(3)} {measure.unit}"
+// The panel has no line left for this warning.
+fn own_title(details: OwnDetails) -> (Text, Style) {
+  title = "Mold {details.mold}: its own baseline"
+  if details.has_too_many_new {
+    ("{title} · Too many molds are new. Try Escape, then b.", styles.caution)
+  } else {
+    (title, styles.accent)
+  }
+}
+
+fn period_line(proposed: Proposal, singular: Str, plural: Str) {
+  count = proposed.sample_count.with_noun(singular, plural)
+  ui.label("Trays {proposed.first}–{proposed.last}, {count}.", style: styles.strong)
+}
+
+// With no mold to warn of, the line has a hint.
+fn doubtful_molds_line(state: App, first: Tray) {
+  molds = state.desk.doubtful_molds(first).map(mold => "{mold}")
+  if molds.is_empty() {
+    ui.label("The charts show its limits. Use ← → and then [ or ] to move an end.")
+  } else {
+    noun = if molds.size == 1 { "mold" } else { "molds" }
+    ui.label("Open signal or recent swap: {noun} {molds.join(", ")}.", style: styles.caution)
+  }
+}
+
+// The mold's present and proposed usual amounts, to thousandths.
+fn usual_amounts_line(in_force: Baseline, proposed: OwnBaseline?) {
+  own = proposed else return ui.label("")
+  changes = Measure.all.map(measure => {
+    from = F64(in_force.normals.get(measure).usual[own.mold - 1]) / 1000.0
+    to = F64(own.usual.get(measure)) / 1000.0
+    "Usual {measure.name} {from.to_fixed(3)} → {to.to_fixed(3)} {measure.unit}"
+  })
+
+  ui.label(changes.join(" · "))
 }
 
 fn notice_line(state: App) {
@@ -287,20 +301,22 @@ fn warning(state: App) -> Text? {
   if desk.recheck_error is some(error) { return "Quit and start again: {error}." }
 
   latest = desk.gauge.latest_tray()
-  if desk.log.approvals.last()?.watched_after is some(start)
-      and latest is some(tray)
-      and tray < start {
-    return "The baseline judges trays after {start}, but the file ends at {tray}."
+  if ahead_of_file(desk.log.approvals.last()?.watched_after, latest) is some(problem) {
+    return "The baseline {problem}."
   }
 
   for mold in 1..=mold_count {
-    if desk.log.latest_own(mold)?.watched_after is some(start)
-        and latest is some(tray)
-        and tray < start {
-      return "Mold {mold}'s baseline judges trays after {start}, but the file ends at {tray}."
+    if ahead_of_file(desk.log.latest_own(mold)?.watched_after, latest) is some(problem) {
+      return "Mold {mold}'s baseline {problem}."
     }
   }
 
   last = try desk.gauge.skipped.last()
   "{desk.gauge.skipped.size} skipped (press e). Line {last.line}: {last.problem.message}"
+}
+
+// What to say of a baseline that takes over after the file's latest tray, as when that's cut short.
+fn ahead_of_file(watched_after: Tray?, latest: Tray?) -> Text? {
+  (start, end) = (try watched_after, try latest)
+  if end < start { "judges trays after {start}, but the file ends at {end}" } else { none }
 }

@@ -122,8 +122,11 @@ test "whatever happens, only Enter moves the limits, and the records match the s
       :key(choice) => {
         events = screen.session.active_events()
         event = events[choice % events.size]
-        is_approval = screen.state.mode is :choosing_baseline(_) and event is :key(:enter, _)
-        is_own_approval = screen.state.mode is :choosing_own(_) and event is :key(:enter, _)
+        if screen.state.mode is :choosing_baseline(shown) and event is :key(:enter, _) {
+          is_approval = shown.kind is :whole
+          is_own_approval = shown.kind is :own(_)
+        }
+
         screen.session.send_event(event)
         _ = screen.text()
       }

@@ -1,6 +1,5 @@
 // The own baselines of molds that were replaced at about the same time.
 import system { FakeDisk }
-import ../proposal { OwnProposal }
 import ../works { add_lines, all_molds, off_by, steady }
 import ./driver { Screen, down, home, left, up }
 
@@ -128,7 +127,7 @@ test "an own amount is set against just the molds whose usual amounts still hold
   }
 
   expect screen.press("{down}o{home}[").contains(too_many_new) == warns
-  :choosing_own(OwnProposal { outcome: :usable(own, _, _), .. }) =
-    screen.state.mode else panic("it has 40 tumblers")
+  :choosing_baseline(shown) = screen.state.mode else panic("o was pressed")
+  own = shown.figures()?.own else panic("it has 40 tumblers")
   expect own.usual.weight == (2 * amounts.sum() + amounts.size) / (2 * amounts.size)
 }
