@@ -56,19 +56,19 @@ pub data Context {
   approved_through: Tray,
   // The baseline judges the trays after this one.
   watched_after: Tray,
-  // The last tray before this mold was put in, if it has been swapped. To a chart and its signals,
-  // the approval of a mold's own baseline is a swap too.
-  swapped_after: Tray? = none,
+  // The last tray before the mold's latest *renewal*, which is a swap or the approval of its own
+  // baseline. A chart treats the two alike.
+  renewed_after: Tray? = none,
   // The patterns that had raised a signal at this tray when a late swap was recorded. If they still
   // show, they count even though the swap cuts them.
   kept: List<Finding> = [],
 }
 
-// Whether the pattern that these points end with began before the swap.
+// Whether the pattern that these points end with began before the renewal.
 fn Context.cuts(self, points: [Point], finding: Finding) -> Bool {
   require points.size >= finding.pattern.samples
 
-  @swapped_after is some(tray) and points[points.size - finding.pattern.samples].tray <= tray
+  @renewed_after is some(tray) and points[points.size - finding.pattern.samples].tray <= tray
 }
 
 pub type Chart {
@@ -181,7 +181,7 @@ pub fn Chart.add(edit self, point: Point, context: Context) {
     }
   }
 
-  // A swap has failed once a pattern shows after it, and one that it cut doesn't count.
+  // A renewal has failed once a pattern shows after it, and one that it cut doesn't count.
   claim if @open is some(signal) {
     signal.last_uncut_at
       == if has_uncut_pattern(@points, context) { point.tray } else { (old @open)?.last_uncut_at }
@@ -189,9 +189,9 @@ pub fn Chart.add(edit self, point: Point, context: Context) {
 
   claim if @open is some(signal) {
     every tray: Tray {
-      signal.reached.failed_swaps.has(tray)
-        == ((old @open is some(before) and before.reached.failed_swaps.has(tray))
-          or (context.swapped_after == tray and has_uncut_pattern(@points, context)))
+      signal.reached.failed_renewals.has(tray)
+        == ((old @open is some(before) and before.reached.failed_renewals.has(tray))
+          or (context.renewed_after == tray and has_uncut_pattern(@points, context)))
     }
   }
 
@@ -211,10 +211,10 @@ pub fn Chart.add(edit self, point: Point, context: Context) {
     }
   }
 
-  // A lull can't split a shift. Unless its mold is swapped, a signal whose patterns have spanned
+  // A lull can't split a shift. Unless its mold is renewed, a signal whose patterns have spanned
   // more than one sample stays open until 24 samples have gone by without one.
   claim if old @open is some(before) and not is_blip(before) and @open is none {
-    (context.swapped_after is some(tray) and tray >= (before.last_uncut_at else 0))
+    (context.renewed_after is some(tray) and tray >= (before.last_uncut_at else 0))
       or (@points.size >= 24 and @points[@points.size - 24].tray > before.last_seen_at)
   }
 
@@ -222,13 +222,13 @@ pub fn Chart.add(edit self, point: Point, context: Context) {
   claim if old @open is some(before) {
     (@open is none)
       == (is_quiet(@points, context)
-        and (is_cured_by_swap(before, point, context) or has_settled(before, @points)))
+        and (is_cured_by_renewal(before, point, context) or has_settled(before, @points)))
   }
 
   // Its range then stops just before the sample that showed the recovery.
   claim if old @open is some(before) and @open is none {
     @ended.last()?.trays.last is some(last)
-      and if is_cured_by_swap(before, point, context) {
+      and if is_cured_by_renewal(before, point, context) {
         last + 1 == point.tray
       } else {
         is_first_settled(last + 1, before, @points)
@@ -242,7 +242,7 @@ pub fn Chart.add(edit self, point: Point, context: Context) {
   prove shows(@points, found[0], context)
   is_uncut = found.any(finding => not context.cuts(@points, finding))
   var reached = @open?.reached else Severity.new()
-  reached.add(found, point, if is_uncut { context.swapped_after } else { none })
+  reached.add(found, point, if is_uncut { context.renewed_after } else { none })
 
   var signal = @open.take() else Signal {
     id: SignalId { source: @source, raised_at: point.tray },
@@ -317,7 +317,7 @@ fn patterns_shown(points: [Point], context: Context) -> List<Finding> {
 
   claim every finding: Finding { result.has(finding) == shows(points, finding, context) }
 
-  // Patterns start afresh with new limits or a new mold.
+  // Patterns start afresh with new limits or a renewal.
   watched = points_after(points.last_items(rules.longest_pattern), context.watched_after)
   rules.findings(watched)
     .filter(finding => not context.cuts(points, finding) or context.kept.has(finding))
@@ -329,20 +329,21 @@ fn points_after(points: [Point], tray: Tray) -> [Point] {
 
 fn Chart.end_if_recovered(edit self, latest: Point, context: Context) {
   signal = @open else return
-  recovered_at =
-    signal.recovery_by_swap(latest, context) else signal.recovery_by_settling(@points) else return
+  recovered_at = signal.recovery_by_renewal(latest, context)
+    else signal.recovery_by_settling(@points)
+    else return
 
   trays = TrayRange { first: signal.trays.first, last: recovered_at - 1 }
   @ended.push(Signal { ..signal, trays })
   @open = none
 }
 
-// A swap explains a recovery, so one good sample is enough. The swap alone isn't, since glass from
-// the old mold may still be on its way to the gauge.
-fn Signal.recovery_by_swap(self, latest: Point, context: Context) -> Tray? {
-  swapped_after = try context.swapped_after
-  has_failed = @last_uncut_at is some(tray) and tray > swapped_after
-  if swapped_after < latest.tray and not has_failed and @is_good(latest) {
+// A renewal explains a recovery, so one good sample is enough. The renewal alone isn't, since after
+// a swap, glass from the mold that came out may still be on its way to the gauge.
+fn Signal.recovery_by_renewal(self, latest: Point, context: Context) -> Tray? {
+  renewed_after = try context.renewed_after
+  has_failed = @last_uncut_at is some(tray) and tray > renewed_after
+  if renewed_after < latest.tray and not has_failed and @is_good(latest) {
     latest.tray
   } else {
     none
@@ -390,11 +391,11 @@ fn Signal.is_good(self, point: Point) -> Bool { @findings.all(finding => finding
 
 // The rules as README.md and NOTES.md word them, for the claims.
 
-// The chart ends with this pattern, and all of its points have the same limits. They have the same
-// mold too, unless the pattern raised a signal before the swap was recorded.
+// The chart ends with this pattern, and all of its points have the same limits. They come after
+// the latest renewal too, unless the pattern raised a signal before a late swap was recorded.
 spec fn shows(points: [Point], finding: Finding, context: Context) -> Bool {
   begins_after(points, finding, context.watched_after)
-    and (context.kept.has(finding) or begins_after(points, finding, context.swapped_after))
+    and (context.kept.has(finding) or begins_after(points, finding, context.renewed_after))
 }
 
 spec fn begins_after(points: [Point], finding: Finding, start: Tray?) -> Bool {
@@ -404,12 +405,12 @@ spec fn begins_after(points: [Point], finding: Finding, start: Tray?) -> Bool {
 
 spec fn has_uncut_pattern(points: [Point], context: Context) -> Bool {
   any finding: Finding {
-    shows(points, finding, context) and begins_after(points, finding, context.swapped_after)
+    shows(points, finding, context) and begins_after(points, finding, context.renewed_after)
   }
 }
 
 spec fn Context.fresh_after(self) -> Tray {
-  if @swapped_after is some(tray) { max(tray, @watched_after) } else { @watched_after }
+  if @renewed_after is some(tray) { max(tray, @watched_after) } else { @watched_after }
 }
 
 // The highest degree among the patterns that the chart ends with, on one measure and side.
@@ -466,9 +467,9 @@ spec fn is_blip(signal: Signal) -> Bool {
     and every finding in signal.findings { finding.pattern is :outlier }
 }
 
-// This is a good sample from a mold that was put in after the signal's last uncut pattern.
-spec fn is_cured_by_swap(signal: Signal, point: Point, context: Context) -> Bool {
-  context.swapped_after is some(tray)
+// This is a good sample from a mold that was renewed after the signal's last uncut pattern.
+spec fn is_cured_by_renewal(signal: Signal, point: Point, context: Context) -> Bool {
+  context.renewed_after is some(tray)
     and (signal.last_uncut_at else 0) <= tray < point.tray
     and is_clear_of(signal, point)
 }

@@ -96,7 +96,7 @@ test "a second measure joins the signal, and can take its range further back" {
 
 test "after a swap, the first good sample ends the signal" {
   var plotted = chart_of([0, 40, 45])
-  swapped = Context { ..from_the_start, swapped_after: 30 }
+  swapped = Context { ..from_the_start, renewed_after: 30 }
   plotted.add_weights([28], swapped)
   expect plotted.ranges() == "11 onward"
   plotted.add_weights([-2], swapped)
@@ -105,13 +105,13 @@ test "after a swap, the first good sample ends the signal" {
 
 test "a swap that didn't help doesn't end the signal early" {
   var plotted = chart_of([0, 40, 45])
-  plotted.add_weights([44, -2], Context { ..from_the_start, swapped_after: 30 })
+  plotted.add_weights([44, -2], Context { ..from_the_start, renewed_after: 30 })
   expect plotted.ranges() == "11 onward"
 }
 
 test "a run starts afresh with a new mold or new limits" {
   context = each(
-    Context { ..from_the_start, swapped_after: 80 },
+    Context { ..from_the_start, renewed_after: 80 },
     Context { ..from_the_start, watched_after: 80 },
   )
   var plotted = chart_of([8; 8])
@@ -141,7 +141,7 @@ test "every tray between an outlier's neighbors is in some signal's range" (step
       }
       :rest => plotted.add_weights([0; 8], context)
       :long_rest => plotted.add_weights([0; 24], context)
-      :swap => context.swapped_after = 10 * plotted.points.size
+      :swap => context.renewed_after = 10 * plotted.points.size
     }
   }
 

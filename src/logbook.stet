@@ -377,7 +377,7 @@ pub fn Logbook.swap_before(self, source: Source, tray: Tray) -> Tray? {
   @swaps.last_where(swapped => swapped.mold == mold and swapped.after_tray < tray)?.after_tray
 }
 
-// The last tray before the mold's latest fresh start, which is a swap or the approval of its own
+// The last tray before the mold's latest renewal, which is a swap or the approval of its own
 // baseline. An approval still counts once it's replaced, or the swap before it would count again.
 pub fn Logbook.renewal_before(self, source: Source, tray: Tray) -> Tray? {
   claim result == @swap_before(source, tray) or any own in @own_approvals {

@@ -52,8 +52,8 @@ fn judge(edit plotted: Chart, taken: Sample, limits: Baseline, log: Logbook) {
   claim plotted.ends_before(taken.tray + 1) and plotted.source == old plotted.source
   claim judged(old plotted, taken, log) == plotted
 
-  // No swap or earlier signal lets glass that's outside its limits get by. There's a range that has
-  // its tray, the unsampled ones before it, and all that come after.
+  // No renewal or earlier signal lets glass that's outside its limits get by. There's a range that
+  // has its tray, the unsampled ones before it, and all that come after.
   claim every tray: Tray {
     if limits.point(taken, plotted.source) is some(point)
         and point.is_outside()
@@ -72,7 +72,7 @@ fn judge(edit plotted: Chart, taken: Sample, limits: Baseline, log: Logbook) {
   context = Context {
     approved_through: period.last,
     watched_after: approval.watched_after,
-    swapped_after: log.renewal_before(plotted.source, taken.tray),
+    renewed_after: log.renewal_before(plotted.source, taken.tray),
     kept: log.kept_at(plotted.source, taken.tray),
   }
 
@@ -120,7 +120,7 @@ spec fn context_at(source: Source, tray: Tray, log: Logbook) -> Context? {
   Context {
     approved_through: (try log.period_for(source, tray)).last,
     watched_after: (try log.approval_for(tray)).watched_after,
-    swapped_after: log.renewal_before(source, tray),
+    renewed_after: log.renewal_before(source, tray),
     kept: log.kept_at(source, tray),
   }
 }

@@ -264,7 +264,7 @@ test "replacing an own baseline doesn't make the swap before it count again" {
   samples = day_with((number, mold) => new_seven(number, mold) * if number > 54 { 2 } else { 1 })
   var log = approving_seven(samples[30..50])
   log.approve(Baseline.of(steady(1, 20)), 570, Moment.epoch())
-  expect Monitor.of(samples, log).chart_of(:mold(7)).open?.reached.failed_swaps == [500]
+  expect Monitor.of(samples, log).chart_of(:mold(7)).open?.reached.failed_renewals == [500]
 }
 
 // A slow model of one weight chart's figures, from the rules' words.

@@ -38,13 +38,13 @@ spec fn has_never_settled(signal: Signal, points: [Point]) -> Bool {
 // before the swap, through that tray or further.
 pub spec fn Context.is_late_form_of(self, earlier: Context, judged: Chart, tray: Tray) -> Bool {
   @watched_after == earlier.watched_after
-    and (if earlier.swapped_after is some(was) {
-      @swapped_after is some(now) and was <= now < tray
+    and (if earlier.renewed_after is some(was) {
+      @renewed_after is some(now) and was <= now < tray
     })
     and every finding: Finding {
       if judged.has_raised(tray, finding) {
         @kept.has(finding)
-          or (@swapped_after == earlier.swapped_after and not earlier.kept.has(finding))
+          or (@renewed_after == earlier.renewed_after and not earlier.kept.has(finding))
       } else {
         earlier.kept.has(finding) or not @kept.has(finding)
       }
@@ -101,7 +101,7 @@ pub proof fn next_point_keeps_signals(
     whole = was.open else return
     prove has_never_settled(signal, points)
     part_settles_first(signal, whole, points)
-    prove not is_cured_by_swap(whole, point, earlier)
+    prove not is_cured_by_renewal(whole, point, earlier)
     prove was_next.open is some(next) and is_part_of(signal, next)
   } else {
     pattern_joins_the_open_signal(now, point, later, now_next, points)

@@ -1,4 +1,5 @@
 // How bad a signal has been so far, which is what an acknowledgment covers.
+import json { Json }
 import ./baseline { Point, Position }
 import ./rules { Finding, Side }
 import ./sample { Measure, PerMeasure, Tray }
@@ -11,23 +12,25 @@ pub data Degrees { high: Degree, low: Degree }
 
 pub data Severity {
   degrees: PerMeasure<Degrees>,
-  // The swaps that put in a mold which then showed a pattern, each by the last tray before it.
-  // The approval of the mold's own baseline counts as one.
-  failed_swaps: List<Tray>,
+  // The renewals that a pattern has followed, each by the last tray before it. A renewal is a swap,
+  // or the approval of the mold's own baseline.
+  failed_renewals: List<Tray>,
 }
+
+pub Severity is Json { failed_renewals as "failed_swaps" }
 
 pub fn Severity.new() -> Severity {
   sound = Degrees { high: 0, low: 0 }
-  Severity { degrees: PerMeasure { weight: sound, diameter: sound }, failed_swaps: [] }
+  Severity { degrees: PerMeasure { weight: sound, diameter: sound }, failed_renewals: [] }
 }
 
 pub fn Severity.degree(self, measure: Measure, side: Side) -> Degree {
   if side is :high { @degrees.get(measure).high } else { @degrees.get(measure).low }
 }
 
-// Takes in the patterns that end at `latest`. If one of them is all from a mold that a swap put in,
-// that was after `swapped_after`.
-pub fn Severity.add(edit self, found: [Finding], latest: Point, swapped_after: Tray?) {
+// Takes in the patterns that end at `latest`. If one of them comes wholly after a renewal, that
+// renewal was after `renewed_after`.
+pub fn Severity.add(edit self, found: [Finding], latest: Point, renewed_after: Tray?) {
   require not found.is_empty()
 
   // Each degree becomes the highest of what it was and those of its patterns.
@@ -46,7 +49,7 @@ pub fn Severity.add(edit self, found: [Finding], latest: Point, swapped_after: T
   }
 
   claim every tray: Tray {
-    @failed_swaps.has(tray) == ((old @failed_swaps).has(tray) or swapped_after == tray)
+    @failed_renewals.has(tray) == ((old @failed_renewals).has(tray) or renewed_after == tray)
   }
 
   for finding in found {
@@ -55,7 +58,7 @@ pub fn Severity.add(edit self, found: [Finding], latest: Point, swapped_after: T
     reached = max(reached, degree_of(finding, latest))
   }
 
-  if swapped_after is some(tray) { @failed_swaps.push_unique(tray) }
+  if renewed_after is some(tray) { @failed_renewals.push_unique(tray) }
 }
 
 fn degree_of(finding: Finding, latest: Point) -> Degree {
@@ -75,12 +78,12 @@ pub fn Severity.worse_measure(self, earlier: Severity) -> Measure? {
 
 pub fn Severity.is_worse_than(self, earlier: Severity) -> Bool {
   @worse_measure(earlier) is not none
-    or @failed_swaps.any(tray => not earlier.failed_swaps.has(tray))
+    or @failed_renewals.any(tray => not earlier.failed_renewals.has(tray))
 }
 
 // The rule as README.md words it, for the claims.
 pub spec fn Severity.covers(self, now: Severity) -> Bool {
-  (every tray in now.failed_swaps { @failed_swaps.has(tray) }) and every measure: Measure {
+  (every tray in now.failed_renewals { @failed_renewals.has(tray) }) and every measure: Measure {
     every side: Side { now.degree(measure, side) <= @degree(measure, side) }
   }
 }
