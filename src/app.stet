@@ -239,7 +239,7 @@ pub fn App.choose_own(edit self) {
 
 fn App.own_proposal(self, mold: Mold, first: Tray, last: Tray) -> Proposal {
   in_force = @desk.log.baseline_for(@desk.gauge.next_tray()) else panic("no approval is ever lost")
-  Proposal.own(@samples(), in_force, @desk.log.new_molds(), mold, first, last)
+  Proposal.own(@samples(), in_force, @desk.log.replaced_molds(), mold, first, last)
 }
 
 // Works out the same kind of baseline from these trays, as the samples now are.

@@ -115,14 +115,14 @@ test "only the samples that hold a mold count toward its own period" {
 test "too many molds are new only in a sample that holds both this mold and a new one" {
   var period = steady(31, 31)
   period[0].tumblers.truncate(3)
-  (mold, new, after_tray, warns) = each(
+  (mold, replaced, after_tray, warns) = each(
     (1, 2, 300, true),
     (1, 2, 310, false),
     (1, 1, 300, false),
     (1, 4, 300, false),
     (4, 2, 300, false),
   )
-  expect has_too_many_new(period, mold, [NewMold { mold: new, after_tray }]) == warns
+  expect has_too_many_replaced(period, mold, [ReplacedMold { mold: replaced, after_tray }]) == warns
 }
 
 test "an own amount that no tumbler could have is refused" {

@@ -130,7 +130,7 @@ pub proof fn shared_shifts_leave_an_own_amount(
   measure: Measure,
   shifts: [Int],
   mold: Mold,
-  new_molds: [NewMold],
+  replaced_molds: [ReplacedMold],
 ) {
   require before.size == after.size == shifts.size
   require every index, shift in shifts {
@@ -138,47 +138,47 @@ pub proof fn shared_shifts_leave_an_own_amount(
       and is_shifted(before[index], after[index], measure, shift)
   }
 
-  claim approved.own_amount(after, mold, new_molds, measure)
-    == approved.own_amount(before, mold, new_molds, measure)
+  claim approved.own_amount(after, mold, replaced_molds, measure)
+    == approved.own_amount(before, mold, replaced_molds, measure)
 
   usual = approved.normals.get(measure).usual
   prove every index in 0..shifts.size {
-    change_among_old(usual, after[index], mold, new_molds, measure)
-      == change_among_old(usual, before[index], mold, new_molds, measure)
+    change_among_unreplaced(usual, after[index], mold, replaced_molds, measure)
+      == change_among_unreplaced(usual, before[index], mold, replaced_molds, measure)
   } by {
-    shared_shift_leaves_a_change_among_old(
+    shared_shift_leaves_a_change_among_unreplaced(
       usual,
       before[index],
       after[index],
       measure,
       shifts[index],
       mold,
-      new_molds,
+      replaced_molds,
     )
   }
 
   filter_maps_agree(
     before,
     after,
-    taken => change_among_old(usual, taken, mold, new_molds, measure),
+    taken => change_among_unreplaced(usual, taken, mold, replaced_molds, measure),
   )
 }
 
-proof fn shared_shift_leaves_a_change_among_old(
+proof fn shared_shift_leaves_a_change_among_unreplaced(
   usual: [Amount; mold_count],
   before: Sample,
   after: Sample,
   measure: Measure,
   shift: Int,
   mold: Mold,
-  new_molds: [NewMold],
+  replaced_molds: [ReplacedMold],
 ) {
   require before.tray == after.tray, is_shifted(before, after, measure, shift)
 
-  claim change_among_old(usual, after, mold, new_molds, measure)
-    == change_among_old(usual, before, mold, new_molds, measure)
+  claim change_among_unreplaced(usual, after, mold, replaced_molds, measure)
+    == change_among_unreplaced(usual, before, mold, replaced_molds, measure)
 
-  out = new_others(before.tray, mold, new_molds)
+  out = replaced_others(before.tray, mold, replaced_molds)
   the_rest_shift_too(before, after, out, out, measure, shift)
   shared_shift_moves_a_change(usual, before, after, measure, shift, :mold(mold))
   (from, to) = (before.without(out), after.without(out))

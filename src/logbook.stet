@@ -2,7 +2,7 @@
 // measurements and this.
 import csv
 import json { Json }
-import ./baseline { Baseline, NewMold, OwnBaseline }
+import ./baseline { Baseline, ReplacedMold, OwnBaseline }
 import ./chart { Chart, Signal, SignalId, TrayRange }
 import ./rules { Finding }
 import ./sample { Measure, Mold, Source, Tray, mold_count }
@@ -86,7 +86,8 @@ pub type Logbook {
   pub readonly own_approvals: List<OwnApproval> = [],
   // Each signal's, from the oldest.
   pub readonly acknowledgments: Map<SignalId, List<Acknowledgment>> = Map(),
-  // Those of an old logbook, which didn't record what a signal had shown. None is ever added.
+  // Those from an earlier version's logbook, which didn't record what a signal had shown. None is
+  // ever added.
   pub readonly old_acknowledgments: Map<SignalId, Moment> = Map(),
   pub readonly swaps: List<Swap> = [],
   // The patterns that had raised each signal when a swap at an earlier tray was recorded.
@@ -351,15 +352,15 @@ pub fn Logbook.is_swapped_after(self, mold: Mold, tray: Tray) -> Bool {
 
 // The molds that have been swapped since the period that each is now judged by began, with the
 // earliest such swap.
-pub fn Logbook.new_molds(self) -> List<NewMold> {
-  var found = List<NewMold>()
+pub fn Logbook.replaced_molds(self) -> List<ReplacedMold> {
+  var found = List<ReplacedMold>()
   for mold in 1..=mold_count {
     period = @latest_period(:mold(mold)) else continue
     if not @is_swapped_after(mold, period.first) { continue }
 
     since = @swaps.filter(swapped => swapped.mold == mold and swapped.after_tray >= period.first)
     after_tray = since.map(swapped => swapped.after_tray).min() else panic("it has been swapped")
-    found.push(NewMold { mold, after_tray })
+    found.push(ReplacedMold { mold, after_tray })
   }
 
   found

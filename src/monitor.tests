@@ -216,19 +216,19 @@ fn approving_seven(period: [Sample]) -> Logbook {
 }
 
 // The weight that the new mold 7 adds.
-fn new_seven(number: Int, mold: Int) -> Int {
+fn replaced_excess(number: Int, mold: Int) -> Int {
   if mold == 7 and number > 30 { 3000 } else { 0 }
 }
 
 test "a mold's own baseline ends its signal at a good sample, and lasts through another swap" {
-  samples = day_with(new_seven)
+  samples = day_with(replaced_excess)
   var log = approving_seven(samples[30..50])
   log.record_swap(logbook.Swap { time: Moment.epoch(), mold: 7, after_tray: 550 })
   expect report(samples, log) == ["Mold 7, 301–519: weight over limit, running high"]
 }
 
 test "every chart takes a mold's deviations from its own amounts" {
-  (samples, source) = (day_with(new_seven), Source.at(each(0..source_count)))
+  (samples, source) = (day_with(replaced_excess), Source.at(each(0..source_count)))
   amended = Monitor.of(samples, approving_seven(samples[30..50]))
   unswapped = Monitor.of(steady(1, 60), approving(steady(1, 20)))
   expect amended.chart_of(source).points[50..] == unswapped.chart_of(source).points[50..]
@@ -236,10 +236,10 @@ test "every chart takes a mold's deviations from its own amounts" {
 
 test "only that mold's runs start afresh, and its range stops at the end of its own period" {
   samples = day_with((number, mold) => {
-    new_seven(number, mold) + if mold is 3 | 7 and number > 46 { 600 } else { 0 }
+    replaced_excess(number, mold) + if mold is 3 | 7 and number > 46 { 600 } else { 0 }
   })
 
-  log = approving_seven(day_with(new_seven)[30..48])
+  log = approving_seven(day_with(replaced_excess)[30..48])
   signals = Monitor.of(samples, log).signals()
   expect signals.map(signal => (signal.id.raised_at, signal.trays.first))
     == [(550, 461), (310, 301)]
@@ -251,7 +251,7 @@ test "only that mold's runs start afresh, and its range stops at the end of its 
 }
 
 test "a whole baseline replaces an own one only if it's approved later, even at the same tray" {
-  (samples, whole) = (day_with(new_seven), Baseline.of(steady(1, 20)))
+  (samples, whole) = (day_with(replaced_excess), Baseline.of(steady(1, 20)))
   var log = approving_seven(samples[30..50])
   log.approve(whole, 500, Moment.epoch())
   expect report(samples, log) == ["Mold 7, 301 onward: weight over limit, running high"]
@@ -261,7 +261,8 @@ test "a whole baseline replaces an own one only if it's approved later, even at 
 }
 
 test "replacing an own baseline doesn't make the swap before it count again" {
-  samples = day_with((number, mold) => new_seven(number, mold) * if number > 54 { 2 } else { 1 })
+  samples =
+    day_with((number, mold) => replaced_excess(number, mold) * if number > 54 { 2 } else { 1 })
   var log = approving_seven(samples[30..50])
   log.approve(Baseline.of(steady(1, 20)), 570, Moment.epoch())
   expect Monitor.of(samples, log).chart_of(:mold(7)).open?.reached.failed_renewals == [500]

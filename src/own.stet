@@ -4,8 +4,9 @@ part of baseline
 // Both ends of its period are samples that hold the mold.
 pub data OwnBaseline { mold: Mold, first_tray: Tray, last_tray: Tray, usual: PerMeasure<Amount> }
 
-// A mold whose tumblers after this tray aren't from the one that its usual amounts are for.
-pub data NewMold { mold: Mold, after_tray: Tray }
+// A mold whose tumblers after this tray aren't from the one that its usual amounts are for. The
+// screen calls it a new mold, but in these names "new" is kept for an unacknowledged signal.
+pub data ReplacedMold { mold: Mold, after_tray: Tray }
 
 // With fewer others to set a mold against, one worn one would move their median.
 const fewest_others = 3
@@ -33,22 +34,22 @@ pub fn Baseline.own_from(
   self,
   period: [Sample],
   mold: Mold,
-  new_molds: [NewMold] = [],
+  replaced_molds: [ReplacedMold] = [],
 ) -> OwnBaseline {
   require every taken in period { taken.tumblers.size >= compare.fewest_molds }
 
   claim if succeeds {
     result.mold == mold and every measure: Measure {
-      result.usual.get(measure) == @own_amount(period, mold, new_molds, measure)
+      result.usual.get(measure) == @own_amount(period, mold, replaced_molds, measure)
     }
   }
 
   trays = sample.trays_holding(period, mold)
   if trays.size < fewest_tumblers { fail Refusal.too_short(trays.size) }
 
-  weight =
-    Amount.of(@own_amount(period, mold, new_molds, :weight)) else fail Refusal.out_of_range(:weight)
-  diameter = Amount.of(@own_amount(period, mold, new_molds, :diameter))
+  weight = Amount.of(@own_amount(period, mold, replaced_molds, :weight))
+    else fail Refusal.out_of_range(:weight)
+  diameter = Amount.of(@own_amount(period, mold, replaced_molds, :diameter))
     else fail Refusal.out_of_range(:diameter)
   usual = PerMeasure { weight, diameter }
   OwnBaseline { mold, first_tray: trays[0], last_tray: trays[trays.size - 1], usual }
@@ -59,38 +60,41 @@ fn Baseline.own_amount(
   self,
   period: [Sample],
   mold: Mold,
-  new_molds: [NewMold],
+  replaced_molds: [ReplacedMold],
   measure: Measure,
 ) -> Int {
   usual = @normals.get(measure).usual
-  usual[mold - 1]
-    + mean(period.filter_map(taken => change_among_old(usual, taken, mold, new_molds, measure)))
+  usual[mold - 1] + mean(
+    period.filter_map(taken => change_among_unreplaced(usual, taken, mold, replaced_molds, measure))
+  )
 }
 
-fn change_among_old(
+fn change_among_unreplaced(
   usual: [Amount; mold_count],
   taken: Sample,
   mold: Mold,
-  new_molds: [NewMold],
+  replaced_molds: [ReplacedMold],
   measure: Measure,
 ) -> Int? {
-  change(usual, without_new(taken, mold, new_molds) else taken, :mold(mold), measure)
+  change(usual, without_replaced(taken, mold, replaced_molds) else taken, :mold(mold), measure)
 }
 
-// The sample without the other molds that are new in it, or none if too many are.
-fn without_new(taken: Sample, mold: Mold, new_molds: [NewMold]) -> Sample? {
-  rest = taken.without(new_others(taken.tray, mold, new_molds))
+// The sample without the other molds that had been replaced by then, or none if too many had.
+fn without_replaced(taken: Sample, mold: Mold, replaced_molds: [ReplacedMold]) -> Sample? {
+  rest = taken.without(replaced_others(taken.tray, mold, replaced_molds))
   left = rest.tumblers.size
   if left - 1 >= fewest_others or left == taken.tumblers.size { rest } else { none }
 }
 
-fn new_others(tray: Tray, mold: Mold, new_molds: [NewMold]) -> List<Mold> {
-  new_molds.filter(new => new.mold != mold and new.after_tray < tray).map(new => new.mold)
+fn replaced_others(tray: Tray, mold: Mold, replaced_molds: [ReplacedMold]) -> List<Mold> {
+  replaced_molds
+    .filter(other => other.mold != mold and other.after_tray < tray)
+    .map(other => other.mold)
 }
 
-// Whether some tumbler of this mold has to be set against other new molds.
-pub fn has_too_many_new(period: [Sample], mold: Mold, new_molds: [NewMold]) -> Bool {
-  period.any(taken => taken.holds(mold) and without_new(taken, mold, new_molds) is none)
+// Whether some tumbler of this mold has to be set against other replaced molds.
+pub fn has_too_many_replaced(period: [Sample], mold: Mold, replaced_molds: [ReplacedMold]) -> Bool {
+  period.any(taken => taken.holds(mold) and without_replaced(taken, mold, replaced_molds) is none)
 }
 
 pub fn Baseline.amend(edit self, own: OwnBaseline) {

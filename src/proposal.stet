@@ -1,5 +1,5 @@
 // A period that the inspector is considering as the whole baseline, or as one mold's own.
-import ./baseline { Baseline, NewMold, OwnBaseline }
+import ./baseline { Baseline, ReplacedMold, OwnBaseline }
 import ./sample { Mold, Sample, Source, Tray, source_count }
 
 // The customary size of a baseline.
@@ -17,7 +17,7 @@ pub data Proposal {
 pub type Kind = whole | own(OwnDetails)
 
 // `in_force` is the baseline that the mold's own would amend.
-pub data OwnDetails { mold: Mold, in_force: Baseline, has_too_many_new: Bool }
+pub data OwnDetails { mold: Mold, in_force: Baseline, has_too_many_replaced: Bool }
 
 pub type Outcome = usable(Figures) | unusable(reason: Text)
 
@@ -39,20 +39,20 @@ pub fn Proposal.whole(samples: [Sample], first: Tray, last: Tray) -> Proposal {
 pub fn Proposal.own(
   samples: [Sample],
   in_force: Baseline,
-  new_molds: [NewMold],
+  replaced_molds: [ReplacedMold],
   mold: Mold,
   first: Tray,
   last: Tray,
 ) -> Proposal {
   period = samples_between(samples, first, last)
   trays = sample.trays_holding(period, mold)
-  has_too_many_new = baseline.has_too_many_new(period, mold, new_molds)
+  has_too_many_replaced = baseline.has_too_many_replaced(period, mold, replaced_molds)
   Proposal {
-    kind: :own(OwnDetails { mold, in_force, has_too_many_new }),
+    kind: :own(OwnDetails { mold, in_force, has_too_many_replaced }),
     first: trays.first() else first,
     last: trays.last() else last,
     sample_count: trays.size,
-    outcome: own_outcome(period, in_force, new_molds, mold),
+    outcome: own_outcome(period, in_force, replaced_molds, mold),
   }
 }
 
@@ -69,8 +69,13 @@ fn whole_outcome(period: [Sample]) -> Outcome {
   :usable(Figures { limits, outliers: count_outliers(period, limits, sources) })
 }
 
-fn own_outcome(period: [Sample], in_force: Baseline, new_molds: [NewMold], mold: Mold) -> Outcome {
-  own = in_force.own_from(period, mold, new_molds) catch reason {
+fn own_outcome(
+  period: [Sample],
+  in_force: Baseline,
+  replaced_molds: [ReplacedMold],
+  mold: Mold,
+) -> Outcome {
+  own = in_force.own_from(period, mold, replaced_molds) catch reason {
     return :unusable(reason.message())
   }
 

@@ -250,7 +250,7 @@ fn proposal_panel(state: App, proposed: Proposal) {
 // The panel has no line left for this warning.
 fn own_title(details: OwnDetails) -> (Text, Style) {
   title = "Mold {details.mold}: its own baseline"
-  if details.has_too_many_new {
+  if details.has_too_many_replaced {
     ("{title} · Too many molds are new. Try Escape, then b.", styles.caution)
   } else {
     (title, styles.accent)

@@ -7,20 +7,20 @@ with Fs, Disk, FileInfo, FileControl = FakeDisk.new()
 
 // At tray 540, these molds have been 3 g heavier since their swaps after tray 300. The furnace is
 // chosen.
-fn with_new_molds(count: Size) -> Screen {
+fn with_replaced_molds(count: Size) -> Screen {
   var screen = Screen.watching(steady(1, 30))
   _ = screen.press("{down}sy".repeat(count) + up.repeat(count))
   _ = screen.receive(off_by(31, 54, all_molds[..count], 3000))
   screen
 }
 
-const too_many_new = "Too many molds are new. Try Escape, then b."
+const too_many_replaced = "Too many molds are new. Try Escape, then b."
 
 test "molds that were replaced together each get their own weight" {
   count = each(4, 8)
-  var screen = with_new_molds(count)
+  var screen = with_replaced_molds(count)
   for mold in 1..=count {
-    expect not screen.press(down + "o").contains(too_many_new)
+    expect not screen.press(down + "o").contains(too_many_replaced)
     _ = screen.press("\r")
     expect screen.state.desk.log.latest_own(mold)?.baseline.usual.weight == 303_000 + 500 * mold
   }
@@ -34,14 +34,14 @@ test "molds that were replaced together each get their own weight" {
 
 test "an own baseline warns if under three other molds aren't new, and can still be approved" {
   (count, weight, warns) = each((9, "303.500", false), (10, "300.600", true))
-  var screen = with_new_molds(count)
+  var screen = with_replaced_molds(count)
   text = screen.press(down + "o")
-  expect text.contains("→ {weight} g") and text.contains(too_many_new) == warns
+  expect text.contains("→ {weight} g") and text.contains(too_many_replaced) == warns
   expect screen.press("\r").contains("its own baseline is approved")
 }
 
 test "the warning that too many molds are new hides no other, and none hides it" {
-  var screen = with_new_molds(12)
+  var screen = with_replaced_molds(12)
   add_lines("550,13,300,80\n")
   _ = screen.wait()
   (keys, other) = each(
@@ -50,7 +50,7 @@ test "the warning that too many molds are new hides no other, and none hides it"
     ("{home}[\r", "│The period starts before this mold's swap"),
   )
   text = screen.press(up + "o" + keys)
-  expect text.contains(too_many_new) and text.contains(other) and text.contains("│Trays ")
+  expect text.contains(too_many_replaced) and text.contains(other) and text.contains("│Trays ")
   expect text.contains("1 skipped") and text.contains("›Mold 12")
 }
 
@@ -126,7 +126,7 @@ test "an own amount is set against just the molds whose usual amounts still hold
     )
   }
 
-  expect screen.press("{down}o{home}[").contains(too_many_new) == warns
+  expect screen.press("{down}o{home}[").contains(too_many_replaced) == warns
   :choosing_baseline(shown) = screen.state.mode else panic("o was pressed")
   own = shown.figures()?.own else panic("it has 40 tumblers")
   expect own.usual.weight == (2 * amounts.sum() + amounts.size) / (2 * amounts.size)
