@@ -74,7 +74,7 @@ pub fn App.is_in_baseline(self, source: Source, tray: Tray) -> Bool {
     return shown.first <= tray <= shown.last
   }
 
-  @desk.log.latest_period(source) is some(period) and period.first <= tray <= period.last
+  @desk.log.last_approved_period(source) is some(period) and period.first <= tray <= period.last
 }
 
 // The index of the sample under the cursor, if there are any.
@@ -238,7 +238,7 @@ pub fn App.choose_own(edit self) {
 }
 
 fn App.own_proposal(self, mold: Mold, first: Tray, last: Tray) -> Proposal {
-  in_force = @desk.log.baseline_for(@desk.gauge.next_tray()) else panic("no approval is ever lost")
+  in_force = @desk.baseline_for_next_sample() else panic("no approval is ever lost")
   Proposal.own(@samples(), in_force, @desk.log.replaced_molds(), mold, first, last)
 }
 

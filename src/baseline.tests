@@ -83,7 +83,9 @@ test "the smallest and largest amounts don't overflow" (is_huge: [Bool; 120]) {
   expect Baseline.of(period).point(period[0], :mold(1)) is not none
 }
 
-fn own_of_seven(period: [Sample]) -> OwnBaseline { Baseline.of(steady(1, 24)).own_from(period, 7) }
+fn own_of_seven(period: [Sample]) -> OwnBaseline {
+  Baseline.of(steady(1, 24)).own_from(period, 7, [])
+}
 
 test "a mold's own baseline has its new amounts, whatever the furnace did" (shifts: [i16; 24]) {
   var period = off_by(31, 54, [7], 3000)
@@ -134,7 +136,7 @@ test "an own baseline moves just its mold's usual amounts, and puts its center l
   var amended = Baseline.of(steady(1, 24)), expected = copy amended
   amended.normals.weight.limits[7].center = 12
   amended.normals.diameter.limits[7].center = -2
-  amended.amend(amended.own_from(off_by(31, 54, [7], 3000, diameter: -200), 7))
+  amended.amend(amended.own_from(off_by(31, 54, [7], 3000, diameter: -200), 7, []))
 
   expected.normals.weight.usual[6] = 306_500
   expected.normals.diameter.usual[6] = 79_800

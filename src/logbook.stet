@@ -154,10 +154,6 @@ fn Logbook.own_for(self, source: Source, tray: Int) -> read OwnApproval? {
   @own_approvals.last_where(own => own.precedes(source, tray) and own.approvals_before > whole)
 }
 
-pub fn Logbook.latest_own(self, mold: Mold) -> read OwnApproval? {
-  @own_for(:mold(mold), Int.max_value())
-}
-
 // The whole baseline for this tray, as the molds' own have amended it.
 pub fn Logbook.baseline_for(self, tray: Int) -> Baseline? {
   claim (result is none) == @approvals.is_empty()
@@ -198,9 +194,18 @@ pub fn Logbook.period_for(self, source: Source, tray: Int) -> Period? {
   }
 }
 
+// Every approval has taken over by this tray. What was approved last usually judges the next sample
+// too, but not while the gauge's file is cut short, to before the tray where that takes over.
+const after_every_approval = Int.max_value()
+
 // The source's period, whole or own, that was approved last.
-pub fn Logbook.latest_period(self, source: Source) -> Period? {
-  @period_for(source, Int.max_value())
+pub fn Logbook.last_approved_period(self, source: Source) -> Period? {
+  @period_for(source, after_every_approval)
+}
+
+// The mold's own baseline that was approved last, unless a whole one came later.
+pub fn Logbook.last_approved_own(self, mold: Mold) -> read OwnApproval? {
+  @own_for(:mold(mold), after_every_approval)
 }
 
 // The first baseline judges every tray after its period. A later one takes over after `latest`, the
@@ -350,12 +355,12 @@ pub fn Logbook.is_swapped_after(self, mold: Mold, tray: Tray) -> Bool {
   @last_swap(mold) is some(after_tray) and after_tray >= tray
 }
 
-// The molds that have been swapped since the period that each is now judged by began, with the
-// earliest such swap.
+// The molds that have been swapped since their last approved periods began, each with the earliest
+// such swap.
 pub fn Logbook.replaced_molds(self) -> List<ReplacedMold> {
   var found = List<ReplacedMold>()
   for mold in 1..=mold_count {
-    period = @latest_period(:mold(mold)) else continue
+    period = @last_approved_period(:mold(mold)) else continue
     if not @is_swapped_after(mold, period.first) { continue }
 
     since = @swaps.filter(swapped => swapped.mold == mold and swapped.after_tray >= period.first)

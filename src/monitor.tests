@@ -211,7 +211,7 @@ test "noise alone raises a signal in fewer than one sample in 50" {
 fn approving_seven(period: [Sample]) -> Logbook {
   var log = approving(steady(1, 20))
   log.record_swap(logbook.Swap { time: Moment.epoch(), mold: 7, after_tray: 300 })
-  log.approve_own(Baseline.of(steady(1, 20)).own_from(period, 7), 500, Moment.epoch())
+  log.approve_own(Baseline.of(steady(1, 20)).own_from(period, 7, []), 500, Moment.epoch())
   log
 }
 
@@ -256,7 +256,7 @@ test "a whole baseline replaces an own one only if it's approved later, even at 
   log.approve(whole, 500, Moment.epoch())
   expect report(samples, log) == ["Mold 7, 301 onward: weight over limit, running high"]
 
-  log.approve_own(whole.own_from(samples[30..50], 7), 500, Moment.epoch())
+  log.approve_own(whole.own_from(samples[30..50], 7, []), 500, Moment.epoch())
   expect report(samples, log) == ["Mold 7, 301–519: weight over limit, running high"]
 }
 
@@ -309,7 +309,7 @@ test "amid noise, each point has the usual amounts that had been approved when i
       :swap(mold) => log.record_swap(logbook.Swap { time, mold, after_tray: latest })
       :own(mold) => {
         in_force = log.baseline_for(latest + 1) else panic("one was approved")
-        log.approve_own(in_force.own_from(period, mold), latest, time)
+        log.approve_own(in_force.own_from(period, mold, []), latest, time)
         model.usual[mold - 1] = (period.sum(taken => model.corrected(taken, mold)) + 6) / 12
         model.centers[mold - 1] = 0
       }

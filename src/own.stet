@@ -34,7 +34,7 @@ pub fn Baseline.own_from(
   self,
   period: [Sample],
   mold: Mold,
-  replaced_molds: [ReplacedMold] = [],
+  replaced_molds: [ReplacedMold],
 ) -> OwnBaseline {
   require every taken in period { taken.tumblers.size >= compare.fewest_molds }
 

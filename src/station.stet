@@ -3,7 +3,7 @@ import io
 import ./baseline { Baseline, OwnBaseline, Refusal }
 import ./chart { Signal, SignalId }
 import ./feed { Feed }
-import ./logbook { Acknowledgment, Logbook, Swap }
+import ./logbook { Acknowledgment, Logbook, Period, Swap }
 import ./monitor { Monitor }
 import ./records { Records, SaveError }
 import ./sample { Mold, Source, Tray, mold_count }
@@ -143,10 +143,18 @@ fn Station.has_open_signal(self, mold: Mold) -> Bool {
   @charts.chart_of(:mold(mold)).open is not none
 }
 
+// An own baseline amends what would judge the file's next sample. While the file is cut short, that
+// can be older than what was approved last, which is what the screen's heading shows.
+pub fn Station.baseline_for_next_sample(self) -> Baseline? { @log.baseline_for(@gauge.next_tray()) }
+
+fn Station.period_for_next_sample(self, mold: Mold) -> Period? {
+  @log.period_for(:mold(mold), @gauge.next_tray())
+}
+
 // Why the mold can't now have its own baseline from a period that starts at `first`, whatever its
 // figures are.
 pub fn Station.own_refusal(self, mold: Mold, first: Tray) -> Refusal? {
-  present = @log.period_for(:mold(mold), @gauge.next_tray()) else return :no_baseline
+  present = @period_for_next_sample(mold) else return :no_baseline
   if @has_open_signal(mold) and not @log.is_swapped_after(mold, present.first) {
     return :open_signal
   }

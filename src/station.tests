@@ -171,7 +171,7 @@ test "a sample that was begun before a swap is from the old mold" {
 
 // Mold 7's own baseline, from these steady samples.
 fn steady_own(first: Int, last: Int) -> OwnBaseline {
-  Baseline.of(steady(1, 20)).own_from(steady(first, last), 7)
+  Baseline.of(steady(1, 20)).own_from(steady(first, last), 7, [])
 }
 
 test "a mold with an open signal gets its own baseline only after a swap, and from after it" {
@@ -548,7 +548,7 @@ test "if each signal is saved once, every tray that a mold may have spoiled is l
       :own_baseline => {
         in_force = desk.log.baseline_for(10 * next) else panic("one was approved")
         desk.approve_own(
-          in_force.own_from(desk.gauge.samples.last_items(12), 7)
+          in_force.own_from(desk.gauge.samples.last_items(12), 7, [])
         ) catch Refusal(_) {}
       }
       :power_cut => {

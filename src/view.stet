@@ -92,7 +92,7 @@ fn heading(state: App) {
   var facts = List<Text>()
   facts.push(if gauge.latest_tray() is some(tray) { "tray {tray}" } else { "no samples yet" })
   if gauge.in_progress() is some((_, done)) { facts.push("next {done}/{mold_count}") }
-  if state.desk.log.latest_period(state.source) is some(period) {
+  if state.desk.log.last_approved_period(state.source) is some(period) {
     facts.push("baseline {period.first}–{period.last}")
   }
 
@@ -306,7 +306,7 @@ fn warning(state: App) -> Text? {
   }
 
   for mold in 1..=mold_count {
-    if ahead_of_file(desk.log.latest_own(mold)?.watched_after, latest) is some(problem) {
+    if ahead_of_file(desk.log.last_approved_own(mold)?.watched_after, latest) is some(problem) {
       return "Mold {mold}'s baseline {problem}."
     }
   }

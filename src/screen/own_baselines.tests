@@ -123,7 +123,7 @@ test "own figures that changed while they were on the screen aren't approved uns
   expect text.contains("→ 306.600 g")
     and text.contains("25 tumblers, and 1 tumbler outside its limits.")
   expect screen.press(up + "\r").contains("Mold 7: its own baseline is approved")
-  expect screen.state.desk.log.latest_own(7)?.baseline.usual.weight == 306_600
+  expect screen.state.desk.log.last_approved_own(7)?.baseline.usual.weight == 306_600
 }
 
 test "a signal that opens while an own baseline is on the screen refuses it" {

@@ -22,7 +22,8 @@ test "molds that were replaced together each get their own weight" {
   for mold in 1..=count {
     expect not screen.press(down + "o").contains(too_many_replaced)
     _ = screen.press("\r")
-    expect screen.state.desk.log.latest_own(mold)?.baseline.usual.weight == 303_000 + 500 * mold
+    expect screen.state.desk.log.last_approved_own(mold)?.baseline.usual.weight
+      == 303_000 + 500 * mold
   }
 
   _ = screen.receive(off_by(55, 200, all_molds[..count], 3000))
