@@ -3,6 +3,7 @@ import file_details
 import io
 import json
 import ./logbook { Logbook }
+import ./recheck_csv
 
 const logbook_name = "logbook.json"
 const list_name = "recheck.csv"
@@ -54,7 +55,7 @@ pub fn Records.load_logbook(edit self) -> Logbook {
 // added a byte-order mark.
 fn Records.is_list_empty(self) -> Bool {
   contents = @read(list_name) else return true
-  header = Logbook.new().recheck_csv()
+  header = recheck_csv.text_of(Logbook.new())
   text = contents.utf8() else return false
   text.trim_prefix("\u{feff}").lines().all(line => line.is_blank() or line == header.trim())
 }

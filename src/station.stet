@@ -5,6 +5,7 @@ import ./chart { Signal, SignalId }
 import ./feed { Feed }
 import ./logbook { Acknowledgment, Logbook, Period, Swap }
 import ./monitor { Monitor }
+import ./recheck_csv
 import ./records { Records, SaveError }
 import ./sample { Mold, Source, Tray, mold_count }
 
@@ -327,7 +328,8 @@ pub fn Station.remove_recheck(edit self, signal: SignalId) {
 // Every saved range has its signal's trays, and recheck.csv has been written from those ranges, or
 // else there's an error for the screen to show.
 spec fn Station.is_list_current_or_flagged(self) -> Bool {
-  @recheck_error is not none or (@do_ranges_follow_signals() and @exported == @log.recheck_csv())
+  @recheck_error is not none
+    or (@do_ranges_follow_signals() and @exported == recheck_csv.text_of(@log))
 }
 
 spec fn Station.do_ranges_follow_signals(self) -> Bool {
@@ -371,7 +373,7 @@ fn Station.follow_saved_signals(edit self) {
 }
 
 fn Station.export_rechecks(edit self) {
-  claim if succeeds { @exported == @log.recheck_csv() }
+  claim if succeeds { @exported == recheck_csv.text_of(@log) }
 
   claim if @exported is some(text) {
     any Records.save_list(_, listed) returned _ { listed == text }
@@ -379,7 +381,7 @@ fn Station.export_rechecks(edit self) {
 
   // A save that fails may or may not have replaced the file.
   @exported = none
-  listed = @log.recheck_csv()
+  listed = recheck_csv.text_of(@log)
   @records.save_list(listed)
   @exported = listed
 }

@@ -260,7 +260,7 @@ test "recheck.csv is put back if it's removed, or an older copy is saved over it
   if each(true, false) {
     io.remove("records/recheck.csv")
   } else {
-    io.save("records/recheck.csv", Logbook.new().recheck_csv())
+    io.save("records/recheck.csv", recheck_csv.text_of(Logbook.new()))
   }
 
   if each(true, false) { desk.refresh() } else { desk.save_recheck(desk.charts.signals()[0]) }
