@@ -15,12 +15,14 @@ const period_changed = "This period's measurements have changed. Look again befo
 pub type Mode =
   | watching
   | choosing_baseline(Proposal)
-  | confirming_swap(Mold)
-  | confirming_late_swap(mold: Mold, after_tray: Tray)
+  | confirming_swap(mold: Mold, timing: SwapTiming)
   | listing_rechecks(row: Size)
   | confirming_removal(id: SignalId, row: Size)
   | listing_skipped
   | showing_help
+
+// A late swap's tray is fixed when it's asked about, but `now` goes by the gauge at the answer.
+pub type SwapTiming = now | late(after_tray: Tray)
 
 pub type Notice = done(Text) | refused(Text)
 
@@ -177,27 +179,15 @@ pub fn App.ask_about_swap(edit self) {
       return @refuse(reason.message())
     }
 
-    @mode = :confirming_late_swap(mold, after_tray)
+    @mode = :confirming_swap(mold, :late(after_tray))
   } else {
-    @mode = :confirming_swap(mold)
+    @mode = :confirming_swap(mold, :now)
   }
 }
 
-pub fn App.record_swap(edit self, mold: Mold) {
-  @mode = :watching
-  tray = @desk.record_swap(mold) catch e {
-    return match e {
-      NoSamples(_) => @refuse(no_samples)
-      SaveError(reason) => @refuse("Not recorded: {reason}")
-    }
-  }
-
-  @notice = :done("Mold {mold}: swap recorded after tray {tray}. Press o for its own baseline.")
-}
-
-pub fn App.record_late_swap(edit self) {
-  // It records the swap that was asked about and says so, or records none and says that.
-  claim if old @mode is :confirming_late_swap(mold, tray) {
+pub fn App.record_swap(edit self) {
+  // It records the late swap that was asked about and says so, or records none and says that.
+  claim if old @mode is :confirming_swap(mold, :late(tray)) {
     if @notice is some(:done(_)) {
       @desk.log.adds_swap_to(old @desk.log, mold, tray)
     } else {
@@ -205,16 +195,25 @@ pub fn App.record_late_swap(edit self) {
     }
   }
 
-  :confirming_late_swap(mold, tray) = @mode else return
+  :confirming_swap(mold, timing) = @mode else return
   @mode = :watching
-  @desk.record_late_swap(mold, tray) catch e {
+  (tray, next_step) = {
+    match timing {
+      :now => (@desk.record_swap(mold), "Press o for its own baseline.")
+      :late(after_tray) => {
+        @desk.record_late_swap(mold, after_tray)
+        (after_tray, "Its own baseline: End, then o.")
+      }
+    }
+  } catch e {
     return match e {
+      NoSamples(_) => @refuse(no_samples)
       OutOfOrder(reason) => @refuse(reason.message())
       SaveError(reason) => @refuse("Not recorded: {reason}")
     }
   }
 
-  @notice = :done("Mold {mold}: swap recorded after tray {tray}. Its own baseline: End, then o.")
+  @notice = :done("Mold {mold}: swap recorded after tray {tray}. {next_step}")
 }
 
 // Starts with the samples that lead up to the cursor.

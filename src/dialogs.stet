@@ -1,17 +1,17 @@
 // The boxes that open over the main screen. Only a key opens one, so none can take a key that was
 // meant for something else.
 import extra/term_ui as ui
-import ./app { App }
+import ./app { App, SwapTiming }
 import ./chart { SignalId }
-import ./sample { Mold, Tray }
+import ./sample { Mold }
 
+const narrow = ui.Length.fixed(50)
 const wide = ui.Length.fixed(76)
 
 pub fn show(edit state: App) {
   match state.mode {
     :watching | :choosing_baseline(_) => {}
-    :confirming_swap(mold) => swap_question(edit state, mold)
-    :confirming_late_swap(mold, tray) => late_swap_question(edit state, mold, tray)
+    :confirming_swap(mold, timing) => swap_question(edit state, mold, timing)
     :listing_rechecks(row) => recheck_list(edit state, row)
     :confirming_removal(id, row) => removal_question(edit state, id, row)
     :listing_skipped => skipped_lines(edit state)
@@ -19,19 +19,15 @@ pub fn show(edit state: App) {
   }
 }
 
-fn swap_question(edit state: App, mold: Mold) {
-  ui.dialog("swap", "Mold swap", () => {
-    ui.text("Has mold {mold} been replaced?")
-    if ui.is_pressed(:char('y'), help: "yes, record it") { state.record_swap(mold) }
-    if ui.is_pressed(:char('n'), help: "no") or ui.is_pressed(:escape) { state.mode = :watching }
-    ui.key_help()
-  })
-}
+fn swap_question(edit state: App, mold: Mold, timing: SwapTiming) {
+  (title, width, question) = match timing {
+    :now => ("Mold swap", narrow, "Has mold {mold} been replaced?")
+    :late(tray) => ("Earlier mold swap", wide, "Was mold {mold} replaced after tray {tray}?")
+  }
 
-fn late_swap_question(edit state: App, mold: Mold, tray: Tray) {
-  ui.dialog("late swap", "Earlier mold swap", width: wide, () => {
-    ui.text("Was mold {mold} replaced after tray {tray}?")
-    if ui.is_pressed(:char('y'), help: "yes, record it") { state.record_late_swap() }
+  ui.dialog("swap", title, width: width, () => {
+    ui.text(question)
+    if ui.is_pressed(:char('y'), help: "yes, record it") { state.record_swap() }
     if ui.is_pressed(:char('n'), help: "no") or ui.is_pressed(:escape) { state.mode = :watching }
     ui.key_help()
   })
