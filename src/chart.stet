@@ -1,6 +1,6 @@
 // One source's points and signals. A problem is one signal for as long as it lasts, however many
 // samples, patterns and measures show it.
-part rejudging
+part rejudging_step
 
 import ./baseline { Point }
 import ./rules { Finding }
