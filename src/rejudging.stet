@@ -2,27 +2,50 @@
 // samples in turn, and rejudging_step.stet has the step for one point.
 part of monitor
 
-// After a late swap, a mold's chart has every signal that it had.
-pub proof fn late_swap_erases_no_signal(
+// After a late swap, its mold's chart has every signal that it had, and the other charts are the
+// same. Each pair is from before the swap and after it.
+pub proof fn late_swap_keeps_signals(
   mold: Mold,
   after_tray: Tray,
   samples: [Sample],
   before: Logbook,
   after: Logbook,
-  was: Chart,
-  now: Chart,
+  was: Monitor,
+  now: Monitor,
 ) {
+  spec swapped = Source.mold(mold)
+
   require sample.is_in_tray_order(samples)
-  require replayed(:mold(mold), samples, before) == was,
-    replayed(:mold(mold), samples, after) == now
+  require was.has_judged(samples, before), now.has_judged(samples, after)
   require after.approvals == before.approvals, after.own_approvals == before.own_approvals
   require after.adds_swap_to(before, mold, after_tray),
     not before.is_swapped_after(mold, after_tray)
-  require after.keeps_patterns_of(was, before, after_tray)
+  require after.keeps_patterns_of(was.chart_of(swapped), before, after_tray)
+  require every id: SignalId {
+    id.source == swapped or after.kept_patterns.get(id) == before.kept_patterns.get(id)
+  }
 
-  claim every id: SignalId { not was.has_id(id) or now.has_id(id) }
+  claim every id: SignalId {
+    not was.chart_of(swapped).has_id(id) or now.chart_of(swapped).has_id(id)
+  }
 
-  replay_keeps_signals(:mold(mold), samples, before, after, was, now)
+  claim every source: Source {
+    source == swapped or now.chart_of(source) == was.chart_of(source)
+  }
+
+  replay_keeps_signals(
+    swapped,
+    samples,
+    before,
+    after,
+    was.chart_of(swapped),
+    now.chart_of(swapped),
+  )
+  prove every source: Source {
+    if source != swapped { now.chart_of(source) == was.chart_of(source) }
+  } by {
+    ignores_other_swaps(source, samples, before, after)
+  }
 }
 
 spec fn is_late_at(tray: Tray, before: Logbook, after: Logbook, was: Chart) -> Bool {
@@ -68,12 +91,7 @@ proof fn replay_keeps_signals(
 }
 
 // A chart is the same whatever swaps the other molds have had.
-pub proof fn ignores_other_swaps(
-  source: Source,
-  samples: [Sample],
-  before: Logbook,
-  after: Logbook,
-) {
+proof fn ignores_other_swaps(source: Source, samples: [Sample], before: Logbook, after: Logbook) {
   require after.approvals == before.approvals, after.own_approvals == before.own_approvals
   require every tray: Tray {
     before.swap_before(source, tray) == after.swap_before(source, tray)

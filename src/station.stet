@@ -280,29 +280,17 @@ pub fn Station.record_late_swap(edit self, mold: Mold, after_tray: Tray) {
   var changed = @log
   changed.keep_signals(@charts.chart_of(:mold(mold)), after_tray)
   changed.record_swap(Swap { time: Clock.now(), mold, after_tray })
-  prove changed.adds_swap_to(@log, mold, after_tray)
   charts = Monitor.of(@gauge.samples, changed)
-  prove every source: Source {
-    if source != :mold(mold) { charts.chart_of(source) == @charts.chart_of(source) }
-  } by {
-    monitor.ignores_other_swaps(source, @gauge.samples, @log, changed)
-  }
-
-  proof monitor.late_swap_erases_no_signal(
-    mold,
-    after_tray,
-    @gauge.samples,
-    @log,
-    changed,
-    @charts.chart_of(:mold(mold)),
-    charts.chart_of(:mold(mold)),
-  )
+  spec judged_by = changed
 
   // These are saved with the swap, or a power cut in between could take trays off the list.
-  spec judged_by = changed
   changed.save_split_signals(charts.chart_of(:mold(mold)).signals())
-  prove changed.adds_swap_to(@log, mold, after_tray)
+
+  proof monitor.late_swap_keeps_signals(
+    mold, after_tray, @gauge.samples, @log, judged_by, @charts, charts,
+  )
   proof charts.still_stands(@gauge.samples, judged_by, changed)
+
   @save(changed)
   @log = changed
   @charts = charts
