@@ -36,6 +36,11 @@ pub fn Records.open(take path: Path) -> Records {
   Records { path, folder }
 }
 
+// Both read and write the same folder, whatever each knows of its logbook.
+pub spec fn Records.has_folder_of(self, other: Records) -> Bool {
+  @path == other.path and identical(@folder, other.folder)
+}
+
 pub fn Records.lock(self) -> io.Lock { @folder.lock(0s) }
 
 pub fn Records.is_list(self, file: Path) -> Bool { io.is_same_file(file, "{@path}/{list_name}") }
@@ -61,10 +66,10 @@ fn Records.is_list_empty(self) -> Bool {
 }
 
 pub fn Records.save_logbook(edit self, log: Logbook) {
-  // It's saved as JSON that reads back as this logbook.
+  // It's saved in this folder, as JSON that reads back as this logbook.
   claim if succeeds {
-    any Records.write(_, name, contents) returned _ {
-      name == logbook_name and json.means_as_saved(contents, log)
+    any Records.write(used, name, contents) returned _ {
+      used.has_folder_of(self) and name == logbook_name and json.means_as_saved(contents, log)
     }
   }
 
@@ -82,11 +87,11 @@ pub fn Records.save_logbook(edit self, log: Logbook) {
 pub fn Records.save_list(self, listed: Str) {
   // It goes by the file, and never by what an earlier call wrote.
   claim if succeeds {
-    (any Records.write(_, name, contents) returned _ {
-      name == list_name and contents == listed.bytes
+    (any Records.write(used, name, contents) returned _ {
+      used.has_folder_of(self) and name == list_name and contents == listed.bytes
     })
-      or any Records.read(_, name) returned some(contents) {
-        name == list_name and contents == listed.bytes
+      or any Records.read(used, name) returned some(contents) {
+        used.has_folder_of(self) and name == list_name and contents == listed.bytes
       }
   }
 
@@ -126,10 +131,11 @@ fn Records.read(self, name: Str) -> List<u8>? {
 }
 
 fn Records.write(self, name: Str, contents: [u8]) {
-  // It's saved to last through a power cut.
+  // It's saved in this folder, to last through a power cut.
   claim if succeeds {
-    any io.Folder.save(_, target, saved, _, is_durable) returned _ {
-      saved == contents
+    any io.Folder.save(folder, target, saved, _, is_durable) returned _ {
+      identical(folder, @folder)
+        and saved == contents
         and is_durable
         and any Records.target_of(_, named) returned found { named == name and found == target }
     }

@@ -42,11 +42,15 @@ pub type Station {
   claim every method except [remove_recheck, adopt] { @log.lists_all_of(old @log) }
   // Nothing that the gauge writes, and no other decision, adds to what has been acknowledged.
   claim every pub method except [acknowledge] { @log.acknowledgments == old @log.acknowledgments }
-  // No change to the logbook takes effect unless it has been saved.
-  claim every pub method {
-    identical(@log, old @log)
-      or any Records.save_logbook(_, saved) returned _ { identical(saved, @log) }
+  // No change to the logbook takes effect unless it has been saved, in the station's own folder.
+  claim every method { @records.has_folder_of(old @records) }
+  claim every pub method { identical(@log, old @log) or @has_saved_logbook() }
+
+spec fn Station.has_saved_logbook(self) -> Bool {
+  any Records.save_logbook(used, saved) returned _ {
+    used.has_folder_of(@records) and identical(saved, @log)
   }
+}
 
 pub data NoSamples {}
 
@@ -332,6 +336,7 @@ spec fn Station.do_ranges_follow_signals(self) -> Bool {
 // screen, and the next call tries again.
 fn Station.update_rechecks(edit self) {
   claim @log.swaps == old @log.swaps
+  claim identical(@log, old @log) or @has_saved_logbook()
   claim @is_list_current_or_flagged()
   claim @recheck_error is none or Records.save_logbook failed _ or Records.save_list failed _
 
@@ -364,7 +369,9 @@ fn Station.export_rechecks(edit self) {
   claim if succeeds { @exported == recheck_csv.text_of(@log) }
 
   claim if @exported is some(text) {
-    any Records.save_list(_, listed) returned _ { listed == text }
+    any Records.save_list(used, listed) returned _ {
+      used.has_folder_of(@records) and listed == text
+    }
   }
 
   // A save that fails may or may not have replaced the file.
