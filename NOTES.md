@@ -20,7 +20,6 @@ There are none.
 ## Other rules
 
 ### The gauge's file
-- Trays are numbered in the order that they're filled, and hold glass from every mold. A sample is one tumbler from each mold, out of one tray. Not every tray is sampled.
 - A line is read once its line break is written, and its amounts are rounded to thousandths.
 - A sample is judged when all twelve molds have a line, or else one line after the next tray begins, in case that line was a stray. A line that's malformed, or repeats one of the sample's molds, doesn't count as that one line.
 - A line that's malformed, late, repeats a mold or stands alone in the middle of another tray is skipped and listed, and so is a sample of under three molds.

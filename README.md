@@ -1,6 +1,15 @@
 # moldwatch
 
-Live control charts for twelve glass molds and their furnace, in a terminal. It tells one worn mold from a change in all the glass, and keeps the list of trays to recheck.
+moldwatch is a terminal program for the inspectors at a glassworks, where one furnace feeds twelve molds. It follows the weights and diameters that a gauge writes to a file, and draws a control chart for each mold and for the furnace. When a chart shows a change, it raises a *signal*, which says whether one mold is worn or all the glass has changed, and which trays of tumblers need to be checked again.
+
+## Try it
+Run these commands from the project's folder, in a terminal of at least 80 by 24:
+
+    stet build
+    tmp/main example/shift.csv tmp/records
+
+1. Press **Page Up** to go back to the quiet start of the shift, **b** to propose it as the *baseline*, and **Enter** to approve it. The baseline is the period that the limits are set from, and they stay fixed until you approve another.
+2. Two signals appear, since the furnace ran heavy for a while and mold 7 is wearing. Press **n** to go to mold 7's, and **a** to acknowledge it. The top of the screen then looks like this:
 
 ```
 Glass Mold Control Charts  tray 1268 · baseline 1012–1108                 1 NEW
@@ -15,16 +24,13 @@ Glass Mold Control Charts  tray 1268 · baseline 1012–1108                 1 N
 │›Mold 7  ▲▲▲▲▲▲▲▲▲▲ open ││ -0.132 ───────────────────────────────────────────│
 ```
 
-## Try it
-In a terminal of at least 80 by 24:
+3. Press **r** to save its trays to the recheck list, which is `tmp/records/recheck.csv`.
+4. Press **s** and then **y** to record that you've swapped the mold.
 
-    stet build
-    tmp/main example/shift.csv tmp/records
-
-Press **Page Up** to go back to the quiet start of the shift, **b** to propose it as the baseline, and **Enter** to approve it. Two signals appear: the furnace ran heavy for a while, and mold 7 is wearing. Press **n** to go to mold 7's, **a** to acknowledge it, **r** to save its trays, and **s** then **y** to record a swap. **?** explains the keys and symbols, and **q** quits.
+**?** explains the keys and symbols, and **q** quits. Your decisions are kept for the next start, so remove `tmp/records` to try it afresh.
 
 ## Files
-The first argument is the CSV file that the gauge adds to, with a line for each tumbler. It's checked twice a second. The lines for one tray make a *sample*, and tray numbers have to rise. Other columns are ignored. Leave both amounts blank for a mold that's out of use, or its sample waits for the next tray's second line.
+The first argument is the CSV file that the gauge adds to, with a line for each tumbler. It's checked twice a second, and any other columns are ignored. Trays are numbered in the order that they're filled, so their numbers have to rise, and each holds glass from every mold. A *sample* is one tumbler from each mold, out of one tray. Not every tray is sampled. Leave both amounts blank for a mold that's out of use, or its sample waits for the next tray's second line.
 
     tray,mold,weight_g,diameter_mm
     1000,1,310.4,78.02
@@ -41,7 +47,7 @@ If the folder is moved or replaced under a running screen, as by a restore, that
 Signals go with their measurements. **Before the gauge's file is archived, deal with the NEW signals and save their ranges.** Only saved ranges are left afterward, and one that still runs onward stays so until it's taken off the list.
 
 ## How it judges
-Each tumbler is set against its mold's *usual amount*, which is its mean in the baseline, unless it has a baseline of its own. A mold's chart plots how far its deviation is from the median of the other molds'. The furnace's chart plots the median of a sample's deviations. On each measure, that leaves out the molds whose own points are past a limit there, if at least three, and more than half of the sample's molds, are left. Otherwise it uses them all.
+Each tumbler is set against its mold's *usual amount*, which is its mean in the baseline, unless it has a baseline of its own. Its *deviation* is how far it is from that. A mold's chart plots how far its deviation is from the median of the other molds'. The furnace's chart plots the median of a sample's deviations. On each measure, that leaves out the molds whose own points are past a limit there, if at least three, and more than half of the sample's molds, are left. Otherwise it uses them all. A chart's *sigma* is how much its points usually vary, as worked out from the baseline.
 
 | Pattern | On the weight or the diameter |
 |-|-|
@@ -77,39 +83,49 @@ The limits stay as far apart as they were. It's refused if the period starts bef
 It judges the samples that arrive afterward, and for that mold's signals the approval counts as a swap. The header and the ═ mark give the chosen mold's period. It lasts until you approve another for that mold, or a whole baseline with **b**. That one takes every mold as it is, so its panel names those that have an open signal or were swapped after its first tray.
 
 ## Limits
-- Chance can still split a small shift into several signals, with trays between that aren't listed. On simulated noise, a shift of 1.5 sigma that lasted 300 samples was split in 3 runs of 200.
-- Smaller wear, which leaves a mold's points inside its limits, can still get the furnace reported. So can many worn molds, since none is then left out of the furnace's point.
-- Sound molds may be blamed when six to eleven molds shift together. The furnace is reported, and so are the molds that differ from most of the others. With six, that's all twelve, and with more it's the sound ones.
-- Sound molds may also be blamed in a sample of three, since half of one mold's wear shows on both of the others' charts.
+A change can be missed, or its trays left off the list:
+- While the gauge's file is cut short, a swap can cancel one at a later tray, and a new baseline can erase a past signal.
+- A correction that splits a saved signal doesn't save the later part.
+- A small shift's range can start long after the shift did. Chance can also split it into several signals, with trays between that aren't listed. On simulated noise, a shift of 1.5 sigma that lasted 300 samples was split in 3 runs of 200.
+- Nothing warns of a gauge that stops.
+- A bare quote in an ignored column gets its line skipped.
+- An older logbook wins over `recheck.csv`, which loses the rows that the logbook lacks. **Copy the list before you put an older logbook back.**
+
+A fault can be approved as normal:
+- An old swap lets **o** approve much later wear.
+- **b** doesn't warn of an open signal on the furnace, or of a climb in its period.
+
+Sound glass can be blamed:
+- On simulated noise with a baseline of 25 samples, there's a false signal about once in 70 samples.
+- Smaller wear, which leaves a mold's points inside its limits, can get the furnace reported. So can many worn molds, since none is then left out of the furnace's point.
+- When six to eleven molds shift together, the furnace is reported, and so are the molds that differ from most of the others. With six, that's all twelve, and with more it's the sound ones.
+- In a sample of three, half of one mold's wear shows on both of the others' charts.
+
+A range can stay on the list for too long:
+- A retired mold's open range can't be taken off.
 - A saved range follows only the signal with its own signal tray. If a correction or an old logbook makes two signals one, or raises one at an earlier tray, the later one's range stays as it was, even if it runs onward, until it's taken off. Save the earlier signal's range if it isn't on the list.
 - A saved range also stays as it was if an earlier version recorded a late swap that cut the run or climb which raised its signal. If the signal is now raised at a later tray, save that one's range before you take the old one off.
 - A range that an earlier version saved for the furnace stays as it was, if its signal came only from worn molds and is no longer raised. You can then take it off.
 - If another screen has only taken ranges off, and its `logbook.json` is copied over a running screen's own, that looks like an older logbook, so the ranges come back.
-- An older logbook wins over `recheck.csv`, which loses the rows that the logbook lacks. **Copy the list before you put an older logbook back.**
 
-## What's proved
-These go by the rules' numbers in NOTES.md. None of them rules out a crash.
+## What's proved, and what's only tested
+`stet prove` proves the following for every input, though it doesn't rule out a crash.
 
-1. **Limits.** A baseline, whole or own, is only approved after Enter is pressed. Nothing that the gauge writes, and no other decision, changes the approvals. Each point has the limits that were approved for its tray. A baseline that replaces another applies to all later trays, and changes no point or signal that's already there. A whole one replaces every mold's own. Working out limits from a period is only tested.
-2. **A shared shift.** Shifting every mold by the same amount moves the furnace's point by just that amount, and no mold's point at all. No second signal is raised on a chart while one is open, though a small shift that looks quiet for long enough can be reported again. Shifts that differ from mold to mold are only tested.
-3. **One worn mold.** Its wear shows in full on its own chart. In each sample, the furnace's point stays between the lowest and highest of the sound molds. If the sample has four molds or more, no sound mold looks further off than the sound ones are apart. With three it can. **It isn't proved that only the worn mold is reported,** since smaller wear still moves the furnace's point a little.
-4. **Patterns.** Trays rise, whatever the file holds. Once there's a baseline, each sample that's been read is put once on the furnace's chart and on each of its molds'. Every outlier, run, climb and fall is then put in a signal, if all of its points come after its baseline took over and after the mold's last swap or own approval. A signal lists no pattern that didn't show. The charts depend only on the samples and the logbook, so following the gauge gives the same signals as judging those samples all at once. Noticing that the file has changed, and turning its lines into the right samples, are only tested.
-5. **Trays to recheck.**
-   - Each time a pattern shows, its signal's range goes back to just after the last good sample before it, or to the end of the baseline's period, whole or own, if that's later. It goes no further, and new points never move its start later.
-   - The range has no end while the signal is open. A signal ends exactly when it has had its 8 or 24 quiet samples, or its mold has been swapped since its last pattern and has then had a good sample. After a swap, its range stops just before that good sample. Otherwise it stops just before the first good one among the first 8 quiet samples, or before the eighth if none is good.
-   - A saved range stays on the list until it's taken off, and its start never moves later or its last tray earlier, whatever happens to the gauge's file. At the start, and each time that the file is checked, it takes in all the trays of its signal, if that's still there, and `recheck.csv` is brought up to date. If a save fails, there's an error for the screen to show instead. The text that's saved has a row for each range, with its mold and trays.
-   - That an open signal's range can't be taken off is only tested, and so are the list's header and reasons, and that a late swap takes no tray off the list that's still in doubt.
-6. **Decisions.** None takes effect until the logbook is safely on disk, in a form that reads back the same. No later decision takes an approval, a swap or an acknowledgment out of the logbook. But a swap stops counting, in all of these rules, if another is then recorded for that mold at an earlier tray, as can happen while the gauge's file is cut short. Loading the logbook at a start, surviving a power cut or a failing disk, and undoing a save that failed halfway are only tested.
-7. **Acknowledgments.** A signal keeps the highest degree that it has shown on each measure and side, and which swaps were followed by a pattern. An acknowledgment covers just those, as they stood, and no other signal. Once acknowledged, a signal is NEW again exactly when it has shown more than its last acknowledgment covers. While the program runs, nothing that the gauge writes, and no other decision, adds an acknowledgment. That a signal is NEW until it's first acknowledged is only tested, and so are the acknowledgments in an old logbook.
-8. **A lasting shift.** Unless its mold is swapped, a signal that has shown a run, a climb, a fall or outliers in several samples stays open until 24 samples have passed without a pattern. A pattern before then joins it, and its range has no gap.
-9. **Taking a range off.** That only happens after y is pressed. That the question names the range which goes, that old records open with their trays, and that it won't start with a list but no logbook are only tested.
-10. **A mold's own baseline.** It gives that mold its new usual amounts and a center line of zero for all later trays, with the same sigma and distance to its limits, and counts as a swap for it in 5, 7 and 8. It changes no point or signal that's already there, and no other chart's limits, usual amounts, period or start of runs. That it lasts until it's replaced is only tested.
-11. **Its figures.** However far all the molds shift together in each sample of the period, its usual amounts come out the same. That they're the right amounts, from at least 10 tumblers, and the ones that were on the screen is only tested.
-12. **Wear.** A mold with an open signal only gets its own baseline if it has a swap after the first tray of its present period. The new period always starts after its last recorded swap. That it's allowed in the other cases is only tested.
-13. **A late swap.** Answering yes either saves just one swap, for the question's mold and tray, or is refused and changes no swap or signal. A yes is refused as out of order exactly when the mold's last recorded swap is after that tray or a later one. These are only tested: that **s** refuses such a swap before it asks, that the question shows the cursor's tray and keeps it while samples arrive, and that the signals are those of a swap recorded on time, apart from a cut one.
-14. **The other charts.** A late swap changes no point or signal of another mold, or of the furnace.
-15. **The furnace's point.** It's worked out from just the molds whose own points are inside their limits, if those are at least three and more than half, and otherwise from them all. 2 and 3 hold either way.
-16. **No signal is erased.** After a late swap, its mold has every signal that it had, with the same signal tray. The saved logbook gives those signals again from the same samples. In 4, 5, 7 and 8, a cut pattern that's kept counts as a pattern, but not as one since the swap.
-17. **Two screens.** Neither record is written without a check of the logbook that's there. That the checks and the lock keep out a second screen, and that a replaced folder is never written in, are only tested.
+- **Limits stay fixed.** They change only after you press Enter to approve a baseline. One that replaces another changes no point or signal that's on the charts at the time.
+- **A shared shift goes to the furnace.** Shifting every mold by the same amount moves the furnace's point by just that amount. It moves no mold's point, and makes no difference to a mold's own baseline.
+- **Wear goes to its mold.** It shows in full on that mold's chart. If only one mold is worn, the furnace's point stays between the lowest and highest of the sound ones.
+- **Patterns raise signals.** Each outlier, run, climb and fall that a baseline judges is put in a signal, unless it spans a swap or an approval. The same samples and logbook always give the same signals, however they arrived.
+- **A signal covers its trays.** Its range goes back to just after the last good sample, or to the end of the baseline's period if that's later. It runs onward until the signal ends, which happens just as "How it judges" says.
+- **A saved range stays.** Its start never moves later, or its last tray earlier, and it leaves the list only after you press y. Each check of the gauge's file widens it to its signal's trays, if that's still there, and gives it a row in `recheck.csv`, or else leaves an error for the screen to show.
+- **An acknowledgment covers only what the signal had shown.** The signal is NEW again exactly when it has shown more.
+- **An own baseline is for one mold.** It moves no other chart's limits. A mold with an open signal gets one only if it has been swapped since the period that it's judged by began.
+- **A late swap erases no signal,** and changes no other mold's chart, nor the furnace's.
+- **Decisions are saved first.** None takes effect until the logbook is safely on disk in the records folder, in a form that reads back the same.
 
-The screen is only tested: what it shows, that it keeps checking the file, and that only the inspector's keys acknowledge a signal or record a swap. On simulated noise with a baseline of 25 samples, there's a false signal about once in 70 samples.
+The rest is only tested, by `stet test --scripts`. That includes:
+- noticing that the gauge's file has changed, and turning its lines into the right samples
+- working out the right limits and usual amounts from a period
+- that a worn mold is the only one reported, which isn't always so, as the limits above say
+- that an open signal's range can't be taken off, and that a late swap takes no doubtful tray off the list
+- loading the records, old ones too, surviving a power cut or a failing disk, and keeping out a second screen
+- all that the screen shows, and that only your keys acknowledge a signal or record a swap.
