@@ -3,7 +3,7 @@
 part in_force, rechecks
 
 import json { Json }
-import ./baseline { Baseline, ReplacedMold, OwnBaseline }
+import ./baseline { Baseline, OwnBaseline, ReplacedMold }
 import ./chart { Chart, Signal, SignalId, TrayRange }
 import ./rules { Finding }
 import ./sample { Measure, Mold, Source, Tray, mold_count }

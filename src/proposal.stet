@@ -1,5 +1,5 @@
 // A period that the inspector is considering as the whole baseline, or as one mold's own.
-import ./baseline { Baseline, ReplacedMold, OwnBaseline }
+import ./baseline { Baseline, OwnBaseline, ReplacedMold }
 import ./sample { Mold, Sample, Source, Tray, source_count }
 
 // The customary size of a baseline.
