@@ -44,11 +44,11 @@ pub type Station {
   claim every pub method except [acknowledge] { @log.acknowledgments == old @log.acknowledgments }
   // No change to the logbook takes effect unless it has been saved, in the station's own folder.
   claim every method { @records.has_folder_of(old @records) }
-  claim every pub method { identical(@log, old @log) or @has_saved_logbook() }
+  claim every pub method { identical(@log, old @log) or @has_saved(@log) }
 
-spec fn Station.has_saved_logbook(self) -> Bool {
+spec fn Station.has_saved(self, log: Logbook) -> Bool {
   any Records.save_logbook(used, saved) returned _ {
-    used.has_folder_of(@records) and identical(saved, @log)
+    used.has_folder_of(@records) and identical(saved, log)
   }
 }
 
@@ -335,8 +335,8 @@ spec fn Station.do_ranges_follow_signals(self) -> Bool {
 // A saved range follows its signal, and recheck.csv follows the logbook. A failure is kept for the
 // screen, and the next call tries again.
 fn Station.update_rechecks(edit self) {
-  claim @log.swaps == old @log.swaps
-  claim identical(@log, old @log) or @has_saved_logbook()
+  claim @log.swaps == old @log.swaps and @log.acknowledgments == old @log.acknowledgments
+  claim identical(@log, old @log) or @has_saved(@log)
   claim @is_list_current_or_flagged()
   claim @recheck_error is none or Records.save_logbook failed _ or Records.save_list failed _
 
@@ -390,6 +390,8 @@ fn Station.saved_with(edit self, decision: fn(edit Logbook)) -> Logbook {
 }
 
 fn Station.save(edit self, changed: Logbook) {
+  claim if succeeds { @has_saved(changed) }
+
   @records.save_logbook(changed) catch e {
     @is_logbook_in_doubt = true
     @restore_logbook()
