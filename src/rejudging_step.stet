@@ -107,7 +107,6 @@ pub proof fn next_point_keeps_signals(
   } else {
     pattern_joins_the_open_signal(now, point, later, now_next, points)
     pattern_joins_the_open_signal(was, point, earlier, was_next, points)
-    prove has_never_settled(signal, points)
     whole = was_next.open else return
     part_grows_with_the_whole(now.open, was.open, signal, whole, points, later, earlier)
   }
