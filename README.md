@@ -14,7 +14,7 @@ Run these commands from the project's folder, in a terminal of at least 80 by 24
 ```
 Glass Mold Control Charts  tray 1268 · baseline 1012–1108                 1 NEW
 ╭ Recent diameter ────────╮╭ Mold 7: diameter in mm, against the others ───────╮
-│ Furnace ▄▅▃▄▄▄▄▃▅▄ NEW  ││                                          ⢀▲▲▲▲▲▲▲▲│
+│ Furnace ▄▄▂▄▄▄▄▃▅▃ NEW  ││                                          ⢀▲▲▲▲▲▲▲▲│
 │ Mold 1  ▄▄▄▃▄▄▄▂▅▃      ││                                        ⢠▲▲        │
 │ Mold 2  ▄▄▂▄▃▃▅▄▄▅      ││                                       ⢀▲          │
 │ Mold 3  ▃▃▄▄▃▃▅▃▄▃      ││ +0.132 ────────────────────────────⢀⢄⢠▲───────────│

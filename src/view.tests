@@ -150,6 +150,7 @@ test "whatever happens, only Enter moves the limits, and the records match the s
 }
 
 const example: [u8] = embed "../example/shift.csv"
+const readme: [u8] = embed "../README.md"
 
 test "the example goes as README.md says" {
   var screen = Screen.of([])
@@ -157,7 +158,8 @@ test "the example goes as README.md says" {
   _ = screen.wait()
   text = screen.press("{page_up}b\r")
   expect text.contains(" 2 NEW") and has_row(text, ["Furnace, all molds", "1133 onward"])
-  expect has_row(screen.press("narsy"), ["›open", "Mold 7 only", "✓1205 onward"])
+  for line in screen.press("na").lines()[..10] { expect readme.contains(line) }
+  expect has_row(screen.press("rsy"), ["›open", "Mold 7 only", "✓1205 onward"])
   expect io.read_text("records/recheck.csv")
     .ends_with("\n7,1205,onward,1224,\"diameter over limit, running high\"\n")
 }
